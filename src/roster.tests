@@ -1,0 +1,44 @@
+import ./samples { academy, roster_text }
+
+fn refusal(text: Str) -> Text {
+  _ = parse(text) catch e { return e.message }
+  "accepted"
+}
+
+test "a roster gives the rules and the teams" {
+  expect academy().rules == Rules { full: 300, reserve: 60, planned_rate: 10, check_interval: 5m }
+  expect academy().teams == [
+    Team { name: "Red", members: ["Ana", "Ben", "Cy"] },
+    Team { name: "Blue", members: ["Dev", "Mary Ann"] },
+  ]
+}
+
+test "comments, spacing and a Windows editor make no difference" {
+  expect parse(
+    "\u{feff}# Monday\n\n" + roster_text.replace("\n", " # note\r\n").replace(" ", " \t")
+  ) == academy()
+}
+
+test "no rule has a default" {
+  setting = each(Setting.all).name
+  expect refusal(roster_text.replace(setting, "#")) == "there's no line for {setting}"
+}
+
+test "a rule has to be a whole number in range" {
+  value = each("0", "-1", "100001", "9.5", "ten", "", "10 20")
+  expect refusal("rate {value}") == "line 1: rate has to be a whole number from 1 to 100,000"
+}
+
+test "other mistakes are refused, and say where they are" {
+  expect refusal("rate 1\nrate 2") == "line 2: rate is given twice"
+  expect refusal("reserv 60") == "line 1: expected team, full, reserve, rate or check"
+  expect refusal("team A: Ana\nteam B: ANA") == "line 2: ANA is listed twice"
+  expect refusal("team A: Ana, Ana") == "line 1: Ana is listed twice"
+  expect refusal("team A: Ana\nteam a: Ben") == "line 2: team a is listed twice"
+  expect refusal(each("team A", "team A:", "team : Ana", "team A: Ana,,Ben"))
+    == "line 1: expected a team such as: team Red: Ana, Ben"
+  expect refusal(roster_text.replace("60", "300")) == "reserve has to be less than full"
+  expect refusal(roster_text.replace("team", "#")) == "there are no teams"
+}
+
+test "no text makes it panic" (text: Text) { _ = refusal(text) }
