@@ -13,3 +13,6 @@ pub const roster_text = """
 pub fn academy() -> Roster {
   roster.parse(roster_text) catch e { panic("{e.message}") }
 }
+
+// The time that's this long after 14:00 UTC on the day of the drill.
+pub fn at(elapsed: Duration) -> Moment { Moment.from_seconds(1_799_330_400) + elapsed }

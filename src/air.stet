@@ -1,0 +1,140 @@
+// Projects one person's air from their readings. A forecast doesn't depend on what time it is, so
+// only a report or a key can move a turnaround time, and silence never does.
+import ./roster { Pressure, Rules }
+
+pub data Reading { at: Moment, pressure: Pressure }
+
+// Consumption is kept as the time that one unit of pressure lasts, so a shorter pace is faster
+// breathing. It has an upper limit so that a stuck gauge can't stop a countdown.
+pub type Pace = Duration where 1us <= it <= 2m
+
+// Gauges are coarse, so a drop over a shorter time than this is spread over this long.
+const shortest_span = 1m
+
+// One person's readings since they entered, the oldest first.
+pub type Gauge { pub readonly readings: List<Reading> }
+  claim @readings.size > 0
+  claim every reading in @readings {
+    reading.at <= @readings[@readings.size - 1].at
+      and reading.pressure >= @readings[@readings.size - 1].pressure
+  }
+
+pub fn Gauge.new(entry: Reading) -> Gauge { Gauge { readings: [entry] } }
+
+pub fn Gauge.latest(self) -> Reading { @readings[@readings.size - 1] }
+
+// Air can't come back into a cylinder, so this refuses a reading that's higher than the last one.
+pub fn Gauge.add(edit self, reading: Reading) -> Bool {
+  if reading.at < @latest().at or reading.pressure > @latest().pressure { return false }
+  @readings.push(reading)
+  true
+}
+
+// Returns the gauge as it was known at `time`. That always has the entry reading.
+pub fn Gauge.until(self, time: Moment) -> Gauge {
+  var earlier = Gauge.new(@readings[0])
+  for reading in @readings[1..] {
+    if reading.at <= time { _ = earlier.add(reading) }
+  }
+
+  earlier
+}
+
+// Returns the fastest average between any earlier reading and the latest. So a burst of hard work
+// counts at once, and a rest doesn't make the board forget it.
+pub fn Gauge.pace(self, rules: Rules) -> Pace {
+  latest = @latest()
+  planned = 1m / rules.planned_rate
+  is_measured = latest.at - @readings[0].at >= shortest_span
+  var pace: Pace = if is_measured { planned * 2 } else { planned }
+  for earlier in @readings {
+    used = earlier.pressure - latest.pressure
+    if used > 0 {
+      pace = min(pace, max(latest.at - earlier.at, shortest_span) / used)
+    }
+  }
+
+  pace
+}
+
+// Estimates the pressure at a time since entry. Between two readings it takes the faster of the
+// paces that they gave, since it can't know when the air was used.
+pub fn Gauge.estimate_at(self, time: Moment, rules: Rules) -> Int {
+  before = @until(time)
+  next = @readings.first_where(reading => reading.at > time)
+    else return project(before.latest(), before.pace(rules), time)
+
+  pace = min(before.pace(rules), @until(next.at).pace(rules))
+  max(project(before.latest(), pace, time), next.pressure)
+}
+
+// A unit of pressure counts as gone as soon as it's begun.
+fn project(from: Reading, pace: Pace, time: Moment) -> Int {
+  from.pressure - max(time - from.at, 0s).micros().ceil_div(pace.micros())
+}
+
+pub data Forecast {
+  entry_pressure: Pressure,
+  latest: Reading,
+  pace: Pace,
+  reserve: Pressure,
+  // The air used going in. It's none for as long as the person is still going in.
+  way_in: Pressure?,
+}
+
+// `stopped` is when the person stopped going further in, if they have.
+pub fn Gauge.forecast(self, stopped: Moment?, rules: Rules) -> Forecast {
+  entry_pressure = @readings[0].pressure
+  Forecast {
+    entry_pressure,
+    latest: @latest(),
+    pace: @pace(rules),
+    reserve: rules.reserve,
+    // A projection can fall below zero, but nobody used more than they took in.
+    way_in: stopped.map(time => entry_pressure - max(@estimate_at(time, rules), 0)),
+  }
+}
+
+// This goes below zero once the cylinder should be empty.
+pub fn Forecast.pressure_at(self, now: Moment) -> Int { project(@latest, @pace, now) }
+
+// The way out is taken to cost as much air as the way in.
+pub fn Forecast.way_out_at(self, now: Moment) -> Int {
+  @way_in else (@entry_pressure - @pressure_at(now))
+}
+
+// Each unit that's used going in is needed again coming out, so someone who is still going in has
+// to turn halfway between their entry pressure and the reserve.
+pub fn Forecast.turn_pressure(self) -> Int {
+  if @way_in is some(used) { @reserve + used } else { (@entry_pressure + @reserve).ceil_div(2) }
+}
+
+pub fn Forecast.turnaround(self) -> Moment { @time_of(@turn_pressure()) }
+
+pub fn Forecast.reserve_time(self) -> Moment { @time_of(@reserve) }
+
+fn Forecast.time_of(self, pressure: Int) -> Moment {
+  @latest.at + @pace * (@latest.pressure - pressure)
+}
+
+// Until the turnaround time, the projected air covers the way out and the reserve. After it, it
+// doesn't, so nobody is turned back early either.
+pub proof fn turnaround_is_the_last_safe_moment(forecast: Forecast, now: Moment) {
+  require now >= forecast.latest.at
+
+  claim if now < forecast.turnaround() {
+    forecast.pressure_at(now) >= forecast.reserve + forecast.way_out_at(now)
+  }
+
+  claim if now > forecast.turnaround() {
+    forecast.pressure_at(now) < forecast.reserve + forecast.way_out_at(now)
+  }
+}
+
+// With no new report, projected air never rises, and never stands still for two minutes.
+pub proof fn silence_uses_air(forecast: Forecast, earlier: Moment, later: Moment) {
+  require forecast.latest.at <= earlier <= later
+
+  claim forecast.pressure_at(later) <= forecast.pressure_at(earlier)
+  claim if later - earlier >= 2m { forecast.pressure_at(later) < forecast.pressure_at(earlier) }
+}
