@@ -1,0 +1,105 @@
+// What the instructor has recorded: who went in, with which team, and how far they have got.
+
+// A team that has been split has several parts, of which the first keeps the team's name.
+pub data TeamId { name: Text, part: Int = 1 }
+
+TeamId is Shown {
+  fn text(self) -> Text {
+    if @part == 1 { @name } else { "{@name}/{@part}" }
+  }
+}
+
+// In the order that a trip goes through them.
+pub table Leg | title: Str {
+  going_in    | "going in"
+  at_task     | "at the task"
+  coming_out  | "coming out"
+}
+
+// One person's time inside. Its times belong to the person and not the team, so that changing
+// teams can't change their air.
+pub data Trip {
+  name: Text,
+  team: TeamId,
+  entered: Moment,
+  reached_task: Moment? = none,
+  turned_back: Moment? = none,
+  came_out: Moment? = none,
+}
+
+pub fn Trip.is_inside(self) -> Bool { @came_out is none }
+
+pub fn Trip.leg(self) -> Leg {
+  if @turned_back is not none { return :coming_out }
+  if @reached_task is not none { :at_task } else { :going_in }
+}
+
+// When the way out stopped growing.
+pub fn Trip.stopped(self) -> Moment? { @reached_task else @turned_back }
+
+// Pressing a key twice keeps the first time.
+fn Trip.start_leg(edit self, leg: Leg, now: Moment) {
+  match leg {
+    :going_in => (@reached_task, @turned_back) = (none, none)
+    :at_task => (@reached_task, @turned_back) = (@reached_task else now, none)
+    :coming_out => @turned_back = @turned_back else now
+  }
+}
+
+// The trips are in order of entry.
+pub type Drill { pub readonly trips: List<Trip> = [] }
+  claim every method { keeps_trips(old @trips, @trips) }
+  claim every method except [confirm_out] {
+    every i, trip in old @trips {
+      if trip.came_out is none { @trips[i].came_out is none }
+    }
+  }
+
+// No trip is removed, given to someone else or made to start at another time.
+spec fn keeps_trips(before: [Trip], after: [Trip]) -> Bool {
+  before.size <= after.size and every i in 0..before.size {
+    after[i].name == before[i].name and after[i].entered == before[i].entered
+  }
+}
+
+pub fn Drill.new() -> Drill { Drill {} }
+
+pub fn Drill.is_inside(self, name: Str) -> Bool {
+  @trips.any(trip => trip.name == name and trip.is_inside())
+}
+
+pub fn Drill.count_inside(self) -> Size { @trips.count(trip => trip.is_inside()) }
+
+// An entry is never refused, since the person is inside whether or not the board approves.
+pub fn Drill.enter(edit self, name: Str, team: Str, now: Moment) {
+  claim any trip in @trips { trip.name == name and trip.came_out is none }
+
+  if @is_inside(name) { return }
+  @trips.push(Trip { name, team: TeamId { name: team }, entered: now })
+}
+
+pub fn Drill.start_leg(edit self, team: TeamId, leg: Leg, now: Moment) {
+  for edit trip in @trips {
+    if trip.is_inside() and trip.team == team { trip.start_leg(leg, now) }
+  }
+}
+
+pub fn Drill.confirm_out(edit self, name: Str, now: Moment) {
+  claim every i, trip in old @trips {
+    if trip.name != name { @trips[i] == trip }
+  }
+
+  claim every trip in @trips {
+    if trip.name == name { trip.came_out is not none }
+  }
+
+  for edit trip in @trips {
+    if trip.is_inside() and trip.name == name { trip.came_out = now }
+  }
+}
+
+// Puts someone back who was confirmed out by mistake. Returns false if they weren't out.
+pub fn Drill.undo_out(edit self, name: Str) -> Bool {
+  index = @trips.find_last_where(trip => trip.name == name) else return false
+  @trips[index].came_out.take() is not none
+}

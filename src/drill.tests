@@ -1,0 +1,55 @@
+import ./samples { at }
+
+fn red() -> TeamId { TeamId { name: "Red" } }
+
+fn both_teams_inside() -> Drill {
+  var drill = Drill.new()
+  for name in ["Ana", "Ben", "Cy"] { drill.enter(name, "Red", at(0s)) }
+  drill.enter("Dev", "Blue", at(1m))
+  drill
+}
+
+test "entering twice doesn't restart a trip" {
+  var drill = both_teams_inside()
+  drill.enter("Ana", "Red", at(5m))
+  expect drill == both_teams_inside()
+}
+
+test "people come out one at a time, and may go in again" {
+  var drill = both_teams_inside()
+  drill.confirm_out("Ben", at(9m))
+  expect drill.count_inside() == 3 and not drill.is_inside("Ben")
+
+  drill.enter("Ben", "Red", at(20m))
+  drill.confirm_out("Ben", at(30m))
+  expect drill.trips.map(trip => trip.came_out) == [none, at(9m), none, none, at(30m)]
+}
+
+test "a leg is recorded for one team, at the first press of its key" {
+  var drill = both_teams_inside()
+  for minute in 2..4 { drill.start_leg(red(), :at_task, at(1m * minute)) }
+  for minute in 6..8 { drill.start_leg(red(), :coming_out, at(1m * minute)) }
+  expect drill.trips[0].stopped() == at(2m) and drill.trips[0].turned_back == at(6m)
+  expect drill.trips.map(trip => trip.leg()) == [:coming_out, :coming_out, :coming_out, :going_in]
+  expect drill.count_inside() == 4
+}
+
+test "a team can turn back without reaching the task" {
+  var drill = both_teams_inside()
+  drill.start_leg(red(), :coming_out, at(3m))
+  expect drill.trips[0].stopped() == at(3m)
+}
+
+test "a wrong key can be taken back" {
+  var drill = both_teams_inside()
+  drill.start_leg(red(), :at_task, at(2m))
+  at_task = copy drill
+  drill.start_leg(red(), :coming_out, at(3m))
+  drill.start_leg(red(), :at_task, at(4m))
+  expect drill == at_task
+
+  drill.start_leg(red(), :going_in, at(5m))
+  drill.confirm_out("Ana", at(5m))
+  expect drill.undo_out("Ana") and drill == both_teams_inside()
+  expect not drill.undo_out("Ana") and not drill.undo_out("Mary Ann")
+}
