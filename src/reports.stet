@@ -1,0 +1,134 @@
+// Reads the report file, whose lines look like "14:03:20 Ana 270". The inbox remembers every
+// report that it has seen, so losing a line or the whole file changes no countdown.
+import time { TimeOfDay }
+import zone { LocalTime, Zone }
+import ./air { Reading }
+import ./roster { Pressure }
+
+// A reporter's watch may be this far ahead of the board's clock.
+const clock_tolerance = 1m
+
+// A report from the future would make air seem to last longer. It's remembered as such, so that it
+// doesn't begin to count when its time comes.
+pub type Status = counted | from_future | voided
+
+pub data Report { name: Text, reading: Reading, status: Status }
+
+// The key is the report's line in a standard spelling.
+pub type Inbox { pub readonly reports: Map<Text, Report> = Map() }
+  claim every method {
+    every key, report in old @reports {
+      @reports.get(key) is some(kept)
+        and kept.name == report.name
+        and kept.reading == report.reading
+    }
+  }
+
+pub table Fault | message: Str {
+  malformed     | "expected TIME NAME PRESSURE"
+  unknown_name  | "nobody has that name"
+  above_full    | "more than a full cylinder"
+  from_future   | "its time was in the future"
+  unmatched     | "there's no such report to void"
+  unfinished    | "the line hasn't been ended"
+}
+
+pub data Refusal { line_number: Size, line: Text, fault: Fault }
+
+// What a line is judged against.
+pub data Context { names: List<Text>, full: Pressure, zone: Zone, now: Moment }
+
+data Line { is_void: Bool, stamp: TimeOfDay, name: Text, pressure: Pressure }
+
+pub fn Inbox.new() -> Inbox { Inbox {} }
+
+// Takes in the whole of the file as it is now, and returns the lines that can't be used.
+pub fn Inbox.take_file(edit self, text: Str, context: Context) -> List<Refusal> {
+  lines = text.trim_prefix("\u{feff}").lines()
+  var refusals = List<Refusal>()
+  for index, line in lines {
+    words = roster.words_of(line.replace(",", " "))
+    if words.is_empty() { continue }
+
+    // The writer may be halfway through the last line, and 27 isn't 270.
+    is_finished = index + 1 < lines.size or text.ends_with("\n")
+    {
+      if not is_finished { fail Fault.unfinished }
+      @take_line(parse_line(words, context), context)
+    } catch fault {
+      refusals.push(Refusal { line_number: index + 1, line: words.join(" "), fault })
+    }
+  }
+
+  refusals
+}
+
+fn Inbox.take_line(edit self, line: Line, context: Context) {
+  claim if not line.is_void {
+    every key, report in old @reports { @reports.get(key) == report }
+  }
+
+  key = "{line.stamp} {line.name} {line.pressure}"
+  if line.is_void { return @void(key) }
+  if not @reports.has(key) { @reports[key] = line.to_report(context) }
+  if @reports.get(key)?.status == :from_future { fail Fault.from_future }
+}
+
+fn Inbox.void(edit self, key: Str) {
+  edit report = @reports.get(key) else fail Fault.unmatched
+  report.status = :voided
+}
+
+// Returns the readings that count for each person, the oldest first. Of two with the same time, the
+// lower comes last, and so is the one that's projected from.
+pub fn Inbox.readings(self) -> Map<Text, List<Reading>> {
+  var by_name = Map<Text, List<Reading>>()
+  for _, report in @reports {
+    if report.status is :counted { by_name.get_or_insert(report.name, []).push(report.reading) }
+  }
+
+  for _, edit readings in by_name { readings.sort_by(reading => (reading.at, -reading.pressure)) }
+  by_name
+}
+
+fn parse_line(words: [Text], context: Context) -> Line {
+  is_void = words.first() is some(first) and first.equals_no_case_ascii("void")
+  fields = if is_void { words[1..] } else { words }
+  if fields.size < 3 { fail Fault.malformed }
+
+  stamp = parse_stamp(fields[0]) else fail Fault.malformed
+  number = fields[fields.size - 1].parse_digits(10) else fail Fault.malformed
+  typed_name = fields[1..fields.size - 1].join(" ")
+  name = context.names.first_where(known => roster.is_same_name(known, typed_name))
+    else fail Fault.unknown_name
+  pressure = Pressure.of(number) else fail Fault.above_full
+  if pressure > context.full { fail Fault.above_full }
+  Line { is_void, stamp, name, pressure }
+}
+
+// People write 9:05 as often as 09:05.
+fn parse_stamp(text: Str) -> TimeOfDay? { TimeOfDay.parse(text) else TimeOfDay.parse("0{text}") }
+
+fn Line.to_report(self, context: Context) -> Report {
+  taken = nearest_moment(@stamp, context.zone, context.now)
+  Report {
+    name: @name,
+    reading: Reading { at: min(taken, context.now), pressure: @pressure },
+    status: if taken > context.now + clock_tolerance { :from_future } else { :counted },
+  }
+}
+
+// A stamp has no date, and a drill may run past midnight or a change of the clocks.
+fn nearest_moment(stamp: TimeOfDay, local: Zone, now: Moment) -> Moment {
+  today = local.to_local(now).date
+  var candidates = List<Moment>()
+  for days in -1..=1 {
+    date = today.plus_days(days) else continue
+    match local.to_moment(LocalTime { date, time: stamp }) {
+      :unique(moment) => candidates.push(moment)
+      :ambiguous(first, second) | :skipped(first, second) => candidates.extend([first, second])
+    }
+  }
+
+  candidates.min_by(moment => (moment - now).abs()) else panic("today is a date")
+}

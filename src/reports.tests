@@ -1,0 +1,93 @@
+import ./samples { at }
+
+fn context_at(elapsed: Duration) -> Context {
+  Context { names: ["Ana", "Mary Ann"], full: 300, zone: Zone.new_utc(), now: at(elapsed) }
+}
+
+fn Inbox.readings_of(self, name: Str) -> List<(Duration, Pressure)> {
+  all = @readings()
+  found = all.get(name) else return []
+  found.map(reading => (reading.at - at(0s), reading.pressure))
+}
+
+fn inbox_after(text: Str) -> Inbox {
+  var inbox = Inbox.new()
+  expect inbox.take_file(text, context_at(10m)) == []
+  inbox
+}
+
+fn faults_in(text: Str) -> List<Fault> {
+  var inbox = Inbox.new()
+  refusals = inbox.take_file(text, context_at(10m))
+  expect inbox.readings().is_empty()
+  refusals.map(refusal => refusal.fault)
+}
+
+test "a report is a time, a name and a pressure" {
+  line = each("14:03:00 Mary Ann 270", "14:03, mary  ANN, 270\r", "\u{feff}14:03 Mary Ann 270 # ok")
+  expect inbox_after("{line}\n\n").readings_of("Mary Ann") == [(3m, 270)]
+  expect inbox_after("9:00 Ana 0\n").readings_of("Ana") == [(-5h, 0)]
+}
+
+test "reports may come in any order, or twice" {
+  inbox = inbox_after("14:05 Ana 240\n14:01 Ana 290\n14:05 Ana 250\n14:01:00 ana 290\n")
+  expect inbox.readings_of("Ana") == [(1m, 290), (5m, 250), (5m, 240)]
+}
+
+test "a line that can't be used says why" {
+  expect faults_in(
+    each("Ana 270\n", "25:00 Ana 270\n", "14:03 Ana -5\n", "14:03 Ana 2.5\n", "void\n")
+  ) == [:malformed]
+  expect faults_in("14:03 Anna 270\n") == [:unknown_name]
+  expect faults_in(each("14:03 Ana 301\n", "14:03 Ana 9999999\n")) == [:above_full]
+  expect faults_in("void 14:03 Ana 270\n") == [:unmatched]
+  expect faults_in("14:03 Ana 27") == [:unfinished]
+}
+
+test "a bad line doesn't hold up the others" {
+  var inbox = Inbox.new()
+  expect inbox.take_file("\nrubbish\n14:03 Ana 270\n", context_at(10m))
+    == [Refusal { line_number: 2, line: "rubbish", fault: :malformed }]
+  expect inbox.readings_of("Ana") == [(3m, 270)]
+}
+
+test "a report from the future never counts, even when its time comes" {
+  var inbox = Inbox.new()
+  for elapsed in [10m, 30m] {
+    expect inbox.take_file("14:11:01 Ana 270\n", context_at(elapsed))[0].fault == :from_future
+    expect inbox.readings_of("Ana") == []
+  }
+}
+
+test "a report from a watch that's a little fast is dated when it first came" {
+  var inbox = inbox_after("14:11 Ana 270\n")
+  _ = inbox.take_file("14:11 Ana 270\n", context_at(20m))
+  expect inbox.readings_of("Ana") == [(10m, 270)]
+}
+
+test "only a void line withdraws a report" {
+  var inbox = inbox_after("14:03 Ana 27\n")
+  _ = inbox.take_file("", context_at(11m))
+  expect inbox.readings_of("Ana") == [(3m, 27)]
+
+  _ = inbox.take_file("VOID 14:03:00 ana 27\n14:03 Ana 270\n", context_at(12m))
+  _ = inbox.take_file("14:03 Ana 27\n", context_at(13m))
+  expect inbox.readings_of("Ana") == [(3m, 270)]
+}
+
+test "a drill can run past midnight" {
+  expect nearest_moment(parse_stamp("23:59") else panic("a time"), Zone.new_utc(), at(10h + 1m))
+    == at(10h - 1m)
+}
+
+test "a time in the hour that the clocks repeat is the nearer of the two" {
+  paris = zone.parse_posix("CET-1CEST,M3.5.0,M10.5.0/3") else panic("a zone")
+  taken = time.parse(each("2027-10-31T00:30:00Z", "2027-10-31T01:30:00Z")) else panic("a time")
+  expect nearest_moment(parse_stamp("2:30") else panic("a time"), paris, taken + 2m) == taken
+}
+
+test "no other text changes a report that has come" (text: Text) {
+  var inbox = inbox_after("14:03 Ana 270\n")
+  _ = inbox.take_file(text, context_at(11m))
+  expect text.lower_ascii().contains("void") or inbox.readings_of("Ana").has((3m, 270))
+}
