@@ -70,6 +70,11 @@ pub fn Drill.is_inside(self, name: Str) -> Bool {
 
 pub fn Drill.count_inside(self) -> Size { @trips.count(trip => trip.is_inside()) }
 
+// Returns when this person came out of their last trip before the one at this index.
+pub fn Drill.last_out(self, name: Str, before: Size) -> Moment? {
+  @trips[..before].last_where(trip => trip.name == name)?.came_out
+}
+
 // An entry is never refused, since the person is inside whether or not the board approves.
 pub fn Drill.enter(edit self, name: Str, team: Str, now: Moment) {
   claim any trip in @trips { trip.name == name and trip.came_out is none }

@@ -1,0 +1,160 @@
+// Puts the trips and the reports together, into teams and the times at which to call them.
+import ./air { Forecast, Reading }
+import ./drill { Drill, Leg, TeamId, Trip }
+import ./evidence
+import ./reports { Inbox }
+import ./roster { Roster, Rules }
+
+// Someone who is inside.
+pub data Member {
+  trip: Trip,
+  // This is none if there has been no reading at all.
+  forecast: Forecast?,
+  check_due: Moment,
+  lacks_entry_reading: Bool,
+  doubted: List<Reading>,
+}
+
+fn Member.new(trip: Trip, last_out: Moment?, readings: [Reading], rules: Rules) -> Member {
+  claim result.trip == trip
+  claim if readings.is_empty() {
+    result.turnaround() == trip.entered and result.check_due == trip.entered
+  }
+
+  known = evidence.gather(trip, last_out, readings, none, rules)
+  latest = known.latest()
+  Member {
+    trip,
+    forecast: if latest is none { none } else { known.gauge.forecast(trip.stopped(), rules) },
+    check_due: if latest is some(reading) {
+      reading.at + rules.check_interval
+    } else {
+      trip.entered
+    },
+    lacks_entry_reading: known.entry is none,
+    doubted: known.doubted,
+  }
+}
+
+// Someone with no reading may have no air, so they have no time.
+pub fn Member.turnaround(self) -> Moment {
+  if @forecast is some(forecast) { forecast.turnaround() } else { @trip.entered }
+}
+
+pub fn Member.reserve_time(self) -> Moment {
+  if @forecast is some(forecast) { forecast.reserve_time() } else { @trip.entered }
+}
+
+pub fn Member.is_overdue(self, now: Moment) -> Bool { now >= @check_due }
+
+pub fn Member.is_on_reserve(self, now: Moment) -> Bool {
+  @forecast is some(forecast) and now >= forecast.reserve_time()
+}
+
+pub data Team { id: TeamId, members: List<Member> } where members.size > 0
+
+pub fn Team.most_limited(self) -> read Member {
+  claim every member in @members { result.turnaround() <= member.turnaround() }
+
+  @members.min_by(member => member.turnaround()) else panic("a team has members")
+}
+
+pub fn Team.turnaround(self) -> Moment {
+  claim every member in @members { result <= member.turnaround() }
+  claim any member in @members { result == member.turnaround() }
+
+  @most_limited().turnaround()
+}
+
+pub fn Team.first_on_reserve(self) -> read Member {
+  @members.min_by(member => member.reserve_time()) else panic("a team has members")
+}
+
+// Members can be on different legs if one entered late. The team has got only as far as all have.
+pub fn Team.leg(self) -> Leg {
+  if @members.any(member => member.trip.leg() is :going_in) { return :going_in }
+  if @members.any(member => member.trip.leg() is :at_task) { :at_task } else { :coming_out }
+}
+
+// This goes down by a second every second, and on below zero.
+pub fn Team.time_left(self, now: Moment) -> Duration { @turnaround() - now }
+
+pub fn Team.must_turn_back(self, now: Moment) -> Bool {
+  claim every member in @members {
+    if member.trip.turned_back is none and now >= member.turnaround() { result }
+  }
+
+  claim if result {
+    any member in @members { now >= member.turnaround() }
+  }
+
+  @leg() is not :coming_out and @time_left(now) <= 0s
+}
+
+pub proof fn a_countdown_never_stops(team: Team, earlier: Moment, later: Moment) {
+  claim team.time_left(earlier).micros() - team.time_left(later).micros()
+    == later.micros() - earlier.micros()
+}
+
+// Someone on the roster who isn't inside.
+pub data Outsider { name: Text, came_out: Moment?, latest: Reading? }
+pub data WaitingTeam { name: Text, members: List<Outsider> }
+
+pub data Board { inside: List<Team>, outside: List<WaitingTeam> }
+
+spec fn is_shown(teams: [Team], trip: Trip) -> Bool {
+  any team in teams {
+    team.id == trip.team and any member in team.members { member.trip == trip }
+  }
+}
+
+// It isn't told the time, so nothing on it can change while no report comes and no key is pressed.
+pub fn Board.new(roster: Roster, drill: Drill, inbox: Inbox) -> Board {
+  claim every trip in drill.trips {
+    if trip.came_out is none { is_shown(result.inside, trip) }
+  }
+
+  readings = inbox.readings()
+  var inside = List<Team>()
+  for index, trip in drill.trips {
+    if not trip.is_inside() { continue }
+    last_out = drill.last_out(trip.name, before: index)
+    add_member(
+      edit inside,
+      Member.new(trip, last_out, readings_of(readings, trip.name), roster.rules),
+    )
+  }
+
+  // A team keeps its place however urgent it becomes, so that a key never lands on the wrong one.
+  inside.sort_by(team => (team.id.name[..], team.id.part))
+  Board { inside, outside: waiting_teams(roster, drill, readings) }
+}
+
+pub fn readings_of(readings: Map<Text, List<Reading>>, name: Str) -> [Reading] {
+  if readings.get(name) is some(found) { found } else { [] }
+}
+
+fn add_member(edit teams: List<Team>, take member: Member) {
+  if teams.find_where(team => team.id == member.trip.team) is some(index) {
+    teams[index].members.push(member)
+  } else {
+    teams.push(Team { id: member.trip.team, members: [member] })
+  }
+}
+
+fn waiting_teams(
+  roster: Roster,
+  drill: Drill,
+  readings: Map<Text, List<Reading>>,
+) -> List<WaitingTeam> {
+  teams = roster.teams.map(team => WaitingTeam {
+    name: team.name,
+    members: team.members.filter(name => not drill.is_inside(name)).map(name => Outsider {
+      name,
+      came_out: drill.last_out(name, before: drill.trips.size),
+      latest: readings_of(readings, name).last(),
+    }),
+  })
+
+  teams.filter(team => not team.members.is_empty())
+}

@@ -1,0 +1,98 @@
+import ./samples { academy, at, entered, inbox_of }
+
+fn first_team(drill: Drill, lines: [Str]) -> Team {
+  Board.new(academy(), drill, inbox_of(lines)).inside[0]
+}
+
+fn ana(lines: [Str]) -> Member { first_team(entered(["Ana"]), lines).members[0] }
+
+test "the most limited member needn't be the one with the least air" {
+  team = first_team(entered(["Ana", "Ben"]), [
+    "14:00 Ana 300", "14:00 Ben 240", "14:02 Ana 260", "14:02 Ben 220",
+  ])
+  expect team.members.map(member => member.turnaround()) == [at(6m), at(9m)]
+  expect team.most_limited().trip.name == "Ana" and team.time_left(at(2m)) == 4m
+  expect not team.must_turn_back(at(6m - 1us)) and team.must_turn_back(at(6m))
+}
+
+test "a team is called until it turns back, and then its reserve is watched" {
+  var drill = entered(["Ana"])
+  expect first_team(drill, ["14:00 Ana 300"]).must_turn_back(at(100h))
+
+  drill.start_leg(TeamId { name: "Red" }, :coming_out, at(12m))
+  team = first_team(drill, ["14:00 Ana 300"])
+  expect not team.must_turn_back(at(13m))
+  expect not team.members[0].is_on_reserve(at(24m - 1s)) and team.members[0].is_on_reserve(at(24m))
+}
+
+test "one member with no reading leaves the whole team no time" {
+  team = first_team(entered(["Ana", "Ben"]), ["14:00 Ana 300"])
+  expect team.must_turn_back(at(0s)) and team.members[1].is_overdue(at(0s))
+}
+
+test "the entry reading is the last in the check interval before entry" {
+  expect ana(["13:56 Ana 100", "13:58 Ana 280"]).turnaround() == at(11m)
+  expect ana(["13:55 Ana 280"]).turnaround() == at(11m)
+  expect ana(["13:54:59 Ana 280"]).forecast is none
+}
+
+test "a missing entry reading is taken as a full cylinder" {
+  member = ana(["14:02 Ana 240"])
+  expect member.lacks_entry_reading and member.turnaround() == at(4m)
+}
+
+test "a check is due an interval after the last reading was taken" {
+  expect ana(["13:58 Ana 300"]).check_due == at(3m)
+  member = ana(["13:58 Ana 300", "14:02 Ana 280"])
+  expect not member.is_overdue(at(7m - 1s)) and member.is_overdue(at(7m))
+}
+
+test "a reading that rises gives no time, and doesn't answer a check" {
+  honest = ana(["14:00 Ana 300", "14:02 Ana 260"])
+  doubted = ana(["14:00 Ana 300", "14:02 Ana 260", "14:04 Ana 280"])
+  expect doubted == Member { ..honest, doubted: [Reading { at: at(4m), pressure: 280 }] }
+}
+
+test "a second trip uses none of the first one's readings" {
+  var drill = entered(["Ana"])
+  drill.confirm_out("Ana", at(10m))
+  drill.enter("Ana", "Red", at(12m))
+  expect first_team(drill, ["14:00 Ana 300", "14:09 Ana 200"]).members[0].forecast is none
+  expect first_team(drill, ["14:09 Ana 200", "14:11 Ana 300"]).turnaround() == at(24m)
+}
+
+test "everyone is either inside or outside, even if they've left the roster" {
+  var drill = entered(["Ana", "Ben", "Zoe"])
+  drill.confirm_out("Ben", at(3m))
+  board = Board.new(academy(), drill, Inbox.new())
+  expect board.inside[0].members.map(member => member.trip.name) == ["Ana", "Zoe"]
+  expect board.outside[0].members.map(person => (person.name, person.came_out))
+    == [("Ben", at(3m)), ("Cy", none)]
+}
+
+type Drop = Int where 0 <= it <= 60
+type Minute = Int where 1 <= it <= 30
+
+test "a missing entry reading never gives more time" (
+  short_of_full: Drop,
+  drops: [Drop; 4],
+  checks: u8,
+  task: Minute?,
+) {
+  var drill = entered(["Ana"]), lines = List<Text>(), pressure = 300 - short_of_full, now = at(0s)
+  if task is some(minute) {
+    drill.start_leg(TeamId { name: "Red" }, :at_task, at(1m * minute))
+  }
+
+  entry_line = "14:00 Ana {pressure}"
+  for index, drop in drops[..checks % 5] {
+    pressure -= drop
+    lines.push("14:0{2 * index + 2} Ana {pressure}")
+    now += 2m
+  }
+
+  without = first_team(drill, lines.map(line => line[..]))
+  lines.push(entry_line)
+  complete = first_team(drill, lines.map(line => line[..]))
+  expect without.time_left(now) <= max(complete.time_left(now), 0s)
+}
