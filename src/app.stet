@@ -1,0 +1,129 @@
+// The state of the board, and what the instructor can do to it. There are no ports here, so the
+// caller says what time it is.
+import zone { Zone }
+import ./board { Board }
+import ./drill { Drill, Leg }
+import ./reports { Inbox }
+import ./roster { Roster }
+
+// Where a person is on the board, as the positions of their team and of them within it.
+pub data Seat { name: Text, is_inside: Bool, team: Size, member: Size }
+
+pub type App {
+  pub readonly roster: Roster,
+  pub readonly zone: Zone,
+  pub readonly drill: Drill,
+  pub readonly inbox: Inbox,
+  pub readonly board: Board,
+  // The cursor is kept by name, so that it follows a person who moves on the board.
+  pub readonly selected: Text,
+  // Some members of the selected person's team, for a key that isn't meant for all of them.
+  pub readonly marked: List<Text> = [],
+  // What the last key did, or why it did nothing.
+  pub message: Text = "",
+}
+
+pub fn App.new(roster: Roster, zone: Zone, drill: Drill, inbox: Inbox) -> App {
+  board = Board.new(roster, drill, inbox)
+  App { roster, zone, drill, inbox, board, selected: seats_on(board)[0].name }
+}
+
+fn App.refresh(edit self) { @board = Board.new(@roster, @drill, @inbox) }
+
+fn seats_on(board: Board) -> List<Seat> {
+  var seats = List<Seat>()
+  for team, inside in board.inside {
+    for member, person in inside.members {
+      seats.push(Seat { name: person.trip.name, is_inside: true, team, member })
+    }
+  }
+
+  for team, waiting in board.outside {
+    for member, person in waiting.members {
+      seats.push(Seat { name: person.name, is_inside: false, team, member })
+    }
+  }
+
+  seats
+}
+
+// Everyone, from the top of the board down.
+pub fn App.seats(self) -> List<Seat> { seats_on(@board) }
+
+pub fn App.seat(self) -> Seat {
+  @seats().first_where(seat => seat.name == @selected) else panic("the cursor is on the board")
+}
+
+// The selected person, and everyone who is shown under the same heading.
+fn App.teammates(self) -> List<Text> {
+  own = @seat()
+  @seats()
+    .filter(seat => seat.is_inside == own.is_inside and seat.team == own.team)
+    .map(seat => seat.name)
+}
+
+pub fn App.select(edit self, name: Str) {
+  // A forgotten mark would leave the rest of a team out of a later entry.
+  if not @teammates().has(name) { @marked.clear() }
+  @selected = name
+}
+
+// Goes round to the top after the last team.
+pub fn App.select_next_team(edit self) {
+  seats = @seats()
+  below = seats[(seats.find(@seat()) else panic("the cursor is on the board")) + 1..]
+  @select((below.first_where(seat => seat.member == 0) else seats[0]).name)
+}
+
+pub fn App.toggle_mark(edit self) {
+  if @marked.find(@selected) is some(index) {
+    _ = @marked.remove(index)
+  } else {
+    @marked.push(@selected)
+  }
+}
+
+// Sends in those who are marked, or else the whole team.
+pub fn App.enter(edit self, now: Moment) {
+  if @seat().is_inside { return @say("{@selected} is already inside.") }
+  team = @board.outside[@seat().team].name
+  names = @teammates().filter(name => @marked.is_empty() or @marked.has(name))
+  for name in names { @drill.enter(name, team, now) }
+  @finish("Entered: {names.join(", ")}.")
+  if not names.has(@selected) { @select(names[0]) }
+}
+
+pub fn App.start_leg(edit self, leg: Leg, now: Moment) {
+  team = @selected_team() else return
+  @drill.start_leg(team.id, leg, now)
+  @finish("{team.id} is {leg.title}.")
+}
+
+// The cursor stays with the team, ready for the next person out.
+pub fn App.confirm_out(edit self, now: Moment) {
+  name = copy @selected
+  others = @teammates().filter(other => other != name)
+  @drill.confirm_out(name, now)
+  @finish("{name} is out.")
+  @selected = others.first() else @seats()[0].name
+}
+
+pub fn App.undo_out(edit self) {
+  if not @drill.undo_out(@selected) { return @say("{@selected} hasn't been confirmed out.") }
+  @finish("{@selected} is still inside.")
+}
+
+// Returns the selected person's team if they're inside, and otherwise says that they aren't.
+pub fn App.selected_team(edit self) -> board.Team? {
+  if @seat().is_inside { return @board.inside[@seat().team] }
+  @say("{@selected} isn't inside.")
+  none
+}
+
+fn App.say(edit self, message: Str) { @message = message }
+
+fn App.finish(edit self, message: Str) {
+  @marked.clear()
+  @refresh()
+  @say(message)
+}

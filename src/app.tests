@@ -1,0 +1,64 @@
+import ./samples { academy, at }
+
+fn new_app() -> App { App.new(academy(), Zone.new_utc(), Drill.new(), Inbox.new()) }
+
+fn App.names_inside(self) -> List<Text> {
+  @seats().filter(seat => seat.is_inside).map(seat => seat.name)
+}
+
+test "the selected person's whole team enters" {
+  var app = new_app()
+  app.select("Mary Ann")
+  app.enter(at(0s))
+  expect app.names_inside() == ["Dev", "Mary Ann"] and app.selected == "Mary Ann"
+  expect app.message == "Entered: Dev, Mary Ann."
+}
+
+test "if some are marked, only they enter" {
+  var app = new_app()
+  for name in ["Ana", "Ben", "Ana", "Cy"] {
+    app.select(name)
+    app.toggle_mark()
+  }
+
+  app.select("Ana")
+  app.enter(at(0s))
+  expect app.names_inside() == ["Ben", "Cy"] and app.selected == "Ben" and app.marked.is_empty()
+}
+
+test "marks are dropped on leaving the team" {
+  var app = new_app()
+  app.toggle_mark()
+  app.select_next_team()
+  expect app.selected == "Dev"
+  app.select_next_team()
+  app.enter(at(0s))
+  expect app.names_inside() == ["Ana", "Ben", "Cy"]
+}
+
+test "marks never bring more than one person out" {
+  var app = new_app()
+  app.enter(at(0s))
+  for name in ["Cy", "Ben", "Ana"] {
+    app.select(name)
+    app.toggle_mark()
+  }
+
+  app.confirm_out(at(9m))
+  expect app.names_inside() == ["Ben", "Cy"] and app.selected == "Ben"
+
+  app.select("Ana")
+  app.undo_out()
+  expect app.names_inside() == ["Ana", "Ben", "Cy"]
+}
+
+test "a key that doesn't apply says so" {
+  var app = new_app()
+  app.start_leg(:at_task, at(0s))
+  expect app.message == "Ana isn't inside."
+  app.undo_out()
+  expect app.message == "Ana hasn't been confirmed out."
+  app.enter(at(0s))
+  app.enter(at(1m))
+  expect app.message == "Ana is already inside."
+}
