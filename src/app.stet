@@ -9,6 +9,9 @@ import ./roster { Roster }
 // Where a person is on the board, as the positions of their team and of them within it.
 pub data Seat { name: Text, is_inside: Bool, team: Size, member: Size }
 
+// What has to be confirmed before it's done.
+pub type Question = is_out | quit
+
 pub type App {
   pub readonly roster: Roster,
   pub readonly zone: Zone,
@@ -21,6 +24,7 @@ pub type App {
   pub readonly marked: List<Text> = [],
   // What the last key did, or why it did nothing.
   pub message: Text = "",
+  pub question: Question? = none,
 }
 
 pub fn App.new(roster: Roster, zone: Zone, drill: Drill, inbox: Inbox) -> App {

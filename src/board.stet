@@ -98,6 +98,11 @@ pub proof fn a_countdown_never_stops(team: Team, earlier: Moment, later: Moment)
 
 // Someone on the roster who isn't inside.
 pub data Outsider { name: Text, came_out: Moment?, latest: Reading? }
+
+pub fn Outsider.has_entry_reading(self, now: Moment, rules: Rules) -> Bool {
+  @latest is some(reading) and evidence.entry_reading([reading], @came_out, now, rules) is not none
+}
+
 pub data WaitingTeam { name: Text, members: List<Outsider> }
 
 pub data Board { inside: List<Team>, outside: List<WaitingTeam> }

@@ -4,8 +4,13 @@
 import cli
 import io
 import screen_io { ScreenIo }
+import system
 import terminal
+import zone { Zone }
 import extra/term_ui as ui
+import ./app { App }
+import ./drill { Drill }
+import ./reports { Inbox }
 import ./roster { Roster }
 import ./view
 
@@ -25,11 +30,15 @@ fn load_roster(folder: Path) -> Roster {
   }
 }
 
+fn local_zone() -> Zone {
+  zone.local(system.time_zone()) catch e { fail Failure { message: "can't tell the time: {e}" } }
+}
+
 // Takes over the terminal, runs the view until it ends, and then puts the terminal back.
-fn run_on_screen(edit state: Roster) -> ui.Ending {
+fn run_on_screen(edit state: App) -> ui.Ending {
   (ending, received) = terminal.full_screen(time_to_stop, screen => with ScreenIo = screen.io() {
-    ui.run(edit state, (edit draft, edit provider) => with ui.View = edit provider {
-      view.show(draft)
+    ui.run(edit state, view.options(), (edit draft, edit provider) => with ui.View = edit provider {
+      view.show(edit draft, Clock.now())
     })
   }) catch e {
     fail Failure { message: "can't use the terminal: {e}" }
@@ -41,7 +50,7 @@ fn run_on_screen(edit state: Roster) -> ui.Ending {
 }
 
 fn run_board(folder: Path) -> u8 {
-  var state = load_roster(folder)
+  var state = App.new(load_roster(folder), local_zone(), Drill.new(), Inbox.new())
   match run_on_screen(edit state) {
     :quit => 0
     :interrupted => 130  // as a shell reports Ctrl-C

@@ -1,10 +1,111 @@
 // What the screen shows, and what each key does.
 import extra/term_ui as ui
-import ./roster { Roster }
+import extra/tui { Style }
+import ./app { App }
+import ./rows
+import ./wording { clock_time, minutes }
 
-pub fn show(roster: Roster) {
-  for team in roster.teams { ui.label("{team.name}: {team.members.join(", ")}") }
-  ui.spacer()
-  if ui.is_pressed(:char('q'), help: "quit") { ui.quit() }
-  ui.key_help()
+const tick = 200ms
+const message_time = 5s
+
+// The rows draw their own cursor, since a highlight would hide their colors.
+pub fn options() -> ui.Options {
+  ui.Options { theme: ui.Theme { selection: Style {}, inactive_selection: Style {} } }
+}
+
+// This runs again after every key or timer, so change the state only inside a handler, such as
+// `if ui.is_pressed(…)` or `if ui.every(…)`.
+pub fn show(edit app: App, now: Moment) {
+  // The timer's only job is to make the view run again.
+  _ = ui.every("clock", tick)
+
+  title(app, now)
+  board_page(edit app, now)
+  message_line(edit app)
+  quit_keys(edit app)
+  match app.question {
+    some(:is_out) => out_dialog(edit app, now)
+    some(:quit) => quit_dialog(edit app)
+    none => {}
+  }
+}
+
+fn title(app: App, now: Moment) {
+  rules = app.roster.rules
+  ui.row(gap: 2, () => {
+    ui.label(
+      "AIR BOARD  {clock_time(now, app.zone)}  {app.drill.count_inside()} inside",
+      style: Style { bold: true },
+    )
+    ui.label(
+      "reserve {rules.reserve} · checks every {minutes(rules.check_interval)}",
+      style: rows.muted,
+      align: :right,
+      width: :fill,
+    )
+  })
+}
+
+fn board_page(edit app: App, now: Moment) {
+  seats = app.seats()
+  was = seats.find(app.seat()) else panic("the cursor is on the board")
+  rows.column_titles()
+  selected = ui.list("people", seats.size, was, index => rows.seat(app, seats[index], now))
+  if selected != was { app.select(seats[selected].name) }
+
+  ui.intercept_keys(event => {
+    if app.question is not none or event != :key(:tab, :plain) { return false }
+    app.select_next_team()
+    true
+  })
+
+  if ui.is_pressed(:char(' ')) { app.toggle_mark() }
+  if ui.is_pressed(:char('e')) { app.enter(now) }
+  if ui.is_pressed(:char('t')) { app.start_leg(:at_task, now) }
+  if ui.is_pressed(:char('b')) { app.start_leg(:coming_out, now) }
+  if ui.is_pressed(:char('g')) { app.start_leg(:going_in, now) }
+  if ui.is_pressed(:char('o')) and app.selected_team() is not none { app.question = :is_out }
+  if ui.is_pressed(:char('u')) { app.undo_out() }
+  ui.label(
+    "e enter  t at task  b turn back  g going in  o person out  u not out",
+    style: rows.muted,
+  )
+  ui.label("↑↓ person  Tab team  Space mark  q quit", style: rows.muted)
+}
+
+fn message_line(edit app: App) {
+  ui.label(app.message, style: Style { color: :cyan })
+
+  // The timer is named after the message, so a new message gets its full time.
+  if ui.after("message {app.message}", message_time) { app.message.clear() }
+}
+
+fn quit_keys(edit app: App) {
+  is_anyone_inside = app.drill.count_inside() > 0
+  if is_anyone_inside and ui.is_pressed(:char('c'), mods: :ctrl) { app.question = :quit }
+  if ui.is_pressed(:char('q')) {
+    if is_anyone_inside { app.question = :quit } else { ui.quit() }
+  }
+}
+
+fn out_dialog(edit app: App, now: Moment) {
+  if ask(edit app, "Confirm out", "Have you seen {app.selected} come out?") { app.confirm_out(now) }
+}
+
+fn quit_dialog(edit app: App) {
+  if ask(edit app, "Quit", "Quit with {app.drill.count_inside()} still inside?") { ui.quit() }
+}
+
+// Returns true when the answer is yes.
+fn ask(edit app: App, heading: Str, question: Str) -> Bool {
+  var is_yes = false
+  ui.dialog("question", heading, () => {
+    ui.text(question)
+    is_yes = ui.is_pressed(:char('y'), help: "yes")
+    is_no = ui.is_pressed(:char('n'), help: "no") or ui.is_pressed(:escape)
+    if is_yes or is_no { app.question = none }
+    ui.key_help()
+  })
+
+  is_yes
 }

@@ -1,0 +1,174 @@
+// Draws the teams, with a row for each person.
+import unicode
+import zone { Zone }
+import extra/term_ui as ui
+import extra/tui { Frame, Style }
+import ./air { Forecast }
+import ./app { App, Seat }
+import ./board { Member, Outsider, Team }
+import ./wording { clock_time, minutes }
+
+// A countdown turns yellow when it's this short.
+const warning_time = 2m
+
+const name_width = 12
+
+pub const alarm = Style { color: :red, bold: true, reverse: true }
+pub const caution = Style { color: :yellow, bold: true }
+pub const muted = Style { dim: true }
+
+pub fn column_titles() {
+  ui.row(gap: 1, style: muted, () => {
+    ui.label("   Name", width: :fixed(name_width + 3))
+    number("Air")
+    ui.label("", width: :fill)
+    for title in ["Use/m", "Return", "Turn@", "Time"] { number(title) }
+    check_cell("Check")
+  })
+}
+
+// Draws one person, below their team's heading if they're its first.
+pub fn seat(app: App, place: Seat, now: Moment) {
+  if place.is_inside {
+    team = app.board.inside[place.team]
+    if place.member == 0 { team_heading(team, now) }
+    member_row(app, team.members[place.member], now)
+  } else {
+    team = app.board.outside[place.team]
+    if place.member == 0 { ui.label("{team.name} · outside", style: muted) }
+    outsider_row(app, team.members[place.member], now)
+  }
+}
+
+fn team_heading(team: Team, now: Moment) {
+  (countdown, style) = if team.leg() is :coming_out {
+    reserve_countdown(team, now)
+  } else {
+    turn_countdown(team, now)
+  }
+
+  ui.row(gap: 1, () => {
+    ui.label(countdown, style: style, width: :fixed(24))
+    ui.label("{team.id}", style: Style { bold: true })
+    limited = if team.leg() is :coming_out { team.first_on_reserve() } else { team.most_limited() }
+    ui.label("· {team.leg().title} · limited by {limited.trip.name}", width: :fill)
+  })
+}
+
+fn turn_countdown(team: Team, now: Moment) -> (Text, Style) {
+  left = team.time_left(now)
+  if team.must_turn_back(now) { return (" TURN BACK NOW {minutes(left)}", alarm) }
+  (" TURN BACK IN {minutes(left)}", Style { ..urgency(left), bold: true, reverse: true })
+}
+
+fn reserve_countdown(team: Team, now: Moment) -> (Text, Style) {
+  first = team.first_on_reserve()
+  left = first.reserve_time() - now
+  if first.forecast is none { return (" AIR UNKNOWN", alarm) }
+  if left <= 0s { return (" ON RESERVE {minutes(left)}", alarm) }
+  (" RESERVE IN {minutes(left)}", Style { color: :cyan, bold: true, reverse: true })
+}
+
+fn urgency(left: Duration) -> Style {
+  if left <= 0s { alarm } else if left <= warning_time { caution } else { Style { color: :green } }
+}
+
+fn member_row(app: App, member: Member, now: Moment) {
+  ui.row(gap: 1, () => {
+    name_cell(app, member.trip.name)
+    if member.forecast is some(forecast) {
+      number("{max(forecast.pressure_at(now), 0)}", Style { bold: true })
+      ui.canvas(
+        height: :fixed(1),
+        (edit frame) => draw_air(edit frame, forecast, app.roster.rules.full, now),
+      )
+      number("{(1m + forecast.pace / 2) / forecast.pace}")
+      number("{min(forecast.way_out_at(now), forecast.entry_pressure)}")
+      number("{forecast.turn_pressure()}")
+      left = (if member.trip.leg() is :coming_out {
+        member.reserve_time()
+      } else {
+        member.turnaround()
+      }) - now
+
+      number(minutes(left), urgency(left))
+    } else {
+      ui.label("NO READING", style: Style { color: :red, bold: true }, width: :fill)
+    }
+
+    if member.is_overdue(now) {
+      check_cell("LATE {minutes(now - member.check_due)}", Style { ..caution, reverse: true })
+    } else {
+      check_cell("in {minutes(member.check_due - now)}")
+    }
+  })
+
+  doubts(member, app.zone)
+}
+
+fn doubts(member: Member, local: Zone) {
+  if member.lacks_entry_reading and member.forecast is not none {
+    entered = clock_time(member.trip.entered, local)
+    ui.label(
+      "     No reading from before entry at {entered}, so a full cylinder is assumed.",
+      style: caution,
+    )
+  }
+
+  if member.doubted.last() is some(reading) {
+    ui.label(
+      "     Ignored {reading.pressure} at {clock_time(reading.at, local)}, as an earlier reading was lower.",
+      style: caution,
+    )
+  }
+}
+
+// The bar is a full cylinder. The spare air at its right end runs out at the turnaround time.
+fn draw_air(edit frame: Frame, forecast: Forecast, full: Int, now: Moment) {
+  pressure = forecast.pressure_at(now)
+  for column in 0..frame.columns {
+    level = full * (2 * column + 1) / (2 * frame.columns)
+    if level > pressure {
+      frame.put(column, 0, "·", muted)
+    } else if level <= forecast.reserve {
+      frame.put(column, 0, "░", Style { color: :red })
+    } else if level <= forecast.reserve + forecast.way_out_at(now) {
+      frame.put(column, 0, "▒", Style { color: :yellow })
+    } else {
+      frame.put(column, 0, "█", Style { color: :green })
+    }
+  }
+}
+
+fn outsider_row(app: App, person: Outsider, now: Moment) {
+  ui.row(gap: 1, () => {
+    name_cell(app, person.name)
+    if person.latest is some(reading) {
+      number("{reading.pressure}")
+      ui.label("at {clock_time(reading.at, app.zone)}", style: muted)
+    }
+
+    if person.came_out is some(out) {
+      ui.label("· out at {clock_time(out, app.zone)}", style: muted)
+    }
+
+    if not person.has_entry_reading(now, app.roster.rules) {
+      ui.label("· needs a reading to enter", style: Style { color: :yellow })
+    }
+  })
+}
+
+fn name_cell(app: App, name: Str) {
+  is_selected = name == app.selected
+  cursor = if is_selected { ">" } else { " " }
+  mark = if app.marked.any(marked => marked == name) { "*" } else { " " }
+  ui.label("{cursor}{mark} {unicode.fit(name, name_width)}", style: Style { reverse: is_selected })
+}
+
+fn number(text: Str, style: Style = Style {}) {
+  ui.label(text, style: style, align: :right, width: :fixed(6))
+}
+
+fn check_cell(text: Str, style: Style = Style {}) {
+  ui.label(text, style: style, align: :right, width: :fixed(10))
+}

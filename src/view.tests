@@ -1,0 +1,108 @@
+// A Session runs the view with no terminal.
+import zone { Zone }
+import ./drill { Drill }
+import ./samples { academy, at, inbox_of }
+
+const down = "\x1b[B"
+const red_reports: [Str] = ["14:00 Ana 300", "14:00 Ben 280", "14:00 Cy 300"]
+
+type Desk { app: App, session: ui.Session }
+
+fn Desk.new(reports: [Str] = red_reports, size: (Int, Int) = (80, 24)) -> Desk {
+  Desk {
+    app: App.new(academy(), Zone.new_utc(), Drill.new(), inbox_of(reports)),
+    session: ui.Session.new(size, options().theme),
+  }
+}
+
+// Presses the keys at this long after 14:00, and returns what the screen then shows.
+fn Desk.press(edit self, elapsed: Duration, keys: Str = "") -> Text {
+  @session.send_keys(keys)
+  frame = @session.render((edit provider) => with ui.View = edit provider {
+    show(edit @app, at(elapsed))
+  })
+
+  frame.text()
+}
+
+// Returns the words of the first line that contains `text`.
+fn line_with(screen: Str, text: Str) -> Text {
+  line = screen.lines().first_where(each => each.contains(text)) else return ""
+  line.words().list().join(" ")
+}
+
+test "a team counts down to its most limited member's time" {
+  var desk = Desk()
+  expect line_with(desk.press(0s, "e"), "Red")
+    == "TURN BACK IN 11:00 Red · going in · limited by Ben"
+  screen = desk.press(4m)
+  expect screen.contains("TURN BACK IN 7:00") and screen.contains("14:04:00  3 inside")
+  expect line_with(screen, "  Cy") == "Cy 260 ░░░▒▒▒█████████·· 10 40 180 8:00 in 1:00"
+  expect desk.press(11m + 5s).contains("TURN BACK NOW -0:05")
+}
+
+test "reaching the task fixes the air for the way out, and g takes that back" {
+  var desk = Desk()
+  _ = desk.press(0s, "e")
+  expect line_with(desk.press(3m, "t"), "Red")
+    == "TURN BACK IN 16:00 Red · at the task · limited by Ben"
+  expect desk.press(4m, "g").contains("TURN BACK IN 7:00")
+}
+
+test "a team that's coming out counts down to its reserve" {
+  var desk = Desk()
+  _ = desk.press(0s, "e")
+  expect line_with(desk.press(10m, "b"), "Red")
+    == "RESERVE IN 12:00 Red · coming out · limited by Ben"
+  expect desk.press(23m).contains("ON RESERVE -1:00")
+}
+
+test "each person is confirmed out by name" {
+  var desk = Desk()
+  expect desk.press(0s, "e{down}o").contains("Have you seen Ben come out?")
+  expect desk.press(1m, "\r\tn").contains("3 inside")
+  expect desk.press(1m, "yoyy").contains("2 inside") and not desk.app.drill.is_inside("Ben")
+  expect desk.press(1m).contains("limited by Ana")
+}
+
+test "missing and doubtful readings are pointed out" {
+  var desk = Desk(["13:50 Ana 300", "14:01 Ben 280", "14:02 Ben 290"])
+  expect line_with(desk.press(0s), "Ana") == "> Ana 300 at 13:50:00 · needs a reading to enter"
+  _ = desk.press(0s, "e")
+  screen = desk.press(2m)
+  expect line_with(screen, ">") == "> Ana NO READING LATE 2:00"
+  expect screen.contains("No reading from before entry at 14:00:00")
+  expect screen.contains("Ignored 290 at 14:02:00")
+  expect desk.press(2m, "b").contains("AIR UNKNOWN")
+}
+
+test "quitting asks first while anyone is inside" {
+  var desk = Desk()
+  expect desk.press(0s, "e" + each("q", "\x03")).contains("Quit with 3 still inside?")
+  expect not desk.session.has_quit()
+  _ = desk.press(0s, "y")
+  expect desk.session.has_quit()
+}
+
+test "no key but y takes anyone off the board, and y takes one" (choices: List<u8>) {
+  var desk = Desk()
+  _ = desk.press(0s, "e")
+  for second, choice in choices.first_items(60) {
+    events = desk.session.active_events()
+    event = events[choice % events.size]
+    inside = desk.app.seats().filter(seat => seat.is_inside)
+    desk.session.send_event(event)
+    _ = desk.press(20s * second)
+    gone = inside.count(
+      was => not desk.app.seats().any(seat => seat.is_inside and seat.name == was.name)
+    )
+    expect gone <= if event == :key(:char('y'), :plain) { 1 } else { 0 }
+    expect desk.app.seats().size == 5
+  }
+}
+
+test "a screen of any size can be drawn" (columns: u8, rows: u8) {
+  var desk = Desk(size: (Int(columns), Int(rows)))
+  _ = desk.press(0s, "e")
+  _ = desk.press(30m, "o")
+}
