@@ -2,6 +2,7 @@
 import extra/term_ui as ui
 import extra/tui { Style }
 import ./app { App }
+import ./calls { Calls }
 import ./rows
 import ./wording { clock_time, minutes }
 
@@ -20,6 +21,7 @@ pub fn show(edit app: App, now: Moment) {
   _ = ui.every("clock", tick)
 
   title(app, now)
+  call_lines(app, now)
   board_page(edit app, now)
   message_line(edit app)
   quit_keys(edit app)
@@ -44,6 +46,29 @@ fn title(app: App, now: Moment) {
       width: :fill,
     )
   })
+}
+
+fn call_lines(app: App, now: Moment) {
+  due = Calls.new(app.board, now)
+  call_line("TURN BACK", due.turn_back.map(team => "{team.id}"), rows.alarm)
+  call_line("ON RESERVE", due.on_reserve.map(member => member.trip.name), rows.alarm)
+  call_line("PRESSURE CHECK", due.overdue.map(member => member.trip.name), Style {
+    ..rows.caution,
+    reverse: true,
+  })
+
+  if calls.next_to_turn(app.board, now) is some(team) {
+    ui.label("Next to turn back: {team.id} in {minutes(team.time_left(now))}")
+  }
+
+  ui.separator()
+}
+
+// The count comes first, since the names may not all fit.
+fn call_line(call: Str, names: [Text], style: Style) {
+  if names.is_empty() { return }
+  count = if names.size > 1 { " ({names.size})" } else { "" }
+  ui.column(height: :at_most(2), () => ui.text("{call}{count}: {names.join(", ")}", style: style))
 }
 
 fn board_page(edit app: App, now: Moment) {

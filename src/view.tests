@@ -33,7 +33,7 @@ fn line_with(screen: Str, text: Str) -> Text {
 
 test "a team counts down to its most limited member's time" {
   var desk = Desk()
-  expect line_with(desk.press(0s, "e"), "Red")
+  expect line_with(desk.press(0s, "e"), "Red ·")
     == "TURN BACK IN 11:00 Red · going in · limited by Ben"
   screen = desk.press(4m)
   expect screen.contains("TURN BACK IN 7:00") and screen.contains("14:04:00  3 inside")
@@ -44,7 +44,7 @@ test "a team counts down to its most limited member's time" {
 test "reaching the task fixes the air for the way out, and g takes that back" {
   var desk = Desk()
   _ = desk.press(0s, "e")
-  expect line_with(desk.press(3m, "t"), "Red")
+  expect line_with(desk.press(3m, "t"), "Red ·")
     == "TURN BACK IN 16:00 Red · at the task · limited by Ben"
   expect desk.press(4m, "g").contains("TURN BACK IN 7:00")
 }
@@ -52,7 +52,7 @@ test "reaching the task fixes the air for the way out, and g takes that back" {
 test "a team that's coming out counts down to its reserve" {
   var desk = Desk()
   _ = desk.press(0s, "e")
-  expect line_with(desk.press(10m, "b"), "Red")
+  expect line_with(desk.press(10m, "b"), "Red ·")
     == "RESERVE IN 12:00 Red · coming out · limited by Ben"
   expect desk.press(23m).contains("ON RESERVE -1:00")
 }
@@ -74,6 +74,22 @@ test "missing and doubtful readings are pointed out" {
   expect screen.contains("No reading from before entry at 14:00:00")
   expect screen.contains("Ignored 290 at 14:02:00")
   expect desk.press(2m, "b").contains("AIR UNKNOWN")
+}
+
+test "overdue checks are called, the longest overdue first" {
+  var desk = Desk(["14:00 Ana 300", "13:59 Ben 300", "14:00 Cy 300", "14:03 Cy 270"])
+  _ = desk.press(0s, "e")
+  expect not desk.press(4m - 1s).contains("PRESSURE CHECK")
+  expect line_with(desk.press(4m), "PRESSURE CHECK") == "PRESSURE CHECK: Ben"
+  expect line_with(desk.press(5m), "PRESSURE CHECK") == "PRESSURE CHECK (2): Ben, Ana"
+}
+
+test "a team is called while it's out of sight and a question is open" {
+  var desk = Desk(size: (80, 14))
+  expect desk.press(0s, "e\x1b[F").contains("Next to turn back: Red in 11:00")
+  screen = desk.press(23m, "q")
+  expect not screen.contains("limited by")
+  expect screen.contains("TURN BACK: Red") and screen.contains("ON RESERVE: Ben")
 }
 
 test "quitting asks first while anyone is inside" {
