@@ -3,7 +3,7 @@
 import zone { Zone }
 import ./board { Board }
 import ./drill { Drill, Leg }
-import ./reports { Inbox }
+import ./reports { Context, Inbox, Refusal }
 import ./roster { Roster }
 
 // Where a person is on the board, as the positions of their team and of them within it.
@@ -12,18 +12,25 @@ pub data Seat { name: Text, is_inside: Bool, team: Size, member: Size }
 // What has to be confirmed before it's done.
 pub type Question = is_out | quit
 
+pub type Page = board | refusals
+
 pub type App {
   pub readonly roster: Roster,
   pub readonly zone: Zone,
   pub readonly drill: Drill,
   pub readonly inbox: Inbox,
   pub readonly board: Board,
+  // The report file as it was last read, and the lines in it that can't be used.
+  report_text: Frozen<Text> = Frozen.of(""),
+  pub readonly refusals: List<Refusal> = [],
+  pub read_failure: Text? = none,
   // The cursor is kept by name, so that it follows a person who moves on the board.
   pub readonly selected: Text,
   // Some members of the selected person's team, for a key that isn't meant for all of them.
   pub readonly marked: List<Text> = [],
   // What the last key did, or why it did nothing.
   pub message: Text = "",
+  pub page: Page = :board,
   pub question: Question? = none,
 }
 
@@ -33,6 +40,17 @@ pub fn App.new(roster: Roster, zone: Zone, drill: Drill, inbox: Inbox) -> App {
 }
 
 fn App.refresh(edit self) { @board = Board.new(@roster, @drill, @inbox) }
+
+pub fn App.take_reports(edit self, text: Frozen<Text>, now: Moment) {
+  @read_failure = none
+  if text == @report_text { return }
+
+  names = @seats().map(seat => seat.name)
+  context = Context { names, full: @roster.rules.full, zone: @zone, now }
+  @refusals = @inbox.take_file(text.value, context)
+  @report_text = text
+  @refresh()
+}
 
 fn seats_on(board: Board) -> List<Seat> {
   var seats = List<Seat>()

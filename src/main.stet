@@ -5,41 +5,54 @@ import cli
 import io
 import screen_io { ScreenIo }
 import system
+import tasks
 import terminal
 import zone { Zone }
 import extra/term_ui as ui
 import ./app { App }
 import ./drill { Drill }
+import ./files { Failure, Mail, Tray }
 import ./reports { Inbox }
-import ./roster { Roster }
 import ./view
 
-// Shows the air supply board for the drill in FOLDER, which holds roster.txt.
+// Shows the air supply board for the drill in FOLDER, which holds roster.txt and reports.txt.
 data Options { folder: cli.File }
 
 Options is cli.Cli { folder as "FOLDER" }
 
 // How long the program has to finish after a signal such as SIGTERM.
 const time_to_stop = 5s
-
-type Failure { message: LogLine }
-
-fn load_roster(folder: Path) -> Roster {
-  roster.parse(io.read_text("{folder}/roster.txt")) catch e {
-    fail Failure { message: "can't use roster.txt: {e}" }
-  }
-}
+const tick = 200ms
 
 fn local_zone() -> Zone {
   zone.local(system.time_zone()) catch e { fail Failure { message: "can't tell the time: {e}" } }
 }
 
+fn show(edit state: App) {
+  now = Clock.now()
+  if ui.every("tick", tick) {
+    match Mail.reports() {
+      some(:contents(text)) => state.take_reports(text, now)
+      some(:unreadable(reason)) => state.read_failure = reason
+      none => {}
+    }
+  }
+
+  view.show(edit state, now)
+}
+
+fn run_view(edit state: App) -> ui.Ending {
+  ui.run(edit state, view.options(), (edit draft, edit provider) => with ui.View = edit provider {
+    show(edit draft)
+  })
+}
+
 // Takes over the terminal, runs the view until it ends, and then puts the terminal back.
-fn run_on_screen(edit state: App) -> ui.Ending {
-  (ending, received) = terminal.full_screen(time_to_stop, screen => with ScreenIo = screen.io() {
-    ui.run(edit state, view.options(), (edit draft, edit provider) => with ui.View = edit provider {
-      view.show(edit draft, Clock.now())
-    })
+fn run_on_screen(folder: Path, edit state: App) -> ui.Ending {
+  (ending, received) = terminal.full_screen(time_to_stop, screen => {
+    with ScreenIo = screen.io(), Mail = Tray.new() {
+      tasks.cancel_when(() => run_view(edit state), () => files.watch_reports(folder))
+    }
   }) catch e {
     fail Failure { message: "can't use the terminal: {e}" }
   }
@@ -50,8 +63,8 @@ fn run_on_screen(edit state: App) -> ui.Ending {
 }
 
 fn run_board(folder: Path) -> u8 {
-  var state = App.new(load_roster(folder), local_zone(), Drill.new(), Inbox.new())
-  match run_on_screen(edit state) {
+  var state = App.new(files.load_roster(folder), local_zone(), Drill.new(), Inbox.new())
+  match run_on_screen(folder, edit state) {
     :quit => 0
     :interrupted => 130  // as a shell reports Ctrl-C
   }

@@ -1,6 +1,10 @@
 // These tests run the real main on a simulated machine, where waiting takes no time.
+import zone
 import extra/tui
-import server/scenarios { HostProcess, becomes_true, run_command, start_command, write_file }
+import server/scenarios {
+  HostProcess, becomes_true, read_file, remove_file, run_command, set_disk_fault, start_command,
+  wait, write_file,
+}
 import ./samples { roster_text }
 
 fn in_drill_folder(scene: fn()) {
@@ -20,6 +24,25 @@ fn shows(board: HostProcess, text: Str) -> Bool {
 fn start_board() -> HostProcess {
   board = start_command("drill", has_terminal: true)
   expect shows(board, "Ana")
+  board
+}
+
+// Adds a line to the report file, with the time now.
+fn report(name: Str, pressure: Int) {
+  before = read_file("drill/reports.txt") else ""
+  write_file(
+    "drill/reports.txt",
+    "{before}{zone.format("%H:%M:%S", Clock.now())} {name} {pressure}\n",
+  )
+}
+
+// Team Red has 11 minutes when this returns.
+fn start_with_red_inside() -> HostProcess {
+  board = start_board()
+  for (name, pressure) in [("Ana", 300), ("Ben", 280), ("Cy", 300)] { report(name, pressure) }
+  expect shows(board, "280 at")
+  board.type_text("e")
+  expect shows(board, "TURN BACK IN 10:59")
   board
 }
 
@@ -62,5 +85,43 @@ test "a mistake in the roster stops it from starting" with scenarios {
     expect result.exit_code == 1
     expect result.stderr
       == "airboard: can't use roster.txt: line 1: expected team, full, reserve, rate or check\n"
+  })
+}
+
+test "a report that's added to the file moves the countdown" with scenarios {
+  in_drill_folder(() => {
+    board = start_with_red_inside()
+    wait(1m)
+    report("Cy", 240)
+    expect shows(board, "limited by Cy")
+    wait(65s)
+    expect shows(board, "TURN BACK: Red")
+  })
+}
+
+test "the countdown carries on as it was, whatever becomes of the report file" with scenarios {
+  in_drill_folder(() => {
+    board = start_with_red_inside()
+    write_file("drill/reports.txt", "")
+    wait(10s)
+    expect shows(board, "TURN BACK IN 10:49")
+
+    remove_file("drill/reports.txt")
+    wait(10s)
+    expect shows(board, "No reports") and shows(board, "TURN BACK IN 10:39")
+
+    write_file("drill/reports.txt", [0xff, 0, '\n'])
+    wait(10s)
+    expect shows(board, "1 refused") and shows(board, "TURN BACK IN 10:29")
+  })
+}
+
+test "a disk that hangs doesn't stop the countdown" with scenarios {
+  in_drill_folder(() => {
+    board = start_with_red_inside()
+    set_disk_fault(:stalled("drill"))
+    wait(10s)
+    expect shows(board, "takes too long") and shows(board, "TURN BACK IN 10:49")
+    set_disk_fault(:ok)
   })
 }

@@ -3,10 +3,10 @@ import extra/term_ui as ui
 import extra/tui { Style }
 import ./app { App }
 import ./calls { Calls }
+import ./reports { Refusal }
 import ./rows
 import ./wording { clock_time, minutes }
 
-const tick = 200ms
 const message_time = 5s
 
 // The rows draw their own cursor, since a highlight would hide their colors.
@@ -17,12 +17,13 @@ pub fn options() -> ui.Options {
 // This runs again after every key or timer, so change the state only inside a handler, such as
 // `if ui.is_pressed(…)` or `if ui.every(…)`.
 pub fn show(edit app: App, now: Moment) {
-  // The timer's only job is to make the view run again.
-  _ = ui.every("clock", tick)
-
   title(app, now)
   call_lines(app, now)
-  board_page(edit app, now)
+  match app.page {
+    :board => board_page(edit app, now)
+    :refusals => refusals_page(edit app)
+  }
+
   message_line(edit app)
   quit_keys(edit app)
   match app.question {
@@ -91,11 +92,42 @@ fn board_page(edit app: App, now: Moment) {
   if ui.is_pressed(:char('g')) { app.start_leg(:going_in, now) }
   if ui.is_pressed(:char('o')) and app.selected_team() is not none { app.question = :is_out }
   if ui.is_pressed(:char('u')) { app.undo_out() }
+  if ui.is_pressed(:char('r')) { app.page = :refusals }
+
+  file_warnings(app)
   ui.label(
     "e enter  t at task  b turn back  g going in  o person out  u not out",
     style: rows.muted,
   )
-  ui.label("↑↓ person  Tab team  Space mark  q quit", style: rows.muted)
+  ui.label("↑↓ person  Tab team  Space mark  r refused reports  q quit", style: rows.muted)
+}
+
+fn file_warnings(app: App) {
+  if app.read_failure is some(reason) { ui.label("No reports: {reason}", style: rows.caution) }
+  if app.refusals.last() is some(last) {
+    ui.label("{app.refusals.size} refused. {refusal_text(last)}", style: rows.caution)
+  }
+}
+
+fn refusals_page(edit app: App) {
+  ui.label("{app.refusals.size.with_noun("line", "lines")} of reports.txt can't be used.")
+  ui.scroll_list(
+    "refusals",
+    app.refusals.size,
+    follows_end: true,
+    index => ui.text(refusal_text(app.refusals[index])),
+  )
+  back_key(edit app, 'r')
+}
+
+fn refusal_text(refusal: Refusal) -> Text {
+  "Line {refusal.line_number}, {refusal.fault.message}: {refusal.line}"
+}
+
+// The key that opened a page closes it too.
+fn back_key(edit app: App, key: Char) {
+  if ui.is_pressed(:escape) or ui.is_pressed(:char(key)) { app.page = :board }
+  ui.label("↑↓ scroll  Esc board  q quit", style: rows.muted)
 }
 
 fn message_line(edit app: App) {

@@ -92,6 +92,18 @@ test "a team is called while it's out of sight and a question is open" {
   expect screen.contains("TURN BACK: Red") and screen.contains("ON RESERVE: Ben")
 }
 
+test "refused lines are listed until they're mended" {
+  var desk = Desk()
+  desk.app.take_reports(Frozen.of("14:00 Anna 300\n14:00 Dev 3000\n"), at(0s))
+  expect line_with(desk.press(0s), "2 refused")
+    == "2 refused. Line 2, more than a full cylinder: 14:00 Dev 3000"
+  expect desk.press(0s, "r").contains("Line 1, nobody has that name: 14:00 Anna 300")
+
+  desk.app.take_reports(Frozen.of("14:00 Dev 300\n"), at(0s))
+  screen = desk.press(0s, "r")
+  expect not screen.contains("Line") and line_with(screen, "Dev") == "Dev 300 at 14:00:00"
+}
+
 test "quitting asks first while anyone is inside" {
   var desk = Desk()
   expect desk.press(0s, "e" + each("q", "\x03")).contains("Quit with 3 still inside?")
