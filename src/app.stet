@@ -2,8 +2,9 @@
 // caller says what time it is.
 import zone { Zone }
 import ./board { Board }
-import ./drill { Drill, Leg }
-import ./reports { Context, Inbox, Refusal }
+import ./drill { Leg }
+import ./record { Record }
+import ./reports { Context, Refusal }
 import ./roster { Roster }
 
 // Where a person is on the board, as the positions of their team and of them within it.
@@ -17,8 +18,11 @@ pub type Page = board | refusals
 pub type App {
   pub readonly roster: Roster,
   pub readonly zone: Zone,
-  pub readonly drill: Drill,
-  pub readonly inbox: Inbox,
+  // The screen copies the App for every event, and the saver keeps a version too.
+  pub readonly record: Frozen<Record>,
+  // This goes up whenever the record changes.
+  pub readonly revision: Int = 0,
+  pub save_failure: Text? = none,
   pub readonly board: Board,
   // The report file as it was last read, and the lines in it that can't be used.
   report_text: Frozen<Text> = Frozen.of(""),
@@ -34,12 +38,17 @@ pub type App {
   pub question: Question? = none,
 }
 
-pub fn App.new(roster: Roster, zone: Zone, drill: Drill, inbox: Inbox) -> App {
-  board = Board.new(roster, drill, inbox)
-  App { roster, zone, drill, inbox, board, selected: seats_on(board)[0].name }
+pub fn App.new(roster: Roster, zone: Zone, record: Record) -> App {
+  board = Board.new(roster, record.drill, record.inbox)
+  App { roster, zone, record: Frozen.of(record), board, selected: seats_on(board)[0].name }
 }
 
-fn App.refresh(edit self) { @board = Board.new(@roster, @drill, @inbox) }
+// Every change goes through here, so that the board is never stale and nothing goes unsaved.
+fn App.change(edit self, change: fn(edit Record)) {
+  @record.edit_value(record => change(edit record))
+  @board = Board.new(@roster, @record.drill, @record.inbox)
+  @revision += 1
+}
 
 pub fn App.take_reports(edit self, text: Frozen<Text>, now: Moment) {
   @read_failure = none
@@ -47,9 +56,9 @@ pub fn App.take_reports(edit self, text: Frozen<Text>, now: Moment) {
 
   names = @seats().map(seat => seat.name)
   context = Context { names, full: @roster.rules.full, zone: @zone, now }
-  @refusals = @inbox.take_file(text.value, context)
-  @report_text = text
-  @refresh()
+  var refusals = List<Refusal>()
+  @change((edit record) => refusals = record.inbox.take_file(text.value, context))
+  (@report_text, @refusals) = (text, refusals)
 }
 
 fn seats_on(board: Board) -> List<Seat> {
@@ -110,14 +119,14 @@ pub fn App.enter(edit self, now: Moment) {
   if @seat().is_inside { return @say("{@selected} is already inside.") }
   team = @board.outside[@seat().team].name
   names = @teammates().filter(name => @marked.is_empty() or @marked.has(name))
-  for name in names { @drill.enter(name, team, now) }
+  @change((edit record) => for name in names { record.drill.enter(name, team, now) })
   @finish("Entered: {names.join(", ")}.")
   if not names.has(@selected) { @select(names[0]) }
 }
 
 pub fn App.start_leg(edit self, leg: Leg, now: Moment) {
   team = @selected_team() else return
-  @drill.start_leg(team.id, leg, now)
+  @change((edit record) => record.drill.start_leg(team.id, leg, now))
   @finish("{team.id} is {leg.title}.")
 }
 
@@ -125,14 +134,16 @@ pub fn App.start_leg(edit self, leg: Leg, now: Moment) {
 pub fn App.confirm_out(edit self, now: Moment) {
   name = copy @selected
   others = @teammates().filter(other => other != name)
-  @drill.confirm_out(name, now)
+  @change((edit record) => record.drill.confirm_out(name, now))
   @finish("{name} is out.")
   @selected = others.first() else @seats()[0].name
 }
 
 pub fn App.undo_out(edit self) {
-  if not @drill.undo_out(@selected) { return @say("{@selected} hasn't been confirmed out.") }
-  @finish("{@selected} is still inside.")
+  name = copy @selected
+  var was_out = false
+  @change((edit record) => was_out = record.drill.undo_out(name))
+  @finish(if was_out { "{name} is still inside." } else { "{name} hasn't been confirmed out." })
 }
 
 // Returns the selected person's team if they're inside, and otherwise says that they aren't.
@@ -146,6 +157,5 @@ fn App.say(edit self, message: Str) { @message = message }
 
 fn App.finish(edit self, message: Str) {
   @marked.clear()
-  @refresh()
   @say(message)
 }

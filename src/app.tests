@@ -1,6 +1,6 @@
 import ./samples { academy, at }
 
-fn new_app() -> App { App.new(academy(), Zone.new_utc(), Drill.new(), Inbox.new()) }
+fn new_app() -> App { App.new(academy(), Zone.new_utc(), Record.new()) }
 
 fn App.names_inside(self) -> List<Text> {
   @seats().filter(seat => seat.is_inside).map(seat => seat.name)

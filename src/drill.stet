@@ -1,7 +1,10 @@
 // What the instructor has recorded: who went in, with which team, and how far they have got.
+import json { Json }
 
 // A team that has been split has several parts, of which the first keeps the team's name.
 pub data TeamId { name: Text, part: Int = 1 }
+
+TeamId is Json
 
 TeamId is Shown {
   fn text(self) -> Text {
@@ -47,13 +50,15 @@ fn Trip.start_leg(edit self, leg: Leg, now: Moment) {
 }
 
 // The trips are in order of entry.
-pub type Drill { pub readonly trips: List<Trip> = [] }
+pub type Drill { pub readonly trips: List<Trip> }
   claim every method { keeps_trips(old @trips, @trips) }
   claim every method except [confirm_out] {
     every i, trip in old @trips {
       if trip.came_out is none { @trips[i].came_out is none }
     }
   }
+
+pub Drill is Json
 
 // No trip is removed, given to someone else or made to start at another time.
 spec fn keeps_trips(before: [Trip], after: [Trip]) -> Bool {
@@ -62,7 +67,7 @@ spec fn keeps_trips(before: [Trip], after: [Trip]) -> Bool {
   }
 }
 
-pub fn Drill.new() -> Drill { Drill {} }
+pub fn Drill.new() -> Drill { Drill { trips: [] } }
 
 pub fn Drill.is_inside(self, name: Str) -> Bool {
   @trips.any(trip => trip.name == name and trip.is_inside())

@@ -3,6 +3,7 @@
 // Shows each trainee's remaining air, and counts down to when each team must turn back.
 import cli
 import io
+import json
 import screen_io { ScreenIo }
 import system
 import tasks
@@ -10,9 +11,7 @@ import terminal
 import zone { Zone }
 import extra/term_ui as ui
 import ./app { App }
-import ./drill { Drill }
 import ./files { Failure, Mail, Tray }
-import ./reports { Inbox }
 import ./view
 
 // Shows the air supply board for the drill in FOLDER, which holds roster.txt and reports.txt.
@@ -36,6 +35,9 @@ fn show(edit state: App) {
       some(:unreadable(reason)) => state.read_failure = reason
       none => {}
     }
+
+    state.save_failure = Mail.save_failure()
+    Mail.post_record(state.revision, state.record)
   }
 
   view.show(edit state, now)
@@ -51,7 +53,12 @@ fn run_view(edit state: App) -> ui.Ending {
 fn run_on_screen(folder: Path, edit state: App) -> ui.Ending {
   (ending, received) = terminal.full_screen(time_to_stop, screen => {
     with ScreenIo = screen.io(), Mail = Tray.new() {
-      tasks.cancel_when(() => run_view(edit state), () => files.watch_reports(folder))
+      tasks.cancel_when(
+        () => run_view(edit state),
+        () => {
+          _ = tasks.all(() => files.watch_reports(folder), () => files.keep_saving(folder))
+        },
+      )
     }
   }) catch e {
     fail Failure { message: "can't use the terminal: {e}" }
@@ -62,9 +69,25 @@ fn run_on_screen(folder: Path, edit state: App) -> ui.Ending {
   ending
 }
 
+fn save_at_end(folder: Path, state: App) {
+  if state.revision == 0 { return }
+  files.save_record(folder, state.record.value) catch e {
+    Console.print(json.encode(state.record.value))
+    fail Failure { message: "can't save record.json, so it's printed above: {e.reason}" }
+  }
+}
+
 fn run_board(folder: Path) -> u8 {
-  var state = App.new(files.load_roster(folder), local_zone(), Drill.new(), Inbox.new())
-  match run_on_screen(folder, edit state) {
+  roster = files.load_roster(folder)
+  _lock = files.lock(folder)
+  var state = App.new(roster, local_zone(), files.load_record(folder))
+  ending = run_on_screen(folder, edit state) catch e {
+    save_at_end(folder, state)
+    fail e
+  }
+
+  save_at_end(folder, state)
+  match ending {
     :quit => 0
     :interrupted => 130  // as a shell reports Ctrl-C
   }

@@ -5,6 +5,7 @@ import server/scenarios {
   HostProcess, becomes_true, read_file, remove_file, run_command, set_disk_fault, start_command,
   wait, write_file,
 }
+import ./record { Record }
 import ./samples { roster_text }
 
 fn in_drill_folder(scene: fn()) {
@@ -123,5 +124,92 @@ test "a disk that hangs doesn't stop the countdown" with scenarios {
     wait(10s)
     expect shows(board, "takes too long") and shows(board, "TURN BACK IN 10:49")
     set_disk_fault(:ok)
+  })
+}
+
+test "after a power cut, everyone is still inside and has lost the time that passed"
+    with scenarios {
+  in_drill_folder(() => {
+    _ = start_with_red_inside()
+    remove_file("drill/reports.txt")
+    wait(1s)
+    scenarios.power_loss()
+    wait(3m)
+    board = start_board()
+    expect shows(board, "3 inside") and shows(board, "TURN BACK IN 7:5")
+  })
+}
+
+test "a key that's pressed just before the end is saved" with scenarios {
+  in_drill_folder(() => {
+    board = start_with_red_inside()
+    board.type_text("oyqy")
+    expect board.wait_for_exit(1s) == 0
+    expect shows(start_board(), "2 inside")
+  })
+}
+
+test "whatever fails as someone is confirmed out, the others stay inside" with scenarios {
+  in_drill_folder(() => {
+    board = start_with_red_inside()
+    wait(1s)
+    simulate(() => {
+      board.type_text("oy")
+      wait(1s)
+    })
+
+    board.signal(:kill)
+    _ = board.wait_for_exit(1s)
+
+    expect shows(start_board(), "limited by Ben")
+    saved = json.decode<Record>(read_file("drill/record.json") else "")
+    expect saved.drill.is_inside("Ben") and saved.drill.is_inside("Cy")
+  })
+}
+
+test "a save that fails is shown, and made once the disk recovers" with scenarios {
+  in_drill_folder(() => {
+    board = start_with_red_inside()
+    wait(1s)
+    set_disk_fault(:full)
+    board.type_text("t")
+    expect shows(board, "NOT SAVED")
+
+    set_disk_fault(:ok)
+    wait(1s)
+    expect not screen(board).contains("NOT SAVED")
+    expect (read_file("drill/record.json") else "").contains("reached_task")
+  })
+}
+
+test "a record that can't be saved at the end is printed" with scenarios {
+  in_drill_folder(() => {
+    board = start_board()
+    set_disk_fault(:full)
+    board.type_text("eqy")
+    expect board.wait_for_exit(1s) == 1 and board.terminal_output().contains(`"name":"Ana"`)
+    set_disk_fault(:ok)
+  })
+}
+
+test "a damaged record is left alone" with scenarios {
+  in_drill_folder(() => {
+    damaged = each("", "\{}", `{"drill":{"trips":[`)
+    write_file("drill/record.json", damaged)
+    result = run_command("drill")
+    expect result.exit_code == 1 and result.stderr.contains("can't use record.json")
+    expect read_file("drill/record.json") == damaged
+  })
+}
+
+test "of two boards that open one folder at once, only one runs" with scenarios {
+  in_drill_folder(() => {
+    boards = [
+      start_command("drill", has_terminal: true),
+      start_command("drill", has_terminal: true),
+    ]
+    wait(1s)
+    expect boards.count(board => board.exit_code() is none) == 1
+    expect boards.count(board => screen(board).contains("another board is open")) == 1
   })
 }

@@ -1,5 +1,6 @@
 // Reads the report file, whose lines look like "14:03:20 Ana 270". The inbox remembers every
 // report that it has seen, so losing a line or the whole file changes no countdown.
+import json { Json }
 import time { TimeOfDay }
 import zone { LocalTime, Zone }
 import ./air { Reading }
@@ -15,7 +16,7 @@ pub type Status = counted | from_future | voided
 pub data Report { name: Text, reading: Reading, status: Status }
 
 // The key is the report's line in a standard spelling.
-pub type Inbox { pub readonly reports: Map<Text, Report> = Map() }
+pub type Inbox { pub readonly reports: Map<Text, Report> }
   claim every method {
     every key, report in old @reports {
       @reports.get(key) is some(kept)
@@ -23,6 +24,8 @@ pub type Inbox { pub readonly reports: Map<Text, Report> = Map() }
         and kept.reading == report.reading
     }
   }
+
+pub Inbox is Json
 
 pub table Fault | message: Str {
   malformed     | "expected TIME NAME PRESSURE"
@@ -40,7 +43,7 @@ pub data Context { names: List<Text>, full: Pressure, zone: Zone, now: Moment }
 
 data Line { is_void: Bool, stamp: TimeOfDay, name: Text, pressure: Pressure }
 
-pub fn Inbox.new() -> Inbox { Inbox {} }
+pub fn Inbox.new() -> Inbox { Inbox { reports: Map() } }
 
 // Takes in the whole of the file as it is now, and returns the lines that can't be used.
 pub fn Inbox.take_file(edit self, text: Str, context: Context) -> List<Refusal> {

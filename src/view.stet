@@ -24,6 +24,7 @@ pub fn show(edit app: App, now: Moment) {
     :refusals => refusals_page(edit app)
   }
 
+  if app.save_failure is some(reason) { ui.label("NOT SAVED: {reason}", style: rows.alarm) }
   message_line(edit app)
   quit_keys(edit app)
   match app.question {
@@ -37,7 +38,7 @@ fn title(app: App, now: Moment) {
   rules = app.roster.rules
   ui.row(gap: 2, () => {
     ui.label(
-      "AIR BOARD  {clock_time(now, app.zone)}  {app.drill.count_inside()} inside",
+      "AIR BOARD  {clock_time(now, app.zone)}  {app.record.drill.count_inside()} inside",
       style: Style { bold: true },
     )
     ui.label(
@@ -138,7 +139,7 @@ fn message_line(edit app: App) {
 }
 
 fn quit_keys(edit app: App) {
-  is_anyone_inside = app.drill.count_inside() > 0
+  is_anyone_inside = app.record.drill.count_inside() > 0
   if is_anyone_inside and ui.is_pressed(:char('c'), mods: :ctrl) { app.question = :quit }
   if ui.is_pressed(:char('q')) {
     if is_anyone_inside { app.question = :quit } else { ui.quit() }
@@ -150,7 +151,9 @@ fn out_dialog(edit app: App, now: Moment) {
 }
 
 fn quit_dialog(edit app: App) {
-  if ask(edit app, "Quit", "Quit with {app.drill.count_inside()} still inside?") { ui.quit() }
+  if ask(edit app, "Quit", "Quit with {app.record.drill.count_inside()} still inside?") {
+    ui.quit()
+  }
 }
 
 // Returns true when the answer is yes.

@@ -1,6 +1,7 @@
 // A Session runs the view with no terminal.
 import zone { Zone }
 import ./drill { Drill }
+import ./record { Record }
 import ./samples { academy, at, inbox_of }
 
 const down = "\x1b[B"
@@ -10,7 +11,10 @@ type Desk { app: App, session: ui.Session }
 
 fn Desk.new(reports: [Str] = red_reports, size: (Int, Int) = (80, 24)) -> Desk {
   Desk {
-    app: App.new(academy(), Zone.new_utc(), Drill.new(), inbox_of(reports)),
+    app: App.new(academy(), Zone.new_utc(), Record {
+      drill: Drill.new(),
+      inbox: inbox_of(reports),
+    }),
     session: ui.Session.new(size, options().theme),
   }
 }
@@ -61,7 +65,7 @@ test "each person is confirmed out by name" {
   var desk = Desk()
   expect desk.press(0s, "e{down}o").contains("Have you seen Ben come out?")
   expect desk.press(1m, "\r\tn").contains("3 inside")
-  expect desk.press(1m, "yoyy").contains("2 inside") and not desk.app.drill.is_inside("Ben")
+  expect desk.press(1m, "yoyy").contains("2 inside") and not desk.app.record.drill.is_inside("Ben")
   expect desk.press(1m).contains("limited by Ana")
 }
 
