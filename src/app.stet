@@ -23,6 +23,8 @@ pub type App {
   // This goes up whenever the record changes.
   pub readonly revision: Int = 0,
   pub save_failure: Text? = none,
+  // How far the board's clock is ahead of the computer's.
+  pub clock_lead: Duration? = none,
   pub readonly board: Board,
   // The report file as it was last read, and the lines in it that can't be used.
   report_text: Frozen<Text> = Frozen.of(""),

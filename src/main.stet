@@ -11,6 +11,7 @@ import terminal
 import zone { Zone }
 import extra/term_ui as ui
 import ./app { App }
+import ./board_clock { BoardClock }
 import ./files { Failure, Mail, Tray }
 import ./view
 
@@ -27,30 +28,46 @@ fn local_zone() -> Zone {
   zone.local(system.time_zone()) catch e { fail Failure { message: "can't tell the time: {e}" } }
 }
 
-fn show(edit state: App) {
-  now = Clock.now()
-  if ui.every("tick", tick) {
-    match Mail.reports() {
-      some(:contents(text)) => state.take_reports(text, now)
-      some(:unreadable(reason)) => state.read_failure = reason
-      none => {}
-    }
+type State { app: App, clock: BoardClock }
 
-    state.save_failure = Mail.save_failure()
-    Mail.post_record(state.revision, state.record)
+fn State.new(app: App) -> State {
+  State {
+    app,
+    clock: BoardClock { time: app.record.latest_time() else Clock.now(), tick: Clock.monotonic() },
   }
-
-  view.show(edit state, now)
 }
 
-fn run_view(edit state: App) -> ui.Ending {
+fn show(edit state: State) {
+  wall = Clock.now()
+  clock = state.clock.advance(wall, Clock.monotonic())
+  if ui.every("tick", tick) {
+    state.clock = clock
+    state.app.clock_lead = clock.lead(wall)
+    exchange_mail(edit state.app, clock.time)
+  }
+
+  view.show(edit state.app, clock.time)
+}
+
+fn exchange_mail(edit app: App, now: Moment) {
+  match Mail.reports() {
+    some(:contents(text)) => app.take_reports(text, now)
+    some(:unreadable(reason)) => app.read_failure = reason
+    none => {}
+  }
+
+  app.save_failure = Mail.save_failure()
+  Mail.post_record(app.revision, app.record)
+}
+
+fn run_view(edit state: State) -> ui.Ending {
   ui.run(edit state, view.options(), (edit draft, edit provider) => with ui.View = edit provider {
     show(edit draft)
   })
 }
 
 // Takes over the terminal, runs the view until it ends, and then puts the terminal back.
-fn run_on_screen(folder: Path, edit state: App) -> ui.Ending {
+fn run_on_screen(folder: Path, edit state: State) -> ui.Ending {
   (ending, received) = terminal.full_screen(time_to_stop, screen => {
     with ScreenIo = screen.io(), Mail = Tray.new() {
       tasks.cancel_when(
@@ -69,10 +86,10 @@ fn run_on_screen(folder: Path, edit state: App) -> ui.Ending {
   ending
 }
 
-fn save_at_end(folder: Path, state: App) {
-  if state.revision == 0 { return }
-  files.save_record(folder, state.record.value) catch e {
-    Console.print(json.encode(state.record.value))
+fn save_at_end(folder: Path, app: App) {
+  if app.revision == 0 { return }
+  files.save_record(folder, app.record.value) catch e {
+    Console.print(json.encode(app.record.value))
     fail Failure { message: "can't save record.json, so it's printed above: {e.reason}" }
   }
 }
@@ -80,13 +97,13 @@ fn save_at_end(folder: Path, state: App) {
 fn run_board(folder: Path) -> u8 {
   roster = files.load_roster(folder)
   _lock = files.lock(folder)
-  var state = App.new(roster, local_zone(), files.load_record(folder))
+  var state = State.new(App.new(roster, local_zone(), files.load_record(folder)))
   ending = run_on_screen(folder, edit state) catch e {
-    save_at_end(folder, state)
+    save_at_end(folder, state.app)
     fail e
   }
 
-  save_at_end(folder, state)
+  save_at_end(folder, state.app)
   match ending {
     :quit => 0
     :interrupted => 130  // as a shell reports Ctrl-C

@@ -213,3 +213,30 @@ test "of two boards that open one folder at once, only one runs" with scenarios 
     expect boards.count(board => screen(board).contains("another board is open")) == 1
   })
 }
+
+test "setting the clock back doesn't lengthen a countdown, and a sleep shortens it" with scenarios {
+  in_drill_folder(() => {
+    board = start_with_red_inside()
+    scenarios.move_clock(-1h)
+    wait(10s)
+    expect shows(board, "TURN BACK IN 10:49") and shows(board, "clock went back")
+
+    scenarios.move_clock(1h + 5m)
+    expect shows(board, "TURN BACK IN 5:4")
+  })
+}
+
+test "a board that restarts with the clock set back doesn't go back before its record"
+    with scenarios {
+  in_drill_folder(() => {
+    board = start_with_red_inside()
+    wait(1m)
+    report("Ben", 270)
+    wait(1s)
+    board.type_text("qy")
+    expect board.wait_for_exit(1s) == 0
+
+    scenarios.move_clock(-1h)
+    expect shows(start_board(), "TURN BACK IN 9:5")
+  })
+}

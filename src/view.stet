@@ -24,7 +24,7 @@ pub fn show(edit app: App, now: Moment) {
     :refusals => refusals_page(edit app)
   }
 
-  if app.save_failure is some(reason) { ui.label("NOT SAVED: {reason}", style: rows.alarm) }
+  machine_warnings(app)
   message_line(edit app)
   quit_keys(edit app)
   match app.question {
@@ -129,6 +129,16 @@ fn refusal_text(refusal: Refusal) -> Text {
 fn back_key(edit app: App, key: Char) {
   if ui.is_pressed(:escape) or ui.is_pressed(:char(key)) { app.page = :board }
   ui.label("↑↓ scroll  Esc board  q quit", style: rows.muted)
+}
+
+fn machine_warnings(app: App) {
+  if app.save_failure is some(reason) { ui.label("NOT SAVED: {reason}", style: rows.alarm) }
+  if app.clock_lead is some(lead) {
+    ui.label(
+      "The computer's clock went back {minutes(lead)}. Time reports by the board's clock.",
+      style: rows.caution,
+    )
+  }
 }
 
 fn message_line(edit app: App) {
