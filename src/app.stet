@@ -13,7 +13,7 @@ pub data Seat { name: Text, is_inside: Bool, team: Size, member: Size }
 // What has to be confirmed before it's done.
 pub type Question = is_out | quit
 
-pub type Page = board | refusals
+pub type Page = board | refusals | debrief
 
 pub type App {
   pub readonly roster: Roster,

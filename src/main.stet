@@ -12,11 +12,15 @@ import zone { Zone }
 import extra/term_ui as ui
 import ./app { App }
 import ./board_clock { BoardClock }
+import ./debrief
 import ./files { Failure, Mail, Tray }
 import ./view
 
 // Shows the air supply board for the drill in FOLDER, which holds roster.txt and reports.txt.
-data Options { folder: cli.File }
+data Options {
+  folder: cli.File,
+  debrief: Bool,  // print the debrief, and don't show the board
+}
 
 Options is cli.Cli { folder as "FOLDER" }
 
@@ -110,7 +114,22 @@ fn run_board(folder: Path) -> u8 {
   }
 }
 
+// This saves nothing, so it can run while the board is up.
+fn print_debrief(folder: Path) -> u8 {
+  var app = App.new(files.load_roster(folder), local_zone(), files.load_record(folder))
+  match files.read_reports(folder) {
+    :contents(text) => app.take_reports(text, Clock.now())
+    :unreadable(reason) => io.print_error("airboard: using only the saved reports: {reason}")
+  }
+
+  for line in debrief.lines(app.record.value, app.roster.rules) { Console.print(line) }
+  0
+}
+
 fn main() -> u8 {
   options = cli.read<Options>("airboard") catch e { return cli.report(e) }
-  run_board(options.folder.path()) catch e { io.report(1, "airboard: {e.message}") }
+  folder = options.folder.path()
+  (if options.debrief { print_debrief(folder) } else { run_board(folder) }) catch e {
+    io.report(1, "airboard: {e.message}")
+  }
 }

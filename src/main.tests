@@ -240,3 +240,18 @@ test "a board that restarts with the clock set back doesn't go back before its r
     expect shows(start_board(), "TURN BACK IN 9:5")
   })
 }
+
+test "--debrief prints the debrief, with readings that came after the board closed" with scenarios {
+  in_drill_folder(() => {
+    board = start_with_red_inside()
+    wait(2m)
+    board.type_text("oyoyoyq")
+    expect board.wait_for_exit(1s) == 0
+    wait(10s)
+    report("Ben", 250)
+
+    result = run_command("drill --debrief")
+    expect result.exit_code == 0 and result.stderr == ""
+    expect result.stdout.contains("Ben   Red     2:00    30       20   +10         21    +9   250")
+  })
+}

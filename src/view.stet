@@ -3,6 +3,7 @@ import extra/term_ui as ui
 import extra/tui { Style }
 import ./app { App }
 import ./calls { Calls }
+import ./debrief
 import ./reports { Refusal }
 import ./rows
 import ./wording { clock_time, minutes }
@@ -22,6 +23,7 @@ pub fn show(edit app: App, now: Moment) {
   match app.page {
     :board => board_page(edit app, now)
     :refusals => refusals_page(edit app)
+    :debrief => debrief_page(edit app)
   }
 
   machine_warnings(app)
@@ -94,13 +96,17 @@ fn board_page(edit app: App, now: Moment) {
   if ui.is_pressed(:char('o')) and app.selected_team() is not none { app.question = :is_out }
   if ui.is_pressed(:char('u')) { app.undo_out() }
   if ui.is_pressed(:char('r')) { app.page = :refusals }
+  if ui.is_pressed(:char('d')) { app.page = :debrief }
 
   file_warnings(app)
   ui.label(
     "e enter  t at task  b turn back  g going in  o person out  u not out",
     style: rows.muted,
   )
-  ui.label("↑↓ person  Tab team  Space mark  r refused reports  q quit", style: rows.muted)
+  ui.label(
+    "↑↓ person  Tab team  Space mark  r refused reports  d debrief  q quit",
+    style: rows.muted,
+  )
 }
 
 fn file_warnings(app: App) {
@@ -123,6 +129,12 @@ fn refusals_page(edit app: App) {
 
 fn refusal_text(refusal: Refusal) -> Text {
   "Line {refusal.line_number}, {refusal.fault.message}: {refusal.line}"
+}
+
+fn debrief_page(edit app: App) {
+  lines = debrief.lines(app.record.value, app.roster.rules)
+  ui.scroll_list("debrief", lines.size, index => ui.text(lines[index]))
+  back_key(edit app, 'd')
 }
 
 // The key that opened a page closes it too.

@@ -108,6 +108,15 @@ test "refused lines are listed until they're mended" {
   expect not screen.contains("Line") and line_with(screen, "Dev") == "Dev 300 at 14:00:00"
 }
 
+test "the debrief can be read while the calls go on" {
+  var desk = Desk(["14:00 Ana 300", "14:09 Ana 200"])
+  _ = desk.press(0s, "e")
+  screen = desk.press(9m, "oyd")
+  expect line_with(screen, "Ana") == "Ana Red 9:00 100 90 +10 90 +10 200"
+  expect screen.contains("TURN BACK: Red")
+  expect desk.press(9m, "\x1b").contains("limited by")
+}
+
 test "quitting asks first while anyone is inside" {
   var desk = Desk()
   expect desk.press(0s, "e" + each("q", "\x03")).contains("Quit with 3 still inside?")

@@ -1,0 +1,168 @@
+// Compares the air that each person was expected to use with what their gauge showed.
+import unicode
+import ./air { Gauge, Reading }
+import ./board
+import ./drill { Trip }
+import ./evidence { Evidence }
+import ./record { Record }
+import ./roster { Rules }
+import ./wording { minutes }
+
+// A gauge is often read at the door, a little before the person is confirmed out.
+const exit_lead = 1m
+
+// An amount is none if a reading that it needs is missing.
+data Review {
+  trip: Trip,
+  time_inside: Duration? = none,
+  // At the academy's rate, for that time.
+  planned: Int? = none,
+  // What the board had projected, before the exit reading came.
+  predicted: Int? = none,
+  actual: Int? = none,
+  left: Int? = none,
+  notes: List<Text> = [],
+}
+
+// `known` runs on a little past the time of coming out.
+fn exit_reading(known: Evidence, out: Moment) -> Reading? {
+  since_entry = known.gauge.readings[1..]
+  since_entry.first_where(reading => reading.at >= out)
+    else since_entry.last_where(reading => reading.at >= out - exit_lead)
+}
+
+// Only two readings make an actual use, and never a projection or an assumed full cylinder.
+fn actual_use(entry: Reading?, exit: Reading?) -> Int? {
+  (try entry).pressure - (try exit).pressure
+}
+
+fn review(trip: Trip, out: Moment, known: Evidence, rules: Rules) -> Review {
+  claim if result.actual is some(used) {
+    known.entry is some(entry) and any exit in known.gauge.readings[1..] {
+      exit.at >= out - exit_lead and used == entry.pressure - exit.pressure
+    }
+  }
+
+  exit = exit_reading(known, out)
+  end = min(exit?.at else out, out)
+  forecast = known.gauge.until(end - 1us).forecast(trip.stopped(), rules)
+  Review {
+    trip,
+    time_inside: out - trip.entered,
+    planned: ((out - trip.entered) * rules.planned_rate + 30s) / 1m,
+    predicted: known.entry.map(entry => entry.pressure - max(forecast.pressure_at(end), 0)),
+    actual: actual_use(known.entry, exit),
+    left: exit?.pressure,
+    notes: notes_on(trip, known, exit, rules),
+  }
+}
+
+fn notes_on(trip: Trip, known: Evidence, exit: Reading?, rules: Rules) -> List<Text> {
+  var notes = List<Text>()
+  if known.entry is none { notes.push("no entry reading") }
+  if exit is none { notes.push("no exit reading") }
+  if exit is some(reading) and reading.pressure < rules.reserve {
+    notes.push("{rules.reserve - reading.pressure} INTO THE RESERVE")
+  }
+
+  if known.entry is not none and trip.turned_back is some(turned) {
+    notes.append(way_out_notes(trip, turned, known.gauge, exit, rules))
+  }
+
+  notes
+}
+
+// Judges the turn by what the board showed at the time.
+fn way_out_notes(
+  trip: Trip,
+  turned: Moment,
+  gauge: Gauge,
+  exit: Reading?,
+  rules: Rules,
+) -> List<Text> {
+  var notes = List<Text>()
+  forecast = gauge.until(turned).forecast(trip.reached_task, rules)
+  if turned > forecast.turnaround() {
+    notes.push("turned back {minutes(turned - forecast.turnaround())} late")
+  }
+
+  if exit is some(reading) and reading.at > turned {
+    used = gauge.estimate_at(turned, rules) - reading.pressure
+    notes.push("way out: {forecast.way_out_at(turned)} predicted, about {used} used")
+  }
+
+  notes
+}
+
+// Returns a review of each trip, in order of entry.
+fn reviews(record: Record, rules: Rules) -> List<Review> {
+  readings = record.inbox.readings()
+  trips = record.drill.trips[..]
+  var found = List<Review>()
+  for index, trip in trips {
+    out = trip.came_out else {
+      found.push(Review { trip, notes: ["STILL INSIDE"] })
+      continue
+    }
+
+    next_trip = trips[index + 1..].first_where(later => later.name == trip.name)
+    until = min(out + rules.check_interval, next_trip?.entered else out + rules.check_interval)
+    last_out = record.drill.last_out(trip.name, before: index)
+    known = evidence.gather(trip, last_out, board.readings_of(readings, trip.name), until, rules)
+    found.push(review(trip, out, known, rules))
+  }
+
+  found
+}
+
+const headings: List<Text> = [
+  "Name", "Team", "Inside", "Used", "Planned", "Diff", "Predicted", "Diff", "Left",
+]
+
+fn Review.cells(self) -> List<Text> {
+  [
+    @trip.name,
+    "{@trip.team}",
+    @time_inside.map(time => minutes(time)) else "?",
+    amount(@actual),
+    amount(@planned),
+    difference(@actual, @planned),
+    amount(@predicted),
+    difference(@actual, @predicted),
+    amount(@left),
+  ]
+}
+
+fn amount(pressure: Int?) -> Text {
+  if pressure is some(known) { "{known}" } else { "?" }
+}
+
+fn difference(actual: Int?, expected: Int?) -> Text {
+  (some(used), some(estimate)) = (actual, expected) else return "?"
+  if used > estimate { "+{used - estimate}" } else { "{used - estimate}" }
+}
+
+pub fn lines(record: Record, rules: Rules) -> List<Text> {
+  found = reviews(record, rules)
+  if found.is_empty() { return ["Nobody has entered."] }
+
+  alignments = List.filled_by(headings.size, column => if column < 2 {
+    unicode.Align.left
+  } else {
+    unicode.Align.right
+  })
+
+  table = unicode.format_table([headings] + found.map(each => each.cells()), alignments)
+  rows = table.lines()
+  var text: List<Text> = [rows[0]]
+  for index, each in found {
+    text.push(rows[index + 1])
+    for note in each.notes { text.push("  - {note}") }
+  }
+
+  text + [
+    "",
+    "Planned is {rules.planned_rate} a minute. Predicted is the board's figure before the exit reading.",
+    "Diff is how much more than that was used.",
+  ]
+}

@@ -1,0 +1,56 @@
+import ./drill { Drill, TeamId }
+import ./samples { academy, at, entered, inbox_of }
+
+// Ana reaches the task at 14:03, turns back at 14:13 and is out at 14:16.
+fn one_trip() -> Drill {
+  var drill = entered(["Ana"])
+  drill.start_leg(TeamId { name: "Red" }, :at_task, at(3m))
+  drill.start_leg(TeamId { name: "Red" }, :coming_out, at(13m))
+  drill.confirm_out("Ana", at(16m))
+  drill
+}
+
+fn reviews_of(drill: Drill, reports: [Str]) -> List<Review> {
+  reviews(Record { drill, inbox: inbox_of(reports) }, academy().rules)
+}
+
+test "the debrief sets actual use beside the plan and the board's prediction" {
+  var drill = one_trip()
+  drill.enter("Mary Ann", "Blue", at(5m))
+  inbox = inbox_of(["14:00 Ana 300", "14:03 Ana 255", "14:13 Ana 95", "14:16 Ana 40"])
+  expect lines(Record { drill, inbox }, academy().rules)[..7].join("\n") == """
+    Name      Team  Inside  Used  Planned  Diff  Predicted  Diff  Left
+    Ana       Red    16:00   260      160  +100        253    +7    40
+      - 20 INTO THE RESERVE
+      - turned back 0:37 late
+      - way out: 45 predicted, about 55 used
+    Mary Ann  Blue       ?     ?        ?     ?          ?     ?     ?
+      - STILL INSIDE
+    """
+}
+
+test "without both readings there's no actual use" {
+  no_exit = reviews_of(one_trip(), ["14:00 Ana 300", "14:14:59 Ana 150", "14:21:01 Ana 100"])[0]
+  expect no_exit.actual is none and no_exit.left is none and no_exit.notes == ["no exit reading"]
+
+  no_entry = reviews_of(one_trip(), ["14:16 Ana 150"])[0]
+  expect no_entry.actual is none and no_entry.predicted is none and no_entry.left == 150
+  expect no_entry.notes == ["no entry reading"]
+}
+
+test "the exit reading may be a little before or after the key" {
+  line = "{each("14:15", "14:16", "14:21")} Ana 140"
+  expect reviews_of(one_trip(), ["14:00 Ana 300", line])[0].actual == 160
+}
+
+test "a fresh cylinder isn't an exit reading, and each trip has its own review" {
+  var drill = one_trip()
+  drill.enter("Ana", "Red", at(18m))
+  drill.confirm_out("Ana", at(20m))
+  found = reviews_of(drill, ["14:00 Ana 300", "14:10 Ana 290", "14:17 Ana 300", "14:20 Ana 270"])
+  expect found.map(each => each.actual) == [none, 30]
+}
+
+test "there may be nothing to debrief" {
+  expect lines(Record.new(), academy().rules) == ["Nobody has entered."]
+}
