@@ -132,6 +132,23 @@ pub fn App.start_leg(edit self, leg: Leg, now: Moment) {
   @finish("{team.id} is {leg.title}.")
 }
 
+// Splits off those who are marked, or else the selected person.
+pub fn App.split(edit self) {
+  team = @selected_team() else return
+  names: List<Text> = if @marked.is_empty() { [@selected] } else { @marked }
+  if names.size == team.members.size { return @say("Someone has to stay in {team.id}.") }
+  @change((edit record) => record.drill.split(team.id, names))
+  @selected = names[0]
+  @finish("Split off: {names.join(", ")}. Press g if they go further in, or b if they turn back.")
+}
+
+pub fn App.rejoin(edit self) {
+  team = @selected_team() else return
+  if team.id.part == 1 { return @say("{team.id} wasn't split off.") }
+  @change((edit record) => record.drill.rejoin(team.id))
+  @finish("{team.id} has rejoined {team.id.name}.")
+}
+
 // The cursor stays with the team, ready for the next person out.
 pub fn App.confirm_out(edit self, now: Moment) {
   name = copy @selected

@@ -52,6 +52,22 @@ test "marks never bring more than one person out" {
   expect app.names_inside() == ["Ana", "Ben", "Cy"]
 }
 
+test "those who are marked are split off together, and a part can be split again" {
+  var app = new_app()
+  app.enter(at(0s))
+  for name in ["Cy", "Ben"] {
+    app.select(name)
+    app.toggle_mark()
+  }
+
+  app.split()
+  expect app.record.drill.trips.map(trip => "{trip.team}") == ["Red", "Red/2", "Red/2"]
+  app.split()
+  expect app.record.drill.trips.map(trip => "{trip.team}") == ["Red", "Red/2", "Red/3"]
+  app.split()
+  expect app.message == "Someone has to stay in Red/3."
+}
+
 test "a key that doesn't apply says so" {
   var app = new_app()
   app.start_leg(:at_task, at(0s))
@@ -61,4 +77,6 @@ test "a key that doesn't apply says so" {
   app.enter(at(0s))
   app.enter(at(1m))
   expect app.message == "Ana is already inside."
+  app.rejoin()
+  expect app.message == "Red wasn't split off."
 }

@@ -94,6 +94,31 @@ pub fn Drill.start_leg(edit self, team: TeamId, leg: Leg, now: Moment) {
   }
 }
 
+// Makes these members of `team` a team of their own.
+pub fn Drill.split(edit self, team: TeamId, names: [Text]) {
+  claim only_teams_differ(old @trips, @trips)
+
+  last_part = @trips.filter(trip => trip.team.name == team.name).map(trip => trip.team.part).max()
+  new_team = TeamId { name: team.name, part: (last_part else team.part) + 1 }
+  for edit trip in @trips {
+    if trip.is_inside() and trip.team == team and names.has(trip.name) { trip.team = new_team }
+  }
+}
+
+// Puts a team that was split off back under the name that it entered with.
+pub fn Drill.rejoin(edit self, team: TeamId) {
+  claim only_teams_differ(old @trips, @trips)
+
+  for edit trip in @trips {
+    if trip.is_inside() and trip.team == team { trip.team.part = 1 }
+  }
+}
+
+spec fn only_teams_differ(before: [Trip], after: [Trip]) -> Bool {
+  before.size == after.size
+    and every i, trip in before { after[i] == Trip { ..trip, team: after[i].team } }
+}
+
 pub fn Drill.confirm_out(edit self, name: Str, now: Moment) {
   claim every i, trip in old @trips {
     if trip.name != name { @trips[i] == trip }

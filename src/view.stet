@@ -93,6 +93,8 @@ fn board_page(edit app: App, now: Moment) {
   if ui.is_pressed(:char('t')) { app.start_leg(:at_task, now) }
   if ui.is_pressed(:char('b')) { app.start_leg(:coming_out, now) }
   if ui.is_pressed(:char('g')) { app.start_leg(:going_in, now) }
+  if ui.is_pressed(:char('s')) { app.split() }
+  if ui.is_pressed(:char('j')) { app.rejoin() }
   if ui.is_pressed(:char('o')) and app.selected_team() is not none { app.question = :is_out }
   if ui.is_pressed(:char('u')) { app.undo_out() }
   if ui.is_pressed(:char('r')) { app.page = :refusals }
@@ -100,7 +102,7 @@ fn board_page(edit app: App, now: Moment) {
 
   file_warnings(app)
   ui.label(
-    "e enter  t at task  b turn back  g going in  o person out  u not out",
+    "e enter  t at task  s split  b turn back  o out  g going in  j rejoin  u not out",
     style: rows.muted,
   )
   ui.label(

@@ -53,6 +53,20 @@ test "reaching the task fixes the air for the way out, and g takes that back" {
   expect desk.press(4m, "g").contains("TURN BACK IN 7:00")
 }
 
+test "each part of a split team has its own limit, leg and countdown" {
+  var desk = Desk()
+  _ = desk.press(0s, "e")
+  _ = desk.press(3m, "t")
+  screen = desk.press(4m, "{down}s")
+  expect line_with(screen, "Red ·") == "TURN BACK IN 17:00 Red · at the task · limited by Ana"
+  expect line_with(screen, "Red/2 ·") == "TURN BACK IN 15:00 Red/2 · at the task · limited by Ben"
+
+  deeper = desk.press(4m, "g")
+  expect deeper.contains("TURN BACK IN 17:00") and deeper.contains("TURN BACK IN 7:00")
+  expect line_with(desk.press(5m, "j"), "Red ·")
+    == "TURN BACK IN 6:00 Red · going in · limited by Ben"
+}
+
 test "a team that's coming out counts down to its reserve" {
   var desk = Desk()
   _ = desk.press(0s, "e")
