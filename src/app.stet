@@ -128,6 +128,12 @@ pub fn App.enter(edit self, now: Moment) {
 
 pub fn App.start_leg(edit self, leg: Leg, now: Moment) {
   team = @selected_team() else return
+
+  // An instructor who meant only those who are marked would silence the call for all the rest.
+  if not @marked.is_empty() {
+    return @say("That key is for the whole team. Split it first, or unmark.")
+  }
+
   @change((edit record) => record.drill.start_leg(team.id, leg, now))
   @finish("{team.id} is {leg.title}.")
 }

@@ -68,6 +68,14 @@ test "those who are marked are split off together, and a part can be split again
   expect app.message == "Someone has to stay in Red/3."
 }
 
+test "a key for the whole team waits while some are marked" {
+  var app = new_app()
+  app.enter(at(0s))
+  app.toggle_mark()
+  app.start_leg(:coming_out, at(1m))
+  expect app.board.inside[0].leg() == :going_in and app.message.contains("Split it first")
+}
+
 test "a key that doesn't apply says so" {
   var app = new_app()
   app.start_leg(:at_task, at(0s))

@@ -153,7 +153,7 @@ fn outsider_row(app: App, person: Outsider, now: Moment) {
     }
 
     if not person.has_entry_reading(now, app.roster.rules) {
-      ui.label("· needs a reading to enter", style: Style { color: :yellow })
+      ui.label("· no fresh reading", style: Style { color: :yellow })
     }
   })
 }

@@ -85,7 +85,7 @@ test "each person is confirmed out by name" {
 
 test "missing and doubtful readings are pointed out" {
   var desk = Desk(["13:50 Ana 300", "14:01 Ben 280", "14:02 Ben 290"])
-  expect line_with(desk.press(0s), "Ana") == "> Ana 300 at 13:50:00 · needs a reading to enter"
+  expect line_with(desk.press(0s), "Ana") == "> Ana 300 at 13:50:00 · no fresh reading"
   _ = desk.press(0s, "e")
   screen = desk.press(2m)
   expect line_with(screen, ">") == "> Ana NO READING LATE 2:00"
