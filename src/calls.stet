@@ -29,6 +29,8 @@ pub fn Calls.new(board: Board, now: Moment) -> Calls {
   }
 }
 
+pub fn Calls.count(self) -> Int { @turn_back.size + @on_reserve.size + @overdue.size }
+
 // Returns the team that will be called to turn back next.
 pub fn next_to_turn(board: Board, now: Moment) -> Team? {
   working =

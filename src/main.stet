@@ -12,6 +12,7 @@ import zone { Zone }
 import extra/term_ui as ui
 import ./app { App }
 import ./board_clock { BoardClock }
+import ./calls { Calls }
 import ./debrief
 import ./files { Failure, Mail, Tray }
 import ./view
@@ -32,7 +33,7 @@ fn local_zone() -> Zone {
   zone.local(system.time_zone()) catch e { fail Failure { message: "can't tell the time: {e}" } }
 }
 
-type State { app: App, clock: BoardClock }
+type State { app: App, clock: BoardClock, call_count: Int = 0 }
 
 fn State.new(app: App) -> State {
   State {
@@ -48,9 +49,17 @@ fn show(edit state: State) {
     state.clock = clock
     state.app.clock_lead = clock.lead(wall)
     exchange_mail(edit state.app, clock.time)
+    ring_for_new_calls(edit state)
   }
 
   view.show(edit state.app, clock.time)
+}
+
+// The instructor is usually watching the door and not the screen.
+fn ring_for_new_calls(edit state: State) {
+  count = Calls.new(state.app.board, state.clock.time).count()
+  if count > state.call_count { _ = ScreenIo.draw("\x07") }
+  state.call_count = count
 }
 
 fn exchange_mail(edit app: App, now: Moment) {

@@ -255,3 +255,14 @@ test "--debrief prints the debrief, with readings that came after the board clos
     expect result.stdout.contains("Ben   Red     2:00    30       20   +10         21    +9   250")
   })
 }
+
+test "the bell rings once for a new call" with scenarios {
+  in_drill_folder(() => {
+    board = start_with_red_inside()
+    expect board.terminal_output().count("\x07") == 0
+    wait(1s)
+    report("Ben", 100)
+    wait(10s)
+    expect shows(board, "TURN BACK: Red") and board.terminal_output().count("\x07") == 1
+  })
+}
