@@ -1,40 +1,32 @@
-// Types into the built program, PROGRAM, on a terminal of its own, and checks what it draws.
-//
-// Keep this to starting, a key or two and quitting. Test whole screens with a ui.Session.
-import exec
+// Takes the built program through a short drill, with a restart in the middle.
 import io
-import net
-import settings
-import tasks
-import extra/tui
+import system
+import zone
+import ./driver { Board }
 
-// Plays the program's output on `screen`, which is a terminal emulator, until that shows `text`.
-fn wait_for(terminal: net.Conn, edit screen: tui.Pane, text: Str) {
-  while not screen.frame(0).text().contains(text) {
-    output = tasks.limit_waits(10s, () => terminal.next()) catch _ { none }
-    _ = screen.push(output else panic("it didn't show {text}, but {screen.frame(0).text()}"))
-  }
+fn report(name: Str, pressure: Int) {
+  stamp = zone.local(system.time_zone()).format("%H:%M:%S", Clock.now())
+  io.append_lines("drill/reports.txt", "{stamp} {name} {pressure}\n")
 }
 
 fn main() {
-  program = settings.program("PROGRAM") else panic("PROGRAM isn't set")
-  options = exec.Start {
-    input: :terminal,
-    output: :terminal,
-    rows: 24,
-    columns: 80,
-    input_permit: exec.any_input(),
-  }
-
   io.make_folders("drill")
   io.save("drill/roster.txt", "full 300\nreserve 60\nrate 10\ncheck 5\nteam Red: Ana, Ben\n")
-  :started(child) = exec.start("{program} drill", options) else panic("it didn't start")
-  terminal = Exec.stream(child, :input) else panic("it has no terminal")
-  var screen = tui.Pane.new(80, 24, 0)
-  wait_for(terminal, edit screen, "Ana")
-  terminal.add("q".bytes)
+  var board = Board()
+  board.wait_for("No reports")
+  report("Ana", 300)
+  report("Ben", 280)
+  board.wait_for("280 at")
+  board.press("e", "limited by Ben")
+  board.press("t", "at the task")
+  board.press("s", "Red/2")
+  board.quit("qy")
 
-  // Read to the end, since it can't end while the terminal's buffer is full.
-  while tasks.limit_waits(10s, () => terminal.next()) is not none {}
-  if not exec.wait_for_end(child) is :exited(0) { panic("it didn't end cleanly") }
+  io.remove("drill/reports.txt")
+  var restarted = Board()
+  restarted.wait_for("Red/2 · at the task · limited by Ana")
+  restarted.press("oy", "1 inside")
+  restarted.press("oy", "0 inside")
+  restarted.press("d", "Predicted")
+  restarted.quit("q")
 }
