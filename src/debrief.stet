@@ -162,7 +162,7 @@ pub fn lines(record: Record, rules: Rules) -> List<Text> {
 
   text + [
     "",
-    "Planned is {rules.planned_rate} a minute. Predicted is the board's figure before the exit reading.",
-    "Diff is how much more than that was used.",
+    "Planned is {rules.planned_rate} a minute. Diff is how much more was used.",
+    "Predicted is what the board projected before the exit reading.",
   ]
 }
