@@ -13,6 +13,7 @@ pub data Member {
   check_due: Moment,
   lacks_entry_reading: Bool,
   doubted: List<Reading>,
+  stuck_since: Moment?,
 }
 
 fn Member.new(trip: Trip, last_out: Moment?, readings: [Reading], rules: Rules) -> Member {
@@ -33,6 +34,7 @@ fn Member.new(trip: Trip, last_out: Moment?, readings: [Reading], rules: Rules) 
     },
     lacks_entry_reading: known.entry is none,
     doubted: known.doubted,
+    stuck_since: known.gauge.stuck_since(),
   }
 }
 

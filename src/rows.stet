@@ -115,6 +115,13 @@ fn doubts(member: Member, local: Zone) {
     )
   }
 
+  if member.stuck_since is some(since) {
+    ui.label(
+      "     The gauge hasn't moved since {clock_time(since, local)}. It may be stuck.",
+      style: caution,
+    )
+  }
+
   if member.doubted.last() is some(reading) {
     ui.label(
       "     Ignored {reading.pressure} at {clock_time(reading.at, local)}, as an earlier reading was lower.",

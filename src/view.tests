@@ -94,6 +94,14 @@ test "missing and doubtful readings are pointed out" {
   expect desk.press(2m, "b").contains("AIR UNKNOWN")
 }
 
+test "a gauge that doesn't move is pointed out" {
+  var desk =
+    Desk(["14:00 Ana 300", "14:01 Ana 290", "14:03 Ana 290", "14:00 Ben 300", "14:01:59 Ben 300"])
+  _ = desk.press(0s, "e")
+  screen = desk.press(3m)
+  expect screen.count("may be stuck") == 1 and screen.contains("hasn't moved since 14:01:00")
+}
+
 test "overdue checks are called, the longest overdue first" {
   var desk = Desk(["14:00 Ana 300", "13:59 Ben 300", "14:00 Cy 300", "14:03 Cy 270"])
   _ = desk.press(0s, "e")
