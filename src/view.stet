@@ -186,7 +186,9 @@ fn ask(edit app: App, heading: Str, question: Str) -> Bool {
   ui.dialog("question", heading, () => {
     ui.text(question)
     is_yes = ui.is_pressed(:char('y'), help: "yes")
-    is_no = ui.is_pressed(:char('n'), help: "no") or ui.is_pressed(:escape)
+    is_no = ui.is_pressed(:char('n'), help: "no")
+      or ui.is_pressed(:escape)
+      or ui.is_pressed(:char('c'), mods: :ctrl)
     if is_yes or is_no { app.question = none }
     ui.key_help()
   })

@@ -147,6 +147,12 @@ test "quitting asks first while anyone is inside" {
   expect desk.session.has_quit()
 }
 
+test "Ctrl-C closes a question, and doesn't quit past it" {
+  var desk = Desk()
+  _ = desk.press(0s, "eo\x03")
+  expect not desk.session.has_quit() and desk.app.question is none
+}
+
 test "no key but y takes anyone off the board, and y takes one" (choices: List<u8>) {
   var desk = Desk()
   _ = desk.press(0s, "e")
