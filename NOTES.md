@@ -3,7 +3,8 @@
 ## Open questions
 - **The spec gives no formula.** The board takes the way out to cost as much air as the way in did, and turns a team back in time to come out with the reserve untouched. The academy should confirm that.
 - **What does "missing reports never lengthen a countdown" cover?** It's taken to mean that silence, or the loss of the report file, never moves a turnaround time, and that a missing entry reading is replaced by the worst case. The board can't know that a check which never came would have shown faster breathing. It calls for that check.
-- **May a new report lengthen a countdown?** It's taken that it may, if it shows more air than was projected.
+- **May a new report lengthen a countdown?** It's taken that it may, if it shows more air than was projected. So a gauge that keeps giving the same reading keeps putting the time back, and the board only warns of it.
+- **When do trainees go on air?** It's taken to be as they enter, so a reading from up to one check interval earlier is their entry pressure. If they go on air sooner, it has to be taken at the door.
 
 ## Rules that must always hold
 1. A team's turnaround time is that of its most limited member.
@@ -12,3 +13,37 @@
 4. Nobody is given time inside that would take the air for their way out, or their reserve.
 5. A team that has to turn back, and a check that is overdue, are always called.
 6. The debrief never passes off an estimate as actual use.
+
+## Other rules
+Estimates
+- Until a person's readings span a minute, they're taken to use at least the planned rate, and after that at least half of it. A drop in under a minute is spread over a minute.
+- The air used going in is counted up to `t`, or up to `b` if the task wasn't reached. The next reading corrects it.
+- Entry is never refused. Someone with no reading has no time, so their team is called back at once. If their first reading comes after entry, they're taken to have entered with a full cylinder.
+- On a second trip, the entry reading has to be from after the person came out.
+- A reading that's higher than an earlier one on the same trip is shown and ignored, and doesn't count as a check. Of two with the same time, the lower counts.
+- A gauge that hasn't moved for two minutes is pointed out.
+
+Reports
+- A line counts once it ends with a newline. Names ignore case, and `#` begins a comment.
+- A line is refused if it's malformed, names nobody on the board or is above `full`.
+- A time is taken on the nearest day. One that's up to a minute ahead is taken as now. One that's further ahead is refused, and stays refused.
+- A line that repeats an earlier one is the same report, even on another day or after a void.
+
+Teams and calls
+- A check is due one interval after the last reading was taken, also on the way out.
+- A team that has turned back is no longer called to, and counts down to its reserve. Anyone who is projected to be on their reserve is called.
+- The bell rings when the number of calls goes up.
+- Pressing `t` or `b` twice keeps the first time, and `t` takes back `b`. `t`, `b` and `g` are refused while anyone is marked.
+- A team that's split off is named Red/2, Red/3 and so on, and stays on the same leg until `g` or `b`. Someone who enters late joins the first part.
+- Teams inside are listed by name. Marks are dropped when the cursor leaves the team.
+
+Debrief
+- The exit reading is the first one in the check interval after a person is confirmed out, or else the last in the minute before. A figure that needs a missing reading is shown as `?`.
+- The debrief uses the rules that roster.txt has now.
+
+Running
+- The roster is read at the start. To change it, quit and start again. Someone who is inside stays on the board even if they've been taken off it.
+- `q` and Ctrl-C ask first while anyone is inside.
+- A change is saved within about half a second. A save that fails is shown and tried again, and if the last one fails, the record is printed.
+- The board won't start on a damaged record.json, or on a folder that another board has open.
+- If the computer's clock is set back, the board keeps its own time and says so. After a restart it goes on from no earlier than the last time on record.
