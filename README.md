@@ -57,9 +57,9 @@ A person's rate is the fastest average between any earlier reading and their lat
 Proved:
 - A team's turnaround time is the earliest of its members'.
 - A team's time left falls by exactly the time that passes, and with no new report, projected air keeps falling. The board's clock advances by at least the time that the machine has counted, whatever the wall clock does.
-- Someone who has never had a reading has no time, and is due a check from the moment they enter.
+- Someone who has never had a reading has no time, and is due a check from the moment they enter. Matching reports to people is only tested.
 - Reading the report file never removes a report that has come, or changes its time or pressure. Only a void line withdraws one.
-- No action on the drill but confirming a person out ends their time inside, and that ends nobody else's. Everyone inside is in their team on the board. Splitting and rejoining change nothing about a person but their team.
+- No action on the drill but confirming a person out ends their time inside, and that ends nobody else's. Everyone inside is in their team on the board, and no team is there twice. Splitting and rejoining change nothing about a person but their team.
 - Until a person's turnaround time, their projected air covers the reserve and the way out, and after it, it doesn't. Estimating their rate and the air that they used going in is only tested.
 - If a member who hasn't turned back has reached their turnaround time, their team is among the calls, and so is everyone whose check is due. Working out when a check is due is only tested.
 - Any actual use in the debrief is the entry reading less a later one. Picking those readings is only tested.

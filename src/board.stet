@@ -121,6 +121,9 @@ pub fn Board.new(roster: Roster, drill: Drill, inbox: Inbox) -> Board {
     if trip.came_out is none { is_shown(result.inside, trip) }
   }
 
+  // A team is shown once, so its countdown can't leave out any of its members.
+  claim every team in result.inside { result.inside.count(other => other.id == team.id) == 1 }
+
   readings = inbox.readings()
   var inside = List<Team>()
   for index, trip in drill.trips {
