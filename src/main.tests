@@ -22,6 +22,8 @@ fn shows(board: HostProcess, text: Str) -> Bool {
   becomes_true(2s, () => screen(board).contains(text))
 }
 
+fn rings(board: HostProcess) -> Int { board.terminal_output().count("\x07") }
+
 fn start_board() -> HostProcess {
   board = start_command("drill", has_terminal: true)
   expect shows(board, "Ana")
@@ -259,10 +261,80 @@ test "--debrief prints the debrief, with readings that came after the board clos
 test "the bell rings once for a new call" with scenarios {
   in_drill_folder(() => {
     board = start_with_red_inside()
-    expect board.terminal_output().count("\x07") == 0
+    expect rings(board) == 0
     wait(1s)
     report("Ben", 100)
     wait(10s)
-    expect shows(board, "TURN BACK: Red") and board.terminal_output().count("\x07") == 1
+    expect shows(board, "TURN BACK: Red") and rings(board) == 1
+  })
+}
+
+// The first of team Red, as many as are named, read 300 and enter.
+fn start_with_full_cylinders(names: [Str]) -> HostProcess {
+  board = start_board()
+  for name in names { report(name, 300) }
+  expect shows(board, "300 at")
+  board.type_text(" \x1b[B".repeat(names.size - 1) + " e")
+  expect shows(board, "{names.size} inside")
+  board
+}
+
+test "the answer to a check rings the bell if it turns the team back" with scenarios {
+  in_drill_folder(() => {
+    (pressure, turns_back) = each((170, true), (250, false))
+    board = start_with_full_cylinders(["Ana"])
+    wait(5m + 9s)
+    expect shows(board, "PRESSURE CHECK: Ana") and rings(board) == 1
+
+    report("Ana", pressure)
+    wait(2s)
+    expect not screen(board).contains("PRESSURE CHECK")
+    expect screen(board).contains("TURN BACK: Red") == turns_back
+    expect rings(board) == if turns_back { 2 } else { 1 }
+  })
+}
+
+test "two checks ring once, and a call that comes as both end rings again" with scenarios {
+  in_drill_folder(() => {
+    board = start_with_full_cylinders(["Ana", "Ben"])
+    wait(5m + 9s)
+    expect shows(board, "PRESSURE CHECK (2)") and rings(board) == 1
+
+    report("Ana", 170)
+    report("Ben", 260)
+    wait(2s)
+    expect not screen(board).contains("PRESSURE CHECK")
+    expect shows(board, "TURN BACK: Red") and rings(board) == 2
+  })
+}
+
+test "the answer to a check rings the bell if it's on the reserve" with scenarios {
+  in_drill_folder(() => {
+    board = start_with_full_cylinders(["Ana"])
+    wait(4m)
+    board.type_text("b")
+    wait(69s)
+    expect shows(board, "PRESSURE CHECK: Ana") and rings(board) == 1
+
+    report("Ana", 55)
+    wait(2s)
+    expect not screen(board).contains("PRESSURE CHECK")
+    expect shows(board, "ON RESERVE: Ana") and rings(board) == 2
+  })
+}
+
+test "a call that one key ends and the next brings straight back rings again" with scenarios {
+  in_drill_folder(() => {
+    board = start_board()
+    board.type_text("e")
+    wait(1s + tick * each(0..4) / 4)
+    expect shows(board, "TURN BACK: Red") and rings(board) == 1
+
+    board.type_text("b")
+    wait(10ms)
+    expect not screen(board).contains("TURN BACK: Red")
+    board.type_text("g")
+    wait(1s)
+    expect shows(board, "TURN BACK: Red") and rings(board) == 2
   })
 }
