@@ -338,3 +338,62 @@ test "a call that one key ends and the next brings straight back rings again" wi
     expect shows(board, "TURN BACK: Red") and rings(board) == 2
   })
 }
+
+table Key     | typed: Str {
+  next_person | "\x1b[B"
+  next_team   | "\t"
+  enter       | "e"
+  at_task     | "t"
+  turn_back   | "b"
+  go_in       | "g"
+  split       | "s"
+  rejoin      | "j"
+  out         | "o"
+  yes         | "y"
+  not_out     | "u"
+}
+
+type Trainee = ana | ben | cy | dev
+type Quarters = Int where 0 <= it <= 4
+type Step = press(Key) | answer(Trainee, Quarters) | sleep(Quarters)
+type Steps = List<Step> where it.size <= 16
+
+// Returns each call at the top of the screen, such as ("ON RESERVE", "Ana").
+fn calls_on(screen: Str) -> List<(Text, Text)> {
+  var found = List<(Text, Text)>()
+  for line in screen.lines() {
+    (heading, some(names)) = line.cut(':') else continue
+    for kind in ["TURN BACK", "ON RESERVE", "PRESSURE CHECK"] {
+      if not heading.starts_with(kind) { continue }
+      for name in names.split(',') { found.push((kind, name.trim())) }
+    }
+  }
+
+  found
+}
+
+const end_of_frame = "\x1b[?2026l"
+
+test "the bell rings once with each frame that shows a new call, and with no other" (steps: Steps)
+    with scenarios {
+  in_drill_folder(() => {
+    board = start_with_red_inside()
+    for step in steps {
+      match step {
+        :press(key) => board.type_text(key.typed)
+        :answer(trainee, left) => report(trainee.name, 55 * left)
+        :sleep(length) => scenarios.move_clock(5m * length)
+      }
+
+      wait(if step is :press(_) { 70ms } else { 1s })
+    }
+
+    var pane = tui.Pane.new(80, 24, 0), before = List<(Text, Text)>()
+    for output in board.terminal_output().split_text(end_of_frame) {
+      _ = pane.push(output.bytes)
+      shown = calls_on(pane.frame(0).text())
+      expect output.count("\x07") == if shown.all(call => before.has(call)) { 0 } else { 1 }
+      before = shown
+    }
+  })
+}
