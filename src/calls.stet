@@ -1,6 +1,7 @@
 // What the instructor has to call out now. It's worked out from the whole board, so a team that has
 // scrolled out of sight is still called.
 import ./board { Board, Member, Team }
+import ./drill { TeamId }
 
 pub data Calls { turn_back: List<Team>, on_reserve: List<Member>, overdue: List<Member> }
 
@@ -29,7 +30,14 @@ pub fn Calls.new(board: Board, now: Moment) -> Calls {
   }
 }
 
-pub fn Calls.count(self) -> Int { @turn_back.size + @on_reserve.size + @overdue.size }
+// A call stays the same one for as long as it goes on, whatever happens to the figures behind it.
+pub type Call = turn_back(TeamId) | on_reserve(Text) | check(Text)
+
+pub fn Calls.list(self) -> List<Call> {
+  @turn_back.map(team => Call.turn_back(team.id))
+    + @on_reserve.map(member => Call.on_reserve(member.trip.name))
+    + @overdue.map(member => Call.check(member.trip.name))
+}
 
 // Returns the team that will be called to turn back next.
 pub fn next_to_turn(board: Board, now: Moment) -> Team? {

@@ -12,7 +12,7 @@ import zone { Zone }
 import extra/term_ui as ui
 import ./app { App }
 import ./board_clock { BoardClock }
-import ./calls { Calls }
+import ./calls { Call, Calls }
 import ./debrief
 import ./files { Failure, Mail, Tray }
 import ./view
@@ -33,7 +33,7 @@ fn local_zone() -> Zone {
   zone.local(system.time_zone()) catch e { fail Failure { message: "can't tell the time: {e}" } }
 }
 
-type State { app: App, clock: BoardClock, call_count: Int = 0 }
+type State { app: App, clock: BoardClock, calls: List<Call> = [] }
 
 fn State.new(app: App) -> State {
   State {
@@ -49,17 +49,18 @@ fn show(edit state: State) {
     state.clock = clock
     state.app.clock_lead = clock.lead(wall)
     exchange_mail(edit state.app, clock.time)
-    ring_for_new_calls(edit state)
   }
 
+  ring_for_new_calls(edit state, clock.time)
   view.show(edit state.app, clock.time)
 }
 
-// The instructor is usually watching the door and not the screen.
-fn ring_for_new_calls(edit state: State) {
-  count = Calls.new(state.app.board, state.clock.time).count()
-  if count > state.call_count { _ = ScreenIo.draw("\x07") }
-  state.call_count = count
+// The instructor is usually watching the door and not the screen. This runs on every pass, since
+// a call can end and come back between two ticks. A pass that finds the same calls does nothing.
+fn ring_for_new_calls(edit state: State, now: Moment) {
+  current = Calls.new(state.app.board, now).list()
+  if current.any(call => not state.calls.has(call)) { _ = ScreenIo.draw("\x07") }
+  state.calls = current
 }
 
 fn exchange_mail(edit app: App, now: Moment) {
