@@ -53,6 +53,45 @@ test "a reading that rises gives no time, and doesn't answer a check" {
   expect doubted == Member { ..honest, doubted: [Reading { at: at(4m), pressure: 280 }] }
 }
 
+test "a gauge that's stuck for twenty minutes buys no time" {
+  repeats = ["14:05", "14:10", "14:15", "14:20", "14:25"].map(stamp => "{stamp} Ana 250")
+  member = ana(["14:00 Ana 300", repeats.join("\n")])
+  expect member.turnaround() == at(12m) and member.check_due == at(10m)
+  expect member.stuck_since == at(5m)
+}
+
+test "a repeat answers a check only within two minutes" {
+  soon = ana(["14:00 Ana 300", "14:05 Ana 250", "14:06:59 Ana 250"])
+  expect soon.turnaround() == at(12m) and soon.check_due == at(11m + 59s)
+  expect soon.stuck_since is none
+
+  late = ana(["14:00 Ana 300", "14:05 Ana 250", "14:07 Ana 250"])
+  expect late.turnaround() == at(12m) and late.check_due == at(10m) and late.stuck_since == at(5m)
+}
+
+test "the entry reading can be repeated, and the time before entry doesn't count" {
+  soon = ana(["13:57 Ana 300", "14:01:59 Ana 300"])
+  expect soon.turnaround() == at(12m) and soon.check_due == at(6m + 59s)
+  expect soon.stuck_since is none
+
+  late = ana(["13:57 Ana 300", "14:02 Ana 300"])
+  expect late.turnaround() == at(12m) and late.check_due == at(2m) and late.stuck_since == at(0s)
+}
+
+test "a full cylinder that was only assumed can't be repeated" {
+  first = ana(["14:03 Ana 300"])
+  expect first.forecast?.latest == Reading { at: at(3m), pressure: 300 }
+  expect first.check_due == at(8m) and first.stuck_since is none
+  expect ana(["14:03 Ana 300", "14:05 Ana 300"]) == Member { ..first, stuck_since: at(3m) }
+}
+
+test "a repeat that came between two trips is still the second one's entry reading" {
+  var drill = entered(["Ana"])
+  drill.confirm_out("Ana", at(5m))
+  drill.enter("Ana", "Red", at(7m))
+  expect first_team(drill, ["14:00 Ana 300", "14:06:10 Ana 300"]).turnaround() == at(19m)
+}
+
 test "a second trip uses none of the first one's readings" {
   var drill = entered(["Ana"])
   drill.confirm_out("Ana", at(10m))

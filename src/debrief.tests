@@ -51,6 +51,39 @@ test "a fresh cylinder isn't an exit reading, and each trip has its own review" 
   expect found.map(each => each.actual) == [none, 30]
 }
 
+fn out_after_five_minutes() -> Drill {
+  var drill = entered(["Ana"])
+  drill.confirm_out("Ana", at(5m))
+  drill
+}
+
+test "a fresh cylinder at the entry pressure isn't an exit reading" {
+  inbox = inbox_of(["14:00 Ana 300", "14:06:10 Ana 300"])
+  expect lines(Record { drill: out_after_five_minutes(), inbox }, academy().rules)[..3].join("\n")
+    == """
+      Name  Team  Inside  Used  Planned  Diff  Predicted  Diff  Left
+      Ana   Red     5:00     ?       50     ?         50     ?     ?
+        - no exit reading
+      """
+}
+
+test "a repeat is the exit reading if under two minutes of the gap were inside" {
+  drill = out_after_five_minutes()
+  soon = reviews_of(drill, ["14:00 Ana 300", "14:03:30 Ana 260", "14:08 Ana 260"])[0]
+  expect soon.actual == 40 and soon.left == 260
+
+  late = reviews_of(drill, ["14:00 Ana 300", "14:03 Ana 260", "14:08 Ana 260"])[0]
+  expect late.actual is none and late.left is none
+}
+
+test "a repeat as the exit reading shows no use on the way out, and not less than none" {
+  var drill = entered(["Ana"])
+  drill.start_leg(TeamId { name: "Red" }, :coming_out, at(4m))
+  drill.confirm_out("Ana", at(5m))
+  expect reviews_of(drill, ["14:00 Ana 300", "14:03:30 Ana 260", "14:08 Ana 260"])[0].notes
+    == ["way out: 46 predicted, about 0 used"]
+}
+
 test "there may be nothing to debrief" {
   expect lines(Record.new(), academy().rules) == ["Nobody has entered."]
 }

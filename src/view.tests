@@ -102,6 +102,25 @@ test "a gauge that doesn't move is pointed out" {
   expect screen.count("may be stuck") == 1 and screen.contains("hasn't moved since 14:01:00")
 }
 
+test "a gauge that repeats itself doesn't hold off the turnaround" {
+  var desk = Desk(["14:00 Ana 300", "14:05 Ana 250", "14:10 Ana 250"])
+  _ = desk.press(0s, " e")
+  screen = desk.press(10m)
+  expect line_with(screen, ">") == "> Ana 200 ░░░▒▒▒▒▒▒▒█······ 10 100 180 2:00 LATE 0:00"
+  expect screen.contains("TURN BACK IN 2:00") and screen.contains("PRESSURE CHECK: Ana")
+  expect screen.contains("hasn't moved since 14:05:00")
+  expect not desk.press(12m - 1s).contains("TURN BACK: Red")
+  expect desk.press(12m).contains("TURN BACK: Red")
+}
+
+test "a lower reading after a repeat counts as usual" {
+  var desk = Desk(["14:00 Ana 300", "14:05 Ana 250", "14:10 Ana 250", "14:11 Ana 190"])
+  _ = desk.press(0s, " e")
+  screen = desk.press(11m)
+  expect line_with(screen, ">") == "> Ana 190 ░░░▒▒▒▒▒▒▒█······ 10 110 180 1:00 in 5:00"
+  expect screen.contains("TURN BACK IN 1:00") and not screen.contains("may be stuck")
+}
+
 test "overdue checks are called, the longest overdue first" {
   var desk = Desk(["14:00 Ana 300", "13:59 Ben 300", "14:00 Cy 300", "14:03 Cy 270"])
   _ = desk.press(0s, "e")
