@@ -26,6 +26,12 @@ pub fn entry_reading(
   reading
 }
 
+spec fn is_oldest_first(readings: [Reading]) -> Bool {
+  every i in 0..readings.size {
+    every j in 0..i { readings[j].at <= readings[i].at }
+  }
+}
+
 // `readings` are all of this person's, the oldest first. Those after `until` are left out.
 pub fn gather(
   trip: Trip,
@@ -34,6 +40,16 @@ pub fn gather(
   until: Moment?,
   rules: Rules,
 ) -> Evidence {
+  // Every projection is made from the gauge, and that has only the first reading of any pressure.
+  claim every kept in result.gauge.readings[1..] { result.entry?.pressure != kept.pressure }
+  claim if is_oldest_first(readings) {
+    every kept in result.gauge.readings[1..] {
+      every other in readings {
+        if other.at > trip.entered and other.pressure == kept.pressure { kept.at <= other.at }
+      }
+    }
+  }
+
   entry = entry_reading(readings, last_out, trip.entered, rules)
 
   // Without an entry reading, a full cylinder is the worst case. It makes later readings show the

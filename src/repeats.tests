@@ -1,0 +1,104 @@
+// Draws trips on which a gauge often repeats itself, and compares the board and the debrief with a
+// plain model of the rules for repeats.
+import zone
+import ./board { Board, Member }
+import ./debrief
+import ./drill { Drill, TeamId }
+import ./record { Record }
+import ./samples { academy, at, entered, inbox_of }
+
+// There are few pressures and gaps, so that repeats and gaps of exactly two minutes are common.
+type Level = Int where 0 <= it <= 3
+type HalfMinutes = Int where 1 <= it <= 6
+type Minute = Int where 1 <= it <= 12
+type Later = List<(HalfMinutes, Level)> where it.size <= 8
+
+// Ana enters at 14:00, so an entry reading has a time below zero.
+data Seen { time: Duration, pressure: Int }
+
+fn readings_from(entry: (HalfMinutes, Level)?, later: Later) -> List<Seen> {
+  var all = List<Seen>(), time = 0s
+  if entry is some((lead, level)) {
+    all.push(Seen { time: -30s * lead, pressure: 300 - 30 * level })
+  }
+
+  for (gap, level) in later {
+    time += 30s * gap
+    all.push(Seen { time, pressure: 300 - 30 * level })
+  }
+
+  all
+}
+
+fn Seen.is_believed(self, all: [Seen]) -> Bool {
+  not all.any(other => other.time < @time and other.pressure < @pressure)
+}
+
+fn Seen.first_time(self, all: [Seen]) -> Duration {
+  (all.first_where(other => other.pressure == @pressure) else self).time
+}
+
+fn Seen.is_repeat(self, all: [Seen]) -> Bool { @is_believed(all) and @first_time(all) < @time }
+
+// Whether it answers a check, and may be the exit reading.
+fn Seen.counts(self, all: [Seen], out: Duration) -> Bool {
+  @is_believed(all) and min(@time, out) - max(@first_time(all), 0s) < 2m
+}
+
+fn record_of(drill: Drill, all: [Seen]) -> Record {
+  lines = all.map(seen => "{zone.format("%H:%M:%S", at(seen.time))} Ana {seen.pressure}")
+  Record { drill, inbox: inbox_of([lines.join("\n")]) }
+}
+
+fn ana(drill: Drill, all: [Seen]) -> Member {
+  Board.new(academy(), drill, record_of(drill, all).inbox).inside[0].members[0]
+}
+
+test "repeats leave a person just the air and the time that silence would" (
+  entry: (HalfMinutes, Level)?,
+  later: Later,
+  task: Minute?,
+) {
+  var drill = entered(["Ana"])
+  if task is some(minute) {
+    drill.start_leg(TeamId { name: "Red" }, :at_task, at(1m * minute))
+  }
+
+  all = readings_from(entry, later)
+  (repeating, silent) = (ana(drill, all), ana(drill, all.filter(seen => not seen.is_repeat(all))))
+  expect repeating.forecast == silent.forecast
+  expect repeating.turnaround() == silent.turnaround()
+  expect repeating.reserve_time() == silent.reserve_time()
+}
+
+test "a repeat answers a check for two minutes inside, and then brings a warning" (
+  entry: (HalfMinutes, Level)?,
+  later: Later,
+) {
+  all = readings_from(entry, later)
+  member = ana(entered(["Ana"]), all)
+  answer = all.last_where(seen => seen.counts(all, out: 1h))
+  expect member.check_due == at(answer.map(seen => seen.time + 5m) else 0s)
+
+  last = all.last_where(seen => seen.is_believed(all))
+  expect member.stuck_since
+    == if last is some(seen) and last != answer { at(max(seen.first_time(all), 0s)) } else { none }
+}
+
+test "a repeat can be the exit reading for two minutes inside" (
+  entry: (HalfMinutes, Level)?,
+  later: Later,
+  minutes_inside: Minute,
+) {
+  var drill = entered(["Ana"])
+  out = 1m * minutes_inside
+  drill.confirm_out("Ana", at(out))
+
+  all = readings_from(entry, later)
+  usable = all.filter(seen => seen.time > 0s and seen.counts(all, out))
+  exit = usable.first_where(seen => out <= seen.time <= out + 5m)
+    else usable.last_where(seen => out - 1m <= seen.time < out)
+
+  row = debrief.lines(record_of(drill, all), academy().rules)[1]
+  expect row.words().last() == (exit.map(seen => "{seen.pressure}") else "?")
+}
