@@ -1,9 +1,9 @@
 # Notes
 
 ## Open questions
+- **Should a missing entry reading allow for a stuck gauge?** A full cylinder isn't always the worst case. Someone who first reads 250 at five minutes may have entered with 250, on a gauge that's stuck, and would then have to turn at 9:30 and not 12:00. To keep rule 2, the board counts down to the earlier time. That can turn a team back early if no second reading comes.
 - **The spec gives no formula.** The board takes the way out to cost as much air as the way in did, and turns a team back in time to come out with the reserve untouched. The academy should confirm that.
 - **What does "missing reports never lengthen a countdown" cover?** It's taken to mean that silence, or the loss of the report file, never moves a turnaround time, and that a missing entry reading is replaced by the worst case. The board can't know that a check which never came would have shown faster breathing. It calls for that check.
-- **May a new report lengthen a countdown?** It's taken that it may, if it shows more air than was projected. So a gauge that keeps giving the same reading keeps putting the time back, and the board only warns of it.
 - **When do trainees go on air?** It's taken to be as they enter, so a reading from up to one check interval earlier is their entry pressure. If they go on air sooner, it has to be taken at the door.
 
 ## Rules that must always hold
@@ -14,15 +14,21 @@
 5. A team that has to turn back, and a check that is overdue, are always called.
 6. The debrief never passes off an estimate as actual use.
 7. Every new call rings the bell.
+8. A gauge that keeps giving the same reading never gives anyone more time than silence would.
 
 ## Other rules
 Estimates
 - Until a person's readings span a minute, they're taken to use at least the planned rate, and after that at least half of it. A drop in under a minute is spread over a minute.
 - The air used going in is counted up to `t`, or up to `b` if the task wasn't reached. The next reading corrects it.
-- Entry is never refused. Someone with no reading has no time, so their team is called back at once. If their first reading comes after entry, they're taken to have entered with a full cylinder.
+- Entry is never refused. Someone with no reading has no time, so their team is called back at once. If their first reading comes after entry, they're taken to have entered with a full cylinder. But their turnaround and reserve times are never later than if they had entered with that first reading, and the board says when it has cut them short.
 - On a second trip, the entry reading has to be from after the person came out.
 - A reading that's higher than an earlier one on the same trip is shown and ignored, and doesn't count as a check. Of two with the same time, the lower counts.
-- A gauge that hasn't moved for two minutes is pointed out.
+
+Repeats
+- A repeat is a reading with the same pressure as the person's last believed reading on that trip, the entry reading included. A full cylinder that was only assumed isn't a reading.
+- A new reading may lengthen a countdown, but a repeat may not. It changes nothing about the person's projected air, rate, air for the way out or turnaround time, then or later.
+- Count the time spent inside between the first reading of that pressure and the repeat. Under two minutes, the repeat answers a check and may be the exit reading. From two minutes on it does neither, and while the person is inside the board warns of a stuck gauge, until a lower reading comes.
+- A repeat can still be the entry reading of the next trip.
 
 Reports
 - A line counts once it ends with a newline. Names ignore case, and `#` begins a comment.
@@ -31,7 +37,7 @@ Reports
 - A line that repeats an earlier one is the same report, even on another day or after a void.
 
 Teams and calls
-- A check is due one interval after the last reading was taken, also on the way out.
+- A check is due one interval after the last reading that answered one was taken, also on the way out.
 - A team that has turned back is no longer called to, and counts down to its reserve. Anyone who is projected to be on their reserve is called.
 - A call is a team to turn back, a person on their reserve, or a person's pressure check. The bell rings whenever one appears that wasn't there a moment before, whatever others end. Calls that appear together ring once, and one that goes on or ends rings nothing.
 - Each part of a split team is a team of its own, so splitting a team that's being called rings again. So does a restart while there's a call.

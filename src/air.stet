@@ -10,7 +10,6 @@ pub type Pace = Duration where 1us <= it <= 2m
 
 // Gauges are coarse, so a drop over a shorter time than this is spread over this long.
 const shortest_span = 1m
-const stuck_time = 2m
 
 // One person's readings since they entered, the oldest first.
 pub type Gauge { pub readonly readings: List<Reading> }
@@ -23,13 +22,6 @@ pub type Gauge { pub readonly readings: List<Reading> }
 pub fn Gauge.new(entry: Reading) -> Gauge { Gauge { readings: [entry] } }
 
 pub fn Gauge.latest(self) -> Reading { @readings[@readings.size - 1] }
-
-// Returns since when the readings haven't changed, if that's too long for someone who's breathing.
-pub fn Gauge.stuck_since(self) -> Moment? {
-  latest = @latest()
-  first = try @readings.first_where(reading => reading.pressure == latest.pressure)
-  if latest.at - first.at >= stuck_time { first.at } else { none }
-}
 
 // Air can't come back into a cylinder, so this refuses a reading that's higher than the last one.
 pub fn Gauge.add(edit self, reading: Reading) -> Bool {

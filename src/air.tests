@@ -24,7 +24,9 @@ test "hard work counts at once, and a rest doesn't undo it" {
   expect pace_of([(2m, 220), (4m, 220)]) == 3s
 }
 
-test "a stuck gauge is taken as half the planned rate" { expect pace_of([(9m, 300)]) == 12s }
+test "a first reading that shows no use is taken as half the planned rate" {
+  expect pace_of([(9m, 300)]) == 12s
+}
 
 test "a reading that rises or goes back in time is refused" {
   var gauge = gauge_of(300, [(2m, 250)])

@@ -10,6 +10,9 @@ pub data Member {
   trip: Trip,
   // This is none if there has been no reading at all.
   forecast: Forecast?,
+  // With no entry reading, the gauge may have been stuck from the start. This can only cut the
+  // time.
+  if_stuck: Forecast?,
   check_due: Moment,
   lacks_entry_reading: Bool,
   doubted: List<Reading>,
@@ -27,6 +30,7 @@ fn Member.new(trip: Trip, last_out: Moment?, readings: [Reading], rules: Rules) 
   Member {
     trip,
     forecast: if latest is none { none } else { known.gauge.forecast(trip.stopped(), rules) },
+    if_stuck: known.gauge_if_stuck().map(gauge => gauge.forecast(trip.stopped(), rules)),
     check_due: if latest is some(reading) {
       reading.at + rules.check_interval
     } else {
@@ -34,23 +38,32 @@ fn Member.new(trip: Trip, last_out: Moment?, readings: [Reading], rules: Rules) 
     },
     lacks_entry_reading: known.entry is none,
     doubted: known.doubted,
-    stuck_since: known.gauge.stuck_since(),
+    stuck_since: known.stuck_since,
   }
 }
 
 // Someone with no reading may have no air, so they have no time.
 pub fn Member.turnaround(self) -> Moment {
-  if @forecast is some(forecast) { forecast.turnaround() } else { @trip.entered }
+  claim if @forecast is some(projected) { result <= projected.turnaround() }
+
+  forecast = @forecast else return @trip.entered
+  min(forecast.turnaround(), (@if_stuck else forecast).turnaround())
 }
 
 pub fn Member.reserve_time(self) -> Moment {
-  if @forecast is some(forecast) { forecast.reserve_time() } else { @trip.entered }
+  forecast = @forecast else return @trip.entered
+  min(forecast.reserve_time(), (@if_stuck else forecast).reserve_time())
+}
+
+pub fn Member.is_cut_short(self) -> Bool {
+  @forecast is some(forecast)
+    and (@turnaround() < forecast.turnaround() or @reserve_time() < forecast.reserve_time())
 }
 
 pub fn Member.is_overdue(self, now: Moment) -> Bool { now >= @check_due }
 
 pub fn Member.is_on_reserve(self, now: Moment) -> Bool {
-  @forecast is some(forecast) and now >= forecast.reserve_time()
+  @forecast is not none and now >= @reserve_time()
 }
 
 pub data Team { id: TeamId, members: List<Member> } where members.size > 0

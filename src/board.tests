@@ -41,6 +41,13 @@ test "a missing entry reading is taken as a full cylinder" {
   expect member.lacks_entry_reading and member.turnaround() == at(4m)
 }
 
+test "a missing entry reading doesn't hide that the first reading may be a repeat" {
+  for member in [ana(["14:00 Ana 300", "14:02 Ana 300"]), ana(["14:02 Ana 300"])] {
+    expect member.turnaround() == at(12m)
+    expect not member.is_on_reserve(at(24m - 1s)) and member.is_on_reserve(at(24m))
+  }
+}
+
 test "a check is due an interval after the last reading was taken" {
   expect ana(["13:58 Ana 300"]).check_due == at(3m)
   member = ana(["13:58 Ana 300", "14:02 Ana 280"])
@@ -134,4 +141,5 @@ test "a missing entry reading never gives more time" (
   lines.push(entry_line)
   complete = first_team(drill, lines.map(line => line[..]))
   expect without.time_left(now) <= max(complete.time_left(now), 0s)
+  expect without.members[0].reserve_time() <= max(complete.members[0].reserve_time(), now)
 }

@@ -26,9 +26,8 @@ data Review {
 
 // `known` runs on a little past the time of coming out.
 fn exit_reading(known: Evidence, out: Moment) -> Reading? {
-  since_entry = known.gauge.readings[1..]
-  since_entry.first_where(reading => reading.at >= out)
-    else since_entry.last_where(reading => reading.at >= out - exit_lead)
+  known.answers.first_where(reading => reading.at >= out)
+    else known.answers.last_where(reading => reading.at >= out - exit_lead)
 }
 
 // Only two readings make an actual use, and never a projection or an assumed full cylinder.
@@ -38,7 +37,7 @@ fn actual_use(entry: Reading?, exit: Reading?) -> Int? {
 
 fn review(trip: Trip, out: Moment, known: Evidence, rules: Rules) -> Review {
   claim if result.actual is some(used) {
-    known.entry is some(entry) and any exit in known.gauge.readings[1..] {
+    known.entry is some(entry) and any exit in known.answers {
       exit.at >= out - exit_lead and used == entry.pressure - exit.pressure
     }
   }
@@ -87,7 +86,8 @@ fn way_out_notes(
   }
 
   if exit is some(reading) and reading.at > turned {
-    used = gauge.estimate_at(turned, rules) - reading.pressure
+    // They had at least this much at the turn. The gauge doesn't know that if it's a repeat.
+    used = max(gauge.estimate_at(turned, rules), reading.pressure) - reading.pressure
     notes.push("way out: {forecast.way_out_at(turned)} predicted, about {used} used")
   }
 

@@ -40,6 +40,11 @@ pub fn Trip.leg(self) -> Leg {
 // When the way out stopped growing.
 pub fn Trip.stopped(self) -> Moment? { @reached_task else @turned_back }
 
+// Returns how much of the time between these two moments was spent inside.
+pub fn Trip.time_inside(self, from: Moment, to: Moment) -> Duration {
+  max(min(to, @came_out else to) - max(from, @entered), 0s)
+}
+
 // Pressing a key twice keeps the first time.
 fn Trip.start_leg(edit self, leg: Leg, now: Moment) {
   match leg {

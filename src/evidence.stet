@@ -4,12 +4,19 @@ import ./air { Gauge, Reading }
 import ./drill { Trip }
 import ./roster { Rules }
 
+// Nobody can breathe for this long without moving the needle.
+const stuck_time = 2m
+
 pub data Evidence {
   // The reading that was taken before going in, with its own time.
   entry: Reading?,
+  // What's projected from. It has no repeats, since a gauge that repeats itself may be stuck.
   gauge: Gauge,
+  // Those since entry that answer a check, and may be the exit reading. Some may be repeats.
+  answers: List<Reading> = [],
   // Those that were higher than an earlier reading, and so aren't in the gauge.
-  doubted: List<Reading>,
+  doubted: List<Reading> = [],
+  stuck_since: Moment? = none,
 }
 
 // Returns the last of `readings` that was taken in the check interval before `time`, and since the
@@ -32,6 +39,14 @@ spec fn is_oldest_first(readings: [Reading]) -> Bool {
   }
 }
 
+spec fn keeps_only_firsts(gauge: Gauge, readings: [Reading], trip: Trip) -> Bool {
+  every kept in gauge.readings[1..] {
+    every other in readings {
+      if other.at > trip.entered and other.pressure == kept.pressure { kept.at <= other.at }
+    }
+  }
+}
+
 // `readings` are all of this person's, the oldest first. Those after `until` are left out.
 pub fn gather(
   trip: Trip,
@@ -42,30 +57,66 @@ pub fn gather(
 ) -> Evidence {
   // Every projection is made from the gauge, and that has only the first reading of any pressure.
   claim every kept in result.gauge.readings[1..] { result.entry?.pressure != kept.pressure }
-  claim if is_oldest_first(readings) {
-    every kept in result.gauge.readings[1..] {
-      every other in readings {
-        if other.at > trip.entered and other.pressure == kept.pressure { kept.at <= other.at }
-      }
-    }
-  }
+  claim if is_oldest_first(readings) { keeps_only_firsts(result.gauge, readings, trip) }
+  claim every answer in result.answers { readings.has(answer) and answer.at > trip.entered }
 
   entry = entry_reading(readings, last_out, trip.entered, rules)
 
   // Without an entry reading, a full cylinder is the worst case. It makes later readings show the
   // fastest breathing and the longest way out.
-  var gauge = Gauge.new(Reading { at: trip.entered, pressure: entry?.pressure else rules.full })
-  var doubted = List<Reading>()
-  for reading in readings {
+  gauge = Gauge.new(Reading { at: trip.entered, pressure: entry?.pressure else rules.full })
+  var known = Evidence { entry, gauge }
+  for index, reading in readings {
+    invariant (known.latest()?.pressure else rules.full) == known.gauge.latest().pressure
+    invariant if entry is some(first) { known.gauge.latest().pressure <= first.pressure }
+    invariant every kept in known.gauge.readings[1..] { entry?.pressure != kept.pressure }
+    invariant if is_oldest_first(readings) {
+      keeps_only_firsts(known.gauge, readings, trip) and every i, other in readings {
+        if other.at > trip.entered {
+          if i < index {
+            other.pressure > known.gauge.latest().pressure
+              or other.pressure == known.latest()?.pressure
+          } else {
+            other.at >= known.gauge.latest().at
+          }
+        }
+      }
+    }
+
     if reading.at <= trip.entered { continue }
     if until is some(end) and reading.at > end { break }
-    if not gauge.add(reading) { doubted.push(reading) }
+    known.add(reading, trip)
   }
 
-  Evidence { entry, gauge, doubted }
+  known
 }
 
-// Returns the last reading that was believed, as it was reported.
-pub fn Evidence.latest(self) -> Reading? {
-  if @gauge.readings.size > 1 { @gauge.latest() } else { @entry }
+fn Evidence.add(edit self, reading: Reading, trip: Trip) {
+  if @latest()?.pressure == reading.pressure {
+    first = @gauge.latest()
+    if trip.time_inside(first.at, reading.at) < stuck_time {
+      @answers.push(reading)
+    } else {
+      @stuck_since = first.at
+    }
+  } else if @gauge.add(reading) {
+    @answers.push(reading)
+    @stuck_since = none
+  } else {
+    @doubted.push(reading)
+  }
+}
+
+// Returns the last reading that answered a check, as it was reported. A full cylinder that was only
+// assumed isn't one.
+pub fn Evidence.latest(self) -> Reading? { @answers.last() else @entry }
+
+// A missing entry reading may have been the same as the first one that came, which would then have
+// been a repeat. Returns the gauge as it would be in that case.
+pub fn Evidence.gauge_if_stuck(self) -> Gauge? {
+  if @entry is not none { return none }
+  first = try @gauge.readings.get(1)
+  var stuck = Gauge.new(Reading { at: @gauge.readings[0].at, pressure: first.pressure })
+  for reading in @gauge.readings[2..] { _ = stuck.add(reading) }
+  stuck
 }

@@ -115,6 +115,13 @@ fn doubts(member: Member, local: Zone) {
     )
   }
 
+  if member.if_stuck is some(stuck) and member.is_cut_short() {
+    ui.label(
+      "     The time is cut short, in case the gauge was stuck at {stuck.entry_pressure} on entry.",
+      style: caution,
+    )
+  }
+
   if member.stuck_since is some(since) {
     ui.label(
       "     The gauge hasn't moved since {clock_time(since, local)}. It may be stuck.",

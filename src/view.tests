@@ -94,6 +94,19 @@ test "missing and doubtful readings are pointed out" {
   expect desk.press(2m, "b").contains("AIR UNKNOWN")
 }
 
+test "with no entry reading, the time allows for a gauge that was stuck from the start" {
+  var desk = Desk(["14:05 Ana 290"])
+  _ = desk.press(0s, " e")
+  screen = desk.press(5m)
+  expect line_with(screen, ">") == "> Ana 290 ░░░▒████████████· 5 10 180 6:30 in 5:00"
+  expect screen.contains("The time is cut short, in case the gauge was stuck at 290 on entry.")
+
+  var moving = Desk(["14:02 Ana 280", "14:05 Ana 250"])
+  _ = moving.press(0s, " e")
+  expect moving.press(5m).contains("TURN BACK IN 7:00")
+    and not moving.press(5m).contains("cut short")
+}
+
 test "a gauge that doesn't move is pointed out" {
   var desk =
     Desk(["14:00 Ana 300", "14:01 Ana 290", "14:03 Ana 290", "14:00 Ben 300", "14:01:59 Ben 300"])
@@ -106,7 +119,7 @@ test "a gauge that repeats itself doesn't hold off the turnaround" {
   var desk = Desk(["14:00 Ana 300", "14:05 Ana 250", "14:10 Ana 250"])
   _ = desk.press(0s, " e")
   screen = desk.press(10m)
-  expect line_with(screen, ">") == "> Ana 200 ░░░▒▒▒▒▒▒▒█······ 10 100 180 2:00 LATE 0:00"
+  expect line_with(screen, ">") == "> Ana 200 ░░░▒▒▒▒▒▒██······ 10 100 180 2:00 LATE 0:00"
   expect screen.contains("TURN BACK IN 2:00") and screen.contains("PRESSURE CHECK: Ana")
   expect screen.contains("hasn't moved since 14:05:00")
   expect not desk.press(12m - 1s).contains("TURN BACK: Red")
