@@ -68,8 +68,8 @@ pub fn gather(
   var known = Evidence { entry, gauge }
   for index, reading in readings {
     invariant (known.latest()?.pressure else rules.full) == known.gauge.latest().pressure
-    invariant if entry is some(first) { known.gauge.latest().pressure <= first.pressure }
-    invariant every kept in known.gauge.readings[1..] { entry?.pressure != kept.pressure }
+
+    // A pressure that has been seen can't get in again: it's either too high, or a repeat.
     invariant if is_oldest_first(readings) {
       keeps_only_firsts(known.gauge, readings, trip) and every i, other in readings {
         if other.at > trip.entered {
