@@ -21,6 +21,7 @@ pub data Member {
 
 fn Member.new(trip: Trip, last_out: Moment?, readings: [Reading], rules: Rules) -> Member {
   claim result.trip == trip
+  claim result.lacks_entry_reading or result.if_stuck is none
   claim if readings.is_empty() {
     result.turnaround() == trip.entered and result.check_due == trip.entered
   }
@@ -44,7 +45,9 @@ fn Member.new(trip: Trip, last_out: Moment?, readings: [Reading], rules: Rules) 
 
 // Someone with no reading may have no air, so they have no time.
 pub fn Member.turnaround(self) -> Moment {
-  claim if @forecast is some(projected) { result <= projected.turnaround() }
+  claim if @forecast is some(projected) {
+    result <= projected.turnaround() and (@if_stuck is not none or result == projected.turnaround())
+  }
 
   forecast = @forecast else return @trip.entered
   min(forecast.turnaround(), (@if_stuck else forecast).turnaround())
