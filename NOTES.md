@@ -2,13 +2,10 @@
 
 ## Open questions
 - **Should a missing entry reading allow for a stuck gauge?** A full cylinder isn't always the worst case. Someone who first reads 250 at five minutes may have entered with 250, on a gauge that's stuck, and would then have to turn at 9:30 and not 12:00. To keep rule 2, the board counts down to the earlier time. That can turn a team back early if no second reading comes.
-- **The spec gives no formula.** The board takes the way out to cost as much air as the way in did, and turns a team back in time to come out with the reserve untouched. The academy should confirm that.
-- **What does "missing reports never lengthen a countdown" cover?** It's taken to mean that silence, or the loss of the report file, never moves a turnaround time, and that a missing entry reading is replaced by the worst case. The board can't know that a check which never came would have shown faster breathing. It calls for that check.
-- **When do trainees go on air?** It's taken to be as they enter, so a reading from up to one check interval earlier is their entry pressure. If they go on air sooner, it has to be taken at the door.
 
 ## Rules that must always hold
 1. A team's turnaround time is that of its most limited member.
-2. Missing reports never stop or lengthen a countdown.
+2. Missing reports never stop or lengthen a countdown. Silence, or the loss of the report file, never moves a turnaround time, and a missing entry reading is replaced by the worst case. The board isn't expected to guess what a check that never came would have shown.
 3. Everyone who entered stays on the board until they are confirmed out, one person at a time, even if the program is restarted.
 4. Nobody is given time inside that would take the air for their way out, or their reserve.
 5. A team that has to turn back, and a check that is overdue, are always called.
@@ -18,6 +15,8 @@
 
 ## Other rules
 Estimates
+- A person turns back when what's left is the reserve plus the air used going in.
+- Trainees go on air as they enter, so the last reading from up to one check interval earlier is their entry pressure.
 - Until a person's readings span a minute, they're taken to use at least the planned rate, and after that at least half of it. A drop in under a minute is spread over a minute.
 - The air used going in is counted up to `t`, or up to `b` if the task wasn't reached. The next reading corrects it.
 - Entry is never refused. Someone with no reading has no time, so their team is called back at once. If their first reading comes after entry, they're taken to have entered with a full cylinder. But their turnaround and reserve times are never later than if they had entered with that first reading, and the board says when it has cut them short.

@@ -1,6 +1,6 @@
 # Training Air Supply Board
 
-A full-screen terminal board for an instructor outside a firefighter drill. It projects each trainee's remaining air, counts down to when each team must turn back, calls overdue pressure checks, and gives a debrief.
+A full-screen terminal board for an instructor outside a firefighter drill. It projects each trainee's remaining air, counts down to when each team must turn back, calls overdue pressure checks, and gives a debrief. Each new call rings the bell.
 
 ```
 AIR BOARD  14:04:00  3 inside                     reserve 60 · checks every 5:00
@@ -50,7 +50,7 @@ The drill is saved in the folder's record.json as it goes, so the same command r
 
 ## How it works out the time
 
-A person's rate is the fastest average between any earlier reading and their latest. Their air is projected from the latest at that rate. They must turn back when all that's left is the reserve plus the air that they used going in. [NOTES.md](NOTES.md) has the finer rules.
+A person's rate is the fastest average between any earlier reading and their latest. Their air is projected from the latest at that rate. They must turn back when all that's left is the reserve plus the air that they used going in. A reading that repeats the last one may be from a stuck gauge, so it changes none of this. [NOTES.md](NOTES.md) has the finer rules.
 
 ## What's proved, and what's only tested
 
@@ -60,8 +60,9 @@ Proved:
 - Someone who has never had a reading has no time, and is due a check from the moment they enter. Matching reports to people is only tested.
 - Reading the report file never removes a report that has come, or changes its time or pressure. Only a void line withdraws one.
 - No action on the drill but confirming a person out ends their time inside, and that ends nobody else's. Everyone inside is in their team on the board, and no team is there twice. Splitting and rejoining change nothing about a person but their team.
-- Until a person's turnaround time, their projected air covers the reserve and the way out, and after it, it doesn't. Estimating their rate and the air that they used going in is only tested.
+- Of the readings that are picked to project a trip from, none repeats the pressure of the entry reading or of an earlier one on that trip. Putting the reports in order first is only tested, and so is that the other readings are all used.
+- Until a person's turnaround time, their projected air covers the reserve and the way out. After it, it doesn't, unless the board has cut their time short for a missing entry reading. Estimating their rate and the air that they used going in is only tested.
 - If a member who hasn't turned back has reached their turnaround time, their team is among the calls, and so is everyone whose check is due. Working out when a check is due is only tested.
 - Any actual use in the debrief is the entry reading less a later one. Picking those readings is only tested.
 
-Only tested: parsing the roster and the reports, that a missing entry reading never gives more time, the keys, all that's drawn, the rest of the debrief, and saving and resuming, including after a power cut or with a failing disk. Indexes and arithmetic that aren't proved safe are checked at run time.
+Only tested: parsing the roster and the reports, that a missing entry reading never gives more time, when a repeat answers a check or brings a warning, the bell, the keys, all that's drawn, the rest of the debrief, and saving and resuming, including after a power cut or with a failing disk. Indexes and arithmetic that aren't proved safe are checked at run time.
