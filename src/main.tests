@@ -339,6 +339,21 @@ test "a call that one key ends and the next brings straight back rings again" wi
   })
 }
 
+test "a restart rings once for the calls that stand after the report file is read" with scenarios {
+  in_drill_folder(() => {
+    (pressure, expected_rings) = each((250, 0), (170, 1))
+    board = start_with_full_cylinders(["Ana"])
+    board.type_text("qy")
+    expect board.wait_for_exit(1s) == 0
+
+    wait(6m)
+    report("Ana", pressure)
+    restarted = start_board()
+    wait(1s)
+    expect rings(restarted) == expected_rings
+  })
+}
+
 table Key     | typed: Str {
   next_person | "\x1b[B"
   next_team   | "\t"
