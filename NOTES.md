@@ -39,7 +39,7 @@ Teams and calls
 - A check is due one interval after the last reading that answered one was taken, also on the way out.
 - A team that has turned back is no longer called to, and counts down to its reserve. Anyone who is projected to be on their reserve is called.
 - A call is a team to turn back, a person on their reserve, or a person's pressure check. The bell rings whenever one appears that wasn't there a moment before, whatever others end. Calls that appear together ring once, and one that goes on or ends rings nothing.
-- Each part of a split team is a team of its own, so splitting a team that's being called rings again. So does a restart while there's a call.
+- Each part of a split team is a team of its own, so splitting a team that's being called rings again. So does a restart, if there's a call once the report file has been read.
 - Pressing `t` or `b` twice keeps the first time, and `t` takes back `b`. `t`, `b` and `g` are refused while anyone is marked.
 - A team that's split off is named Red/2, Red/3 and so on, and stays on the same leg until `g` or `b`. Someone who enters late joins the first part.
 - Teams inside are listed by name. Marks are dropped when the cursor leaves the team.

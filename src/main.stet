@@ -33,7 +33,7 @@ fn local_zone() -> Zone {
   zone.local(system.time_zone()) catch e { fail Failure { message: "can't tell the time: {e}" } }
 }
 
-type State { app: App, clock: BoardClock, calls: List<Call> = [] }
+type State { app: App, clock: BoardClock, has_ticked: Bool = false, calls: List<Call> = [] }
 
 fn State.new(app: App) -> State {
   State {
@@ -49,9 +49,11 @@ fn show(edit state: State) {
     state.clock = clock
     state.app.clock_lead = clock.lead(wall)
     exchange_mail(edit state.app, clock.time)
+    state.has_ticked = true
   }
 
-  ring_for_new_calls(edit state, clock.time)
+  // The first tick brings the reports that came while the board was closed, which may end calls.
+  if state.has_ticked { ring_for_new_calls(edit state, clock.time) }
   view.show(edit state.app, clock.time)
 }
 
