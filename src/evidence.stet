@@ -62,8 +62,8 @@ pub fn gather(
 
   entry = entry_reading(readings, last_out, trip.entered, rules)
 
-  // Without an entry reading, a full cylinder is the worst case. It makes later readings show the
-  // fastest breathing and the longest way out.
+  // Without an entry reading, a full cylinder makes later readings show the fastest breathing and
+  // the longest way out. gauge_if_stuck has the one case that can be worse.
   gauge = Gauge.new(Reading { at: trip.entered, pressure: entry?.pressure else rules.full })
   var known = Evidence { entry, gauge }
   for index, reading in readings {
