@@ -64,8 +64,10 @@ pub fn Gauge.estimate_at(self, time: Moment, rules: Rules) -> Int {
   next = @readings.first_where(reading => reading.at > time)
     else return project(before.latest(), before.pace(rules), time)
 
-  pace = min(before.pace(rules), @until(next.at).pace(rules))
-  max(project(before.latest(), pace, time), next.pressure)
+  // This ends with the lowest of the readings that have that time, which `next` may not be.
+  after = @until(next.at)
+  pace = min(before.pace(rules), after.pace(rules))
+  max(project(before.latest(), pace, time), after.latest().pressure)
 }
 
 // A unit of pressure counts as gone as soon as it's begun.

@@ -115,8 +115,13 @@ pub fn Evidence.latest(self) -> Reading? { @answers.last() else @entry }
 // been a repeat. Returns the gauge as it would be in that case.
 pub fn Evidence.gauge_if_stuck(self) -> Gauge? {
   if @entry is not none { return none }
-  first = try @gauge.readings.get(1)
+
+  // If several came with the first time, the lowest counts.
+  first = @gauge.until((try @gauge.readings.get(1)).at).latest()
   var stuck = Gauge.new(Reading { at: @gauge.readings[0].at, pressure: first.pressure })
-  for reading in @gauge.readings[2..] { _ = stuck.add(reading) }
+  for reading in @gauge.readings {
+    if reading.at > first.at { _ = stuck.add(reading) }
+  }
+
   stuck
 }
