@@ -26,8 +26,11 @@ data Review {
 
 // `known` runs on a little past the time of coming out.
 fn exit_reading(known: Evidence, out: Moment) -> Reading? {
-  known.answers.first_where(reading => reading.at >= out)
-    else known.answers.last_where(reading => reading.at >= out - exit_lead)
+  first = known.answers.first_where(reading => reading.at >= out)
+    else return known.answers.last_where(reading => reading.at >= out - exit_lead)
+
+  // Of several with the same time, the lowest comes last.
+  known.answers.last_where(reading => reading.at == first.at)
 }
 
 // Only two readings make an actual use, and never a projection or an assumed full cylinder.

@@ -43,6 +43,12 @@ test "the exit reading may be a little before or after the key" {
   expect reviews_of(one_trip(), ["14:00 Ana 300", line])[0].actual == 160
 }
 
+test "of two exit readings with the same time, the lower counts" {
+  stamp = each("14:15:30", "14:16", "14:18")
+  found = reviews_of(one_trip(), ["14:00 Ana 300", "{stamp} Ana 40", "{stamp} Ana 90"])[0]
+  expect found.actual == 260 and found.left == 40 and found.notes[0] == "20 INTO THE RESERVE"
+}
+
 test "a fresh cylinder isn't an exit reading, and each trip has its own review" {
   var drill = one_trip()
   drill.enter("Ana", "Red", at(18m))
