@@ -62,6 +62,9 @@ pub type Drill { pub readonly trips: List<Trip> }
       if trip.came_out is none { @trips[i].came_out is none }
     }
   }
+  claim every method {
+    if is_nobody_in_twice(old @trips) { is_nobody_in_twice(@trips) }
+  }
 
 pub Drill is Json
 
@@ -69,6 +72,15 @@ pub Drill is Json
 spec fn keeps_trips(before: [Trip], after: [Trip]) -> Bool {
   before.size <= after.size and every i in 0..before.size {
     after[i].name == before[i].name and after[i].entered == before[i].entered
+  }
+}
+
+// Only a person's last trip can still be going on. The cursor and the calls go by name.
+spec fn is_nobody_in_twice(trips: [Trip]) -> Bool {
+  every i in 0..trips.size {
+    every j in 0..i {
+      if trips[j].name == trips[i].name { trips[j].came_out is not none }
+    }
   }
 }
 
@@ -82,26 +94,65 @@ pub fn Drill.count_inside(self) -> Size { @trips.count(trip => trip.is_inside())
 
 // Returns when this person came out of their last trip before the one at this index.
 pub fn Drill.last_out(self, name: Str, before: Size) -> Moment? {
+  claim every i in 0..before {
+    if @trips[i].name == name and every j in i + 1..before { @trips[j].name != name } {
+      result == @trips[i].came_out
+    }
+  }
+
+  claim result is none or any i in 0..before { @trips[i].name == name }
+
   @trips[..before].last_where(trip => trip.name == name)?.came_out
 }
 
 // An entry is never refused, since the person is inside whether or not the board approves.
 pub fn Drill.enter(edit self, name: Str, team: Str, now: Moment) {
   claim any trip in @trips { trip.name == name and trip.came_out is none }
+  claim every i, trip in old @trips { @trips[i] == trip }
+  claim every trip in @trips[old @trips.size..] {
+    trip == Trip { name, team: TeamId { name: team }, entered: now }
+  }
 
   if @is_inside(name) { return }
   @trips.push(Trip { name, team: TeamId { name: team }, entered: now })
 }
 
 pub fn Drill.start_leg(edit self, team: TeamId, leg: Leg, now: Moment) {
+  claim @trips.size == old @trips.size
+  claim every i, trip in old @trips {
+    if trip.came_out is none and trip.team == team {
+      has_started_leg(trip, @trips[i], leg, now)
+    } else {
+      @trips[i] == trip
+    }
+  }
+
   for edit trip in @trips {
     if trip.is_inside() and trip.team == team { trip.start_leg(leg, now) }
   }
 }
 
+// Only the times of the legs change. One that's kept never moves, and a new one is now.
+spec fn has_started_leg(before: Trip, after: Trip, leg: Leg, now: Moment) -> Bool {
+  after == match leg {
+    :going_in => Trip { ..before, reached_task: none, turned_back: none }
+    :at_task => Trip { ..before, reached_task: before.reached_task else now, turned_back: none }
+    :coming_out => Trip { ..before, turned_back: before.turned_back else now }
+  } and after.leg() == leg
+}
+
 // Makes these members of `team` a team of their own.
 pub fn Drill.split(edit self, team: TeamId, names: [Text]) {
   claim only_teams_differ(old @trips, @trips)
+  claim every i, trip in old @trips {
+    if trip.came_out is none and trip.team == team and names.has(trip.name) {
+      // They don't land in a part that's already there.
+      @trips[i].team.name == team.name
+        and every other in old @trips { other.team != @trips[i].team }
+    } else {
+      @trips[i] == trip
+    }
+  }
 
   last_part = @trips.filter(trip => trip.team.name == team.name).map(trip => trip.team.part).max()
   new_team = TeamId { name: team.name, part: (last_part else team.part) + 1 }
@@ -113,6 +164,13 @@ pub fn Drill.split(edit self, team: TeamId, names: [Text]) {
 // Puts a team that was split off back under the name that it entered with.
 pub fn Drill.rejoin(edit self, team: TeamId) {
   claim only_teams_differ(old @trips, @trips)
+  claim every i, trip in old @trips {
+    if trip.came_out is none and trip.team == team {
+      @trips[i].team == TeamId { name: team.name }
+    } else {
+      @trips[i] == trip
+    }
+  }
 
   for edit trip in @trips {
     if trip.is_inside() and trip.team == team { trip.team.part = 1 }
@@ -140,6 +198,17 @@ pub fn Drill.confirm_out(edit self, name: Str, now: Moment) {
 
 // Puts someone back who was confirmed out by mistake. Returns false if they weren't out.
 pub fn Drill.undo_out(edit self, name: Str) -> Bool {
+  claim @trips.size == old @trips.size
+  claim every i, trip in old @trips {
+    if trip.name == name and every j in i + 1..@trips.size { @trips[j].name != name } {
+      @trips[i] == Trip { ..trip, came_out: none }
+    } else {
+      @trips[i] == trip
+    }
+  }
+
+  claim result == (@trips != old @trips)
+
   index = @trips.find_last_where(trip => trip.name == name) else return false
   @trips[index].came_out.take() is not none
 }
