@@ -133,6 +133,13 @@ pub proof fn turnaround_is_the_last_safe_moment(forecast: Forecast, now: Moment)
   }
 }
 
+pub proof fn the_reserve_is_whole_until_its_time(forecast: Forecast, now: Moment) {
+  require now >= forecast.latest.at
+
+  claim if now < forecast.reserve_time() { forecast.pressure_at(now) >= forecast.reserve }
+  claim if now > forecast.reserve_time() { forecast.pressure_at(now) < forecast.reserve }
+}
+
 // With no new report, projected air never rises, and never stands still for two minutes.
 pub proof fn silence_uses_air(forecast: Forecast, earlier: Moment, later: Moment) {
   require forecast.latest.at <= earlier <= later

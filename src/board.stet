@@ -49,11 +49,23 @@ pub fn Member.turnaround(self) -> Moment {
     result <= projected.turnaround() and (@if_stuck is not none or result == projected.turnaround())
   }
 
+  claim if @forecast is some(projected) and @if_stuck is some(stuck) {
+    result == min(projected.turnaround(), stuck.turnaround())
+  }
+
+  claim if @forecast is none { result == @trip.entered }
+
   forecast = @forecast else return @trip.entered
   min(forecast.turnaround(), (@if_stuck else forecast).turnaround())
 }
 
 pub fn Member.reserve_time(self) -> Moment {
+  claim result == match (@forecast, @if_stuck) {
+    (none, _) => @trip.entered
+    (some(projected), none) => projected.reserve_time()
+    (some(projected), some(stuck)) => min(projected.reserve_time(), stuck.reserve_time())
+  }
+
   forecast = @forecast else return @trip.entered
   min(forecast.reserve_time(), (@if_stuck else forecast).reserve_time())
 }
@@ -69,9 +81,22 @@ pub fn Member.is_on_reserve(self, now: Moment) -> Bool {
   @forecast is not none and now >= @reserve_time()
 }
 
+// By neither forecast does anyone breathe their reserve uncalled, and nor is anyone called early.
+pub proof fn the_reserve_is_called_on_time(member: Member, forecast: Forecast, now: Moment) {
+  require member.forecast == forecast
+  require now >= forecast.latest.at and now >= (member.if_stuck else forecast).latest.at
+
+  spec is_short = forecast.pressure_at(now) < forecast.reserve
+    or (member.if_stuck is some(stuck) and stuck.pressure_at(now) < stuck.reserve)
+
+  claim if is_short { member.is_on_reserve(now) }
+  claim if member.is_on_reserve(now) { is_short or now == member.reserve_time() }
+}
+
 pub data Team { id: TeamId, members: List<Member> } where members.size > 0
 
 pub fn Team.most_limited(self) -> read Member {
+  claim @members.has(result)
   claim every member in @members { result.turnaround() <= member.turnaround() }
 
   @members.min_by(member => member.turnaround()) else panic("a team has members")
@@ -85,11 +110,16 @@ pub fn Team.turnaround(self) -> Moment {
 }
 
 pub fn Team.first_on_reserve(self) -> read Member {
+  claim @members.has(result)
+  claim every member in @members { result.reserve_time() <= member.reserve_time() }
+
   @members.min_by(member => member.reserve_time()) else panic("a team has members")
 }
 
 // Members can be on different legs if one entered late. The team has got only as far as all have.
 pub fn Team.leg(self) -> Leg {
+  claim (result is :coming_out) == every member in @members { member.trip.turned_back is not none }
+
   if @members.any(member => member.trip.leg() is :going_in) { return :going_in }
   if @members.any(member => member.trip.leg() is :at_task) { :at_task } else { :coming_out }
 }
