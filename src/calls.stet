@@ -5,6 +5,12 @@ import ./drill { TeamId }
 
 pub data Calls { turn_back: List<Team>, on_reserve: List<Member>, overdue: List<Member> }
 
+// Someone's time is up, and someone hasn't turned back. After a late entry they may be two people.
+spec fn is_out_of_time(team: Team, now: Moment) -> Bool {
+  (any member in team.members { now >= member.turnaround() })
+    and any member in team.members { member.trip.turned_back is none }
+}
+
 pub fn Calls.new(board: Board, now: Moment) -> Calls {
   claim every team in board.inside {
     every member in team.members {
@@ -22,6 +28,24 @@ pub fn Calls.new(board: Board, now: Moment) -> Calls {
 
   claim every member in result.overdue { now >= member.check_due }
 
+  claim every team in board.inside {
+    every member in team.members {
+      if member.forecast is not none and now >= member.reserve_time() {
+        result.on_reserve.has(member)
+      }
+    }
+  }
+
+  // There are no false alarms.
+  claim every team in result.turn_back { board.inside.has(team) and is_out_of_time(team, now) }
+  claim every member in result.on_reserve {
+    member.forecast is not none and now >= member.reserve_time()
+  }
+
+  claim every member in result.on_reserve + result.overdue {
+    any team in board.inside { team.members.has(member) }
+  }
+
   members = board.inside.flat_map(team => copy team.members)
   Calls {
     turn_back: board.inside.filter(team => team.must_turn_back(now)),
@@ -34,13 +58,49 @@ pub fn Calls.new(board: Board, now: Moment) -> Calls {
 pub type Call = turn_back(TeamId) | on_reserve(Text) | check(Text)
 
 pub fn Calls.list(self) -> List<Call> {
+  claim every call: Call {
+    result.has(call) == match call {
+      :turn_back(id) => any team in @turn_back { team.id == id }
+      :on_reserve(name) => any member in @on_reserve { member.trip.name == name }
+      :check(name) => any member in @overdue { member.trip.name == name }
+    }
+  }
+
   @turn_back.map(team => Call.turn_back(team.id))
     + @on_reserve.map(member => Call.on_reserve(member.trip.name))
     + @overdue.map(member => Call.check(member.trip.name))
 }
 
+pub spec fn is_due(call: Call, board: Board, now: Moment) -> Bool {
+  any team in board.inside {
+    match call {
+      :turn_back(id) => team.id == id and is_out_of_time(team, now)
+      :on_reserve(name) => any member in team.members {
+        member.trip.name == name and member.forecast is not none and now >= member.reserve_time()
+      }
+      :check(name) => any member in team.members {
+        member.trip.name == name and now >= member.check_due
+      }
+    }
+  }
+}
+
+pub proof fn the_list_has_just_the_calls_that_are_due(board: Board, now: Moment, call: Call) {
+  claim Calls.new(board, now).list().has(call) == is_due(call, board, now)
+}
+
 // Returns the team that will be called to turn back next.
 pub fn next_to_turn(board: Board, now: Moment) -> Team? {
+  claim if result is some(next) {
+    board.inside.has(next) and next.leg() is not :coming_out and now < next.turnaround()
+  }
+
+  claim every team in board.inside {
+    if team.leg() is not :coming_out and now < team.turnaround() {
+      result is some(next) and next.turnaround() <= team.turnaround()
+    }
+  }
+
   working =
     board.inside.filter(team => team.leg() is not :coming_out and not team.must_turn_back(now))
   working.min_by(team => team.turnaround())

@@ -60,6 +60,11 @@ fn show(edit state: State) {
 // The instructor is usually watching the door and not the screen. This runs on every pass, since
 // a call can end and come back between two ticks. A pass that finds the same calls does nothing.
 fn ring_for_new_calls(edit state: State, now: Moment) {
+  claim state.calls == Calls.new(state.app.board, now).list()
+  claim ScreenIo.draw.calls.size
+    == if every call in state.calls { (old state.calls).has(call) } { 0 } else { 1 }
+  claim before ScreenIo.draw(text) { text == "\x07" }
+
   current = Calls.new(state.app.board, now).list()
   if current.any(call => not state.calls.has(call)) { _ = ScreenIo.draw("\x07") }
   state.calls = current
