@@ -14,9 +14,10 @@ const shortest_span = 1m
 // One person's readings since they entered, the oldest first.
 pub type Gauge { pub readonly readings: List<Reading> }
   claim @readings.size > 0
-  claim every reading in @readings {
-    reading.at <= @readings[@readings.size - 1].at
-      and reading.pressure >= @readings[@readings.size - 1].pressure
+  claim every i, later in @readings {
+    every earlier in @readings[..i] {
+      earlier.at <= later.at and earlier.pressure >= later.pressure
+    }
   }
 
 pub fn Gauge.new(entry: Reading) -> Gauge { Gauge { readings: [entry] } }
@@ -32,17 +33,38 @@ pub fn Gauge.add(edit self, reading: Reading) -> Bool {
 
 // Returns the gauge as it was known at `time`. That always has the entry reading.
 pub fn Gauge.until(self, time: Moment) -> Gauge {
+  claim result.readings.is_prefix_of(@readings)
+  claim every i in 1..@readings.size { (i < result.readings.size) == (@readings[i].at <= time) }
+
   var earlier = Gauge.new(@readings[0])
-  for reading in @readings[1..] {
+  for index, reading in @readings[1..] {
+    invariant earlier.readings.size <= index + 1 and earlier.readings.is_prefix_of(@readings)
+    invariant every i in 1..index + 1 { (i < earlier.readings.size) == (@readings[i].at <= time) }
+
     if reading.at <= time { _ = earlier.add(reading) }
   }
 
   earlier
 }
 
+// At this many microseconds to the unit, someone would breathe at least the planned rate, or half
+// of it once a minute has been measured, and at least as fast as they have since any earlier
+// reading.
+pub spec fn is_fast_enough(pace: Int, gauge: Gauge, rules: Rules) -> Bool {
+  latest = gauge.latest()
+  is_measured = latest.at - gauge.readings[0].at >= 1m
+  pace <= 1m.micros() / rules.planned_rate * (if is_measured { 2 } else { 1 })
+    and every earlier in gauge.readings {
+      pace * (earlier.pressure - latest.pressure) <= max(latest.at - earlier.at, 1m).micros()
+    }
+}
+
 // Returns the fastest average between any earlier reading and the latest. So a burst of hard work
 // counts at once, and a rest doesn't make the board forget it.
 pub fn Gauge.pace(self, rules: Rules) -> Pace {
+  claim is_fast_enough(result.micros(), self, rules)
+  claim not is_fast_enough(result.micros() + 1, self, rules)
+
   latest = @latest()
   planned = 1m / rules.planned_rate
   is_measured = latest.at - @readings[0].at >= shortest_span
@@ -57,9 +79,32 @@ pub fn Gauge.pace(self, rules: Rules) -> Pace {
   pace
 }
 
+// The lower of what was foreseen at the time and what the next reading's pace shows in hindsight.
+// It's no lower than that reading, which is the lowest of those with its time.
+spec fn is_estimate(pressure: Int, gauge: Gauge, time: Moment, rules: Rules) -> Bool {
+  known = gauge.until(time)
+  foreseen = project(known.latest(), known.pace(rules), time)
+  next = gauge.readings.first_where(reading => reading.at > time) else return pressure == foreseen
+  later = gauge.until(next.at)
+  in_hindsight = project(known.latest(), later.pace(rules), time)
+  pressure == max(min(foreseen, in_hindsight), later.latest().pressure)
+}
+
 // Estimates the pressure at a time since entry. Between two readings it takes the faster of the
 // paces that they gave, since it can't know when the air was used.
 pub fn Gauge.estimate_at(self, time: Moment, rules: Rules) -> Int {
+  claim is_estimate(result, self, time, rules)
+
+  // It agrees with the readings on either side. Of two with the same time, the lower counts.
+  claim result <= @readings[0].pressure
+  claim every reading in @readings[1..] {
+    if reading.at <= time {
+      result <= reading.pressure
+    } else {
+      any tied in @readings { tied.at == reading.at and result >= tied.pressure }
+    }
+  }
+
   before = @until(time)
   next = @readings.first_where(reading => reading.at > time)
     else return project(before.latest(), before.pace(rules), time)
@@ -67,12 +112,23 @@ pub fn Gauge.estimate_at(self, time: Moment, rules: Rules) -> Int {
   // This ends with the lowest of the readings that have that time, which `next` may not be.
   after = @until(next.at)
   pace = min(before.pace(rules), after.pace(rules))
+  proof a_faster_pace_leaves_less(before.latest(), pace, before.pace(rules), time)
+  proof a_faster_pace_leaves_less(before.latest(), pace, after.pace(rules), time)
   max(project(before.latest(), pace, time), after.latest().pressure)
 }
 
 // A unit of pressure counts as gone as soon as it's begun.
 fn project(from: Reading, pace: Pace, time: Moment) -> Int {
+  spec elapsed = max(time.micros() - from.at.micros(), 0)
+  claim elapsed <= (from.pressure - result) * pace.micros() < elapsed + pace.micros()
+
   from.pressure - max(time - from.at, 0s).micros().ceil_div(pace.micros())
+}
+
+proof fn a_faster_pace_leaves_less(from: Reading, fast: Pace, slow: Pace, time: Moment) {
+  require fast <= slow
+
+  claim project(from, fast, time) <= project(from, slow, time)
 }
 
 pub data Forecast {
@@ -86,6 +142,13 @@ pub data Forecast {
 
 // `stopped` is when the person stopped going further in, if they have.
 pub fn Gauge.forecast(self, stopped: Moment?, rules: Rules) -> Forecast {
+  claim result.entry_pressure == @readings[0].pressure and result.latest == @readings.last()
+  claim result.pace == @pace(rules) and result.reserve == rules.reserve
+  claim (result.way_in is none) == (stopped is none)
+  claim if stopped is some(time) and result.way_in is some(used) {
+    used == min(result.entry_pressure - @estimate_at(time, rules), result.entry_pressure)
+  }
+
   entry_pressure = @readings[0].pressure
   Forecast {
     entry_pressure,
@@ -138,6 +201,21 @@ pub proof fn the_reserve_is_whole_until_its_time(forecast: Forecast, now: Moment
 
   claim if now < forecast.reserve_time() { forecast.pressure_at(now) >= forecast.reserve }
   claim if now > forecast.reserve_time() { forecast.pressure_at(now) < forecast.reserve }
+}
+
+// The air that's kept for the way out is never less than a reading showed had gone on the way in.
+pub proof fn the_way_out_covers_the_way_in(
+  gauge: Gauge,
+  stopped: Moment?,
+  rules: Rules,
+  now: Moment,
+) {
+  claim every reading in gauge.readings {
+    if reading.at <= (stopped else reading.at) {
+      gauge.forecast(stopped, rules).way_out_at(now)
+        >= gauge.readings[0].pressure - reading.pressure
+    }
+  }
 }
 
 // With no new report, projected air never rises, and never stands still for two minutes.
