@@ -4,6 +4,17 @@ import ./roster { Pressure, Rules }
 
 pub data Reading { at: Moment, pressure: Pressure }
 
+// The oldest comes first. Of two with the same time, the lower comes last.
+pub spec fn Reading.precedes(self, other: Reading) -> Bool {
+  @at < other.at or (@at == other.at and @pressure > other.pressure)
+}
+
+pub spec fn is_in_order(readings: [Reading]) -> Bool {
+  every i in 0..readings.size {
+    every j in 0..i { not readings[i].precedes(readings[j]) }
+  }
+}
+
 // Consumption is kept as the time that one unit of pressure lasts, so a shorter pace is faster
 // breathing. It has an upper limit so that a countdown runs on after a reading that shows no use.
 pub type Pace = Duration where 1us <= it <= 2m

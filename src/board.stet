@@ -20,6 +20,7 @@ pub data Member {
 }
 
 fn Member.new(trip: Trip, last_out: Moment?, readings: [Reading], rules: Rules) -> Member {
+  proved require air.is_in_order(readings)
   claim result.trip == trip
   claim result.lacks_entry_reading or result.if_stuck is none
   claim if readings.is_empty() {
@@ -188,6 +189,10 @@ pub fn Board.new(roster: Roster, drill: Drill, inbox: Inbox) -> Board {
 
 pub fn readings_of(readings: Map<Text, List<Reading>>, name: Str) -> [Reading] {
   if readings.get(name) is some(found) { found } else { [] }
+}
+
+pub proof fn a_person_has_just_their_own_readings(inbox: Inbox, name: Str, reading: Reading) {
+  claim readings_of(inbox.readings(), name).has(reading) == inbox.counts(name, reading)
 }
 
 fn add_member(edit teams: List<Team>, take member: Member) {

@@ -33,12 +33,6 @@ pub fn entry_reading(
   reading
 }
 
-spec fn is_oldest_first(readings: [Reading]) -> Bool {
-  every i in 0..readings.size {
-    every j in 0..i { readings[j].at <= readings[i].at }
-  }
-}
-
 spec fn keeps_only_firsts(gauge: Gauge, readings: [Reading], trip: Trip) -> Bool {
   every kept in gauge.readings[1..] {
     every other in readings {
@@ -55,9 +49,11 @@ pub fn gather(
   until: Moment?,
   rules: Rules,
 ) -> Evidence {
+  proved require air.is_in_order(readings)
+
   // Every projection is made from the gauge, and that has only the first reading of any pressure.
   claim every kept in result.gauge.readings[1..] { result.entry?.pressure != kept.pressure }
-  claim if is_oldest_first(readings) { keeps_only_firsts(result.gauge, readings, trip) }
+  claim keeps_only_firsts(result.gauge, readings, trip)
   claim every answer in result.answers { readings.has(answer) and answer.at > trip.entered }
 
   entry = entry_reading(readings, last_out, trip.entered, rules)
@@ -70,15 +66,14 @@ pub fn gather(
     invariant (known.latest()?.pressure else rules.full) == known.gauge.latest().pressure
 
     // A pressure that has been seen can't get in again: it's either too high, or a repeat.
-    invariant if is_oldest_first(readings) {
-      keeps_only_firsts(known.gauge, readings, trip) and every i, other in readings {
-        if other.at > trip.entered {
-          if i < index {
-            other.pressure > known.gauge.latest().pressure
-              or other.pressure == known.latest()?.pressure
-          } else {
-            other.at >= known.gauge.latest().at
-          }
+    invariant keeps_only_firsts(known.gauge, readings, trip)
+    invariant every i, other in readings {
+      if other.at > trip.entered {
+        if i < index {
+          other.pressure > known.gauge.latest().pressure
+            or other.pressure == known.latest()?.pressure
+        } else {
+          other.at >= known.gauge.latest().at
         }
       }
     }

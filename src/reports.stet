@@ -82,9 +82,27 @@ fn Inbox.void(edit self, key: Str) {
   report.status = :voided
 }
 
+pub spec fn Inbox.counts(self, name: Str, reading: Reading) -> Bool {
+  any _, report in @reports {
+    report.status is :counted and report.name == name and report.reading == reading
+  }
+}
+
 // Returns the readings that count for each person, the oldest first. Of two with the same time, the
 // lower comes last, and so is the one that's projected from.
 pub fn Inbox.readings(self) -> Map<Text, List<Reading>> {
+  claim every _, report in @reports {
+    if report.status is :counted {
+      result.get(report.name) is some(own) and own.has(report.reading)
+    }
+  }
+
+  claim every name, own in result {
+    every reading in own { @counts(name, reading) }
+  }
+
+  claim every _, own in result { air.is_in_order(own) }
+
   var by_name = Map<Text, List<Reading>>()
   for _, report in @reports {
     if report.status is :counted { by_name.get_or_insert(report.name, []).push(report.reading) }
