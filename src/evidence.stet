@@ -2,6 +2,7 @@
 // again.
 import ./air { Gauge, Reading }
 import ./drill { Trip }
+import ./history { History, is_fresh }
 import ./roster { Rules }
 
 // Nobody can breathe for this long without moving the needle.
@@ -27,6 +28,18 @@ pub fn entry_reading(
   time: Moment,
   rules: Rules,
 ) -> Reading? {
+  proved require air.is_in_order(readings)
+
+  claim if result is some(entry) {
+    readings.has(entry) and is_fresh(entry, last_out, time, rules)
+  }
+
+  claim every other in readings {
+    if is_fresh(other, last_out, time, rules) {
+      result is some(entry) and not entry.precedes(other)
+    }
+  }
+
   reading = try readings.last_where(each => each.at <= time)
   if reading.at < time - rules.check_interval { return none }
   if last_out is some(out) and reading.at < out { return none }
@@ -38,6 +51,34 @@ spec fn keeps_only_firsts(gauge: Gauge, readings: [Reading], trip: Trip) -> Bool
     every other in readings {
       if other.at > trip.entered and other.pressure == kept.pressure { kept.at <= other.at }
     }
+  }
+}
+
+// Each of these says that one part of the evidence has just those of `readings` that belong in it.
+pub spec fn is_gauge_of(gauge: Gauge, readings: [Reading], history: History) -> Bool {
+  (every kept in gauge.readings[1..] { readings.has(kept) and history.is_projected_from(kept) })
+    and every reading in readings {
+      if history.is_projected_from(reading) { gauge.readings[1..].has(reading) }
+    }
+}
+
+spec fn are_answers_of(answers: [Reading], readings: [Reading], history: History) -> Bool {
+  (every answer in answers { readings.has(answer) and history.is_answer(answer) })
+    and every reading in readings {
+      if history.is_answer(reading) { answers.has(reading) }
+    }
+}
+
+spec fn are_doubted_of(doubted: [Reading], readings: [Reading], history: History) -> Bool {
+  (every reading in doubted { readings.has(reading) and history.is_doubted(reading) })
+    and every reading in readings {
+      if history.is_doubted(reading) { doubted.has(reading) }
+    }
+}
+
+spec fn is_stuck_at(pressure: Int, readings: [Reading], history: History) -> Bool {
+  any reading in readings {
+    reading.pressure == pressure and history.is_on_trip(reading) and history.is_stuck(reading)
   }
 }
 
@@ -56,7 +97,25 @@ pub fn gather(
   claim keeps_only_firsts(result.gauge, readings, trip)
   claim every answer in result.answers { readings.has(answer) and answer.at > trip.entered }
 
+  // No reading on the trip shows less air than the one that's projected from.
+  claim every reading in readings {
+    if trip.entered < reading.at <= (until else reading.at) {
+      result.gauge.latest().pressure <= reading.pressure
+    }
+  }
+
+  spec history = History.new(trip, last_out, readings, until, rules)
+  claim result.entry == history.entry
+  claim result.gauge.readings[0]
+    == Reading { at: trip.entered, pressure: result.entry?.pressure else rules.full }
+  claim is_gauge_of(result.gauge, readings, history)
+  claim are_answers_of(result.answers, readings, history) and air.is_in_order(result.answers)
+  claim are_doubted_of(result.doubted, readings, history)
+  claim (result.stuck_since is not none)
+    == is_stuck_at(result.gauge.latest().pressure, readings, history)
+
   entry = entry_reading(readings, last_out, trip.entered, rules)
+  prove entry == history.entry
 
   // Without an entry reading, a full cylinder makes later readings show the fastest breathing and
   // the longest way out. gauge_if_stuck has the one case that can be worse.
@@ -77,6 +136,13 @@ pub fn gather(
         }
       }
     }
+
+    invariant is_gauge_of(known.gauge, readings[..index], history)
+    invariant are_answers_of(known.answers, readings[..index], history)
+    invariant are_doubted_of(known.doubted, readings[..index], history)
+    invariant (known.stuck_since is not none)
+      == is_stuck_at(known.gauge.latest().pressure, readings[..index], history)
+    invariant if entry is none { known.answers.is_empty() == (known.gauge.readings.size == 1) }
 
     if reading.at <= trip.entered { continue }
     if until is some(end) and reading.at > end { break }

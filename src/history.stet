@@ -1,0 +1,68 @@
+// The rules for which readings count on a trip, for claims to use. Each reading is judged against
+// all the others, where evidence makes one pass. Keep the two apart, so that one checks the other.
+import ./air { Reading }
+import ./drill { Trip }
+import ./roster { Rules }
+
+// It could be the entry reading of someone who enters at `time`.
+pub spec fn is_fresh(reading: Reading, last_out: Moment?, time: Moment, rules: Rules) -> Bool {
+  time - rules.check_interval <= reading.at <= time and reading.at >= (last_out else reading.at)
+}
+
+// `readings` are all that were reported of the person, on any trip.
+pub spec data History {
+  trip: Trip,
+  entry: Reading?,
+  readings: List<Reading>,
+  until: Moment?,
+  full: Int,
+}
+
+pub spec fn History.new(
+  trip: Trip,
+  last_out: Moment?,
+  readings: [Reading],
+  until: Moment?,
+  rules: Rules,
+) -> History {
+  entry = readings.last_where(reading => is_fresh(reading, last_out, trip.entered, rules))
+  History { trip, entry, readings, until, full: rules.full }
+}
+
+pub spec fn History.is_on_trip(self, reading: Reading) -> Bool {
+  @trip.entered < reading.at <= (@until else reading.at)
+}
+
+pub spec fn History.is_believed(self, reading: Reading) -> Bool {
+  @is_on_trip(reading)
+    and reading.pressure <= (@entry?.pressure else @full)
+    and every other in @readings {
+      if @is_on_trip(other) and other.at < reading.at { other.pressure >= reading.pressure }
+    }
+}
+
+pub spec fn History.is_doubted(self, reading: Reading) -> Bool {
+  @is_on_trip(reading) and not @is_believed(reading)
+}
+
+pub spec fn History.is_repeat(self, reading: Reading) -> Bool {
+  @entry?.pressure == reading.pressure or any first in @readings {
+    @is_on_trip(first) and first.pressure == reading.pressure and first.at < reading.at
+  }
+}
+
+// It repeats a pressure after two minutes or more inside.
+pub spec fn History.is_stuck(self, reading: Reading) -> Bool {
+  end = min(reading.at, @trip.came_out else reading.at)
+  (@entry?.pressure == reading.pressure and end - @trip.entered >= 2m) or any first in @readings {
+    @is_on_trip(first) and first.pressure == reading.pressure and end - first.at >= 2m
+  }
+}
+
+pub spec fn History.is_projected_from(self, reading: Reading) -> Bool {
+  @is_believed(reading) and not @is_repeat(reading)
+}
+
+pub spec fn History.is_answer(self, reading: Reading) -> Bool {
+  @is_believed(reading) and not @is_stuck(reading)
+}
