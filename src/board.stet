@@ -2,6 +2,7 @@
 import ./air { Forecast, Reading }
 import ./drill { Drill, Leg, TeamId, Trip }
 import ./evidence
+import ./history { History }
 import ./reports { Inbox }
 import ./roster { Roster, Rules }
 
@@ -26,6 +27,25 @@ fn Member.new(trip: Trip, last_out: Moment?, readings: [Reading], rules: Rules) 
   claim if readings.is_empty() {
     result.turnaround() == trip.entered and result.check_due == trip.entered
   }
+
+  spec history = History.new(trip, last_out, readings, none, rules)
+  claim result.lacks_entry_reading == (history.entry is none)
+  claim (result.forecast is not none) == history.has_reading()
+  claim if result.forecast is some(forecast) { history.supports(forecast, rules) }
+  claim history.is_check_due_at(result.check_due, rules)
+
+  spec gathered = evidence.gather(trip, last_out, readings, none, rules)
+  claim if result.forecast is some(forecast) {
+    forecast == gathered.gauge.forecast(trip.reached_task else trip.turned_back, rules)
+  }
+
+  claim if gathered.gauge_if_stuck() is some(gauge) {
+    result.if_stuck == gauge.forecast(trip.reached_task else trip.turned_back, rules)
+  } else {
+    result.if_stuck is none
+  }
+
+  claim result.doubted == gathered.doubted and result.stuck_since == gathered.stuck_since
 
   known = evidence.gather(trip, last_out, readings, none, rules)
   latest = known.latest()

@@ -175,13 +175,25 @@ pub fn Evidence.latest(self) -> Reading? { @answers.last() else @entry }
 // A missing entry reading may have been the same as the first one that came, which would then have
 // been a repeat. Returns the gauge as it would be in that case.
 pub fn Evidence.gauge_if_stuck(self) -> Gauge? {
+  claim (result is not none) == (@entry is none and @gauge.readings.size > 1)
+  claim if result is some(stuck) {
+    start = @gauge.until(@gauge.readings[1].at)
+    stuck.readings
+      == [Reading { at: @gauge.readings[0].at, pressure: start.latest().pressure }]
+        + @gauge.readings[start.readings.size..]
+  }
+
   if @entry is not none { return none }
 
   // If several came with the first time, the lowest counts.
-  first = @gauge.until((try @gauge.readings.get(1)).at).latest()
-  var stuck = Gauge.new(Reading { at: @gauge.readings[0].at, pressure: first.pressure })
-  for reading in @gauge.readings {
-    if reading.at > first.at { _ = stuck.add(reading) }
+  start = @gauge.until((try @gauge.readings.get(1)).at)
+  var stuck = Gauge.new(Reading { at: @gauge.readings[0].at, pressure: start.latest().pressure })
+  spec assumed = stuck.readings[0]
+  later = @gauge.readings[start.readings.size..]
+  for index, reading in later {
+    invariant stuck.readings == [assumed] + later[..index]
+
+    _ = stuck.add(reading)
   }
 
   stuck

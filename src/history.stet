@@ -1,6 +1,6 @@
 // The rules for which readings count on a trip, for claims to use. Each reading is judged against
 // all the others, where evidence makes one pass. Keep the two apart, so that one checks the other.
-import ./air { Reading }
+import ./air { Forecast, Reading }
 import ./drill { Trip }
 import ./roster { Rules }
 
@@ -65,4 +65,29 @@ pub spec fn History.is_projected_from(self, reading: Reading) -> Bool {
 
 pub spec fn History.is_answer(self, reading: Reading) -> Bool {
   @is_believed(reading) and not @is_stuck(reading)
+}
+
+pub spec fn History.has_reading(self) -> Bool {
+  @entry is not none or any reading in @readings { @is_believed(reading) }
+}
+
+// A check is due an interval after the last reading that answered one, or at once if there's none.
+pub spec fn History.is_check_due_at(self, due: Moment, rules: Rules) -> Bool {
+  if not @has_reading() { return due == @trip.entered }
+  (any last in @readings {
+    (@entry == last or @is_answer(last)) and due == last.at + rules.check_interval
+  })
+    and every other in @readings {
+      if @entry == other or @is_answer(other) { due >= other.at + rules.check_interval }
+    }
+}
+
+// The forecast starts from the entry pressure, keeps the academy's reserve, and credits the person
+// with no more air than any reading on the trip has shown.
+pub spec fn History.supports(self, forecast: Forecast, rules: Rules) -> Bool {
+  forecast.entry_pressure == (@entry?.pressure else @full)
+    and forecast.reserve == rules.reserve
+    and every reading in @readings {
+      if @is_on_trip(reading) { forecast.latest.pressure <= reading.pressure }
+    }
 }
