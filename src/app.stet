@@ -39,6 +39,22 @@ pub type App {
   pub page: Page = :board,
   pub question: Question? = none,
 }
+  claim @board == Board.new(@roster, @record.drill, @record.inbox)
+  claim every method { @roster == old @roster }
+  // The saver goes by the revision.
+  claim every method {
+    @revision > old @revision or (@revision == old @revision and identical(@record, old @record))
+  }
+  // `change` does what its caller asks, so the caller answers for it.
+  claim every method except [confirm_out, change] {
+    every i, trip in old @record.drill.trips {
+      if trip.came_out is none {
+        @record.drill.trips.get(i) is some(kept)
+          and kept.name == trip.name
+          and kept.came_out is none
+      }
+    }
+  }
 
 pub fn App.new(roster: Roster, zone: Zone, record: Record) -> App {
   board = Board.new(roster, record.drill, record.inbox)
@@ -157,6 +173,10 @@ pub fn App.rejoin(edit self) {
 
 // The cursor stays with the team, ready for the next person out.
 pub fn App.confirm_out(edit self, now: Moment) {
+  claim every i, trip in old @record.drill.trips {
+    if trip.name != old @selected { @record.drill.trips.get(i) == trip }
+  }
+
   name = copy @selected
   others = @teammates().filter(other => other != name)
   @change((edit record) => record.drill.confirm_out(name, now))

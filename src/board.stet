@@ -191,6 +191,22 @@ pub fn Board.new(roster: Roster, drill: Drill, inbox: Inbox) -> Board {
   // A team is shown once, so its countdown can't leave out any of its members.
   claim every team in result.inside { result.inside.count(other => other.id == team.id) == 1 }
 
+  // Nobody else is there, and each one's figures come from their own readings and the roster's
+  // rules.
+  claim every team in result.inside {
+    every member in team.members {
+      member.trip.team == team.id and any index, trip in drill.trips {
+        trip.came_out is none
+          and member == Member.new(
+            trip,
+            drill.last_out(trip.name, before: index),
+            readings_of(inbox.readings(), trip.name),
+            roster.rules,
+          )
+      }
+    }
+  }
+
   readings = inbox.readings()
   var inside = List<Team>()
   for index, trip in drill.trips {
