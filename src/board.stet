@@ -1,4 +1,6 @@
 // Puts the trips and the reports together, into teams and the times at which to call them.
+part silence
+
 import ./air { Forecast, Reading }
 import ./drill { Drill, Leg, TeamId, Trip }
 import ./evidence

@@ -95,6 +95,7 @@ pub fn gather(
   // Every projection is made from the gauge, and that has only the first reading of any pressure.
   claim every kept in result.gauge.readings[1..] { result.entry?.pressure != kept.pressure }
   claim keeps_only_firsts(result.gauge, readings, trip)
+  claim result.gauge.readings[1..].strictly_sorted((a, b) => a.pressure > b.pressure)
   claim every answer in result.answers { readings.has(answer) and answer.at > trip.entered }
 
   // No reading on the trip shows less air than the one that's projected from.
