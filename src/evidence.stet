@@ -54,6 +54,10 @@ spec fn keeps_only_firsts(gauge: Gauge, readings: [Reading], trip: Trip) -> Bool
   }
 }
 
+spec fn had_fallen_to(gauge: Gauge, reading: Reading) -> Bool {
+  any kept in gauge.readings { kept.at <= reading.at and kept.pressure <= reading.pressure }
+}
+
 // Each of these says that one part of the evidence has just those of `readings` that belong in it.
 pub spec fn is_gauge_of(gauge: Gauge, readings: [Reading], history: History) -> Bool {
   (every kept in gauge.readings[1..] { readings.has(kept) and history.is_projected_from(kept) })
@@ -98,10 +102,10 @@ pub fn gather(
   claim result.gauge.readings[1..].strictly_sorted((a, b) => a.pressure > b.pressure)
   claim every answer in result.answers { readings.has(answer) and answer.at > trip.entered }
 
-  // No reading on the trip shows less air than the one that's projected from.
+  // No reading on the trip shows less air than the one that's projected from, then or now.
   claim every reading in readings {
     if trip.entered < reading.at <= (until else reading.at) {
-      result.gauge.latest().pressure <= reading.pressure
+      result.gauge.latest().pressure <= reading.pressure and had_fallen_to(result.gauge, reading)
     }
   }
 
@@ -110,6 +114,8 @@ pub fn gather(
   claim result.gauge.readings[0]
     == Reading { at: trip.entered, pressure: result.entry?.pressure else rules.full }
   claim is_gauge_of(result.gauge, readings, history)
+  claim history.has_reading() == (result.entry is not none or result.gauge.readings.size > 1)
+  claim history.has_reading() == (result.latest() is not none)
   claim are_answers_of(result.answers, readings, history) and air.is_in_order(result.answers)
   claim are_doubted_of(result.doubted, readings, history)
   claim (result.stuck_since is not none)
@@ -138,6 +144,12 @@ pub fn gather(
       }
     }
 
+    invariant every other in readings[..index] {
+      if history.is_on_trip(other) { had_fallen_to(known.gauge, other) }
+    }
+
+    invariant (known.latest() is not none)
+      == (entry is not none or any other in readings[..index] { history.is_believed(other) })
     invariant is_gauge_of(known.gauge, readings[..index], history)
     invariant are_answers_of(known.answers, readings[..index], history)
     invariant are_doubted_of(known.doubted, readings[..index], history)

@@ -41,3 +41,111 @@ pub proof fn a_repeat_is_the_same_as_silence(
   prove a.gauge == b.gauge
   prove a.gauge_if_stuck() == b.gauge_if_stuck()
 }
+
+// `partial` is `complete` without an entry reading. If both times have passed, there's no
+// countdown.
+pub proof fn a_missing_entry_reading_gives_no_time(
+  trip: Trip,
+  last_out: Moment?,
+  complete: [Reading],
+  partial: [Reading],
+  entry: Reading,
+  rules: Rules,
+  now: Moment,
+) {
+  require air.is_in_order(complete), air.is_in_order(partial)
+  require History.new(trip, last_out, complete, none, rules).entry == entry,
+    entry.pressure <= rules.full
+  require History.new(trip, last_out, partial, none, rules).entry is none
+  require every reading in partial { complete.has(reading) }
+  require every reading in complete { reading.at <= trip.entered or partial.has(reading) }
+  require trip.entered <= now, every reading in complete { reading.at <= now }
+
+  // The board can't know that the first reading inside was higher than the one that's missing.
+  require every reading in partial {
+    if reading.at > trip.entered {
+      any first in partial {
+        trip.entered < first.at <= reading.at and first.pressure <= entry.pressure
+      }
+    }
+  }
+
+  spec informed = Member.new(trip, last_out, complete, rules)
+  spec guessing = Member.new(trip, last_out, partial, rules)
+  claim guessing.turnaround() <= max(informed.turnaround(), now)
+  claim guessing.reserve_time() <= max(informed.reserve_time(), now)
+
+  actual = evidence.gather(trip, last_out, complete, none, rules).gauge
+  known = evidence.gather(trip, last_out, partial, none, rules)
+  prove guessing.forecast is none or known.gauge.readings.size > 1
+  if known.gauge_if_stuck() is some(stuck) {
+    the_same_readings_count_below_the_entry(
+      History.new(trip, last_out, complete, none, rules),
+      History.new(trip, last_out, partial, none, rules),
+      entry,
+      actual,
+      known.gauge,
+    )
+    prove informed.forecast == actual.forecast(trip.stopped(), rules)
+    prove guessing.forecast == known.gauge.forecast(trip.stopped(), rules)
+    prove every kept in actual.readings[1..] {
+      known.gauge.readings[1..].has(kept) and kept.pressure < entry.pressure
+    }
+
+    prove every kept in known.gauge.readings[1..] {
+      kept.pressure >= entry.pressure or actual.readings[1..].has(kept)
+    }
+
+    prove stuck.readings[0].pressure <= entry.pressure
+
+    // Either the gauge really was stuck, or the full cylinder that was assumed is a worse case.
+    if stuck.readings[0].pressure == entry.pressure {
+      prove every kept in stuck.readings[1..] { actual.readings[1..].has(kept) }
+      prove every kept in actual.readings[1..] { stuck.readings[1..].has(kept) }
+      same_members_sorted(
+        stuck.readings[1..],
+        actual.readings[1..],
+        (a, b) => a.pressure > b.pressure,
+      )
+      prove stuck.readings == actual.readings
+      prove guessing.if_stuck == informed.forecast
+    } else {
+      prove actual.readings[1..].has(known.gauge.until(known.gauge.readings[1].at).latest())
+      air.a_worse_gauge_gives_no_more_time(known.gauge, actual, trip.stopped(), rules)
+    }
+  }
+}
+
+proof fn the_same_readings_count_below_the_entry(
+  complete: History,
+  partial: History,
+  entry: Reading,
+  actual: air.Gauge,
+  assumed: air.Gauge,
+) {
+  require complete.trip == partial.trip, complete.until is none, partial.until is none
+  require complete.entry == entry, partial.entry is none, entry.pressure <= partial.full
+  require every reading in partial.readings { complete.readings.has(reading) }
+  require every reading in complete.readings {
+    reading.at <= complete.trip.entered or partial.readings.has(reading)
+  }
+
+  require evidence.is_gauge_of(actual, complete.readings, complete)
+  require evidence.is_gauge_of(assumed, partial.readings, partial)
+
+  claim every kept in actual.readings[1..] {
+    assumed.readings[1..].has(kept) and kept.pressure < entry.pressure
+  }
+
+  claim every kept in assumed.readings[1..] {
+    kept.pressure >= entry.pressure or actual.readings[1..].has(kept)
+  }
+
+  prove every kept in actual.readings[1..] {
+    partial.readings.has(kept) and partial.is_projected_from(kept)
+  }
+
+  prove every kept in assumed.readings[1..] {
+    kept.pressure >= entry.pressure or complete.is_projected_from(kept)
+  }
+}

@@ -1,0 +1,101 @@
+// Compares two gauges that end up at the same pressures, where one has fallen further to get there.
+part of air
+
+// This one started no lower, and any reading that only it has is the higher of two with one time.
+pub spec fn Gauge.is_no_better_than(self, other: Gauge) -> Bool {
+  @readings[0].at == other.readings[0].at
+    and @readings[0].pressure >= other.readings[0].pressure
+    and (every reading in other.readings[1..] { @readings[1..].has(reading) })
+    and every reading in @readings[1..] {
+      any tied in other.readings[1..] {
+        tied.at == reading.at and tied.pressure <= reading.pressure
+      }
+    }
+}
+
+// If both times had passed by the latest reading, it doesn't matter which passed first.
+pub proof fn a_worse_gauge_gives_no_more_time(
+  worse: Gauge,
+  better: Gauge,
+  stopped: Moment?,
+  rules: Rules,
+) {
+  require worse.is_no_better_than(better), better.readings.size > 1
+
+  spec short = worse.forecast(stopped, rules)
+  spec long = better.forecast(stopped, rules)
+  claim short.turnaround() <= max(long.turnaround(), long.latest.at)
+  claim short.reserve_time() <= max(long.reserve_time(), long.latest.at)
+
+  it_breathes_faster(worse, better, rules)
+  if stopped is some(time) { it_has_used_more(worse, better, time, rules) }
+  prove short.turn_pressure() >= long.turn_pressure()
+  it_runs_down_sooner(short, long, short.turn_pressure(), long.turn_pressure())
+  it_runs_down_sooner(short, long, rules.reserve, rules.reserve)
+}
+
+proof fn it_runs_down_sooner(short: Forecast, long: Forecast, high: Int, low: Int) {
+  require short.latest == long.latest, short.pace <= long.pace, 0 <= low <= high <= Int.max_value()
+
+  claim short.time_of(high) <= max(long.time_of(low), long.latest.at)
+}
+
+proof fn it_breathes_faster(worse: Gauge, better: Gauge, rules: Rules) {
+  require worse.is_no_better_than(better)
+
+  claim worse.latest().at == better.latest().at
+  claim if better.readings.size > 1 {
+    worse.latest() == better.latest()
+  } else {
+    worse.readings.size == 1
+  }
+
+  claim worse.pace(rules) <= better.pace(rules)
+
+  if better.readings.size > 1 {
+    prove worse.readings[1..].has(better.latest())
+    prove any tied in better.readings[1..] {
+      tied.at == worse.latest().at and tied.pressure <= worse.latest().pressure
+    }
+
+    prove worse.latest() == better.latest()
+  } else {
+    prove worse.readings[1..].first() is none
+  }
+
+  prove is_fast_enough(worse.pace(rules).micros(), better, rules)
+  prove if worse.pace(rules) > better.pace(rules) {
+    is_fast_enough(better.pace(rules).micros() + 1, better, rules)
+  }
+}
+
+proof fn it_was_always_worse(worse: Gauge, better: Gauge, time: Moment) {
+  require worse.is_no_better_than(better)
+
+  claim worse.until(time).is_no_better_than(better.until(time))
+}
+
+proof fn it_has_used_more(worse: Gauge, better: Gauge, time: Moment, rules: Rules) {
+  require worse.is_no_better_than(better)
+
+  claim worse.readings[0].pressure - worse.estimate_at(time, rules)
+    >= better.readings[0].pressure - better.estimate_at(time, rules)
+
+  (known, hoped) = (worse.until(time), better.until(time))
+  it_was_always_worse(worse, better, time)
+  it_breathes_faster(known, hoped, rules)
+  a_faster_pace_leaves_less(hoped.latest(), known.pace(rules), hoped.pace(rules), time)
+
+  next = better.readings.first_where(reading => reading.at > time)
+  prove worse.readings.first_where(reading => reading.at > time)?.at == next?.at
+  if next is some(reading) {
+    it_was_always_worse(worse, better, reading.at)
+    it_breathes_faster(worse.until(reading.at), better.until(reading.at), rules)
+    a_faster_pace_leaves_less(
+      hoped.latest(),
+      worse.until(reading.at).pace(rules),
+      better.until(reading.at).pace(rules),
+      time,
+    )
+  }
+}
