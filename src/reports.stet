@@ -71,6 +71,20 @@ fn Inbox.take_line(edit self, line: Line, context: Context) {
     every key, report in old @reports { @reports.get(key) == report }
   }
 
+  // A line touches no report but its own. A new one is taken in, and a void only ever withdraws.
+  spec own = "{line.stamp} {line.name} {line.pressure}"
+  claim every other: Text {
+    other == own or @reports.get(other) == (old @reports).get(other)
+  }
+
+  claim if (old @reports).get(own) is some(report) {
+    not line.is_void or @reports.get(own) == Report { ..report, status: :voided }
+  } else if line.is_void {
+    not @reports.has(own)
+  } else {
+    @reports.get(own) == line.to_report(context)
+  }
+
   key = "{line.stamp} {line.name} {line.pressure}"
   if line.is_void { return @void(key) }
   if not @reports.has(key) { @reports[key] = line.to_report(context) }
@@ -113,6 +127,10 @@ pub fn Inbox.readings(self) -> Map<Text, List<Reading>> {
 }
 
 fn parse_line(words: [Text], context: Context) -> Line {
+  claim if succeeds {
+    result.pressure <= context.full and context.names.has(result.name)
+  }
+
   is_void = words.first() is some(first) and first.equals_no_case_ascii("void")
   fields = if is_void { words[1..] } else { words }
   if fields.size < 3 { fail Fault.malformed }
@@ -131,6 +149,11 @@ fn parse_line(words: [Text], context: Context) -> Line {
 fn parse_stamp(text: Str) -> TimeOfDay? { TimeOfDay.parse(text) else TimeOfDay.parse("0{text}") }
 
 fn Line.to_report(self, context: Context) -> Report {
+  claim result.name == @name and result.reading.pressure == @pressure
+
+  // Projected air stands still until the time of a reading, so none may be dated ahead.
+  claim result.reading.at <= context.now
+
   taken = nearest_moment(@stamp, context.zone, context.now)
   Report {
     name: @name,
