@@ -24,8 +24,23 @@ data Review {
   notes: List<Text> = [],
 }
 
+// The first from the time of coming out is best, and then the last before it.
+spec fn is_better_exit(reading: Reading, other: Reading, out: Moment) -> Bool {
+  if reading.at == other.at { return reading.pressure < other.pressure }
+  if other.at >= out { out <= reading.at < other.at } else { reading.at > other.at }
+}
+
 // `known` runs on a little past the time of coming out.
 fn exit_reading(known: Evidence, out: Moment) -> Reading? {
+  proved require air.is_in_order(known.answers)
+
+  claim if result is some(exit) { known.answers.has(exit) and exit.at >= out - 1m }
+  claim every other in known.answers {
+    if other.at >= out - 1m {
+      result is some(exit) and not is_better_exit(other, exit, out)
+    }
+  }
+
   first = known.answers.first_where(reading => reading.at >= out)
     else return known.answers.last_where(reading => reading.at >= out - exit_lead)
 
@@ -39,6 +54,15 @@ fn actual_use(entry: Reading?, exit: Reading?) -> Int? {
 }
 
 fn review(trip: Trip, out: Moment, known: Evidence, rules: Rules) -> Review {
+  proved require air.is_in_order(known.answers)
+
+  claim result.trip == trip and result.left == exit_reading(known, out)?.pressure
+  claim if known.entry is some(entry) and result.left is some(left) {
+    result.actual == entry.pressure - left
+  } else {
+    result.actual is none
+  }
+
   claim if result.actual is some(used) {
     known.entry is some(entry) and any exit in known.answers {
       exit.at >= out - exit_lead and used == entry.pressure - exit.pressure
@@ -97,8 +121,31 @@ fn way_out_notes(
   notes
 }
 
+// It's the drop between two of this person's reports, from before they entered and as they came
+// out.
+spec fn is_measured(used: Int, trip: Trip, readings: [Reading], rules: Rules) -> Bool {
+  trip.came_out is some(out) and any entry in readings {
+    trip.entered - rules.check_interval <= entry.at <= trip.entered and any exit in readings {
+      out - 1m <= exit.at <= out + rules.check_interval and used == entry.pressure - exit.pressure
+    }
+  }
+}
+
 // Returns a review of each trip, in order of entry.
 fn reviews(record: Record, rules: Rules) -> List<Review> {
+  claim result.map(each => each.trip) == record.drill.trips
+  claim every each in result {
+    if each.actual is some(used) {
+      used >= 0
+        and is_measured(
+          used,
+          each.trip,
+          board.readings_of(record.inbox.readings(), each.trip.name),
+          rules,
+        )
+    }
+  }
+
   readings = record.inbox.readings()
   trips = record.drill.trips[..]
   var found = List<Review>()
