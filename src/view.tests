@@ -75,6 +75,41 @@ test "a team that's coming out counts down to its reserve" {
   expect desk.press(23m).contains("ON RESERVE -1:00")
 }
 
+test "the first to reach their reserve needn't be the one who limited the turn" {
+  var desk =
+    Desk(["14:00 Ana 300", "14:04 Ana 220", "14:10 Ana 190", "14:00 Ben 260", "14:00 Cy 300"])
+  _ = desk.press(0s, "e")
+  _ = desk.press(4m, "t")
+  expect line_with(desk.press(10m), "Red ·")
+    == "TURN BACK IN 4:32 Red · at the task · limited by Ana"
+
+  screen = desk.press(10m, "b")
+  expect line_with(screen, "Red ·") == "RESERVE IN 10:00 Red · coming out · limited by Ben"
+  expect line_with(screen, ">").ends_with(" 11 80 140 11:49 in 5:00")
+}
+
+test "the countdown to the reserve is cut short too if there's no entry reading" {
+  var desk = Desk(["14:05 Ana 250"])
+  _ = desk.press(0s, " e")
+  screen = desk.press(5m, "b")
+  expect screen.contains("RESERVE IN 14:00") and line_with(screen, ">").ends_with(" 14:00 in 5:00")
+}
+
+test "teams inside are listed by name, and not as they entered" {
+  var desk = Desk()
+  screen = desk.press(0s, "es\te")
+  headings = screen.lines().filter(line => line.contains("limited by"))
+  expect headings.map(line => copy line.words().get(4) else "") == ["Blue", "Red", "Red/2"]
+}
+
+test "u puts back someone who was confirmed out, with the time that they'd have had" {
+  var desk = Desk()
+  _ = desk.press(0s, "e")
+  expect desk.press(1m, "{down}oy").contains("TURN BACK IN 11:00")
+  screen = desk.press(2m, "\tu")
+  expect screen.contains("3 inside") and screen.contains("TURN BACK IN 9:00")
+}
+
 test "each person is confirmed out by name" {
   var desk = Desk()
   expect desk.press(0s, "e{down}o").contains("Have you seen Ben come out?")
@@ -148,6 +183,17 @@ test "a team is called while it's out of sight and a question is open" {
   screen = desk.press(23m, "q")
   expect not screen.contains("limited by")
   expect screen.contains("TURN BACK: Red") and screen.contains("ON RESERVE: Ben")
+}
+
+test "every call is on every page" {
+  var desk = Desk()
+  _ = desk.press(0s, "es")
+  screen = desk.press(24m, each("", "r", "d"))
+  expect screen.lines()[1..4].map(line => copy line.trim()) == [
+    "TURN BACK (2): Red, Red/2",
+    "ON RESERVE (3): Ben, Cy, Ana",
+    "PRESSURE CHECK (3): Ben, Cy, Ana",
+  ]
 }
 
 test "refused lines are listed until they're mended" {
