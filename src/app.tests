@@ -88,3 +88,11 @@ test "a key that doesn't apply says so" {
   app.rejoin()
   expect app.message == "Red wasn't split off."
 }
+
+test "someone who is inside but off the roster still has their reports taken" {
+  var record = Record.new()
+  record.drill.enter("Zoe", "Green", at(0s))
+  var app = App.new(academy(), Zone.new_utc(), record)
+  app.take_reports(Frozen.of("14:00 Zoe 280\n"), at(1m))
+  expect app.refusals == [] and app.board.inside[0].turnaround() == at(11m)
+}

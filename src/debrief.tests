@@ -43,6 +43,11 @@ test "the exit reading may be a little before or after the key" {
   expect reviews_of(one_trip(), ["14:00 Ana 300", line])[0].actual == 160
 }
 
+test "the prediction is for the time of an early exit reading, and doesn't use it" {
+  found = reviews_of(one_trip(), ["14:00 Ana 300", "14:15 Ana 100"])[0]
+  expect found.actual == 200 and found.predicted == 150
+}
+
 test "of two exit readings with the same time, the lower counts" {
   stamp = each("14:15:30", "14:16", "14:18")
   found = reviews_of(one_trip(), ["14:00 Ana 300", "{stamp} Ana 40", "{stamp} Ana 90"])[0]

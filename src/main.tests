@@ -116,6 +116,7 @@ test "the countdown carries on as it was, whatever becomes of the report file" w
     write_file("drill/reports.txt", [0xff, 0, '\n'])
     wait(10s)
     expect shows(board, "1 refused") and shows(board, "TURN BACK IN 10:29")
+    expect not screen(board).contains("No reports")
   })
 }
 
@@ -225,6 +226,12 @@ test "setting the clock back doesn't lengthen a countdown, and a sleep shortens 
 
     scenarios.move_clock(1h + 5m)
     expect shows(board, "TURN BACK IN 5:4")
+
+    // The time that the sleep took isn't given back either.
+    wait(1s)
+    scenarios.move_clock(-1h)
+    wait(10s)
+    expect shows(board, "TURN BACK IN 5:3")
   })
 }
 
@@ -255,6 +262,23 @@ test "--debrief prints the debrief, with readings that came after the board clos
     result = run_command("drill --debrief")
     expect result.exit_code == 0 and result.stderr == ""
     expect result.stdout.contains("Ben   Red     2:00    30       20   +10         21    +9   250")
+  })
+}
+
+test "--debrief uses the saved reports if the report file has gone" with scenarios {
+  in_drill_folder(() => {
+    board = start_with_red_inside()
+    wait(2m)
+    report("Ben", 250)
+    wait(1s)
+    board.type_text("oyoyoyq")
+    expect board.wait_for_exit(1s) == 0
+
+    complete = run_command("drill --debrief").stdout
+    remove_file("drill/reports.txt")
+    result = run_command("drill --debrief")
+    expect result.exit_code == 0 and result.stderr.contains("using only the saved reports")
+    expect result.stdout == complete and complete.contains(" 250\n")
   })
 }
 

@@ -9,10 +9,29 @@ pub Record is Json { is_saved = true }
 
 pub fn Record.new() -> Record { Record { drill: Drill.new(), inbox: Inbox.new() } }
 
+spec fn is_no_later(time: Moment?, latest: Moment?) -> Bool {
+  if time is some(recorded) { latest is some(last) and recorded <= last } else { true }
+}
+
 // Returns the last time that's on record, which a board that restarts mustn't go back before.
 pub fn Record.latest_time(self) -> Moment? {
+  claim every _, report in @inbox.reports { is_no_later(report.reading.at, result) }
+  claim every trip in @drill.trips {
+    is_no_later(trip.entered, result)
+      and is_no_later(trip.reached_task, result)
+      and is_no_later(trip.turned_back, result)
+      and is_no_later(trip.came_out, result)
+  }
+
   var times = @inbox.reports.map((_, report) => report.reading.at)
-  for trip in @drill.trips {
+  for index, trip in @drill.trips {
+    invariant every done in @drill.trips[..index] {
+      times.has(done.entered)
+        and times.has(done.reached_task else done.entered)
+        and times.has(done.turned_back else done.entered)
+        and times.has(done.came_out else done.entered)
+    }
+
     times.push(trip.entered)
     for step in [trip.reached_task, trip.turned_back, trip.came_out] {
       if step is some(time) { times.push(time) }
