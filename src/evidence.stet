@@ -144,10 +144,6 @@ pub fn gather(
       }
     }
 
-    invariant every other in readings[..index] {
-      if history.is_on_trip(other) { had_fallen_to(known.gauge, other) }
-    }
-
     invariant (known.latest() is not none)
       == (entry is not none or any other in readings[..index] { history.is_believed(other) })
     invariant is_gauge_of(known.gauge, readings[..index], history)

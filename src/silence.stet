@@ -22,24 +22,18 @@ pub proof fn a_repeat_is_the_same_as_silence(
   claim repeating.turnaround() == quiet.turnaround()
   claim repeating.reserve_time() == quiet.reserve_time()
 
+  // The two gauges have the same readings, and both are in falling order, so they're equal.
   few = History.new(trip, last_out, silent, none, rules)
   many = History.new(trip, last_out, heard, none, rules)
-  a = evidence.gather(trip, last_out, silent, none, rules)
-  b = evidence.gather(trip, last_out, heard, none, rules)
   prove few.entry == many.entry
   prove every reading in silent { few.is_believed(reading) == many.is_believed(reading) }
   prove every reading in heard { few.is_repeat(reading) == many.is_repeat(reading) }
-  prove few.has_reading() == many.has_reading()
-  prove every kept in a.gauge.readings[1..] { b.gauge.readings[1..].has(kept) }
-  prove every kept in b.gauge.readings[1..] { a.gauge.readings[1..].has(kept) }
-  same_members_sorted(
-    a.gauge.readings[1..],
-    b.gauge.readings[1..],
-    (x, y) => x.pressure > y.pressure,
-  )
-  prove a.gauge.readings == b.gauge.readings
-  prove a.gauge == b.gauge
-  prove a.gauge_if_stuck() == b.gauge_if_stuck()
+
+  from_few = evidence.gather(trip, last_out, silent, none, rules).gauge.readings[1..]
+  from_many = evidence.gather(trip, last_out, heard, none, rules).gauge.readings[1..]
+  prove every kept in from_few { from_many.has(kept) }
+  prove every kept in from_many { from_few.has(kept) }
+  same_members_sorted(from_few, from_many, (a, b) => a.pressure > b.pressure)
 }
 
 // `partial` is `complete` without an entry reading. If both times have passed, there's no
@@ -77,7 +71,6 @@ pub proof fn a_missing_entry_reading_gives_no_time(
 
   actual = evidence.gather(trip, last_out, complete, none, rules).gauge
   known = evidence.gather(trip, last_out, partial, none, rules)
-  prove guessing.forecast is none or known.gauge.readings.size > 1
   if known.gauge_if_stuck() is some(stuck) {
     the_same_readings_count_below_the_entry(
       History.new(trip, last_out, complete, none, rules),
@@ -139,13 +132,5 @@ proof fn the_same_readings_count_below_the_entry(
 
   claim every kept in assumed.readings[1..] {
     kept.pressure >= entry.pressure or actual.readings[1..].has(kept)
-  }
-
-  prove every kept in actual.readings[1..] {
-    partial.readings.has(kept) and partial.is_projected_from(kept)
-  }
-
-  prove every kept in assumed.readings[1..] {
-    kept.pressure >= entry.pressure or complete.is_projected_from(kept)
   }
 }

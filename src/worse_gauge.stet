@@ -29,7 +29,6 @@ pub proof fn a_worse_gauge_gives_no_more_time(
 
   it_breathes_faster(worse, better, rules)
   if stopped is some(time) { it_has_used_more(worse, better, time, rules) }
-  prove short.turn_pressure() >= long.turn_pressure()
   it_runs_down_sooner(short, long, short.turn_pressure(), long.turn_pressure())
   it_runs_down_sooner(short, long, rules.reserve, rules.reserve)
 }
@@ -52,21 +51,7 @@ proof fn it_breathes_faster(worse: Gauge, better: Gauge, rules: Rules) {
 
   claim worse.pace(rules) <= better.pace(rules)
 
-  if better.readings.size > 1 {
-    prove worse.readings[1..].has(better.latest())
-    prove any tied in better.readings[1..] {
-      tied.at == worse.latest().at and tied.pressure <= worse.latest().pressure
-    }
-
-    prove worse.latest() == better.latest()
-  } else {
-    prove worse.readings[1..].first() is none
-  }
-
   prove is_fast_enough(worse.pace(rules).micros(), better, rules)
-  prove if worse.pace(rules) > better.pace(rules) {
-    is_fast_enough(better.pace(rules).micros() + 1, better, rules)
-  }
 }
 
 proof fn it_was_always_worse(worse: Gauge, better: Gauge, time: Moment) {
