@@ -173,6 +173,7 @@ pub fn App.rejoin(edit self) {
 
 // The cursor stays with the team, ready for the next person out.
 pub fn App.confirm_out(edit self, now: Moment) {
+  claim not @record.drill.is_inside(old @selected)
   claim every i, trip in old @record.drill.trips {
     if trip.name != old @selected { @record.drill.trips.get(i) == trip }
   }

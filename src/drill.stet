@@ -154,6 +154,13 @@ pub fn Drill.split(edit self, team: TeamId, names: [Text]) {
     }
   }
 
+  // Those who move stay together.
+  claim every i, one in old @trips {
+    every j, other in old @trips {
+      if @trips[i] != one and @trips[j] != other { @trips[i].team == @trips[j].team }
+    }
+  }
+
   last_part = @trips.filter(trip => trip.team.name == team.name).map(trip => trip.team.part).max()
   new_team = TeamId { name: team.name, part: (last_part else team.part) + 1 }
   for edit trip in @trips {
