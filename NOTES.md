@@ -2,10 +2,11 @@
 
 ## Open questions
 - **Should a missing entry reading allow for a stuck gauge?** A full cylinder isn't always the worst case. Someone who first reads 250 at five minutes may have entered with 250, on a gauge that's stuck, and would then have to turn at 9:30 and not 12:00. To keep rule 2, the board counts down to the earlier time. That can turn a team back early if no second reading comes.
+- **Should the higher of two readings with the same time count toward the rate?** It does now, since a time without seconds may stand for two true readings. So 250 and 230, both at 14:05, show at least 20 a minute. If the higher was a slip, that turns the team early until it's voided.
 
 ## Rules that must always hold
 1. A team's turnaround time is that of its most limited member.
-2. Missing reports never stop or lengthen a countdown. Silence, or the loss of the report file, never moves a turnaround time, and a missing entry reading is replaced by the worst case. The board isn't expected to guess what a check that never came would have shown.
+2. Missing reports never stop or lengthen a countdown. Silence, or the loss of the report file, never moves a turnaround time, and a missing entry reading is replaced by the worst case. The board isn't expected to guess what a check that never came would have shown, or that a missing entry reading was lower than the first one inside.
 3. Everyone who entered stays on the board until they are confirmed out, one person at a time, even if the program is restarted.
 4. Nobody is given time inside that would take the air for their way out, or their reserve.
 5. A team that has to turn back, and a check that is overdue, are always called.
@@ -18,10 +19,11 @@ Estimates
 - A person turns back when what's left is the reserve plus the air used going in.
 - Trainees go on air as they enter, so the last reading from up to one check interval earlier is their entry pressure.
 - Until a person's readings span a minute, they're taken to use at least the planned rate, and after that at least half of it. A drop in under a minute is spread over a minute.
-- The air used going in is counted up to `t`, or up to `b` if the task wasn't reached. The next reading corrects it.
+- The air used going in is counted up to `t`, or up to `b` if the task wasn't reached. It's projected from the last reading before then. The next reading corrects it: the faster of the two rates is used, but never for more air than that reading shows had gone.
 - Entry is never refused. Someone with no reading has no time, so their team is called back at once. If their first reading comes after entry, they're taken to have entered with a full cylinder. But their turnaround and reserve times are never later than if they had entered with that first reading, and the board says when it has cut them short.
 - On a second trip, the entry reading has to be from after the person came out.
-- A reading that's higher than an earlier one on the same trip is shown and ignored, and doesn't count as a check. Of two with the same time, the lower counts.
+- A reading that's higher than an earlier one on the same trip is shown and ignored, and doesn't count as a check.
+- Of two readings with the same time, the lower counts, also as a first reading or an exit reading. The higher can only make the rate faster, and never gives more time.
 
 Repeats
 - A repeat is a reading with the same pressure as the person's last believed reading on that trip, the entry reading included. A full cylinder that was only assumed isn't a reading.

@@ -54,15 +54,36 @@ A person's rate is the fastest average between any earlier reading and their lat
 
 ## What's proved, and what's only tested
 
-Proved:
-- A team's turnaround time is the earliest of its members'.
-- A team's time left falls by exactly the time that passes, and with no new report, projected air keeps falling. The board's clock advances by at least the time that the machine has counted, whatever the wall clock does.
-- Someone who has never had a reading has no time, and is due a check from the moment they enter. Matching reports to people is only tested.
-- Reading the report file never removes a report that has come, or changes its time or pressure. Only a void line withdraws one.
-- No action on the drill but confirming a person out ends their time inside, and that ends nobody else's. Everyone inside is in their team on the board, and no team is there twice. Splitting and rejoining change nothing about a person but their team.
-- Of the readings that are picked to project a trip from, none repeats the pressure of the entry reading or of an earlier one on that trip. Putting the reports in order first is only tested, and so is that the other readings are all used.
-- Until a person's turnaround time, their projected air covers the reserve and the way out. After it, it doesn't, unless the board has cut their time short for a missing entry reading. Estimating their rate and the air that they used going in is only tested.
-- If a member who hasn't turned back has reached their turnaround time, their team is among the calls, and so is everyone whose check is due. Working out when a check is due is only tested.
-- Any actual use in the debrief is the entry reading less a later one. Picking those readings is only tested.
+The proofs start from a report line that has been parsed, and from the action that a key calls. They stop at the figures and the calls that the screen is given, and cover the calls of a function that return.
 
-Only tested: parsing the roster and the reports, that a missing entry reading never gives more time, when a repeat answers a check or brings a warning, the bell, the keys, all that's drawn, the rest of the debrief, and saving and resuming, including after a power cut or with a failing disk. Indexes and arithmetic that aren't proved safe are checked at run time.
+Proved of who is inside:
+- No action but confirming a person out ends their time inside, and that ends only the selected person's. No action puts anyone inside twice.
+- Everyone inside is in their team on the board, nobody else is, and no team is there twice.
+- Entering, starting a leg, splitting, rejoining and putting someone back in touch nobody but those they name. Splitting and rejoining change nothing about a person but their team. Working out who is meant, from the cursor and the marks, is only tested.
+- The board is never out of date with the record, and every change to the record is marked for saving.
+
+Proved of reports:
+- Reading the report file never removes a report that has come, or changes its time or pressure. Only a void line withdraws one, and only its own. No report is taken in above `full`, or dated later than it came.
+- Each person's figures come from the roster's rules and from the reports that count under their name: all of those, in order, and no others.
+- The entry reading, and the readings that are projected from, answer a check or are ignored as too high, are just those that NOTES.md describes. Nobody is credited with more air than any reading on their trip has shown.
+- A gauge is held to be stuck just when its lowest pressure has been repeated after two minutes inside. The time that the warning names is only tested.
+
+Proved of air and time:
+- A person's rate is the slowest that's no slower than their average since any earlier reading, and than the least rate that NOTES.md allows.
+- The air used going in follows the rule in NOTES.md, and what's kept for the way out is never less than a reading showed had gone by then.
+- Until a person's turnaround time, their projected air covers the reserve and the way out, and until their reserve time it covers the reserve. After each it doesn't, unless the board has cut their time short for a missing entry reading.
+- A team's turnaround time is the earliest of its members', and so is its reserve time.
+- A team's time left falls by exactly the time that passes, and with no new report, projected air keeps falling. A step of the board's clock is at least the time that the machine has counted, whatever the wall clock does. Keeping that clock between ticks and over a restart is only tested.
+- Someone who has no reading for their trip has no time, and is due a check from the moment they enter. For anyone else, a check is due one interval after the last reading that answered one.
+- Any number of repeats on a trip leave a person just the air and the time that silence would.
+- With no entry reading, nobody has more time left than they'd have with one. That leaves out an entry reading that was lower than the first one inside, which the board can't guess.
+
+Proved of calls:
+- A team is called just when a member's time is up and not all have turned back. A person is called just when their check is due, or they have a reading and their reserve time has come.
+- The list that the bell goes by has all of those calls and no others. Each time that it's compared with the one before, one ring is sent if there's a new call, and otherwise none. That this happens on every frame is only tested.
+
+Proved of the debrief:
+- Every trip has a review. Any actual use is the drop between two of that person's own reports, one from the check interval before they entered and one from around when they came out, and it's never negative.
+- Of the readings that may be the exit reading, it takes the one that NOTES.md describes, and gives the use whenever it has both. Leaving out those of the person's next trip is only tested.
+
+Only tested: parsing the roster and the reports, with their names, dates and times in the future; that the higher of two readings with the same time never gives more time; the keys; all that's drawn; the rest of the debrief; and saving and resuming, including after a power cut or with a failing disk. Indexes and arithmetic that aren't proved safe are checked at run time.
