@@ -67,6 +67,36 @@ test "each part of a split team has its own limit, leg and countdown" {
     == "TURN BACK IN 6:00 Red · going in · limited by Ben"
 }
 
+// Ben uses 15 a minute, and the others 10.
+const heavy_ben: [Str] = ["14:00 Ana 300", "14:00 Ben 300", "14:00 Cy 300", "14:01 Ben 285"]
+
+test "someone who rejoins a team that's going in needs more air for the way out as they go" {
+  var desk = Desk(heavy_ben)
+  _ = desk.press(0s, "e")
+  _ = desk.press(1m, "{down}st")
+  expect line_with(desk.press(2m, "j"), "Red ·")
+    == "TURN BACK IN 6:00 Red · going in · limited by Ben"
+  expect line_with(desk.press(7m, "t"), "Red ·")
+    == "TURN BACK IN 2:00 Red · at the task · limited by Ben"
+}
+
+test "someone who rejoins a team at a further task keeps the air to come out from there" {
+  var desk = Desk(heavy_ben)
+  _ = desk.press(0s, "e")
+  _ = desk.press(1m, "{down}st")
+  _ = desk.press(6m, "\t\tt")
+  expect line_with(desk.press(7m, "\tj"), "Red ·")
+    == "TURN BACK IN 3:00 Red · at the task · limited by Ben"
+}
+
+test "someone who wasn't out after all has gone further in with their team" {
+  var desk = Desk(heavy_ben)
+  _ = desk.press(0s, "e")
+  _ = desk.press(1m, "t{down}oyg")
+  expect line_with(desk.press(2m, "\tu"), "Red ·")
+    == "TURN BACK IN 6:00 Red · going in · limited by Ben"
+}
+
 test "a team that's coming out counts down to its reserve" {
   var desk = Desk()
   _ = desk.press(0s, "e")
