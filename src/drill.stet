@@ -65,6 +65,16 @@ pub type Drill { pub readonly trips: List<Trip> }
   claim every method {
     if is_nobody_in_twice(old @trips) { is_nobody_in_twice(@trips) }
   }
+  // However two people come to be in one team, neither keeps a way out that's too short for it.
+  claim every method {
+    every i, trip in old @trips {
+      every j, mate in old @trips {
+        if mate.came_out is none and are_together(@trips[i], @trips[j]) {
+          are_together(trip, mate) or is_as_far_in(trip, @trips[i], mate)
+        }
+      }
+    }
+  }
 
 pub Drill is Json
 
@@ -82,6 +92,19 @@ spec fn is_nobody_in_twice(trips: [Trip]) -> Bool {
       if trips[j].name == trips[i].name { trips[j].came_out is not none }
     }
   }
+}
+
+spec fn are_together(one: Trip, other: Trip) -> Bool {
+  one.came_out is none and other.came_out is none and one.team == other.team
+}
+
+// Someone who had stopped is now counted as going in for at least as long as `mate`. That leaves
+// out a mate who has turned back, or who entered later and may only have been catching up.
+spec fn is_as_far_in(before: Trip, after: Trip, mate: Trip) -> Bool {
+  stop = before.stopped() else return after.stopped() is none
+  if mate.turned_back is not none or mate.entered > stop { return true }
+  new_stop = after.stopped() else return true
+  mate.reached_task is some(task) and new_stop >= task
 }
 
 pub fn Drill.new() -> Drill { Drill { trips: [] } }
