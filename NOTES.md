@@ -44,6 +44,7 @@ Teams and calls
 - Each part of a split team is a team of its own, so splitting a team that's being called rings again. So does a restart, if there's a call once the report file has been read.
 - Pressing `t` or `b` twice keeps the first time, and `t` takes back `b`. `t`, `b` and `g` are refused while anyone is marked.
 - A team that's split off is named Red/2, Red/3 and so on, and stays on the same leg until `g` or `b`. Someone who enters late joins the first part.
+- After `j`, everyone in the team is taken to be as far in as its furthest member: going in if that one is, and otherwise at the task since they reached it. The same goes for someone who is put back with `u`. A teammate doesn't count if they've turned back, or entered after the person had stopped going in. Splitting again doesn't undo this.
 - Teams inside are listed by name. Marks are dropped when the cursor leaves the team.
 
 Debrief

@@ -39,7 +39,7 @@ The time is local, as HH:MM or HH:MM:SS, and commas may stand for the spaces. De
 | `b` | The team has turned back |
 | `o`, then `y` | The selected person is out |
 | `g` | The team is going further in. This takes back `t` and `b` |
-| `j` | A team that was split off has rejoined |
+| `j` | A team that was split off has rejoined. All are then as far in as the furthest |
 | `u` | The selected person isn't out after all |
 | `r`, `d` | Show the refused reports, or the debrief |
 | `q` | Quit |
@@ -59,7 +59,8 @@ The proofs start from a report line that has been parsed, and from the action th
 Proved of who is inside:
 - No action but confirming a person out ends their time inside, and that ends only the selected person's. No action puts anyone inside twice.
 - Everyone inside is in their team on the board, nobody else is, and no team is there twice.
-- Entering, starting a leg, splitting, rejoining and putting someone back in touch nobody but those they name. Splitting and rejoining change nothing about a person but their team. Working out who is meant, from the cursor and the marks, is only tested.
+- Entering, starting a leg, splitting, rejoining and putting someone back in touch nobody but those they name, which for rejoining is both parts. Splitting changes nothing about a person but their team. Working out who is meant, from the cursor and the marks, is only tested.
+- Someone who had stopped going in, and then rejoins a team or is put back in it, is counted as going in for at least as long as their teammates, and never for less than before. That leaves out teammates who have turned back, or who entered after that person stopped.
 - The board is never out of date with the record, and every change to the record is marked for saving.
 
 Proved of reports:

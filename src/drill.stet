@@ -20,7 +20,7 @@ pub table Leg | title: Str {
 }
 
 // One person's time inside. Its times belong to the person and not the team, so that changing
-// teams can't change their air.
+// teams can't give them more air.
 pub data Trip {
   name: Text,
   team: TeamId,
@@ -52,6 +52,34 @@ fn Trip.start_leg(edit self, leg: Leg, now: Moment) {
     :at_task => (@reached_task, @turned_back) = (@reached_task else now, none)
     :coming_out => @turned_back = @turned_back else now
   }
+}
+
+// Whether `mate` has gone further in since this person stopped. Someone who entered after that may
+// only be catching up.
+fn Trip.is_behind(self, mate: Trip) -> Bool {
+  stop = @stopped() else return false
+  mate.is_inside()
+    and mate.team == @team
+    and mate.turned_back is none
+    and mate.entered <= stop
+    and (mate.reached_task is none or (mate.reached_task is some(task) and task > stop))
+}
+
+// The board can't tell where people met, so it takes that to be as far in as any teammate is.
+fn Trip.catch_up(edit self, trips: [Trip]) {
+  claim self == old self or any mate in trips {
+    (old self).is_behind(mate)
+      and self == Trip { ..old self, reached_task: mate.reached_task, turned_back: none }
+  }
+
+  claim every mate in trips {
+    if are_together(old self, mate) { is_as_far_in(old self, self, mate) }
+  }
+
+  ahead = trips.filter(mate => @is_behind(mate))
+  furthest = ahead.first_where(mate => mate.reached_task is none)
+    else ahead.max_by(mate => mate.reached_task else mate.entered)
+  if furthest is some(mate) { (@reached_task, @turned_back) = (mate.reached_task, none) }
 }
 
 // The trips are in order of entry.
@@ -191,25 +219,40 @@ pub fn Drill.split(edit self, team: TeamId, names: [Text]) {
   }
 }
 
+spec fn only_teams_differ(before: [Trip], after: [Trip]) -> Bool {
+  before.size == after.size
+    and every i, trip in before { after[i] == Trip { ..trip, team: after[i].team } }
+}
+
 // Puts a team that was split off back under the name that it entered with.
 pub fn Drill.rejoin(edit self, team: TeamId) {
-  claim only_teams_differ(old @trips, @trips)
+  claim @trips.size == old @trips.size
   claim every i, trip in old @trips {
-    if trip.came_out is none and trip.team == team {
-      @trips[i].team == TeamId { name: team.name }
+    first = TeamId { name: team.name }
+    if trip.came_out is none and (trip.team == team or trip.team == first) {
+      has_gone_no_less_far(Trip { ..trip, team: first }, @trips[i])
     } else {
       @trips[i] == trip
     }
   }
 
+  joined = TeamId { name: team.name }
   for edit trip in @trips {
-    if trip.is_inside() and trip.team == team { trip.team.part = 1 }
+    if trip.is_inside() and trip.team == team { trip.team = joined }
+  }
+
+  met = copy @trips
+  for edit trip in @trips {
+    if trip.is_inside() and trip.team == joined { trip.catch_up(met) }
   }
 }
 
-spec fn only_teams_differ(before: [Trip], after: [Trip]) -> Bool {
-  before.size == after.size
-    and every i, trip in before { after[i] == Trip { ..trip, team: after[i].team } }
+// Nothing has changed, unless it's that they've gone further in.
+spec fn has_gone_no_less_far(before: Trip, after: Trip) -> Bool {
+  if after == before { return true }
+  stop = before.stopped() else return false
+  after == Trip { ..before, reached_task: after.reached_task, turned_back: none }
+    and (after.reached_task else stop) >= stop
 }
 
 pub fn Drill.confirm_out(edit self, name: Str, now: Moment) {
@@ -230,8 +273,9 @@ pub fn Drill.confirm_out(edit self, name: Str, now: Moment) {
 pub fn Drill.undo_out(edit self, name: Str) -> Bool {
   claim @trips.size == old @trips.size
   claim every i, trip in old @trips {
-    if trip.name == name and every j in i + 1..@trips.size { @trips[j].name != name } {
-      @trips[i] == Trip { ..trip, came_out: none }
+    is_last = trip.name == name and every j in i + 1..@trips.size { @trips[j].name != name }
+    if is_last and trip.came_out is not none {
+      has_gone_no_less_far(Trip { ..trip, came_out: none }, @trips[i])
     } else {
       @trips[i] == trip
     }
@@ -240,5 +284,9 @@ pub fn Drill.undo_out(edit self, name: Str) -> Bool {
   claim result == (@trips != old @trips)
 
   index = @trips.find_last_where(trip => trip.name == name) else return false
-  @trips[index].came_out.take() is not none
+  if @trips[index].is_inside() { return false }
+  var trip = Trip { ..@trips[index], came_out: none }
+  trip.catch_up(@trips)
+  @trips[index] = trip
+  true
 }

@@ -53,3 +53,36 @@ test "a wrong key can be taken back" {
   expect drill.undo_out("Ana") and drill == both_teams_inside()
   expect not drill.undo_out("Ana") and not drill.undo_out("Mary Ann")
 }
+
+// Ben is split off, and the others reach the task at 14:03.
+fn with_ben_apart() -> Drill {
+  var drill = both_teams_inside()
+  drill.split(red(), ["Ben"])
+  drill.start_leg(red(), :at_task, at(3m))
+  drill
+}
+
+fn second_part() -> TeamId { TeamId { name: "Red", part: 2 } }
+
+test "both parts of a team that rejoins are as far in as the further one" {
+  (task, expected) = each((2m, 3m), (5m, 5m))
+  var drill = with_ben_apart()
+  drill.start_leg(second_part(), :at_task, at(task))
+  drill.rejoin(second_part())
+  expect drill.trips[..3].all(trip => trip.stopped() == at(expected))
+}
+
+test "a part that has turned back to rejoin doesn't take the others further in" {
+  var drill = with_ben_apart()
+  drill.start_leg(second_part(), :coming_out, at(5m))
+  drill.rejoin(second_part())
+  expect drill.trips[..3].map(trip => trip.stopped()) == [at(3m), at(5m), at(3m)]
+}
+
+test "nor does someone who entered after they had stopped, or who is in another team" {
+  var drill = with_ben_apart()
+  drill.start_leg(second_part(), :at_task, at(3m))
+  drill.enter("Eli", "Red", at(4m))
+  drill.rejoin(second_part())
+  expect drill.trips.map(trip => trip.stopped()) == [at(3m), at(3m), at(3m), none, none]
+}
