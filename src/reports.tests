@@ -75,6 +75,22 @@ test "only a void line withdraws a report" {
   expect inbox.readings_of("Ana") == [(3m, 270)]
 }
 
+test "a void that matched nothing doesn't take a reading away at some later line" {
+  // The reporter meant to void 17, and gave the right pressure by mistake.
+  text = "14:03 Ana 17\nvoid 14:03 Ana 170\nvoid 14:03 Ana 17\n14:03 Ana 170\n"
+  var inbox = Inbox.new()
+  refusals = inbox.take_file(text, context_at(10m))
+  before = inbox.readings_of("Ana")
+  expect inbox.take_file("{text}14:04 Mary Ann 250\n", context_at(11m)) == refusals
+  expect inbox.readings_of("Ana") == before
+}
+
+test "a report that's given again after its void is refused, and not just dropped" {
+  var inbox = Inbox.new()
+  refusals = inbox.take_file("14:03 Ana 170\nvoid 14:03 Ana 170\n14:03 Ana 170\n", context_at(10m))
+  expect refusals.map(refusal => refusal.line_number) == [3] and inbox.readings_of("Ana") == []
+}
+
 test "a drill can run past midnight" {
   expect nearest_moment(parse_stamp("23:59") else panic("a time"), Zone.new_utc(), at(10h + 1m))
     == at(10h - 1m)
