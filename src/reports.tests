@@ -107,3 +107,28 @@ test "no other text changes a report that has come" (text: Text) {
   _ = inbox.take_file(text, context_at(11m))
   expect text.lower_ascii().contains("void") or inbox.readings_of("Ana").has((3m, 270))
 }
+
+// With so few reports, a file often has the same one several times, before and after its void.
+type Minute = Int where 1 <= it <= 2
+type Entries = List<(Bool, Minute)> where it.size <= 8
+
+test "each report counts, is refused or is voided below, however often the file is read" (
+  entries: Entries,
+) {
+  var followed = Inbox.new(), text = ""
+  for (is_void, minute) in entries {
+    text.add("{if is_void { "void " } else { "" }}14:0{minute} Ana 200\n")
+    _ = followed.take_file(text, context_at(10m))
+  }
+
+  var fresh = Inbox.new()
+  refusals = fresh.take_file(text, context_at(10m))
+  expect followed.take_file(text, context_at(10m)) == refusals and followed == fresh
+
+  for index, (is_void, minute) in entries {
+    if is_void { continue }
+    counts = fresh.readings_of("Ana").has((1m * minute, 200))
+    is_refused = refusals.any(refusal => refusal.line_number == index + 1)
+    expect counts == not (is_refused or entries[index + 1..].has((true, minute)))
+  }
+}
