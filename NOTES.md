@@ -35,7 +35,7 @@ Reports
 - A line counts once it ends with a newline. Names ignore case, and `#` begins a comment.
 - A line is refused if it's malformed, names nobody on the board or is above `full`.
 - A time is taken on the nearest day. One that's up to a minute ahead is taken as now. One that's further ahead is refused, and stays refused.
-- A line that repeats an earlier one is the same report, even on another day or after a void.
+- A line that repeats an earlier one is the same report, even on another day. A report that stands below its own void is refused, even if that void matched nothing. To count, it needs another time.
 
 Teams and calls
 - A check is due one interval after the last reading that answered one was taken, also on the way out.

@@ -33,6 +33,7 @@ pub table Fault | message: Str {
   above_full    | "more than a full cylinder"
   from_future   | "its time was in the future"
   unmatched     | "there's no such report to void"
+  voided        | "it's voided above, so give it another time"
   unfinished    | "the line hasn't been ended"
 }
 
@@ -43,12 +44,14 @@ pub data Context { names: List<Text>, full: Pressure, zone: Zone, now: Moment }
 
 data Line { is_void: Bool, stamp: TimeOfDay, name: Text, pressure: Pressure }
 
+fn Line.key(self) -> Text { "{@stamp} {@name} {@pressure}" }
+
 pub fn Inbox.new() -> Inbox { Inbox { reports: Map() } }
 
 // Takes in the whole of the file as it is now, and returns the lines that can't be used.
 pub fn Inbox.take_file(edit self, text: Str, context: Context) -> List<Refusal> {
   lines = text.trim_prefix("\u{feff}").lines()
-  var refusals = List<Refusal>()
+  var refusals = List<Refusal>(), voided = Set<Text>()
   for index, line in lines {
     words = roster.words_of(line.replace(",", " "))
     if words.is_empty() { continue }
@@ -57,7 +60,16 @@ pub fn Inbox.take_file(edit self, text: Str, context: Context) -> List<Refusal> 
     is_finished = index + 1 < lines.size or text.ends_with("\n")
     {
       if not is_finished { fail Fault.unfinished }
-      @take_line(parse_line(words, context), context)
+      parsed = parse_line(words, context)
+
+      // If a report below its void were taken in, the next read of the file would withdraw it.
+      if parsed.is_void {
+        voided.add(parsed.key())
+      } else if voided.has(parsed.key()) {
+        fail Fault.voided
+      }
+
+      @take_line(parsed, context)
     } catch fault {
       refusals.push(Refusal { line_number: index + 1, line: words.join(" "), fault })
     }
@@ -85,7 +97,7 @@ fn Inbox.take_line(edit self, line: Line, context: Context) {
     @reports.get(own) == line.to_report(context)
   }
 
-  key = "{line.stamp} {line.name} {line.pressure}"
+  key = line.key()
   if line.is_void { return @void(key) }
   if not @reports.has(key) { @reports[key] = line.to_report(context) }
   if @reports.get(key)?.status == :from_future { fail Fault.from_future }
