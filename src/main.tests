@@ -250,6 +250,21 @@ test "a board that restarts with the clock set back doesn't go back before its r
   })
 }
 
+test "a restart with the clock set back doesn't give back the time that passed in silence"
+    with scenarios {
+  in_drill_folder(() => {
+    board = start_with_red_inside()
+    scenarios.move_clock(-1h)
+    wait(5m + 10s)
+    expect shows(board, "TURN BACK IN 5:4")
+    board.type_text("qy")
+    expect board.wait_for_exit(1s) == 0
+
+    restarted = start_board()
+    expect shows(restarted, "TURN BACK IN 5:") and shows(restarted, "PRESSURE CHECK (3)")
+  })
+}
+
 test "--debrief prints the debrief, with readings that came after the board closed" with scenarios {
   in_drill_folder(() => {
     board = start_with_red_inside()
