@@ -1,4 +1,5 @@
 // These tests run the real main on a simulated machine, where waiting takes no time.
+import time
 import zone
 import extra/tui
 import server/scenarios {
@@ -262,6 +263,39 @@ test "a restart with the clock set back doesn't give back the time that passed i
 
     restarted = start_board()
     expect shows(restarted, "TURN BACK IN 5:") and shows(restarted, "PRESSURE CHECK (3)")
+  })
+}
+
+type Stop = quit | kill | power_cut
+
+// Every countdown runs on the time in the title.
+fn time_shown(board: HostProcess) -> Moment {
+  shown = screen(board)
+  clock = shown.words().get(2) else panic("the title has the time")
+  time.parse("2027-01-01T{clock}Z") else panic("it's a time")
+}
+
+test "however the board stops and the clock goes back, a restart gives back only seconds"
+    with scenarios {
+  in_drill_folder(() => {
+    board = start_with_red_inside()
+    (has_slept, goes_back_first) = (each(false, true), each(false, true))
+    if has_slept { scenarios.move_clock(3m) }
+    wait(1s)
+    if goes_back_first { scenarios.move_clock(-1h) }
+    wait(each(1s, 9s, 18s))
+    before = time_shown(board)
+    match each(Stop.all) {
+      :quit => board.type_text("qy")
+      :kill => board.signal(:kill)
+      :power_cut => scenarios.power_loss()
+    }
+
+    wait(1s)
+    if not goes_back_first { scenarios.move_clock(-1h) }
+
+    // The time is recorded every five seconds, and a save may take one more.
+    expect time_shown(start_board()) >= before - 6s
   })
 }
 
