@@ -56,4 +56,4 @@ Running
 - `q` and Ctrl-C ask first while anyone is inside.
 - A change is saved within about half a second. A save that fails is shown and tried again, and if the last one fails, the record is printed.
 - The board won't start on a damaged record.json, or on a folder that another board has open.
-- If the computer's clock is set back, the board keeps its own time and says so. After a restart it goes on from no earlier than the last time on record.
+- If the computer's clock is set back, the board keeps its own time and says so. After a restart it goes on from no earlier than the last time on record, and while anyone is inside the time is recorded every five seconds. If the clock is behind that, the time that the board was closed can't be counted.

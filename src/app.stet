@@ -7,6 +7,9 @@ import ./record { Record }
 import ./reports { Context, Refusal }
 import ./roster { Roster }
 
+// If the computer's clock has gone back, a restart can give back this much of a countdown.
+const clock_interval = 5s
+
 // Where a person is on the board, as the positions of their team and of them within it.
 pub data Seat { name: Text, is_inside: Bool, team: Size, member: Size }
 
@@ -77,6 +80,14 @@ pub fn App.take_reports(edit self, text: Frozen<Text>, now: Moment) {
   var refusals = List<Refusal>()
   @change((edit record) => refusals = record.inbox.take_file(text.value, context))
   (@report_text, @refusals) = (text, refusals)
+}
+
+pub fn App.record_clock(edit self, now: Moment) {
+  claim if @record.drill.count_inside() > 0 { @record.clock is some(time) and now - time < 5s }
+
+  if @record.drill.count_inside() == 0 { return }
+  if @record.clock is some(time) and now - time < clock_interval { return }
+  @change((edit record) => record.clock = now)
 }
 
 fn seats_on(board: Board) -> List<Seat> {

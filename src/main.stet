@@ -48,6 +48,7 @@ fn show(edit state: State) {
   if ui.every("tick", tick) {
     state.clock = clock
     state.app.clock_lead = clock.lead(wall)
+    state.app.record_clock(clock.time)
     exchange_mail(edit state.app, clock.time)
     state.has_ticked = true
   }

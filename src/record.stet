@@ -3,7 +3,12 @@ import json { Json }
 import ./drill { Drill }
 import ./reports { Inbox }
 
-pub data Record { drill: Drill, inbox: Inbox }
+pub data Record {
+  drill: Drill,
+  inbox: Inbox,
+  // How far the board's clock had got, since there may be no key or report for a long time.
+  clock: Moment? = none,
+}
 
 pub Record is Json { is_saved = true }
 
@@ -15,6 +20,7 @@ spec fn is_no_later(time: Moment?, latest: Moment?) -> Bool {
 
 // Returns the last time that's on record, which a board that restarts mustn't go back before.
 pub fn Record.latest_time(self) -> Moment? {
+  claim is_no_later(@clock, result)
   claim every _, report in @inbox.reports { is_no_later(report.reading.at, result) }
   claim every trip in @drill.trips {
     is_no_later(trip.entered, result)
@@ -38,5 +44,6 @@ pub fn Record.latest_time(self) -> Moment? {
     }
   }
 
+  if @clock is some(time) { times.push(time) }
   times.max()
 }
