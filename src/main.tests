@@ -314,6 +314,29 @@ test "--debrief prints the debrief, with readings that came after the board clos
   })
 }
 
+test "an exit reading that came after the board closed is still there the next morning"
+    with scenarios {
+  in_drill_folder(() => {
+    board = start_with_red_inside()
+    wait(2m)
+    board.type_text("oyoyoyq")
+    expect board.wait_for_exit(1s) == 0
+    wait(10s)
+    report("Ben", 40)
+
+    wait(19h)
+    if each(false, true) {
+      reopened = start_board()
+      reopened.type_text("d")
+      expect shows(reopened, "20 INTO THE RESERVE")
+      reopened.type_text("q")
+      expect reopened.wait_for_exit(1s) == 0
+    }
+
+    expect run_command("drill --debrief").stdout.contains("20 INTO THE RESERVE")
+  })
+}
+
 test "--debrief uses the saved reports if the report file has gone" with scenarios {
   in_drill_folder(() => {
     board = start_with_red_inside()
