@@ -1,3 +1,5 @@
+import zone
+import ./debrief
 import ./samples { academy, at }
 
 fn new_app() -> App { App.new(academy(), Zone.new_utc(), Record.new()) }
@@ -95,4 +97,43 @@ test "someone who is inside but off the roster still has their reports taken" {
   var app = App.new(academy(), Zone.new_utc(), record)
   app.take_reports(Frozen.of("14:00 Zoe 280\n"), at(1m))
   expect app.refusals == [] and app.board.inside[0].turnaround() == at(11m)
+}
+
+type Hour = Int where 0 <= it <= 23
+type Minutes = Int where 0 <= it <= 10_000
+type Lines = Int where 0 <= it <= 4
+
+fn line_of(time: Moment, pressure: Int) -> Text {
+  "{zone.format("%H:%M:%S", time)} Ana {pressure}\n"
+}
+
+fn App.debrief(self) -> List<Text> { debrief.lines(@record.value, @roster.rules) }
+
+test "the debrief is the same whenever it's read, whichever lines came after the board closed" (
+  hour: Hour,
+  seen: Lines,
+  delay: Minutes,
+) {
+  start = at(1h * hour - 5m)
+  lines = [(-5m, 300), (4m, 250), (9m, 150), (15m, 40)].map(
+    ((elapsed, pressure)) => line_of(start + elapsed, pressure)
+  )
+  var live = new_app()
+  live.enter(start)
+  live.confirm_out(start + 10m)
+  live.take_reports(Frozen.of(lines[..seen].join("")), start + 15m)
+
+  var reopened = App.new(academy(), Zone.new_utc(), live.record.value)
+  live.take_reports(Frozen.of(lines.join("")), start + 15m)
+  reopened.take_reports(Frozen.of(lines.join("")), start + 15m + 1m * delay)
+  expect reopened.debrief() == live.debrief() and reopened.refusals == []
+}
+
+test "a line that comes while the board is open is today's, even in yesterday's folder" {
+  var yesterday = new_app()
+  yesterday.enter(at(0s))
+  var app = App.new(academy(), Zone.new_utc(), yesterday.record.value)
+  app.take_reports(Frozen.of(""), at(24h))
+  app.take_reports(Frozen.of("14:00 Dev 280\n"), at(24h))
+  expect app.board.outside[0].members[0].latest?.at == at(24h)
 }
