@@ -35,6 +35,7 @@ Reports
 - A line counts once it ends with a newline. Names ignore case, and `#` begins a comment.
 - A line is refused if it's malformed, names nobody on the board or is above `full`.
 - A time is taken on the nearest day. One that's up to a minute ahead is taken as now. One that's further ahead is refused, and stays refused.
+- A line that came while the board was closed is taken on the day of the drill, if its time falls between the first entry and the last exit on record, give or take a check interval. So a debrief can wait for another day.
 - A line that repeats an earlier one is the same report, even on another day. A report that stands below its own void is refused, even if that void matched nothing. To count, it needs another time.
 
 Teams and calls

@@ -30,7 +30,7 @@ pub type App {
   pub clock_lead: Duration? = none,
   pub readonly board: Board,
   // The report file as it was last read, and the lines in it that can't be used.
-  report_text: Frozen<Text> = Frozen.of(""),
+  report_text: Frozen<Text>? = none,
   pub readonly refusals: List<Refusal> = [],
   pub read_failure: Text? = none,
   // The cursor is kept by name, so that it follows a person who moves on the board.
@@ -73,10 +73,14 @@ fn App.change(edit self, change: fn(edit Record)) {
 
 pub fn App.take_reports(edit self, text: Frozen<Text>, now: Moment) {
   @read_failure = none
-  if text == @report_text { return }
+  if @report_text == text { return }
 
   names = @seats().map(seat => seat.name)
-  context = Context { names, full: @roster.rules.full, zone: @zone, now }
+  rules = @roster.rules
+
+  // The first read brings the lines that came while the board was closed.
+  drill = if @report_text is none { @record.drill.period(rules.check_interval) } else { none }
+  context = Context { names, full: rules.full, zone: @zone, now, drill }
   var refusals = List<Refusal>()
   @change((edit record) => refusals = record.inbox.take_file(text.value, context))
   (@report_text, @refusals) = (text, refusals)

@@ -143,6 +143,15 @@ pub fn Drill.is_inside(self, name: Str) -> Bool {
 
 pub fn Drill.count_inside(self) -> Size { @trips.count(trip => trip.is_inside()) }
 
+pub data Period { start: Moment, end: Moment }
+
+// Returns the time from the first entry to the last entry or exit, with `margin` on each side.
+pub fn Drill.period(self, margin: Duration) -> Period? {
+  start = try @trips.map(trip => trip.entered).min()
+  end = try @trips.map(trip => trip.came_out else trip.entered).max()
+  Period { start: start - margin, end: end + margin }
+}
+
 // Returns when this person came out of their last trip before the one at this index.
 pub fn Drill.last_out(self, name: Str, before: Size) -> Moment? {
   claim every i in 0..before {

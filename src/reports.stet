@@ -4,6 +4,7 @@ import json { Json }
 import time { TimeOfDay }
 import zone { LocalTime, Zone }
 import ./air { Reading }
+import ./drill { Period }
 import ./roster { Pressure }
 
 // A reporter's watch may be this far ahead of the board's clock.
@@ -40,7 +41,14 @@ pub table Fault | message: Str {
 pub data Refusal { line_number: Size, line: Text, fault: Fault }
 
 // What a line is judged against.
-pub data Context { names: List<Text>, full: Pressure, zone: Zone, now: Moment }
+pub data Context {
+  names: List<Text>,
+  full: Pressure,
+  zone: Zone,
+  now: Moment,
+  // When the drill was, if the lines may have waited since then to be read.
+  drill: Period? = none,
+}
 
 data Line { is_void: Bool, stamp: TimeOfDay, name: Text, pressure: Pressure }
 
@@ -166,12 +174,22 @@ fn Line.to_report(self, context: Context) -> Report {
   // Projected air stands still until the time of a reading, so none may be dated ahead.
   claim result.reading.at <= context.now
 
-  taken = nearest_moment(@stamp, context.zone, context.now)
+  taken = moment_of(@stamp, context)
   Report {
     name: @name,
     reading: Reading { at: min(taken, context.now), pressure: @pressure },
     status: if taken > context.now + clock_tolerance { :from_future } else { :counted },
   }
+}
+
+// An exit reading that came after the board was closed may not be read until another day.
+fn moment_of(stamp: TimeOfDay, context: Context) -> Moment {
+  if context.drill is some(drill) {
+    moment = nearest_moment(stamp, context.zone, drill.end)
+    if drill.start <= moment <= drill.end { return moment }
+  }
+
+  nearest_moment(stamp, context.zone, context.now)
 }
 
 // A stamp has no date, and a drill may run past midnight or a change of the clocks.
