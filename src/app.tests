@@ -137,3 +137,14 @@ test "a line that comes while the board is open is today's, even in yesterday's 
   app.take_reports(Frozen.of("14:00 Dev 280\n"), at(24h))
   expect app.board.outside[0].members[0].latest?.at == at(24h)
 }
+
+test "someone whose name is put in capitals while they're inside isn't also outside" {
+  var record = Record.new()
+  record.drill.enter("ana", "Red", at(0s))
+  var app = App.new(academy(), Zone.new_utc(), record)
+  expect app.seats().size == 5
+
+  app.select("Ben")
+  app.enter(at(1m))
+  expect app.names_inside() == ["ana", "Ben", "Cy"]
+}
