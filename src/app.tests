@@ -148,3 +148,47 @@ test "someone whose name is put in capitals while they're inside isn't also outs
   app.enter(at(1m))
   expect app.names_inside() == ["ana", "Ben", "Cy"]
 }
+
+type Action = next_team | mark | enter | split | out | not_out
+
+fn App.act(edit self, action: Action, now: Moment) {
+  match action {
+    :next_team => @select_next_team()
+    :mark => @toggle_mark()
+    :enter => @enter(now)
+    :split => @split()
+    :out => @confirm_out(now)
+    :not_out => @undo_out()
+  }
+}
+
+fn academy_in_capitals() -> Roster {
+  teams = academy().teams.map(team => roster.Team {
+    name: team.name.upper_ascii(),
+    members: team.members.map(name => name.upper_ascii()),
+  })
+
+  Roster { ..academy(), teams }
+}
+
+fn App.summary(self) -> Text {
+  teams = @board.inside.map(team => "{team.id} {team.turnaround()} {team.members.size}")
+  "{teams} {@seats().map(seat => seat.name)} {@debrief()}".lower_ascii()
+}
+
+test "a restart with the roster's names in another case changes nothing that follows" (
+  before: [Action; 4],
+  after: [Action; 4],
+) {
+  var app = new_app()
+  app.take_reports(Frozen.of("14:00 Ana 300\n14:00 Ben 280\n14:00 Dev 290\n"), at(0s))
+  for action in before { app.act(action, at(1m)) }
+
+  var same = App.new(academy(), app.zone, app.record.value)
+  var respelled = App.new(academy_in_capitals(), app.zone, app.record.value)
+  for action in after {
+    same.act(action, at(2m))
+    respelled.act(action, at(2m))
+    expect respelled.summary() == same.summary()
+  }
+}
