@@ -53,7 +53,7 @@ Debrief
 - The debrief uses the rules that roster.txt has now.
 
 Running
-- The roster is read at the start. To change it, quit and start again. Someone who is inside stays on the board even if they've been taken off it.
+- The roster is read at the start. To change it, quit and start again. Someone who is inside stays on the board even if they've been taken off it. A name that changes only its case is the same person or team, and keeps the spelling that's on record.
 - `q` and Ctrl-C ask first while anyone is inside.
 - A change is saved within about half a second. A save that fails is shown and tried again, and if the last one fails, the record is printed.
 - The board won't start on a damaged record.json, or on a folder that another board has open.

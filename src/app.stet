@@ -59,7 +59,8 @@ pub type App {
     }
   }
 
-pub fn App.new(roster: Roster, zone: Zone, record: Record) -> App {
+pub fn App.new(as_written: Roster, zone: Zone, record: Record) -> App {
+  roster = record.respell(as_written)
   board = Board.new(roster, record.drill, record.inbox)
   App { roster, zone, record: Frozen.of(record), board, selected: seats_on(board)[0].name }
 }

@@ -2,6 +2,7 @@
 import json { Json }
 import ./drill { Drill }
 import ./reports { Inbox }
+import ./roster { Roster, Team }
 
 pub data Record {
   drill: Drill,
@@ -13,6 +14,26 @@ pub data Record {
 pub Record is Json { is_saved = true }
 
 pub fn Record.new() -> Record { Record { drill: Drill.new(), inbox: Inbox.new() } }
+
+// The roster ignores the case of a name, but trips and reports are matched exactly. So this gives
+// each person and team the spelling that's already on record.
+pub fn Record.respell(self, academy: Roster) -> Roster {
+  claim result.rules == academy.rules
+
+  var people = Set.of(@drill.trips.map(trip => trip.name))
+  for _, report in @inbox.reports { people.add(report.name) }
+  (names, team_names) = (people.keys(), @drill.trips.map(trip => trip.team.name))
+  teams = academy.teams.map(team => Team {
+    name: spelling_in(team_names, team.name),
+    members: team.members.map(name => spelling_in(names, name)),
+  })
+
+  Roster { ..academy, teams }
+}
+
+fn spelling_in(known: [Text], name: Text) -> Text {
+  known.first_where(other => roster.is_same_name(other, name)) else name
+}
 
 spec fn is_no_later(time: Moment?, latest: Moment?) -> Bool {
   if time is some(recorded) { latest is some(last) and recorded <= last } else { true }
