@@ -278,6 +278,20 @@ test "no key but y takes anyone off the board, and y takes one" (choices: List<u
   }
 }
 
+// Team Red has just these people, who each read 300.
+fn desk_for(names: [Text], size: (Int, Int) = (80, 24)) -> Desk {
+  var desk = Desk(size: size), people = academy()
+  people.teams[0].members = names
+  desk.app = App.new(people, Zone.new_utc(), Record.new())
+  desk.app.take_reports(Frozen.of(names.map(name => "14:00 {name} 300\n").join("")), at(0s))
+  desk
+}
+
+test "two long names that begin alike can be told apart" {
+  var desk = desk_for(["Firefighter 1", "Firefighter 2"])
+  expect line_with(desk.press(0s, "e{down}"), ">").starts_with("> Firefighter 2 300 ")
+}
+
 test "a screen of any size can be drawn" (columns: u8, rows: u8) {
   var desk = Desk(size: (Int(columns), Int(rows)))
   _ = desk.press(0s, "e")
