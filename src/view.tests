@@ -292,6 +292,28 @@ test "two long names that begin alike can be told apart" {
   expect line_with(desk.press(0s, "e{down}"), ">").starts_with("> Firefighter 2 300 ")
 }
 
+type NameLength = Int where 1 <= it <= 28
+
+test "in 80 columns, each name is whole and so are the figures beside it" (
+  lengths: [NameLength; 3],
+) {
+  names: List<Text> = List.filled_by(3, index => ["x", "y", "é"][index].repeat(lengths[index]))
+  var desk = desk_for(names)
+  outside = desk.press(0s)
+  expect names.all(name => outside.contains(" {name} "))
+
+  lines = desk.press(0s, "e").lines().map(line => copy line)
+  titles = lines.first_where(line => line.contains("Turn@")) else panic("there are titles")
+  for name in names {
+    row = lines.first_where(line => line.contains(" {name} ") and line.contains("in 5:00"))
+    expect row is some(found)
+      and end_column(found, " 300") == end_column(titles, " Air")
+      and line_with(found, name).ends_with(" 10 0 180 12:00 in 5:00")
+  }
+}
+
+fn end_column(line: Str, text: Str) -> Int { line.cut_text(text).0.char_count() + text.size }
+
 test "a screen of any size can be drawn" (columns: u8, rows: u8) {
   var desk = Desk(size: (Int(columns), Int(rows)))
   _ = desk.press(0s, "e")
