@@ -11,15 +11,20 @@ import ./wording { clock_time, minutes }
 // A countdown turns yellow when it's this short.
 const warning_time = 2m
 
-const name_width = 12
+const min_name_width = 12
 
 pub const alarm = Style { color: :red, bold: true, reverse: true }
 pub const caution = Style { color: :yellow, bold: true }
 pub const muted = Style { dim: true }
 
-pub fn column_titles() {
+// Two names may differ only at the end, so the bar gives up its room to them.
+fn name_width(app: App) -> Int {
+  max(app.seats().map(each => unicode.display_width(each.name)).max() else 0, min_name_width)
+}
+
+pub fn column_titles(app: App) {
   ui.row(gap: 1, style: muted, () => {
-    ui.label("   Name", width: :fixed(name_width + 3))
+    ui.label("   {unicode.fit("Name", name_width(app))}")
     number("Air")
     ui.label("", width: :fill)
     for title in ["Use/m", "Return", "Turn@", "Time"] { number(title) }
@@ -176,7 +181,8 @@ fn name_cell(app: App, name: Str) {
   is_selected = name == app.selected
   cursor = if is_selected { ">" } else { " " }
   mark = if app.marked.any(marked => marked == name) { "*" } else { " " }
-  ui.label("{cursor}{mark} {unicode.fit(name, name_width)}", style: Style { reverse: is_selected })
+  padded = unicode.fit(name, name_width(app))
+  ui.label("{cursor}{mark} {padded}", style: Style { reverse: is_selected })
 }
 
 fn number(text: Str, style: Style = Style {}) {

@@ -78,7 +78,7 @@ fn call_line(call: Str, names: [Text], style: Style) {
 fn board_page(edit app: App, now: Moment) {
   seats = app.seats()
   was = seats.find(app.seat()) else panic("the cursor is on the board")
-  rows.column_titles()
+  rows.column_titles(app)
   selected = ui.list("people", seats.size, was, index => rows.seat(app, seats[index], now))
   if selected != was { app.select(seats[selected].name) }
 
