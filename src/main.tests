@@ -337,6 +337,22 @@ test "an exit reading that came after the board closed is still there the next m
   })
 }
 
+test "--debrief says so if an exit reading is in the file but can't be used" with scenarios {
+  in_drill_folder(() => {
+    board = start_with_red_inside()
+    board.type_text("oyoyoyq")
+    expect board.wait_for_exit(1s) == 0
+
+    // Many editors don't end the last line.
+    line = "{zone.format("%H:%M:%S", Clock.now() + 1s)} Ben 40"
+    wait(10s)
+    write_file("drill/reports.txt", line)
+    result = run_command("drill --debrief")
+    expect result.exit_code == 0 and result.stdout.contains("no exit reading")
+    expect result.stderr == "airboard: reports.txt: Line 1, the line hasn't been ended: {line}\n"
+  })
+}
+
 test "--debrief uses the saved reports if the report file has gone" with scenarios {
   in_drill_folder(() => {
     board = start_with_red_inside()
