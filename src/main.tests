@@ -7,6 +7,7 @@ import server/scenarios {
   wait, write_file,
 }
 import ./record { Record }
+import ./reports
 import ./samples { roster_text }
 
 fn in_drill_folder(scene: fn()) {
@@ -350,6 +351,26 @@ test "--debrief says so if an exit reading is in the file but can't be used" wit
     result = run_command("drill --debrief")
     expect result.exit_code == 0 and result.stdout.contains("no exit reading")
     expect result.stderr == "airboard: reports.txt: Line 1, the line hasn't been ended: {line}\n"
+  })
+}
+
+test "--debrief names every line that the board refuses, in the same words" with scenarios {
+  in_drill_folder(() => {
+    (now, later) = (zone.format("%H:%M", Clock.now()), zone.format("%H:%M", Clock.now() + 1h))
+    write_file(
+      "drill/reports.txt",
+      "Ana\n{now} Zoe 1\n{now} Ana 301\n{later} Ana 1\nvoid {now} Cy 1\n{now} Cy 1\n{now} Ben 1",
+    )
+    board = start_board()
+    board.type_text("r")
+    expect shows(board, "7 lines of reports.txt")
+    shown = screen(board)
+    expect reports.Fault.all.all(fault => shown.contains(fault.message))
+
+    warnings = run_command("drill --debrief").stderr
+    for line in shown.lines() {
+      if line.starts_with("Line") { expect warnings.contains(line.trim()) }
+    }
   })
 }
 
