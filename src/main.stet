@@ -140,6 +140,7 @@ fn print_debrief(folder: Path) -> u8 {
     :unreadable(reason) => io.print_error("airboard: using only the saved reports: {reason}")
   }
 
+  for refusal in app.refusals { io.print_error("airboard: reports.txt: {refusal}") }
   for line in debrief.lines(app.record.value, app.roster.rules) { Console.print(line) }
   0
 }

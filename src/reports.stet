@@ -40,6 +40,10 @@ pub table Fault | message: Str {
 
 pub data Refusal { line_number: Size, line: Text, fault: Fault }
 
+Refusal is Shown {
+  fn text(self) -> Text { "Line {@line_number}, {@fault.message}: {@line}" }
+}
+
 // What a line is judged against.
 pub data Context {
   names: List<Text>,

@@ -4,7 +4,6 @@ import extra/tui { Style }
 import ./app { App }
 import ./calls { Calls }
 import ./debrief
-import ./reports { Refusal }
 import ./rows
 import ./wording { clock_time, minutes }
 
@@ -114,7 +113,7 @@ fn board_page(edit app: App, now: Moment) {
 fn file_warnings(app: App) {
   if app.read_failure is some(reason) { ui.label("No reports: {reason}", style: rows.caution) }
   if app.refusals.last() is some(last) {
-    ui.label("{app.refusals.size} refused. {refusal_text(last)}", style: rows.caution)
+    ui.label("{app.refusals.size} refused. {last}", style: rows.caution)
   }
 }
 
@@ -124,13 +123,9 @@ fn refusals_page(edit app: App) {
     "refusals",
     app.refusals.size,
     follows_end: true,
-    index => ui.text(refusal_text(app.refusals[index])),
+    index => ui.text("{app.refusals[index]}"),
   )
   back_key(edit app, 'r')
-}
-
-fn refusal_text(refusal: Refusal) -> Text {
-  "Line {refusal.line_number}, {refusal.fault.message}: {refusal.line}"
 }
 
 fn debrief_page(edit app: App) {
