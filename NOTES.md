@@ -3,6 +3,12 @@
 ## Open questions
 - **Should a missing entry reading allow for a stuck gauge?** A full cylinder isn't always the worst case. Someone who first reads 250 at five minutes may have entered with 250, on a gauge that's stuck, and would then have to turn at 9:30 and not 12:00. To keep rule 2, the board counts down to the earlier time. That can turn a team back early if no second reading comes.
 - **Should the higher of two readings with the same time count toward the rate?** It does now, since a time without seconds may stand for two true readings. So 250 and 230, both at 14:05, show at least 20 a minute. If the higher was a slip, that turns the team early until it's voided.
+- **Should `j` ask where the two parts met?** The board can't tell, so it takes the further place. If a part comes back and rejoins without a `b`, those who waited keep more air for the way out than they need, and may be turned early.
+- **Should `t` cover someone who entered late?** It does, since it's for the whole team. If they're still on their way, they're left almost no air for the way out: 2 beside a teammate's 81, if they entered seconds before. The same goes if they later walk on to the others. Today the instructor has to split them off, or press `g`. They could be given the team's longest way in instead.
+- **Should a line that's dated well before it came be pointed out?** `13:05 Ana 90`, typed for 14:05 while she's inside, is taken as an old reading. It changes nothing and brings no warning, except that her check falls due.
+- **Should the debrief mention the reserve when there's no exit reading?** It doesn't. Someone who read 0 inside, and 0 again on coming out three minutes later, gets only "no exit reading".
+- **Can a fresh cylinder be told from an exit reading?** Only if it reads no lower than the trip's last reading. With 300 on entry, no check and no exit reading, a new cylinder's 290 is shown as 10 used.
+- **Should a roster with both Red and Red/2 be refused?** It isn't, so splitting Red then shows two teams named Red/2.
 
 ## Rules that must always hold
 1. A team's turnaround time is that of its most limited member.

@@ -62,7 +62,7 @@ Proved of who is inside:
 - No action but confirming a person out ends their time inside, and that ends only the selected person's. No action puts anyone inside twice.
 - Everyone inside is in their team on the board, nobody else is, and no team is there twice.
 - Entering, starting a leg, splitting, rejoining and putting someone back in touch nobody but those they name, which for rejoining is both parts. Splitting changes nothing about a person but their team. Working out who is meant, from the cursor and the marks, is only tested.
-- Someone who had stopped going in, and then rejoins a team or is put back in it, is counted as going in for at least as long as their teammates, and never for less than before. That leaves out teammates who have turned back, or who entered after that person stopped.
+- Someone who had stopped going in, and then rejoins a team or is put back in it, is counted as going in until the last of those they join had stopped, and never for less time than before. That leaves out teammates who have turned back, or who entered after that person stopped.
 - The board is never out of date with the record, and every change to the record is marked for saving.
 
 Proved of reports:
@@ -89,4 +89,4 @@ Proved of the debrief:
 - Every trip has a review. Any actual use is the drop between two of that person's own reports, one from the check interval before they entered and one from around when they came out, and it's never negative.
 - Of the readings that may be the exit reading, it takes the one that NOTES.md describes, and gives the use whenever it has both. Leaving out those of the person's next trip is only tested.
 
-Only tested: parsing the roster and the reports, with their names, dates and times in the future; that the higher of two readings with the same time never gives more time; the keys; all that's drawn; the rest of the debrief; and saving and resuming, including after a power cut or with a failing disk. Indexes and arithmetic that aren't proved safe are checked at run time.
+Only tested: parsing the roster and the reports, with their names, dates and times in the future; that a name in another case is the same person; that reading the report file again changes nothing; that the higher of two readings with the same time never gives more time; the keys; all that's drawn; the rest of the debrief; and saving and resuming, including after a power cut or with a failing disk. Indexes and arithmetic that aren't proved safe are checked at run time.
