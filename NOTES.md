@@ -1,13 +1,9 @@
 # Notes
 
 ## Open questions
-- **Should a missing entry reading allow for a stuck gauge?** A full cylinder isn't always the worst case. Someone who first reads 250 at five minutes may have entered with 250, on a gauge that's stuck, and would then have to turn at 9:30 and not 12:00. To keep rule 2, the board counts down to the earlier time. That can turn a team back early if no second reading comes.
-- **Should the higher of two readings with the same time count toward the rate?** It does now, since a time without seconds may stand for two true readings. So 250 and 230, both at 14:05, show at least 20 a minute. If the higher was a slip, that turns the team early until it's voided.
-- **Should `j` ask where the two parts met?** The board can't tell, so it takes the further place. If a part comes back and rejoins without a `b`, those who waited keep more air for the way out than they need, and may be turned early.
 - **Should `t` cover someone who entered late?** It does, since it's for the whole team. If they're still on their way, they're left almost no air for the way out: 2 beside a teammate's 81, if they entered seconds before. The same goes if they later walk on to the others. Today the instructor has to split them off, or press `g`. They could be given the team's longest way in instead.
 - **Should a line that's dated well before it came be pointed out?** `13:05 Ana 90`, typed for 14:05 while she's inside, is taken as an old reading. It changes nothing and brings no warning, except that her check falls due.
 - **Should the debrief mention the reserve when there's no exit reading?** It doesn't. Someone who read 0 inside, and 0 again on coming out three minutes later, gets only "no exit reading".
-- **Can a fresh cylinder be told from an exit reading?** Only if it reads no lower than the trip's last reading. With 300 on entry, no check and no exit reading, a new cylinder's 290 is shown as 10 used.
 - **Should a roster with both Red and Red/2 be refused?** It isn't, so splitting Red then shows two teams named Red/2.
 
 ## Rules that must always hold
@@ -26,10 +22,10 @@ Estimates
 - Trainees go on air as they enter, so the last reading from up to one check interval earlier is their entry pressure.
 - Until a person's readings span a minute, they're taken to use at least the planned rate, and after that at least half of it. A drop in under a minute is spread over a minute.
 - The air used going in is counted up to `t`, or up to `b` if the task wasn't reached. It's projected from the last reading before then. The next reading corrects it: the faster of the two rates is used, but never for more air than that reading shows had gone.
-- Entry is never refused. Someone with no reading has no time, so their team is called back at once. If their first reading comes after entry, they're taken to have entered with a full cylinder. But their turnaround and reserve times are never later than if they had entered with that first reading, and the board says when it has cut them short.
+- Entry is never refused. Someone with no reading has no time, so their team is called back at once. If their first reading comes after entry, they're taken to have entered with a full cylinder. But the gauge may have been stuck, so their turnaround and reserve times are never later than if they had entered with that first reading. That can turn a team early, and the board says when it has cut them short.
 - On a second trip, the entry reading has to be from after the person came out.
 - A reading that's higher than an earlier one on the same trip is shown and ignored, and doesn't count as a check.
-- Of two readings with the same time, the lower counts, also as a first reading or an exit reading. The higher can only make the rate faster, and never gives more time.
+- Of two readings with the same time, the lower counts, also as a first reading or an exit reading. The higher counts toward the rate until it's voided, so 250 and 230, both at 14:05, show at least 20 a minute. It never gives more time.
 
 Repeats
 - A repeat is a reading with the same pressure as the person's last believed reading on that trip, the entry reading included. A full cylinder that was only assumed isn't a reading.
@@ -51,7 +47,7 @@ Teams and calls
 - Each part of a split team is a team of its own, so splitting a team that's being called rings again. So does a restart, if there's a call once the report file has been read.
 - Pressing `t` or `b` twice keeps the first time, and `t` takes back `b`. `t`, `b` and `g` are refused while anyone is marked.
 - A team that's split off is named Red/2, Red/3 and so on, and stays on the same leg until `g` or `b`. Someone who enters late joins the first part.
-- After `j`, everyone in the team is taken to be as far in as its furthest member: going in if that one is, and otherwise at the task since they reached it. The same goes for someone who is put back with `u`. A teammate doesn't count if they've turned back, or entered after the person had stopped going in. Splitting again doesn't undo this.
+- `j` takes the further meeting place, without asking. So everyone in the team is taken to be as far in as its furthest member: going in if that one is, and otherwise at the task since they reached it. The same goes for someone who is put back with `u`. A teammate doesn't count if they've turned back, or entered after the person had stopped going in. Splitting again doesn't undo this.
 - Teams inside are listed by name. Marks are dropped when the cursor leaves the team.
 
 Debrief

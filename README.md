@@ -50,6 +50,8 @@ The drill is saved in the folder's record.json as it goes, so the same command r
 
 That also takes in the reports that came after the board was closed, and lists any refused lines on standard error.
 
+Report a person's exit reading first, before that of a fresh cylinder. The board can't always tell them apart: with 300 on entry and no other reading, a fresh cylinder's 290 is shown as 10 used.
+
 ## How it works out the time
 
 A person's rate is the fastest average between any earlier reading and their latest. Their air is projected from the latest at that rate. They must turn back when all that's left is the reserve plus the air that they used going in. A reading that repeats the last one may be from a stuck gauge, so it changes none of this. [NOTES.md](NOTES.md) has the finer rules.
