@@ -67,14 +67,8 @@ fn Trip.is_behind(self, mate: Trip) -> Bool {
 
 // The board can't tell where people met, so it takes that to be as far in as any teammate is.
 fn Trip.catch_up(edit self, trips: [Trip]) {
-  claim self == old self or any mate in trips {
-    (old self).is_behind(mate)
-      and self == Trip { ..old self, reached_task: mate.reached_task, turned_back: none }
-  }
-
-  claim every mate in trips {
-    if are_together(old self, mate) { is_as_far_in(old self, self, mate) }
-  }
+  proved require @came_out is none
+  claim has_met(old self, self, trips)
 
   ahead = trips.filter(mate => @is_behind(mate))
   furthest = ahead.first_where(mate => mate.reached_task is none)
@@ -235,11 +229,17 @@ spec fn only_teams_differ(before: [Trip], after: [Trip]) -> Bool {
 
 // Puts a team that was split off back under the name that it entered with.
 pub fn Drill.rejoin(edit self, team: TeamId) {
+  spec first = TeamId { name: team.name }
+  spec moved = (old @trips).map(trip => if trip.came_out is none and trip.team == team {
+    Trip { ..trip, team: first }
+  } else {
+    trip
+  })
+
   claim @trips.size == old @trips.size
-  claim every i, trip in old @trips {
-    first = TeamId { name: team.name }
-    if trip.came_out is none and (trip.team == team or trip.team == first) {
-      has_gone_no_less_far(Trip { ..trip, team: first }, @trips[i])
+  claim every i, trip in moved {
+    if trip.came_out is none and trip.team == first {
+      has_met(trip, @trips[i], moved)
     } else {
       @trips[i] == trip
     }
@@ -256,12 +256,20 @@ pub fn Drill.rejoin(edit self, team: TeamId) {
   }
 }
 
-// Nothing has changed, unless it's that they've gone further in.
-spec fn has_gone_no_less_far(before: Trip, after: Trip) -> Bool {
-  if after == before { return true }
-  stop = before.stopped() else return false
-  after == Trip { ..before, reached_task: after.reached_task, turned_back: none }
-    and (after.reached_task else stop) >= stop
+// Nothing has changed, unless a teammate has gone further in. They're then where the furthest is.
+spec fn has_met(before: Trip, after: Trip, mates: [Trip]) -> Bool {
+  if not any mate in mates { has_gone_further(mate, before) } { return after == before }
+  (any mate in mates {
+    has_gone_further(mate, before)
+      and after == Trip { ..before, reached_task: mate.reached_task, turned_back: none }
+  })
+    and every mate in mates {
+      if are_together(before, mate) { is_as_far_in(before, after, mate) }
+    }
+}
+
+spec fn has_gone_further(mate: Trip, trip: Trip) -> Bool {
+  are_together(trip, mate) and not is_as_far_in(trip, trip, mate)
 }
 
 pub fn Drill.confirm_out(edit self, name: Str, now: Moment) {
@@ -284,7 +292,7 @@ pub fn Drill.undo_out(edit self, name: Str) -> Bool {
   claim every i, trip in old @trips {
     is_last = trip.name == name and every j in i + 1..@trips.size { @trips[j].name != name }
     if is_last and trip.came_out is not none {
-      has_gone_no_less_far(Trip { ..trip, came_out: none }, @trips[i])
+      has_met(Trip { ..trip, came_out: none }, @trips[i], old @trips)
     } else {
       @trips[i] == trip
     }

@@ -97,6 +97,18 @@ test "someone who wasn't out after all has gone further in with their team" {
     == "TURN BACK IN 6:00 Red · going in · limited by Ben"
 }
 
+test "someone who has turned back stays turned back through j and u" {
+  var desk = desk_for(["Ana", "Ben"])
+  _ = desk.press(0s, "e")
+  _ = desk.press(2m, "t")
+  _ = desk.press(3m, "b")
+  expect line_with(desk.press(4m, down + each("sj", "oy\tu")), "Red ·")
+    == "RESERVE IN 20:00 Red · coming out · limited by Ana"
+  expect desk.app.board.inside[0].members.map(member => member.trip.leg())
+    == [:coming_out, :coming_out]
+  expect not desk.press(22m).contains("TURN BACK")
+}
+
 test "a team that's coming out counts down to its reserve" {
   var desk = Desk()
   _ = desk.press(0s, "e")
