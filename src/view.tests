@@ -1,4 +1,5 @@
 // A Session runs the view with no terminal.
+import json
 import zone { Zone }
 import ./drill { Drill }
 import ./record { Record }
@@ -330,4 +331,99 @@ test "a screen of any size can be drawn" (columns: u8, rows: u8) {
   var desk = Desk(size: (Int(columns), Int(rows)))
   _ = desk.press(0s, "e")
   _ = desk.press(30m, "o")
+}
+
+// The line is added to the report file at this long after 14:00.
+fn Desk.report(edit self, elapsed: Duration, line: Str) -> Text {
+  @app.take_reports(Frozen.of("{line}\n"), at(elapsed))
+  @press(elapsed)
+}
+
+fn Desk.restart(edit self) {
+  saved = json.decode_saved<Record>(json.encode(@app.record.value))
+  @app = App.new(@app.roster, @app.zone, saved)
+}
+
+// Ana enters with 300 at 14:00, and Ben later with 200. The cursor is left on him.
+fn with_ben_late(entry: Duration, task_before: Duration? = none) -> Desk {
+  var desk = Desk(["14:00 Ana 300"])
+  _ = desk.press(0s, " e")
+  if task_before is some(task) { _ = desk.press(task, "t") }
+  _ = desk.report(entry, "{clock_time(at(entry), desk.app.zone)} Ben 200")
+  _ = desk.press(entry, "\t e")
+  desk
+}
+
+// Returns the Return and Turn@ of each person inside, from the top down.
+fn ways_out(screen: Str) -> List<Text> {
+  screen.lines().filter(line => line.contains("░")).map(line => {
+    words = line.words().list()
+    words[words.size - 5..words.size - 3].join(" ")
+  })
+}
+
+test "someone who entered late keeps the air for their teammate's way in" {
+  var desk = with_ben_late(5m + 30s)
+  screen = desk.press(6m, "t")
+  expect ways_out(screen) == ["60 120", "60 120"]
+  expect line_with(screen, "Red ·") == "TURN BACK IN 7:30 Red · at the task · limited by Ben"
+
+  before = copy desk.app.board
+  _ = desk.press(7m, "t")
+  expect desk.app.board == before
+  desk.restart()
+  expect desk.app.board == before and desk.app.record.latest_time() == at(6m)
+
+  faster = desk.report(7m + 30s, "14:07:30 Ben 170")
+  expect ways_out(faster) == ["60 120", "90 150"] and faster.contains("TURN BACK IN 1:20")
+}
+
+test "the added time isn't a later arrival, and is kept when the teammate has gone" {
+  var desk = with_ben_late(5m + 30s)
+  _ = desk.press(6m, "t")
+  for (keys, inside) in [("s", 2), ("j", 2), ("\t\toy", 1), ("\tu", 2)] {
+    screen = desk.press(12m, keys)
+    expect ways_out(screen) == List.filled(inside, "60 120")
+    expect line_with(screen, "limited by Ben").starts_with("TURN BACK IN 1:30 ")
+  }
+}
+
+test "g takes the added time back" {
+  var desk = with_ben_late(5m + 30s)
+  _ = desk.press(6m, "t")
+  screen = desk.press(7m, "g")
+  expect ways_out(screen) == ["70 180", "15 130"]
+  expect line_with(screen, "Red ·") == "TURN BACK IN 5:00 Red · going in · limited by Ana"
+  expect ways_out(desk.press(7m, "st")) == ["70 180", "15 75"]
+}
+
+test "someone who enters after the task was reached gets its way in from t, j or u" {
+  var desk = with_ben_late(7m, task_before: 6m)
+  (apart, together) = each(("", "t"), ("st", "j"), ("\t\toyt", "\tu"))
+  if not apart.is_empty() { expect ways_out(desk.press(8m, apart)).last() == "10 70" }
+  _ = desk.press(if apart.is_empty() { 8m } else { 10m }, together)
+  screen = desk.press(10m)
+  expect ways_out(screen) == ["60 120", "60 120"]
+  expect line_with(screen, "Red ·") == "TURN BACK IN 5:00 Red · at the task · limited by Ben"
+}
+
+test "the debrief judges a late entrant's turn by the way out that the board showed" {
+  var desk = with_ben_late(5m + 30s)
+  _ = desk.press(6m, "t")
+  expect ways_out(desk.press(14m, "b")) == ["60 120", "60 120"]
+  _ = desk.report(20m, "14:20 Ben 55")
+  screen = desk.press(20m, "oyd")
+  expect screen.contains("turned back 0:30 late") and screen.contains("way out: 60 predicted")
+}
+
+test "a late entrant in a record that an earlier build saved gets the longer way in too" {
+  var desk = with_ben_late(5m + 30s)
+  trips = [("Ana", 0s), ("Ben", 5m + 30s)].map(((name, entry)) => """
+    \{"name":"{name}","team":\{"name":"Red"},"entered":"{at(entry)}","reached_task":"{at(6m)}"}
+    """)
+  saved = json.decode_saved<Record>(
+    `{"inbox":{"reports":{}},"drill":{"trips":[` + trips.join(",") + "]}}"
+  )
+  desk.app = App.new(academy(), desk.app.zone, Record { ..saved, inbox: desk.app.record.inbox })
+  expect ways_out(desk.press(6m)) == ["60 120", "60 120"]
 }
