@@ -78,6 +78,10 @@ fn Trip.catch_up(edit self, trips: [Trip]) {
 
 // The trips are in order of entry.
 pub type Drill { pub readonly trips: List<Trip> }
+  // Nobody at the task is counted as having a shorter way in than a teammate who is there too.
+  claim every method {
+    if are_ways_in_shared(old @trips) { are_ways_in_shared(@trips) }
+  }
   claim every method { keeps_trips(old @trips, @trips) }
   claim every method except [confirm_out] {
     every i, trip in old @trips {
@@ -118,6 +122,28 @@ spec fn is_nobody_in_twice(trips: [Trip]) -> Bool {
 
 spec fn are_together(one: Trip, other: Trip) -> Bool {
   one.came_out is none and other.came_out is none and one.team == other.team
+}
+
+spec fn are_at_task_together(one: Trip, other: Trip) -> Bool {
+  are_together(one, other)
+    and one.reached_task is not none
+    and one.turned_back is none
+    and other.reached_task is not none
+    and other.turned_back is none
+}
+
+// From their own entry, `trip` is counted as going in for at least as long as `mate`.
+spec fn has_as_long_a_way_in(trip: Trip, mate: Trip) -> Bool {
+  (some(own), some(other)) = (trip.stopped(), mate.stopped()) else return false
+  own >= trip.entered + (other - mate.entered)
+}
+
+spec fn are_ways_in_shared(trips: [Trip]) -> Bool {
+  every trip in trips {
+    every mate in trips {
+      if are_at_task_together(trip, mate) { has_as_long_a_way_in(trip, mate) }
+    }
+  }
 }
 
 // Someone who had stopped is now counted as going in for at least as long as `mate`. That leaves
