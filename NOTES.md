@@ -1,7 +1,6 @@
 # Notes
 
 ## Open questions
-- **Should `t` cover someone who entered late?** It does, since it's for the whole team. If they're still on their way, they're left almost no air for the way out: 2 beside a teammate's 81, if they entered seconds before. The same goes if they later walk on to the others. Today the instructor has to split them off, or press `g`. They could be given the team's longest way in instead.
 - **Should a line that's dated well before it came be pointed out?** `13:05 Ana 90`, typed for 14:05 while she's inside, is taken as an old reading. It changes nothing and brings no warning, except that her check falls due.
 - **Should the debrief mention the reserve when there's no exit reading?** It doesn't. Someone who read 0 inside, and 0 again on coming out three minutes later, gets only "no exit reading".
 - **Should a roster with both Red and Red/2 be refused?** It isn't, so splitting Red then shows two teams named Red/2.
@@ -15,13 +14,15 @@
 6. The debrief never passes off an estimate as actual use.
 7. Every new call rings the bell.
 8. A gauge that keeps giving the same reading never gives anyone more time than silence would.
+9. Nobody at the task is counted as having a shorter way in than a teammate who is there too.
+10. `j` and `u` change nobody's leg or way in, except as the rules below call for.
 
 ## Other rules
 Estimates
 - A person turns back when what's left is the reserve plus the air used going in.
 - Trainees go on air as they enter, so the last reading from up to one check interval earlier is their entry pressure.
 - Until a person's readings span a minute, they're taken to use at least the planned rate, and after that at least half of it. A drop in under a minute is spread over a minute.
-- The air used going in is counted up to `t`, or up to `b` if the task wasn't reached. It's projected from the last reading before then. The next reading corrects it: the faster of the two rates is used, but never for more air than that reading shows had gone.
+- The air used going in is counted up to `t`, or up to `b` if the task wasn't reached, and on through any time that's added for a teammate's longer way in. It's projected from the last reading before then. The next reading corrects it: the faster of the two rates is used, but never for more air than that reading shows had gone.
 - Entry is never refused. Someone with no reading has no time, so their team is called back at once. If their first reading comes after entry, they're taken to have entered with a full cylinder. But the gauge may have been stuck, so their turnaround and reserve times are never later than if they had entered with that first reading. That can turn a team early, and the board says when it has cut them short.
 - On a second trip, the entry reading has to be from after the person came out.
 - A reading that's higher than an earlier one on the same trip is shown and ignored, and doesn't count as a check.
@@ -47,11 +48,14 @@ Teams and calls
 - Each part of a split team is a team of its own, so splitting a team that's being called rings again. So does a restart, if there's a call once the report file has been read.
 - Pressing `t` or `b` twice keeps the first time, and `t` takes back `b`. `t`, `b` and `g` are refused while anyone is marked.
 - A team that's split off is named Red/2, Red/3 and so on, and stays on the same leg until `g` or `b`. Someone who enters late joins the first part.
-- `j` takes the further meeting place, without asking. So everyone in the team is taken to be as far in as its furthest member: going in if that one is, and otherwise at the task since they reached it. The same goes for someone who is put back with `u`. A teammate doesn't count if they've turned back, or entered after the person had stopped going in. Splitting again doesn't undo this.
+- `j` takes the further meeting place, without asking. So everyone in the team is taken to be as far in as its furthest member: going in if that one is, and otherwise at the task since they reached it. The same goes for someone who is put back with `u`. A teammate doesn't count if they've turned back, or entered after the person had stopped going in. Splitting again doesn't undo this. Someone who has turned back stays turned back, unless a teammate who counts has gone further in.
+- Whenever `t`, `j` or `u` then leaves teammates at the task together, each is counted as going in, from their own entry, for as long as the longest way in among them. The air for it comes from their own readings, and is all kept at once, even if that way in hasn't ended yet. The same goes for teammates at the task in a record that an earlier build saved.
+- A person keeps that added time until they're going in again, and it counts as their way in for anyone who joins them. It isn't a later arrival at the task, so it's no reason for another `t`, `j` or `u` to change anything. Each `j` does compare the real arrivals afresh, so it can still move someone up to a teammate who really arrived later.
 - Teams inside are listed by name. Marks are dropped when the cursor leaves the team.
 
 Debrief
 - The exit reading is the first one in the check interval after a person is confirmed out, or else the last in the minute before. A figure that needs a missing reading is shown as `?`.
+- A turn is judged by the way out that the board showed then, with any added time.
 - The debrief uses the rules that roster.txt has now.
 
 Running

@@ -34,7 +34,7 @@ The time is local, as HH:MM or HH:MM:SS, and commas may stand for the spaces. De
 | ↑ ↓, Tab | Select a person, or the next team |
 | Space | Mark a person, for `e` or `s` |
 | `e` | The team enters, or just those who are marked |
-| `t` | The team has reached the task |
+| `t` | The team has reached the task. All keep air for the longest way in among them |
 | `s` | Split off those who are marked, or else the selected person |
 | `b` | The team has turned back |
 | `o`, then `y` | The selected person is out |
@@ -54,7 +54,7 @@ Report a person's exit reading first, before that of a fresh cylinder. The board
 
 ## How it works out the time
 
-A person's rate is the fastest average between any earlier reading and their latest. Their air is projected from the latest at that rate. They must turn back when all that's left is the reserve plus the air that they used going in. A reading that repeats the last one may be from a stuck gauge, so it changes none of this. [NOTES.md](NOTES.md) has the finer rules.
+A person's rate is the fastest average between any earlier reading and their latest. Their air is projected from the latest at that rate. They must turn back when all that's left is the reserve plus the air that they used going in. At the task, someone who entered late is counted as going in for as long as any teammate there did. A reading that repeats the last one may be from a stuck gauge, so it changes none of this. [NOTES.md](NOTES.md) has the finer rules.
 
 ## What's proved, and what's only tested
 
@@ -63,8 +63,9 @@ The proofs start from a report line that has been parsed, and from the action th
 Proved of who is inside:
 - No action but confirming a person out ends their time inside, and that ends only the selected person's. No action puts anyone inside twice.
 - Everyone inside is in their team on the board, nobody else is, and no team is there twice.
-- Entering, starting a leg, splitting, rejoining and putting someone back in touch nobody but those they name, which for rejoining is both parts. Splitting changes nothing about a person but their team. Working out who is meant, from the cursor and the marks, is only tested.
-- Someone who had stopped going in, and then rejoins a team or is put back in it, is counted as going in until the last of those they join had stopped, and never for less time than before. That leaves out teammates who have turned back, or who entered after that person stopped.
+- Entering, starting a leg, splitting, rejoining and putting someone back in touch nobody but those they name, which for rejoining is both parts. Putting someone back may also add to their teammates' way in. Splitting changes nothing about a person but their team. Working out who is meant, from the cursor and the marks, is only tested.
+- Rejoining a team, or being put back in it, changes a person's leg just when a teammate has gone further in, and then puts them where the furthest is. That leaves out teammates who have turned back, or who entered after that person stopped.
+- No action leaves anyone at the task with a shorter way in than a teammate who is there too, and nor does opening an earlier build's record. Time is added only to match such a teammate, and is kept just until the person is going in again.
 - The board is never out of date with the record, and every change to the record is marked for saving.
 
 Proved of reports:

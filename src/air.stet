@@ -153,7 +153,7 @@ pub data Forecast {
   way_in: Pressure?,
 }
 
-// `stopped` is when the person stopped going further in, if they have.
+// `stopped` is the end of the person's way in, if that's known. It may be in the future.
 pub fn Gauge.forecast(self, stopped: Moment?, rules: Rules) -> Forecast {
   claim result.entry_pressure == @readings[0].pressure and result.latest == @readings.last()
   claim result.pace == @pace(rules) and result.reserve == rules.reserve

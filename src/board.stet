@@ -38,11 +38,11 @@ fn Member.new(trip: Trip, last_out: Moment?, readings: [Reading], rules: Rules) 
 
   spec gathered = evidence.gather(trip, last_out, readings, none, rules)
   claim if result.forecast is some(forecast) {
-    forecast == gathered.gauge.forecast(trip.reached_task else trip.turned_back, rules)
+    forecast == gathered.gauge.forecast(trip.way_in_end(), rules)
   }
 
   claim if gathered.gauge_if_stuck() is some(gauge) {
-    result.if_stuck == gauge.forecast(trip.reached_task else trip.turned_back, rules)
+    result.if_stuck == gauge.forecast(trip.way_in_end(), rules)
   } else {
     result.if_stuck is none
   }
@@ -53,8 +53,8 @@ fn Member.new(trip: Trip, last_out: Moment?, readings: [Reading], rules: Rules) 
   latest = known.latest()
   Member {
     trip,
-    forecast: if latest is none { none } else { known.gauge.forecast(trip.stopped(), rules) },
-    if_stuck: known.gauge_if_stuck().map(gauge => gauge.forecast(trip.stopped(), rules)),
+    forecast: if latest is none { none } else { known.gauge.forecast(trip.way_in_end(), rules) },
+    if_stuck: known.gauge_if_stuck().map(gauge => gauge.forecast(trip.way_in_end(), rules)),
     check_due: if latest is some(reading) {
       reading.at + rules.check_interval
     } else {

@@ -71,7 +71,7 @@ fn review(trip: Trip, out: Moment, known: Evidence, rules: Rules) -> Review {
 
   exit = exit_reading(known, out)
   end = min(exit?.at else out, out)
-  forecast = known.gauge.until(end - 1us).forecast(trip.stopped(), rules)
+  forecast = known.gauge.until(end - 1us).forecast(trip.way_in_end(), rules)
   Review {
     trip,
     time_inside: out - trip.entered,
@@ -107,7 +107,8 @@ fn way_out_notes(
   rules: Rules,
 ) -> List<Text> {
   var notes = List<Text>()
-  forecast = gauge.until(turned).forecast(trip.reached_task, rules)
+  before_turn = Trip { ..trip, turned_back: none }
+  forecast = gauge.until(turned).forecast(before_turn.way_in_end(), rules)
   if turned > forecast.turnaround() {
     notes.push("turned back {minutes(turned - forecast.turnaround())} late")
   }

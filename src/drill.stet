@@ -28,6 +28,9 @@ pub data Trip {
   reached_task: Moment? = none,
   turned_back: Moment? = none,
   came_out: Moment? = none,
+  // Set if they've been at the task with someone whose way in was longer. It may be in the future,
+  // and it isn't a time of arrival.
+  way_in_extended_to: Moment? = none,
 }
 
 pub fn Trip.is_inside(self) -> Bool { @came_out is none }
@@ -37,18 +40,33 @@ pub fn Trip.leg(self) -> Leg {
   if @reached_task is not none { :at_task } else { :going_in }
 }
 
-// When the way out stopped growing.
-pub fn Trip.stopped(self) -> Moment? { @reached_task else @turned_back }
+// When they stopped going further in.
+fn Trip.stopped(self) -> Moment? { @reached_task else @turned_back }
+
+// The air for the way out is what's used from entry until this time.
+pub fn Trip.way_in_end(self) -> Moment? {
+  claim result == match (@reached_task else @turned_back, @way_in_extended_to) {
+    (some(stop), some(extended)) if extended > stop => extended
+    (stop, _) => stop
+  }
+
+  stop = try @stopped()
+  max(stop, @way_in_extended_to else stop)
+}
 
 // Returns how much of the time between these two moments was spent inside.
 pub fn Trip.time_inside(self, from: Moment, to: Moment) -> Duration {
   max(min(to, @came_out else to) - max(from, @entered), 0s)
 }
 
+fn Trip.go_further(edit self) {
+  (@reached_task, @turned_back, @way_in_extended_to) = (none, none, none)
+}
+
 // Pressing a key twice keeps the first time.
 fn Trip.start_leg(edit self, leg: Leg, now: Moment) {
   match leg {
-    :going_in => (@reached_task, @turned_back) = (none, none)
+    :going_in => @go_further()
     :at_task => (@reached_task, @turned_back) = (@reached_task else now, none)
     :coming_out => @turned_back = @turned_back else now
   }
@@ -68,12 +86,43 @@ fn Trip.is_behind(self, mate: Trip) -> Bool {
 // The board can't tell where people met, so it takes that to be as far in as any teammate is.
 fn Trip.catch_up(edit self, trips: [Trip]) {
   proved require @came_out is none
-  claim has_met(old self, self, trips)
+  claim has_met(old self, unextended(old self, self), trips)
 
   ahead = trips.filter(mate => @is_behind(mate))
-  furthest = ahead.first_where(mate => mate.reached_task is none)
-    else ahead.max_by(mate => mate.reached_task else mate.entered)
+  if ahead.any(mate => mate.reached_task is none) { return @go_further() }
+  furthest = ahead.max_by(mate => mate.reached_task else mate.entered)
   if furthest is some(mate) { (@reached_task, @turned_back) = (mate.reached_task, none) }
+}
+
+fn Trip.is_at_task(self) -> Bool { @is_inside() and @leg() is :at_task }
+
+// Someone who entered late may still be on their way, and has as far to come out as the others.
+fn Trip.share_way_in(edit self, trips: [Trip]) {
+  claim has_shared_way_in(old self, self, trips)
+
+  if not @is_at_task() { return }
+
+  for mate in trips {
+    if not mate.is_at_task() or mate.team != @team { continue }
+    (some(own), some(other)) = (@way_in_end(), mate.way_in_end()) else continue
+    end = @entered + (other - mate.entered)
+    if end > own { @way_in_extended_to = end }
+  }
+}
+
+fn share_ways_in(edit trips: [Trip], team: TeamId) {
+  claim every i, trip in old trips {
+    if trip.came_out is none and trip.team == team {
+      has_shared_way_in(trip, trips[i], old trips)
+    } else {
+      trips[i] == trip
+    }
+  }
+
+  mates = copy trips
+  for edit trip in trips {
+    if trip.is_inside() and trip.team == team { trip.share_way_in(mates) }
+  }
 }
 
 // The trips are in order of entry.
@@ -82,6 +131,7 @@ pub type Drill { pub readonly trips: List<Trip> }
   claim every method {
     if are_ways_in_shared(old @trips) { are_ways_in_shared(@trips) }
   }
+  claim every method { extends_only_to_match(old @trips, @trips) }
   claim every method { keeps_trips(old @trips, @trips) }
   claim every method except [confirm_out] {
     every i, trip in old @trips {
@@ -102,7 +152,22 @@ pub type Drill { pub readonly trips: List<Trip> }
     }
   }
 
-pub Drill is Json
+pub Drill is Json {
+  version = 2
+
+  fn upgrade(take old: DrillV1) -> Drill {
+    claim are_ways_in_shared(result.trips)
+
+    var trips = copy old.trips
+    for edit trip in trips { trip.share_way_in(old.trips) }
+    Drill { trips }
+  }
+}
+
+// As it was saved before teammates at the task shared their way in.
+data DrillV1 { trips: List<Trip> }
+
+pub DrillV1 is Json
 
 // No trip is removed, given to someone else or made to start at another time.
 spec fn keeps_trips(before: [Trip], after: [Trip]) -> Bool {
@@ -134,7 +199,7 @@ spec fn are_at_task_together(one: Trip, other: Trip) -> Bool {
 
 // From their own entry, `trip` is counted as going in for at least as long as `mate`.
 spec fn has_as_long_a_way_in(trip: Trip, mate: Trip) -> Bool {
-  (some(own), some(other)) = (trip.stopped(), mate.stopped()) else return false
+  (some(own), some(other)) = (trip.way_in_end(), mate.way_in_end()) else return false
   own >= trip.entered + (other - mate.entered)
 }
 
@@ -144,6 +209,43 @@ spec fn are_ways_in_shared(trips: [Trip]) -> Bool {
       if are_at_task_together(trip, mate) { has_as_long_a_way_in(trip, mate) }
     }
   }
+}
+
+// `after`, without any change to its added time. The claims on legs use this, and leave that time
+// to extends_only_to_match.
+spec fn unextended(before: Trip, after: Trip) -> Trip {
+  Trip { ..after, way_in_extended_to: before.way_in_extended_to }
+}
+
+// Added time is kept until the person is going in again. It changes only by growing, to just the
+// way in that a teammate at the task would have had anyway.
+spec fn extends_only_to_match(before: [Trip], after: [Trip]) -> Bool {
+  before.size <= after.size and every i, trip in before {
+    own = unextended(trip, after[i])
+    if after[i].leg() is :going_in {
+      after[i].way_in_extended_to is none or (trip.leg() is :going_in and after[i] == own)
+    } else {
+      after[i] == own or any j, other in before {
+        is_extended_to_match(own, after[i], unextended(other, after[j]))
+      }
+    }
+  }
+}
+
+// It's the longest of their own and those of the `mates` who are at the task with them.
+spec fn has_shared_way_in(before: Trip, after: Trip, mates: [Trip]) -> Bool {
+  unextended(before, after) == before
+    and (after == before or any mate in mates { is_extended_to_match(before, after, mate) })
+    and every mate in mates {
+      if are_at_task_together(before, mate) { has_as_long_a_way_in(after, mate) }
+    }
+}
+
+spec fn is_extended_to_match(before: Trip, after: Trip, mate: Trip) -> Bool {
+  are_at_task_together(before, mate)
+    and not has_as_long_a_way_in(before, mate)
+    and mate.way_in_end() is some(end)
+    and after.way_in_extended_to == before.entered + (end - mate.entered)
 }
 
 // Someone who had stopped is now counted as going in for at least as long as `mate`. That leaves
@@ -201,7 +303,7 @@ pub fn Drill.start_leg(edit self, team: TeamId, leg: Leg, now: Moment) {
   claim @trips.size == old @trips.size
   claim every i, trip in old @trips {
     if trip.came_out is none and trip.team == team {
-      has_started_leg(trip, @trips[i], leg, now)
+      has_started_leg(trip, unextended(trip, @trips[i]), leg, now)
     } else {
       @trips[i] == trip
     }
@@ -210,6 +312,8 @@ pub fn Drill.start_leg(edit self, team: TeamId, leg: Leg, now: Moment) {
   for edit trip in @trips {
     if trip.is_inside() and trip.team == team { trip.start_leg(leg, now) }
   }
+
+  share_ways_in(edit @trips, team)
 }
 
 // Only the times of the legs change. One that's kept never moves, and a new one is now.
@@ -265,7 +369,7 @@ pub fn Drill.rejoin(edit self, team: TeamId) {
   claim @trips.size == old @trips.size
   claim every i, trip in moved {
     if trip.came_out is none and trip.team == first {
-      has_met(trip, @trips[i], moved)
+      has_met(trip, unextended(trip, @trips[i]), moved)
     } else {
       @trips[i] == trip
     }
@@ -277,9 +381,12 @@ pub fn Drill.rejoin(edit self, team: TeamId) {
   }
 
   met = copy @trips
+  prove met == moved
   for edit trip in @trips {
     if trip.is_inside() and trip.team == joined { trip.catch_up(met) }
   }
+
+  share_ways_in(edit @trips, joined)
 }
 
 // Nothing has changed, unless a teammate has gone further in. They're then where the furthest is.
@@ -318,10 +425,16 @@ pub fn Drill.undo_out(edit self, name: Str) -> Bool {
   claim every i, trip in old @trips {
     is_last = trip.name == name and every j in i + 1..@trips.size { @trips[j].name != name }
     if is_last and trip.came_out is not none {
-      has_met(Trip { ..trip, came_out: none }, @trips[i], old @trips)
+      has_met(Trip { ..trip, came_out: none }, unextended(trip, @trips[i]), old @trips)
     } else {
-      @trips[i] == trip
+      unextended(trip, @trips[i]) == trip
     }
+  }
+
+  claim every i, trip in old @trips {
+    @trips[i] == trip
+      or trip.name == name
+      or any back in @trips { back.name == name and are_together(trip, back) }
   }
 
   claim result == (@trips != old @trips)
@@ -331,5 +444,6 @@ pub fn Drill.undo_out(edit self, name: Str) -> Bool {
   var trip = Trip { ..@trips[index], came_out: none }
   trip.catch_up(@trips)
   @trips[index] = trip
+  share_ways_in(edit @trips, trip.team)
   true
 }

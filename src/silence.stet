@@ -79,8 +79,8 @@ pub proof fn a_missing_entry_reading_gives_no_time(
       actual,
       known.gauge,
     )
-    prove informed.forecast == actual.forecast(trip.stopped(), rules)
-    prove guessing.forecast == known.gauge.forecast(trip.stopped(), rules)
+    prove informed.forecast == actual.forecast(trip.way_in_end(), rules)
+    prove guessing.forecast == known.gauge.forecast(trip.way_in_end(), rules)
     prove every kept in actual.readings[1..] {
       known.gauge.readings[1..].has(kept) and kept.pressure < entry.pressure
     }
@@ -104,7 +104,7 @@ pub proof fn a_missing_entry_reading_gives_no_time(
       prove guessing.if_stuck == informed.forecast
     } else {
       prove actual.readings[1..].has(known.gauge.until(known.gauge.readings[1].at).latest())
-      air.a_worse_gauge_gives_no_more_time(known.gauge, actual, trip.stopped(), rules)
+      air.a_worse_gauge_gives_no_more_time(known.gauge, actual, trip.way_in_end(), rules)
     }
   }
 }

@@ -5,6 +5,7 @@ import ./drill { Drill }
 import ./record { Record }
 import ./samples { academy, at, inbox_of }
 
+const up = "\x1b[A"
 const down = "\x1b[B"
 const red_reports: [Str] = ["14:00 Ana 300", "14:00 Ben 280", "14:00 Cy 300"]
 
@@ -381,7 +382,7 @@ test "someone who entered late keeps the air for their teammate's way in" {
 test "the added time isn't a later arrival, and is kept when the teammate has gone" {
   var desk = with_ben_late(5m + 30s)
   _ = desk.press(6m, "t")
-  for (keys, inside) in [("s", 2), ("j", 2), ("\t\toy", 1), ("\tu", 2)] {
+  for (keys, inside) in [("s", 2), ("j", 2), ("{up}oy", 1), ("\tu", 2)] {
     screen = desk.press(12m, keys)
     expect ways_out(screen) == List.filled(inside, "60 120")
     expect line_with(screen, "limited by Ben").starts_with("TURN BACK IN 1:30 ")
@@ -399,7 +400,7 @@ test "g takes the added time back" {
 
 test "someone who enters after the task was reached gets its way in from t, j or u" {
   var desk = with_ben_late(7m, task_before: 6m)
-  (apart, together) = each(("", "t"), ("st", "j"), ("\t\toyt", "\tu"))
+  (apart, together) = each(("", "t"), ("st", "j"), ("{up}oyt", "\tu"))
   if not apart.is_empty() { expect ways_out(desk.press(8m, apart)).last() == "10 70" }
   _ = desk.press(if apart.is_empty() { 8m } else { 10m }, together)
   screen = desk.press(10m)
