@@ -427,6 +427,20 @@ test "the answer to a check rings the bell if it turns the team back" with scena
   })
 }
 
+test "a report with the wrong hour rings nothing, and its warning outlasts the file and a restart"
+    with scenarios {
+  in_drill_folder(() => {
+    board = start_with_full_cylinders(["Ana"])
+    write_file("drill/reports.txt", "{zone.format("%H:%M:%S", Clock.now() - 1h)} Ana 90\n")
+    expect shows(board, "from before this trip") and rings(board) == 0
+    board.type_text("qy")
+    expect board.wait_for_exit(1s) == 0
+
+    remove_file("drill/reports.txt")
+    expect shows(start_board(), "from before this trip")
+  })
+}
+
 test "two checks ring once, and a call that comes as both end rings again" with scenarios {
   in_drill_folder(() => {
     board = start_with_full_cylinders(["Ana", "Ben"])

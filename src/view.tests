@@ -428,3 +428,20 @@ test "a late entrant in a record that an earlier build saved gets the longer way
   desk.app = App.new(academy(), desk.app.zone, Record { ..saved, inbox: desk.app.record.inbox })
   expect ways_out(desk.press(6m)) == ["60 120", "60 120"]
 }
+
+test "a report that's dated before the trip is pointed out, until it's voided or another comes" {
+  var desk = Desk(["14:00 Ana 300"])
+  _ = desk.press(0s, " e")
+  stamp = each("13:04:00", "13:58:00")
+  warning = "Ignored 90 at {stamp}, as it's from before this trip."
+  row = line_with(desk.press(4m), ">")
+  screen = desk.report(4m, "{stamp} Ana 90")
+  expect line_with(screen, "Ignored") == warning and screen.contains("TURN BACK IN 8:00")
+  expect line_with(screen, ">") == row and row.starts_with("> Ana 260 ")
+  expect Calls.new(desk.app.board, at(4m)).list() == []
+
+  desk.restart()
+  expect desk.press(4m) == screen
+  expect not desk.report(4m + 30s, each("void {stamp} Ana 90", "14:04:30 Ana 255"))
+    .contains("Ignored")
+}
