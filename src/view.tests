@@ -445,3 +445,46 @@ test "a report that's dated before the trip is pointed out, until it's voided or
   expect not desk.report(4m + 30s, each("void {stamp} Ana 90", "14:04:30 Ana 255"))
     .contains("Ignored")
 }
+
+// Around an entry at 14:00. The last is in the future when it comes.
+const stamps: [Duration] = [-56m, -5m - 1s, -5m, -1s, 0s, 3m, 1h]
+
+type Stamp = Int where 0 <= it <= 6
+data Typed { is_ben: Bool, stamp: Stamp, is_low: Bool }
+
+fn Typed.time(self) -> Duration { stamps[@stamp] }
+
+fn Typed.pressure(self) -> Int {
+  if @is_low { 90 } else { 280 }
+}
+
+test "each person's last report is pointed out just when it's too early to be used" (
+  lines: [(Typed, Bool); 6],
+) {
+  var desk = Desk([]), counted = List<Typed>(), seen = List<Typed>()
+  _ = desk.press(0s, "e")
+  for (drawn, voids_last) in lines {
+    withdrawn = if voids_last { counted.pop() } else { none }
+    typed = withdrawn else drawn
+    if not seen.has(typed) and typed.time() <= 4m { counted.push(typed) }
+    seen.push(typed)
+
+    stamp = clock_time(at(typed.time()), desk.app.zone)
+    line = "{stamp} {if typed.is_ben { "Ben" } else { "Ana" }} {typed.pressure()}"
+    screen = desk.report(4m, if withdrawn is none { line } else { "void {line}" })
+    (above_ben, below_ben) = screen.cut_text("   Ben ")
+    expect line_with(above_ben, "this trip") == warning_for(counted.filter(each => not each.is_ben))
+    expect line_with(below_ben else "", "this trip")
+      == warning_for(counted.filter(each => each.is_ben))
+    desk.restart()
+  }
+}
+
+// `own` are one person's reports that count, in the order that they came.
+fn warning_for(own: [Typed]) -> Text {
+  last = own.last() else return ""
+  fresh = own.filter(each => -5m <= each.time() <= 0s)
+  if last.time() >= 0s or fresh.max_by(each => (each.time(), each.is_low)) == last { return "" }
+  stamp = clock_time(at(last.time()), Zone.new_utc())
+  "Ignored {last.pressure()} at {stamp}, as it's from before this trip."
+}
