@@ -1,7 +1,6 @@
 # Notes
 
 ## Open questions
-- **Should a line that's dated well before it came be pointed out?** `13:05 Ana 90`, typed for 14:05 while she's inside, is taken as an old reading. It changes nothing and brings no warning, except that her check falls due.
 - **Should the debrief mention the reserve when there's no exit reading?** It doesn't. Someone who read 0 inside, and 0 again on coming out three minutes later, gets only "no exit reading".
 - **Should a roster with both Red and Red/2 be refused?** It isn't, so splitting Red then shows two teams named Red/2.
 
@@ -40,6 +39,7 @@ Reports
 - A time is taken on the nearest day. One that's up to a minute ahead is taken as now. One that's further ahead is refused, and stays refused.
 - A line that came while the board was closed is taken on the day of the drill, if its time falls between the first entry and the last exit on record, give or take a check interval. So a debrief can wait for another day.
 - A line that repeats an earlier one is the same report, even on another day. A report that stands below its own void is refused, even if that void matched nothing. To count, it needs another time.
+- For someone inside, take the last report to come that isn't refused or voided. If it's dated before their entry and isn't their entry reading, the board warns under their row that it's ignored. That changes no figure and rings nothing.
 
 Teams and calls
 - A check is due one interval after the last reading that answered one was taken, also on the way out.

@@ -72,6 +72,7 @@ Proved of reports:
 - Reading the report file never removes a report that has come, or changes its time or pressure. No line but a void withdraws one, and that withdraws only its own. No line gives a report above `full`, or one that's dated later than it came. Going through the file's lines is only tested.
 - Each person's figures come from the roster's rules and from the reports that count under their name: all of those, in order, and no others.
 - The entry reading, and the readings that are projected from, answer a check or are ignored as too high, are just those that NOTES.md describes. Nobody is credited with more air than any reading on their trip has shown.
+- The last report to come that counts for a person is pointed out just when it's dated before their entry and isn't their entry reading, and that changes no figure. Keeping the reports in the order that they came is only tested.
 - A gauge is held to be stuck just when its lowest pressure has been repeated after two minutes inside. The time that the warning names is only tested.
 
 Proved of air and time:

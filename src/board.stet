@@ -20,9 +20,17 @@ pub data Member {
   lacks_entry_reading: Bool,
   doubted: List<Reading>,
   stuck_since: Moment?,
+  // The last report to come, if it's too early to be used. Its time may have been mistyped.
+  before_trip: Reading?,
 }
 
-fn Member.new(trip: Trip, last_out: Moment?, readings: [Reading], rules: Rules) -> Member {
+fn Member.new(
+  trip: Trip,
+  last_out: Moment?,
+  readings: [Reading],
+  last_heard: Reading?,
+  rules: Rules,
+) -> Member {
   proved require air.is_in_order(readings)
   claim result.trip == trip
   claim result.lacks_entry_reading or result.if_stuck is none
@@ -35,6 +43,11 @@ fn Member.new(trip: Trip, last_out: Moment?, readings: [Reading], rules: Rules) 
   claim (result.forecast is not none) == history.has_reading()
   claim if result.forecast is some(forecast) { history.supports(forecast, rules) }
   claim history.is_check_due_at(result.check_due, rules)
+  claim if last_heard is some(heard) and heard.at < trip.entered and history.entry != heard {
+    result.before_trip == heard
+  } else {
+    result.before_trip is none
+  }
 
   spec gathered = evidence.gather(trip, last_out, readings, none, rules)
   claim if result.forecast is some(forecast) {
@@ -51,6 +64,7 @@ fn Member.new(trip: Trip, last_out: Moment?, readings: [Reading], rules: Rules) 
 
   known = evidence.gather(trip, last_out, readings, none, rules)
   latest = known.latest()
+  is_early = last_heard is some(heard) and heard.at < trip.entered
   Member {
     trip,
     forecast: if latest is none { none } else { known.gauge.forecast(trip.way_in_end(), rules) },
@@ -63,6 +77,7 @@ fn Member.new(trip: Trip, last_out: Moment?, readings: [Reading], rules: Rules) 
     lacks_entry_reading: known.entry is none,
     doubted: known.doubted,
     stuck_since: known.stuck_since,
+    before_trip: if is_early and last_heard != known.entry { last_heard } else { none },
   }
 }
 
@@ -203,6 +218,7 @@ pub fn Board.new(roster: Roster, drill: Drill, inbox: Inbox) -> Board {
             trip,
             drill.last_out(trip.name, before: index),
             readings_of(inbox.readings(), trip.name),
+            inbox.last_heard().get(trip.name),
             roster.rules,
           )
       }
@@ -210,13 +226,15 @@ pub fn Board.new(roster: Roster, drill: Drill, inbox: Inbox) -> Board {
   }
 
   readings = inbox.readings()
+  last_heard = inbox.last_heard()
   var inside = List<Team>()
   for index, trip in drill.trips {
     if not trip.is_inside() { continue }
     last_out = drill.last_out(trip.name, before: index)
+    own = readings_of(readings, trip.name)
     add_member(
       edit inside,
-      Member.new(trip, last_out, readings_of(readings, trip.name), roster.rules),
+      Member.new(trip, last_out, own, last_heard.get(trip.name), roster.rules),
     )
   }
 

@@ -16,7 +16,7 @@ pub type Status = counted | from_future | voided
 
 pub data Report { name: Text, reading: Reading, status: Status }
 
-// The key is the report's line in a standard spelling.
+// The reports are in the order that they came. The key is the line in a standard spelling.
 pub type Inbox { pub readonly reports: Map<Text, Report> }
   claim every method {
     every key, report in old @reports {
@@ -147,6 +147,22 @@ pub fn Inbox.readings(self) -> Map<Text, List<Reading>> {
   }
 
   for _, edit readings in by_name { readings.sort_by(reading => (reading.at, -reading.pressure)) }
+  by_name
+}
+
+// Returns the last reading to come that counts, for each person. It needn't have the latest time.
+pub fn Inbox.last_heard(self) -> Map<Text, Reading> {
+  claim every name: Text {
+    result.get(name)
+      == @reports.values()
+        .last_where(each => each.status is :counted and each.name == name)?.reading
+  }
+
+  var by_name = Map<Text, Reading>()
+  for _, report in @reports {
+    if report.status is :counted { by_name[report.name] = report.reading }
+  }
+
   by_name
 }
 

@@ -140,6 +140,13 @@ fn doubts(member: Member, local: Zone) {
       style: caution,
     )
   }
+
+  if member.before_trip is some(reading) {
+    ui.label(
+      "     Ignored {reading.pressure} at {clock_time(reading.at, local)}, as it's from before this trip.",
+      style: caution,
+    )
+  }
 }
 
 // The bar is a full cylinder. The spare air at its right end runs out at the turnaround time.

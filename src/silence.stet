@@ -7,6 +7,7 @@ pub proof fn a_repeat_is_the_same_as_silence(
   last_out: Moment?,
   silent: [Reading],
   heard: [Reading],
+  last_heard: (Reading?, Reading?),
   rules: Rules,
 ) {
   require air.is_in_order(silent), air.is_in_order(heard)
@@ -16,8 +17,8 @@ pub proof fn a_repeat_is_the_same_as_silence(
     silent.has(reading) or (history.is_on_trip(reading) and history.is_repeat(reading))
   }
 
-  spec quiet = Member.new(trip, last_out, silent, rules)
-  spec repeating = Member.new(trip, last_out, heard, rules)
+  spec quiet = Member.new(trip, last_out, silent, last_heard.0, rules)
+  spec repeating = Member.new(trip, last_out, heard, last_heard.1, rules)
   claim repeating.forecast == quiet.forecast
   claim repeating.turnaround() == quiet.turnaround()
   claim repeating.reserve_time() == quiet.reserve_time()
@@ -43,6 +44,7 @@ pub proof fn a_missing_entry_reading_gives_no_time(
   last_out: Moment?,
   complete: [Reading],
   partial: [Reading],
+  last_heard: (Reading?, Reading?),
   entry: Reading,
   rules: Rules,
   now: Moment,
@@ -64,8 +66,8 @@ pub proof fn a_missing_entry_reading_gives_no_time(
     }
   }
 
-  spec informed = Member.new(trip, last_out, complete, rules)
-  spec guessing = Member.new(trip, last_out, partial, rules)
+  spec informed = Member.new(trip, last_out, complete, last_heard.0, rules)
+  spec guessing = Member.new(trip, last_out, partial, last_heard.1, rules)
   claim guessing.turnaround() <= max(informed.turnaround(), now)
   claim guessing.reserve_time() <= max(informed.reserve_time(), now)
 

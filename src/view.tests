@@ -441,7 +441,7 @@ test "a report that's dated before the trip is pointed out, until it's voided or
   expect Calls.new(desk.app.board, at(4m)).list() == []
 
   desk.restart()
-  expect desk.press(4m) == screen
+  expect desk.press(4m) == screen.trim_suffix("Entered: Ana.")
   expect not desk.report(4m + 30s, each("void {stamp} Ana 90", "14:04:30 Ana 255"))
     .contains("Ignored")
 }
