@@ -95,6 +95,27 @@ test "a repeat as the exit reading shows no use on the way out, and not less tha
     == ["way out: 46 predicted, about 0 used"]
 }
 
+// Ana enters at 14:00, and is out at 14:18.
+fn long_trip(reports: [Str]) -> Review {
+  var drill = entered(["Ana"])
+  drill.confirm_out("Ana", at(18m))
+  reviews_of(drill, reports)[0]
+}
+
+test "a reading below the reserve is mentioned even if there's no exit reading" {
+  expected: List<Text> = ["no exit reading", "at least 20 INTO THE RESERVE"]
+  unusable = each("", "14:18 Ana 40", "14:19 Ana 300")
+  found = long_trip(["14:00 Ana 300", "14:15 Ana 40", unusable])
+  expect found.actual is none and found.left is none and found.notes == expected
+  expect long_trip(["14:00 Ana 40"]).notes == expected
+}
+
+test "a projection never brings that note, and an exit reading replaces it" {
+  expect long_trip(["14:00 Ana 300", "14:15 Ana 60"]).notes == ["no exit reading"]
+  expect long_trip(["14:00 Ana 300", "14:15 Ana 40", "14:18:10 Ana 10"]).notes
+    == ["50 INTO THE RESERVE"]
+}
+
 test "there may be nothing to debrief" {
   expect lines(Record.new(), academy().rules) == ["Nobody has entered."]
 }
