@@ -132,6 +132,20 @@ spec fn is_measured(used: Int, trip: Trip, readings: [Reading], rules: Rules) ->
   }
 }
 
+// It was taken during the trip at this index, and before that person's next.
+spec fn is_from_inside(reading: Reading, trips: [Trip], index: Int) -> Bool {
+  trip = trips.get(index) else return false
+  trip.came_out is some(out)
+    and trip.entered < reading.at <= out
+    and every later in trips[index + 1..] {
+      if later.name == trip.name { reading.at <= later.entered }
+    }
+}
+
+spec fn mentions_reserve(notes: [Text]) -> Bool {
+  any note in notes { note.ends_with(" INTO THE RESERVE") }
+}
+
 // Returns a review of each trip, in order of entry.
 fn reviews(record: Record, rules: Rules) -> List<Review> {
   claim result.map(each => each.trip) == record.drill.trips
@@ -144,6 +158,18 @@ fn reviews(record: Record, rules: Rules) -> List<Review> {
           board.readings_of(record.inbox.readings(), each.trip.name),
           rules,
         )
+    }
+  }
+
+  // Under any rules that a roster can give, no reading from inside that's below the reserve goes
+  // unmentioned.
+  claim if rules.reserve < rules.full and rules.check_interval > 0s {
+    every index, each in result {
+      every reading in board.readings_of(record.inbox.readings(), each.trip.name) {
+        if is_from_inside(reading, record.drill.trips, index) and reading.pressure < rules.reserve {
+          mentions_reserve(each.notes)
+        }
+      }
     }
   }
 

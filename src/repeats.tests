@@ -5,6 +5,7 @@ import ./board { Board, Member }
 import ./debrief
 import ./drill { Drill, TeamId }
 import ./record { Record }
+import ./roster { Rules }
 import ./samples { academy, at, entered, inbox_of }
 
 // There are few pressures and gaps, so that repeats and gaps of exactly two minutes are common.
@@ -85,6 +86,12 @@ test "a repeat answers a check for two minutes inside, and then brings a warning
     == if last is some(seen) and last != answer { at(max(seen.first_time(all), 0s)) } else { none }
 }
 
+fn exit_reading(all: [Seen], out: Duration) -> Seen? {
+  usable = all.filter(seen => seen.time > 0s and seen.counts(all, out))
+  usable.first_where(seen => out <= seen.time <= out + 5m)
+    else usable.last_where(seen => out - 1m <= seen.time < out)
+}
+
 test "a repeat can be the exit reading for two minutes inside" (
   entry: (HalfMinutes, Level)?,
   later: Later,
@@ -95,10 +102,27 @@ test "a repeat can be the exit reading for two minutes inside" (
   drill.confirm_out("Ana", at(out))
 
   all = readings_from(entry, later)
-  usable = all.filter(seen => seen.time > 0s and seen.counts(all, out))
-  exit = usable.first_where(seen => out <= seen.time <= out + 5m)
-    else usable.last_where(seen => out - 1m <= seen.time < out)
-
   row = debrief.lines(record_of(drill, all), academy().rules)[1]
-  expect row.words().last() == (exit.map(seen => "{seen.pressure}") else "?")
+  expect row.words().last() == (exit_reading(all, out).map(seen => "{seen.pressure}") else "?")
+}
+
+test "the debrief mentions the reserve just when a believed reading on the trip is below it" (
+  entry: (HalfMinutes, Level)?,
+  later: Later,
+  minutes_inside: Minute,
+  reserve_level: Level,
+) {
+  var drill = entered(["Ana"])
+  (out, reserve) = (1m * minutes_inside, 270 - 15 * reserve_level)
+  drill.confirm_out("Ana", at(out))
+
+  all = readings_from(entry, later)
+  exit = exit_reading(all, out)
+  on_trip = all.filter(seen => seen.is_believed(all) and seen.time <= (exit?.time else out))
+  worst = on_trip.map(seen => reserve - seen.pressure).max() else 0
+
+  lines = debrief.lines(record_of(drill, all), Rules { ..academy().rules, reserve })
+  expected = "  - {if exit is none { "at least " } else { "" }}{worst} INTO THE RESERVE"
+  expect lines.filter(line => line.contains("RESERVE")).join("\n")
+    == if worst > 0 { expected } else { "" }
 }
