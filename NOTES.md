@@ -1,7 +1,6 @@
 # Notes
 
 ## Open questions
-- **Should the debrief mention the reserve when there's no exit reading?** It doesn't. Someone who read 0 inside, and 0 again on coming out three minutes later, gets only "no exit reading".
 - **Should a roster with both Red and Red/2 be refused?** It isn't, so splitting Red then shows two teams named Red/2.
 
 ## Rules that must always hold
@@ -15,6 +14,7 @@
 8. A gauge that keeps giving the same reading never gives anyone more time than silence would.
 9. Nobody at the task is counted as having a shorter way in than a teammate who is there too.
 10. `j` and `u` change nobody's leg or way in, except as the rules below call for.
+11. The debrief says so whenever a believed reading shows that someone who has come out was into their reserve.
 
 ## Other rules
 Estimates
@@ -55,6 +55,7 @@ Teams and calls
 
 Debrief
 - The exit reading is the first one in the check interval after a person is confirmed out, or else the last in the minute before. A figure that needs a missing reading is shown as `?`.
+- The exit reading shows how far someone went into the reserve, and a lower reading after it isn't from the trip. With no exit reading, the trip's lowest believed reading, which may be the entry reading, gives "at least" that shortfall. A projection never brings either note.
 - A turn is judged by the way out that the board showed then, with any added time.
 - The debrief uses the rules that roster.txt has now.
 

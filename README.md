@@ -92,5 +92,6 @@ Proved of calls:
 Proved of the debrief:
 - Every trip has a review. Any actual use is the drop between two of that person's own reports, one from the check interval before they entered and one from around when they came out, and it's never negative.
 - Of the readings that may be the exit reading, it takes the one that NOTES.md describes, and gives the use whenever it has both. Leaving out those of the person's next trip is only tested.
+- If a reading that was taken inside is below the reserve, the review of that trip mentions the reserve once the person is out. The shortfall that it gives, that a low entry reading brings it too, and that a projection never does, are only tested.
 
 Only tested: parsing the roster and the reports, with their names, dates and times in the future; that a name in another case is the same person; that reading the report file again changes nothing; that the higher of two readings with the same time never gives more time; the keys; all that's drawn; the rest of the debrief; and saving and resuming, including after a power cut or with a failing disk. Indexes and arithmetic that aren't proved safe are checked at run time.

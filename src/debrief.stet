@@ -69,6 +69,8 @@ fn review(trip: Trip, out: Moment, known: Evidence, rules: Rules) -> Review {
     }
   }
 
+  claim result.notes == notes_on(trip, known, exit_reading(known, out), rules)
+
   exit = exit_reading(known, out)
   end = min(exit?.at else out, out)
   forecast = known.gauge.until(end - 1us).forecast(trip.way_in_end(), rules)
@@ -84,11 +86,16 @@ fn review(trip: Trip, out: Moment, known: Evidence, rules: Rules) -> Review {
 }
 
 fn notes_on(trip: Trip, known: Evidence, exit: Reading?, rules: Rules) -> List<Text> {
+  claim if (exit else known.latest()) is some(lowest) and lowest.pressure < rules.reserve {
+    mentions_reserve(result)
+  }
+
   var notes = List<Text>()
   if known.entry is none { notes.push("no entry reading") }
   if exit is none { notes.push("no exit reading") }
-  if exit is some(reading) and reading.pressure < rules.reserve {
-    notes.push("{rules.reserve - reading.pressure} INTO THE RESERVE")
+  if (exit else known.latest()) is some(lowest) and lowest.pressure < rules.reserve {
+    qualifier = if exit is none { "at least " } else { "" }
+    notes.push("{qualifier}{rules.reserve - lowest.pressure} INTO THE RESERVE")
   }
 
   if known.entry is not none and trip.turned_back is some(turned) {
@@ -177,6 +184,16 @@ fn reviews(record: Record, rules: Rules) -> List<Review> {
   trips = record.drill.trips[..]
   var found = List<Review>()
   for index, trip in trips {
+    invariant if rules.reserve < rules.full and rules.check_interval > 0s {
+      every i, each in found {
+        every reading in board.readings_of(readings, each.trip.name) {
+          if is_from_inside(reading, trips, i) and reading.pressure < rules.reserve {
+            mentions_reserve(each.notes)
+          }
+        }
+      }
+    }
+
     out = trip.came_out else {
       found.push(Review { trip, notes: ["STILL INSIDE"] })
       continue
@@ -186,6 +203,17 @@ fn reviews(record: Record, rules: Rules) -> List<Review> {
     until = min(out + rules.check_interval, next_trip?.entered else out + rules.check_interval)
     last_out = record.drill.last_out(trip.name, before: index)
     known = evidence.gather(trip, last_out, board.readings_of(readings, trip.name), until, rules)
+    prove every reading in board.readings_of(readings, trip.name) {
+      if rules.check_interval > 0s and is_from_inside(reading, trips, index) { reading.at <= until }
+    }
+
+    prove every reading in board.readings_of(readings, trip.name) {
+      if trip.entered < reading.at <= min(out, until) and reading.pressure < rules.full {
+        (exit_reading(known, out) else known.latest()) is some(lowest)
+          and lowest.pressure <= reading.pressure
+      }
+    }
+
     found.push(review(trip, out, known, rules))
   }
 

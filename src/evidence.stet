@@ -116,6 +116,7 @@ pub fn gather(
   claim is_gauge_of(result.gauge, readings, history)
   claim history.has_reading() == (result.entry is not none or result.gauge.readings.size > 1)
   claim history.has_reading() == (result.latest() is not none)
+  claim (result.latest()?.pressure else rules.full) == result.gauge.latest().pressure
   claim are_answers_of(result.answers, readings, history) and air.is_in_order(result.answers)
   claim are_doubted_of(result.doubted, readings, history)
   claim (result.stuck_since is not none)
