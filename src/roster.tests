@@ -41,4 +41,15 @@ test "other mistakes are refused, and say where they are" {
   expect refusal(roster_text.replace("team", "#")) == "there are no teams"
 }
 
+const settings = "full 300\nreserve 60\nrate 10\ncheck 5\n"
+
+test "no team may have the name that a part of another would get" {
+  expected = "line 6: team red/2 would look like a part of team Red"
+  expect refusal("{settings}team Red: Ana, Ben\nteam red/2: Cy") == expected
+  expect refusal("{settings}team red/2: Cy\nteam Red: Ana, Ben") == expected
+
+  (first, second) = each(("Red", "Red/Blue"), ("Blue", "Red/2"))
+  expect refusal("{settings}team {first}: Ana, Ben\nteam {second}: Cy") == "accepted"
+}
+
 test "no text makes it panic" (text: Text) { _ = refusal(text) }
