@@ -52,4 +52,16 @@ test "no team may have the name that a part of another would get" {
   expect refusal("{settings}team {first}: Ana, Ben\nteam {second}: Cy") == "accepted"
 }
 
+test "two teams clash just when one's name is the other's with a slash and digits" {
+  (name, respelled) = each(("Red", "RED"), ("Équipe 1", "éQUIPE 1"), ("A/2", "a/2"))
+  clashing: [Str] = ["/0", "/1", "/2", "/02", "/99999999999999999999"]
+  for ending in clashing + ["/", "2", "/2b", "/-2", "/+2", "/ 2", " /2", "//2", "/2/3", "s/2"] {
+    longer = "{respelled}{ending}"
+    for (first, last) in [(name, longer[..]), (longer[..], name)] {
+      answer = refusal("{settings}team {first}: Ana\nteam Blue: Ben\nteam {last}: Cy")
+      expect answer.starts_with(if clashing.has(ending) { "line 7: " } else { "accepted" })
+    }
+  }
+}
+
 test "no text makes it panic" (text: Text) { _ = refusal(text) }
