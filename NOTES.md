@@ -1,7 +1,7 @@
 # Notes
 
 ## Open questions
-- **Should a roster with both Red and Red/2 be refused?** It isn't, so splitting Red then shows two teams named Red/2.
+None.
 
 ## Rules that must always hold
 1. A team's turnaround time is that of its most limited member.
@@ -61,6 +61,7 @@ Debrief
 
 Running
 - The roster is read at the start. To change it, quit and start again. Someone who is inside stays on the board even if they've been taken off it. A name that changes only its case is the same person or team, and keeps the spelling that's on record.
+- A roster is refused if one team's name is another's followed by `/` and digits, ignoring case. The refusal names the later line.
 - `q` and Ctrl-C ask first while anyone is inside.
 - A change is saved within about half a second. A save that fails is shown and tried again, and if the last one fails, the record is printed.
 - The board won't start on a damaged record.json, or on a folder that another board has open.

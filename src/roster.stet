@@ -78,6 +78,11 @@ fn add_team(edit teams: List<Team>, text: Str) {
     fail Invalid { message: "team {team.name} is listed twice" }
   }
 
+  for other in teams {
+    refuse_part_name(team.name, other.name)
+    refuse_part_name(other.name, team.name)
+  }
+
   for part in (names else "").split(',') {
     name = part.trim()
     if team.name.is_empty() or name.is_empty() {
@@ -92,6 +97,15 @@ fn add_team(edit teams: List<Team>, text: Str) {
   }
 
   teams.push(team)
+}
+
+// The board names the parts of a split team Red/2, Red/3 and so on.
+fn refuse_part_name(name: Str, whole: Str) {
+  key = unicode.name_key(name)
+  number = key.strip_prefix("{unicode.name_key(whole)}/") else return
+  if not number.is_empty() and number.bytes.all(byte => byte.is_digit()) {
+    fail Invalid { message: "team {name} would look like a part of team {whole}" }
+  }
 }
 
 fn Team.has(self, name: Str) -> Bool { @members.any(member => is_same_name(member, name)) }
