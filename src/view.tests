@@ -328,6 +328,26 @@ test "in 80 columns, each name is whole and so are the figures beside it" (
 
 fn end_column(line: Str, text: Str) -> Int { line.cut_text(text).0.char_count() + text.size }
 
+// Whether the selected row ends with these figures, each ending in the same column as its title.
+fn is_lined_up(screen: Str, figures: [Text; 5]) -> Bool {
+  titles = screen.lines().first_where(line => line.contains("Turn@")) else return false
+  row = screen.lines().first_where(line => line.starts_with(">")) else return false
+  for index, title in ["Use/m", "Return", "Turn@", "Time", "Check"] {
+    (cell, end) = (" {figures[index]}".char_list(), end_column(titles, title))
+    if row.char_list().first_items(end).last_items(cell.size) != cell { return false }
+  }
+
+  row.trim_end().char_count() == end_column(titles, "Check")
+}
+
+test "times of over 99 minutes are shown whole, under their titles" {
+  var desk = desk_for(["Ana"])
+  _ = desk.press(0s, "e")
+  screen = desk.press(2h)
+  expect line_with(screen, ">").ends_with(" -108:00 LATE 115:00")
+  expect is_lined_up(screen, ["10", "300", "180", "-108:00", "LATE 115:00"])
+}
+
 test "a screen of any size can be drawn" (columns: u8, rows: u8) {
   var desk = Desk(size: (Int(columns), Int(rows)))
   _ = desk.press(0s, "e")
