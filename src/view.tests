@@ -348,6 +348,22 @@ test "times of over 99 minutes are shown whole, under their titles" {
   expect is_lined_up(screen, ["10", "300", "180", "-108:00", "LATE 115:00"])
 }
 
+type Minutes = Int where 0 <= it <= 999
+
+test "in 80 columns, figures are whole and under their titles at any time, scrolling or not" (
+  length: NameLength,
+  elapsed: Minutes,
+  scrolls: Bool,
+) {
+  name = "x".repeat(length + 1)
+  var desk = desk_for([name], (80, if scrolls { 11 } else { 24 }))
+  _ = desk.press(0s, "e")
+  screen = desk.press(1m * elapsed)
+  check = if elapsed < 5 { "in {5 - elapsed}:00" } else { "LATE {elapsed - 5}:00" }
+  expect is_lined_up(screen, ["10", "{min(10 * elapsed, 300)}", "180", "{12 - elapsed}:00", check])
+  expect screen.contains(">  {name} ")
+}
+
 test "a screen of any size can be drawn" (columns: u8, rows: u8) {
   var desk = Desk(size: (Int(columns), Int(rows)))
   _ = desk.press(0s, "e")
