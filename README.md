@@ -6,11 +6,11 @@ A full-screen terminal board for an instructor outside a firefighter drill. It p
 AIR BOARD  14:04:00  3 inside                     reserve 60 · checks every 5:00
 Next to turn back: Red in 7:00
 ────────────────────────────────────────────────────────────────────────────────
-   Name            Air                     Use/m Return  Turn@   Time      Check
+   Name            Air                  Use/m Return  Turn@    Time       Check
  TURN BACK IN 7:00       Red · going in · limited by Ben
->  Ana             260 ░░░▒▒▒█████████··     10     40    180   8:00    in 1:00
-   Ben             240 ░░░▒▒▒████████···     10     40    170   7:00    in 1:00
-   Cy              260 ░░░▒▒▒█████████··     10     40    180   8:00    in 1:00
+>  Ana             260 ░░░▒▒████████··     10     40    180    8:00     in 1:00
+   Ben             240 ░░░▒▒███████···     10     40    170    7:00     in 1:00
+   Cy              260 ░░░▒▒████████··     10     40    180    8:00     in 1:00
 ```
 
 The bar shows the reserve (░), the air for the way out (▒) and what's spare (█). *Return* is the air for the way out, and *Turn@* the pressure at which to turn back. *Time* is how long that person has until then, or until their reserve once they're coming out.

@@ -12,6 +12,7 @@ import ./wording { clock_time, minutes }
 const warning_time = 2m
 
 const min_name_width = 12
+const number_width = 6
 
 pub const alarm = Style { color: :red, bold: true, reverse: true }
 pub const caution = Style { color: :yellow, bold: true }
@@ -23,12 +24,15 @@ fn name_width(app: App) -> Int {
 }
 
 pub fn column_titles(app: App) {
-  ui.row(gap: 1, style: muted, () => {
+  ui.row(style: muted, () => {
     ui.label("   {unicode.fit("Name", name_width(app))}")
     number("Air")
     ui.label("", width: :fill)
-    for title in ["Use/m", "Return", "Turn@", "Time"] { number(title) }
+    rate_cell("Use/m")
+    for title in ["Return", "Turn@"] { number(title) }
+    time_cell("Time")
     check_cell("Check")
+    gap()  // The list below keeps this column for its scrollbar.
   })
 }
 
@@ -79,7 +83,7 @@ fn urgency(left: Duration) -> Style {
 }
 
 fn member_row(app: App, member: Member, now: Moment) {
-  ui.row(gap: 1, () => {
+  ui.row(() => {
     name_cell(app, member.trip.name)
     if member.forecast is some(forecast) {
       number("{max(forecast.pressure_at(now), 0)}", Style { bold: true })
@@ -87,7 +91,7 @@ fn member_row(app: App, member: Member, now: Moment) {
         height: :fixed(1),
         (edit frame) => draw_air(edit frame, forecast, app.roster.rules.full, now),
       )
-      number("{(1m + forecast.pace / 2) / forecast.pace}")
+      rate_cell("{(1m + forecast.pace / 2) / forecast.pace}")
       number("{min(forecast.way_out_at(now), forecast.entry_pressure)}")
       number("{forecast.turn_pressure()}")
       left = (if member.trip.leg() is :coming_out {
@@ -96,9 +100,9 @@ fn member_row(app: App, member: Member, now: Moment) {
         member.turnaround()
       }) - now
 
-      number(minutes(left), urgency(left))
+      time_cell(minutes(left), urgency(left))
     } else {
-      ui.label("NO READING", style: Style { color: :red, bold: true }, width: :fill)
+      ui.label(" NO READING", style: Style { color: :red, bold: true }, width: :fill)
     }
 
     if member.is_overdue(now) {
@@ -152,8 +156,11 @@ fn doubts(member: Member, local: Zone) {
 // The bar is a full cylinder. The spare air at its right end runs out at the turnaround time.
 fn draw_air(edit frame: Frame, forecast: Forecast, full: Int, now: Moment) {
   pressure = forecast.pressure_at(now)
-  for column in 0..frame.columns {
-    level = full * (2 * column + 1) / (2 * frame.columns)
+
+  // Its margins are in the frame, so that it gives those up too for a long name.
+  width = frame.columns - 2
+  for column in 1..=width {
+    level = full * (2 * column - 1) / (2 * width)
     if level > pressure {
       frame.put(column, 0, "·", muted)
     } else if level <= forecast.reserve {
@@ -170,7 +177,7 @@ fn outsider_row(app: App, person: Outsider, now: Moment) {
   ui.row(gap: 1, () => {
     name_cell(app, person.name)
     if person.latest is some(reading) {
-      number("{reading.pressure}")
+      cell("{reading.pressure}", number_width)
       ui.label("at {clock_time(reading.at, app.zone)}", style: muted)
     }
 
@@ -193,9 +200,25 @@ fn name_cell(app: App, name: Str) {
 }
 
 fn number(text: Str, style: Style = Style {}) {
-  ui.label(text, style: style, align: :right, width: :fixed(6))
+  gap()
+  cell(text, number_width, style)
+}
+
+// This follows the bar's margin.
+fn rate_cell(text: Str) { cell(text, number_width) }
+
+fn time_cell(text: Str, style: Style = Style {}) {
+  gap()
+  cell(text, "-999:59".size, style)
 }
 
 fn check_cell(text: Str, style: Style = Style {}) {
-  ui.label(text, style: style, align: :right, width: :fixed(10))
+  gap()
+  cell(text, "LATE 999:59".size, style)
 }
+
+fn cell(text: Str, width: Size, style: Style = Style {}) {
+  ui.label(text, style: style, align: :right, width: :fixed(width))
+}
+
+fn gap() { cell("", 1) }
