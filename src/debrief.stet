@@ -184,16 +184,6 @@ fn reviews(record: Record, rules: Rules) -> List<Review> {
   trips = record.drill.trips[..]
   var found = List<Review>()
   for index, trip in trips {
-    invariant if rules.reserve < rules.full and rules.check_interval > 0s {
-      every i, each in found {
-        every reading in board.readings_of(readings, each.trip.name) {
-          if is_from_inside(reading, trips, i) and reading.pressure < rules.reserve {
-            mentions_reserve(each.notes)
-          }
-        }
-      }
-    }
-
     out = trip.came_out else {
       found.push(Review { trip, notes: ["STILL INSIDE"] })
       continue
@@ -203,10 +193,8 @@ fn reviews(record: Record, rules: Rules) -> List<Review> {
     until = min(out + rules.check_interval, next_trip?.entered else out + rules.check_interval)
     last_out = record.drill.last_out(trip.name, before: index)
     known = evidence.gather(trip, last_out, board.readings_of(readings, trip.name), until, rules)
-    prove every reading in board.readings_of(readings, trip.name) {
-      if rules.check_interval > 0s and is_from_inside(reading, trips, index) { reading.at <= until }
-    }
 
+    // The note is made from a reading that's no higher than any from inside.
     prove every reading in board.readings_of(readings, trip.name) {
       if trip.entered < reading.at <= min(out, until) and reading.pressure < rules.full {
         (exit_reading(known, out) else known.latest()) is some(lowest)

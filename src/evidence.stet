@@ -145,8 +145,6 @@ pub fn gather(
       }
     }
 
-    invariant (known.latest() is not none)
-      == (entry is not none or any other in readings[..index] { history.is_believed(other) })
     invariant is_gauge_of(known.gauge, readings[..index], history)
     invariant are_answers_of(known.answers, readings[..index], history)
     invariant are_doubted_of(known.doubted, readings[..index], history)

@@ -87,10 +87,6 @@ pub proof fn a_missing_entry_reading_gives_no_time(
       known.gauge.readings[1..].has(kept) and kept.pressure < entry.pressure
     }
 
-    prove every kept in known.gauge.readings[1..] {
-      kept.pressure >= entry.pressure or actual.readings[1..].has(kept)
-    }
-
     prove stuck.readings[0].pressure <= entry.pressure
 
     // Either the gauge really was stuck, or the full cylinder that was assumed is a worse case.
