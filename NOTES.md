@@ -15,10 +15,14 @@ None.
 9. Nobody at the task is counted as having a shorter way in than a teammate who is there too.
 10. `j` and `u` change nobody's leg or way in, except as the rules below call for.
 11. The debrief says so whenever a believed reading shows that someone who has come out was into their reserve.
+12. Anyone who has turned back and is two minutes late is called until they're confirmed out or their turn is taken back, whatever reports come or don't.
+13. Silence and repeated readings never raise anyone's air at the door, and never end SHORT OF AIR.
+14. A larger margin never gives anyone more time, or more air at the door.
 
 ## Other rules
 Estimates
-- A person turns back when what's left is the reserve plus the air used going in.
+- A person turns back when what's left is the reserve plus the air for the way out. That's the air used going in plus the roster's margin, rounded up, in the debrief too. It can be more than a cylinder holds, and is shown in full.
+- For someone going in, Turn@ is (reserve + k × entry pressure) ÷ (1 + k), rounded up. k is 1 plus the margin, but 1 if they entered below the reserve. Their Return has the margin even then.
 - Trainees go on air as they enter, so the last reading from up to one check interval earlier is their entry pressure.
 - Until a person's readings span a minute, they're taken to use at least the planned rate, and after that at least half of it. A drop in under a minute is spread over a minute.
 - The air used going in is counted up to `t`, or up to `b` if the task wasn't reached, and on through any time that's added for a teammate's longer way in. It's projected from the last reading before then. The next reading corrects it: the faster of the two rates is used, but never for more air than that reading shows had gone.
@@ -27,9 +31,17 @@ Estimates
 - A reading that's higher than an earlier one on the same trip is shown and ignored, and doesn't count as a check.
 - Of two readings with the same time, the lower counts, also as a first reading or an exit reading. The higher counts toward the rate until it's voided, so 250 and 230, both at 14:05, show at least 20 a minute. It never gives more time.
 
+The way out
+- Someone who has turned back is due out as long after the turn as their way in lasted, with any time added for a teammate, whatever the margin.
+- Once a whole team has turned back, its heading gives the time of the member who is due earliest, and says "ago" from that moment on. Before that, a member who has turned back still has their own figure at the door and their own calls.
+- The air at the door starts from the latest reading that's projected from, or from the projected air at the turn if that's later. For the time from then until they're due, if any, it takes off the greater of what they'd use at their rate and that time's share of their air for the way out, rounded up.
+- It's never above their air now, nor below 0. With no entry reading, it's no higher than if they had entered with their first reading. With no reading there's no such figure.
+- The rate is the one that their air is projected at, which is rounded toward faster breathing. So at 14 a minute, two minutes count as 29.
+- Whatever takes back a turn, be it `t`, `g`, `j` or `u`, takes away the time due out, the figure at the door and their calls. A later `b` starts afresh. Nothing else moves the time due out.
+
 Repeats
 - A repeat is a reading with the same pressure as the person's last believed reading on that trip, the entry reading included. A full cylinder that was only assumed isn't a reading.
-- A new reading may lengthen a countdown, but a repeat may not. It changes nothing about the person's projected air, rate, air for the way out or turnaround time, then or later.
+- A new reading may lengthen a countdown, but a repeat may not. It changes nothing about the person's projected air, rate, air for the way out, air at the door or turnaround time, then or later.
 - Count the time spent inside between the first reading of that pressure and the repeat. Under two minutes, the repeat answers a check and may be the exit reading. From two minutes on it does neither, and while the person is inside the board warns of a stuck gauge, until a lower reading comes.
 - A repeat can still be the entry reading of the next trip.
 
@@ -44,7 +56,8 @@ Reports
 Teams and calls
 - A check is due one interval after the last reading that answered one was taken, also on the way out.
 - A team that has turned back is no longer called to, and counts down to its reserve. Anyone who is projected to be on their reserve is called.
-- A call is a team to turn back, a person on their reserve, or a person's pressure check. The bell rings whenever one appears that wasn't there a moment before, whatever others end. Calls that appear together ring once, and one that goes on or ends rings nothing.
+- A person is overdue from two minutes after they're due out, and short of air while their air at the door is below half the reserve. Half isn't rounded, so 30 is short if the reserve is 61.
+- A call is a team to turn back, a person who is overdue, short of air or on their reserve, or a person's pressure check. The bell rings whenever one appears that wasn't there a moment before, whatever others end. Calls that appear together ring once, and one that goes on or ends rings nothing.
 - Each part of a split team is a team of its own, so splitting a team that's being called rings again. So does a restart, if there's a call once the report file has been read.
 - Pressing `t` or `b` twice keeps the first time, and `t` takes back `b`. `t`, `b` and `g` are refused while anyone is marked.
 - A team that's split off is named Red/2, Red/3 and so on, and stays on the same leg until `g` or `b`. Someone who enters late joins the first part.
@@ -57,10 +70,12 @@ Debrief
 - The exit reading is the first one in the check interval after a person is confirmed out, or else the last in the minute before. A figure that needs a missing reading is shown as `?`.
 - The exit reading shows how far someone went into the reserve, and a lower reading after it isn't from the trip. With no exit reading, the trip's lowest believed reading, which may be the entry reading, gives "at least" that shortfall. A projection never brings either note.
 - A turn is judged by the way out that the board showed then, with any added time.
+- Anyone who was confirmed out two minutes or more after they were due gets a note of how long, with or without readings. Someone who never turned back was never due.
 - The debrief uses the rules that roster.txt has now.
 
 Running
 - The roster is read at the start. To change it, quit and start again. Someone who is inside stays on the board even if they've been taken off it. A name that changes only its case is the same person or team, and keeps the spelling that's on record.
+- A roster may have one margin, a whole percentage from 0 to 200. It's 0 if there's none, and a bad or second one is refused, naming its line.
 - A roster is refused if one team's name is another's followed by `/` and digits, ignoring case. The refusal names the later line.
 - `q` and Ctrl-C ask first while anyone is inside.
 - A change is saved within about half a second. A save that fails is shown and tried again, and if the last one fails, the record is printed.
