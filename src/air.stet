@@ -2,7 +2,7 @@
 // only a report or a key can move a turnaround time, and silence never does.
 part worse_gauge
 
-import ./roster { Pressure, Rules }
+import ./roster { Margin, Pressure, Rules }
 
 pub data Reading { at: Moment, pressure: Pressure }
 
@@ -149,6 +149,7 @@ pub data Forecast {
   latest: Reading,
   pace: Pace,
   reserve: Pressure,
+  margin: Margin,
   // The air used going in. It's none for as long as the person is still going in.
   way_in: Pressure?,
 }
@@ -157,6 +158,7 @@ pub data Forecast {
 pub fn Gauge.forecast(self, stopped: Moment?, rules: Rules) -> Forecast {
   claim result.entry_pressure == @readings[0].pressure and result.latest == @readings.last()
   claim result.pace == @pace(rules) and result.reserve == rules.reserve
+  claim result.margin == rules.margin
   claim (result.way_in is none) == (stopped is none)
   claim if stopped is some(time) and result.way_in is some(used) {
     used == min(result.entry_pressure - @estimate_at(time, rules), result.entry_pressure)
@@ -168,6 +170,7 @@ pub fn Gauge.forecast(self, stopped: Moment?, rules: Rules) -> Forecast {
     latest: @latest(),
     pace: @pace(rules),
     reserve: rules.reserve,
+    margin: rules.margin,
     // A projection can fall below zero, but nobody used more than they took in.
     way_in: stopped.map(time => entry_pressure - max(@estimate_at(time, rules), 0)),
   }
@@ -176,15 +179,25 @@ pub fn Gauge.forecast(self, stopped: Moment?, rules: Rules) -> Forecast {
 // This goes below zero once the cylinder should be empty.
 pub fn Forecast.pressure_at(self, now: Moment) -> Int { project(@latest, @pace, now) }
 
-// The way out is taken to cost as much air as the way in.
-pub fn Forecast.way_out_at(self, now: Moment) -> Int {
-  @way_in else (@entry_pressure - @pressure_at(now))
+// The way out is taken to cost the air that was `used` going in, plus the margin.
+pub fn Forecast.with_margin(self, used: Int) -> Int {
+  claim 100 * (result - 1) < used * (100 + @margin) <= 100 * result
+
+  used + (used * @margin).ceil_div(100)
 }
 
-// Each unit that's used going in is needed again coming out, so someone who is still going in has
-// to turn halfway between their entry pressure and the reserve.
+pub fn Forecast.way_out_at(self, now: Moment) -> Int {
+  @with_margin(@way_in else (@entry_pressure - @pressure_at(now)))
+}
+
+// Each unit that's used going in is needed again coming out, with the margin. So with no margin,
+// someone who is still going in has to turn halfway between their entry pressure and the reserve.
 pub fn Forecast.turn_pressure(self) -> Int {
-  if @way_in is some(used) { @reserve + used } else { (@entry_pressure + @reserve).ceil_div(2) }
+  if @way_in is some(used) { return @reserve + @with_margin(used) }
+
+  // If they entered below the reserve, a margin would lower the result, and give them more time.
+  weight = if @entry_pressure < @reserve { 100 } else { 100 + @margin }
+  (100 * @reserve + weight * @entry_pressure).ceil_div(100 + weight)
 }
 
 pub fn Forecast.turnaround(self) -> Moment { @time_of(@turn_pressure()) }

@@ -58,6 +58,11 @@ test "someone who enters on their reserve has no time at all" {
   expect gauge_of(each(0, 59, 60), []).forecast(none, academy().rules).turnaround() <= at(0s)
 }
 
+test "a margin doesn't move the turn of someone who enters below the reserve" {
+  rules = Rules { ..academy().rules, margin: each(0, 50, 200) }
+  expect gauge_of(20, []).forecast(none, rules).turn_pressure() == 40
+}
+
 type Rate = Int where 1 <= it <= 60
 
 // The trainee here really does breathe steadily, and the board knows only what they have

@@ -82,11 +82,12 @@ pub spec fn History.is_check_due_at(self, due: Moment, rules: Rules) -> Bool {
     }
 }
 
-// The forecast starts from the entry pressure, keeps the academy's reserve, and credits the person
-// with no more air than any reading on the trip has shown.
+// The forecast starts from the entry pressure, keeps the academy's reserve and margin, and credits
+// the person with no more air than any reading on the trip has shown.
 pub spec fn History.supports(self, forecast: Forecast, rules: Rules) -> Bool {
   forecast.entry_pressure == (@entry?.pressure else @full)
     and forecast.reserve == rules.reserve
+    and forecast.margin == rules.margin
     and every reading in @readings {
       if @is_on_trip(reading) { forecast.latest.pressure <= reading.pressure }
     }

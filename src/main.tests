@@ -89,7 +89,7 @@ test "a mistake in the roster stops it from starting" with scenarios {
     result = run_command("drill")
     expect result.exit_code == 1
     expect result.stderr
-      == "airboard: can't use roster.txt: line 1: expected team, full, reserve, rate or check\n"
+      == "airboard: can't use roster.txt: line 1: expected team, full, reserve, rate, check or margin\n"
   })
 }
 

@@ -6,12 +6,16 @@ import unicode
 pub type Pressure = Int where 0 <= it <= 100_000
 pub type PositivePressure = Int where 1 <= it <= 100_000
 
+// How much more air the way out is taken to need than the way in, as a percentage.
+pub type Margin = Int where 0 <= it <= 200
+
 pub data Rules {
   full: PositivePressure,
   reserve: Pressure,
   // The pressure that a person is expected to use in a minute.
   planned_rate: PositivePressure,
   check_interval: Duration,
+  margin: Margin = 0,
 }
 
 pub data Team { name: Text, members: List<Text> }
@@ -33,12 +37,17 @@ pub fn words_of(line: Str) -> List<Text> { unicode.words(line.cut('#').0).map(wo
 
 pub fn parse(text: Str) -> Roster {
   var settings = Map<Setting, PositivePressure>(), teams = List<Team>()
+  var margin: Margin? = none
   for index, line in text.trim_prefix("\u{feff}").lines() {
     words = words_of(line)
     keyword = words.first() else continue
     rest = words[1..].join(" ")
     {
-      if keyword == "team" { add_team(edit teams, rest) } else { set(edit settings, keyword, rest) }
+      match keyword {
+        "team" => add_team(edit teams, rest)
+        "margin" => set_margin(edit margin, rest)
+        else => set(edit settings, keyword, rest)
+      }
     } catch e {
       fail Invalid { message: "line {index + 1}: {e.message}" }
     }
@@ -49,6 +58,7 @@ pub fn parse(text: Str) -> Roster {
     reserve: required(settings, :reserve),
     planned_rate: required(settings, :rate),
     check_interval: 1m * required(settings, :check),
+    margin: margin else 0,
   }
 
   if rules.reserve >= rules.full { fail Invalid { message: "reserve has to be less than full" } }
@@ -58,13 +68,21 @@ pub fn parse(text: Str) -> Roster {
 
 fn set(edit settings: Map<Setting, PositivePressure>, keyword: Str, value: Str) {
   setting = Setting.from_name(keyword)
-    else fail Invalid { message: "expected team, full, reserve, rate or check" }
+    else fail Invalid { message: "expected team, full, reserve, rate, check or margin" }
   if settings.has(setting) { fail Invalid { message: "{keyword} is given twice" } }
   settings[setting] = parse_amount(value)
     else fail Invalid { message: "{keyword} has to be a whole number from 1 to 100,000" }
 }
 
 fn parse_amount(text: Str) -> PositivePressure? { PositivePressure.of(try text.to_int()) }
+
+fn set_margin(edit margin: Margin?, value: Str) {
+  if margin is not none { fail Invalid { message: "margin is given twice" } }
+  margin = parse_margin(value)
+    else fail Invalid { message: "margin has to be a whole number from 0 to 200" }
+}
+
+fn parse_margin(text: Str) -> Margin? { Margin.of(try text.to_int()) }
 
 fn required(settings: Map<Setting, PositivePressure>, setting: Setting) -> PositivePressure {
   settings.get(setting) else fail Invalid { message: "there's no line for {setting.name}" }

@@ -31,7 +31,7 @@ test "a rule has to be a whole number in range" {
 
 test "other mistakes are refused, and say where they are" {
   expect refusal("rate 1\nrate 2") == "line 2: rate is given twice"
-  expect refusal("reserv 60") == "line 1: expected team, full, reserve, rate or check"
+  expect refusal("reserv 60") == "line 1: expected team, full, reserve, rate, check or margin"
   expect refusal("team A: Ana\nteam B: ANA") == "line 2: ANA is listed twice"
   expect refusal("team A: Ana, Ana") == "line 1: Ana is listed twice"
   expect refusal("team A: Ana\nteam a: Ben") == "line 2: team a is listed twice"
@@ -42,6 +42,18 @@ test "other mistakes are refused, and say where they are" {
 }
 
 const settings = "full 300\nreserve 60\nrate 10\ncheck 5\n"
+
+test "a margin is a whole percentage up to 200, and 0 if there's none" {
+  expect academy().rules.margin == 0
+  margin = each(0, 50, 200)
+  expect parse("{roster_text}\nmargin {margin}").rules == Rules { ..academy().rules, margin }
+}
+
+test "a bad margin is refused, and so is a second" {
+  expect refusal("{settings}margin {each("201", "-1", "50%", "1.5", "", "5 0")}")
+    == "line 5: margin has to be a whole number from 0 to 200"
+  expect refusal("margin {each(0, 50)}\n{settings}margin 50") == "line 6: margin is given twice"
+}
 
 test "no team may have the name that a part of another would get" {
   expected = "line 6: team red/2 would look like a part of team Red"

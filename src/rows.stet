@@ -92,7 +92,7 @@ fn member_row(app: App, member: Member, now: Moment) {
         (edit frame) => draw_air(edit frame, forecast, app.roster.rules.full, now),
       )
       rate_cell("{(1m + forecast.pace / 2) / forecast.pace}")
-      number("{min(forecast.way_out_at(now), forecast.entry_pressure)}")
+      number("{min(forecast.way_out_at(now), forecast.with_margin(forecast.entry_pressure))}")
       number("{forecast.turn_pressure()}")
       left = (if member.trip.leg() is :coming_out {
         member.reserve_time()

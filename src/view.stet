@@ -37,13 +37,14 @@ pub fn show(edit app: App, now: Moment) {
 
 fn title(app: App, now: Moment) {
   rules = app.roster.rules
+  margin = if rules.margin > 0 { "margin {rules.margin}% · " } else { "" }
   ui.row(gap: 2, () => {
     ui.label(
       "AIR BOARD  {clock_time(now, app.zone)}  {app.record.drill.count_inside()} inside",
       style: Style { bold: true },
     )
     ui.label(
-      "reserve {rules.reserve} · checks every {minutes(rules.check_interval)}",
+      "{margin}reserve {rules.reserve} · checks every {minutes(rules.check_interval)}",
       style: rows.muted,
       align: :right,
       width: :fill,

@@ -3,7 +3,8 @@ import json
 import zone { Zone }
 import ./drill { Drill }
 import ./record { Record }
-import ./samples { academy, at, inbox_of }
+import ./roster
+import ./samples { academy, at, inbox_of, roster_text }
 
 const up = "\x1b[A"
 const down = "\x1b[B"
@@ -531,4 +532,50 @@ fn warning_for(own: [Typed]) -> Text {
   if last.time() >= 0s or fresh.max_by(each => (each.time(), each.is_low)) == last { return "" }
   stamp = clock_time(at(last.time()), Zone.new_utc())
   "Ignored {last.pressure()} at {stamp}, as it's from before this trip."
+}
+
+// Ana enters alone at 14:00.
+fn with_ana_inside(margin: Int = 0, reports: [Str] = ["14:00 Ana 300"]) -> Desk {
+  var desk = Desk(reports)
+  written = roster.parse("{roster_text}\nmargin {margin}")
+  desk.app = App.new(written, desk.app.zone, desk.app.record.value)
+  _ = desk.press(0s, " e")
+  desk
+}
+
+test "the top line shows a margin that's above 0" {
+  expect line_with(with_ana_inside(50).press(0s), "AIR BOARD")
+    == "AIR BOARD 14:00:00 1 inside margin 50% · reserve 60 · checks every 5:00"
+  expect not with_ana_inside(0).press(0s).contains("margin")
+}
+
+test "the margin adds to the air for the way out, going in and at the task" {
+  var desk = with_ana_inside(50)
+  expect line_with(desk.press(4m), ">") == "> Ana 260 ░░░▒▒▒███████·· 10 60 204 5:36 in 1:00"
+  screen = desk.press(6m, "t")
+  expect ways_out(screen) == ["90 150"] and screen.contains("TURN BACK IN 9:00")
+}
+
+test "figures with a margin are rounded up" {
+  expect ways_out(with_ana_inside(25).press(4m)) == ["50 194"]
+  expect ways_out(with_ana_inside(33).press(6m, "t")) == ["80 140"]
+}
+
+test "the way out may need more than a cylinder, though nobody used more than that going in" {
+  var desk = with_ana_inside(200)
+  expect ways_out(desk.press(12m)) == ["360 240"]
+  expect line_with(desk.press(1h), ">").contains(" 10 900 240 ")
+}
+
+test "the debrief judges the turn and the way out with the margin" {
+  var desk = with_ana_inside(50)
+  _ = desk.press(6m, "t")
+  _ = desk.press(16m, "b")
+  _ = desk.press(22m, "oyd")
+  expect notes_on(desk.report(22m, "14:22:00 Ana 80"))
+    == ["turned back 1:00 late", "way out: 90 predicted, about 60 used"]
+}
+
+fn notes_on(screen: Str) -> List<Text> {
+  screen.lines().filter_map(line => copy (try line.strip_prefix("  - ")).trim())
 }
