@@ -162,6 +162,18 @@ pub fn Team.leg(self) -> Leg {
   if @members.any(member => member.trip.leg() is :at_task) { :at_task } else { :coming_out }
 }
 
+// A team is due out only once all of it has turned back, and then as soon as any member is.
+pub fn Team.due_out(self) -> Moment? {
+  claim (result is not none) == (@leg() is :coming_out)
+  claim if result is some(first) {
+    (any member in @members { member.trip.due_out() == first })
+      and every member in @members { member.trip.due_out() is some(due) and first <= due }
+  }
+
+  if @leg() is not :coming_out { return none }
+  @members.filter_map(member => member.trip.due_out()).min()
+}
+
 // This goes down by a second every second, and on below zero.
 pub fn Team.time_left(self, now: Moment) -> Duration { @turnaround() - now }
 

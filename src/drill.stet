@@ -54,6 +54,16 @@ pub fn Trip.way_in_end(self) -> Moment? {
   max(stop, @way_in_extended_to else stop)
 }
 
+// The way out is taken to last as long as the way in. This is none until they've turned back.
+pub fn Trip.due_out(self) -> Moment? {
+  claim (result is none) == (@turned_back is none)
+  claim if @turned_back is some(turned) and @way_in_end() is some(end) {
+    result == turned + (end - @entered)
+  }
+
+  (try @turned_back) + ((try @way_in_end()) - @entered)
+}
+
 // Returns how much of the time between these two moments was spent inside.
 pub fn Trip.time_inside(self, from: Moment, to: Moment) -> Duration {
   max(min(to, @came_out else to) - max(from, @entered), 0s)
@@ -133,6 +143,14 @@ pub type Drill { pub readonly trips: List<Trip> }
   }
   claim every method { extends_only_to_match(old @trips, @trips) }
   claim every method { keeps_trips(old @trips, @trips) }
+  // A time due out never moves, and goes only when the turn is taken back.
+  claim every method {
+    every i, trip in old @trips {
+      if trip.turned_back is not none and @trips[i].turned_back is not none {
+        @trips[i].due_out() == trip.due_out()
+      }
+    }
+  }
   claim every method except [confirm_out] {
     every i, trip in old @trips {
       if trip.came_out is none { @trips[i].came_out is none }

@@ -60,8 +60,13 @@ fn team_heading(team: Team, now: Moment) {
     ui.label(countdown, style: style, width: :fixed(24))
     ui.label("{team.id}", style: Style { bold: true })
     limited = if team.leg() is :coming_out { team.first_on_reserve() } else { team.most_limited() }
-    ui.label("· {team.leg().title} · limited by {limited.trip.name}", width: :fill)
+    ui.label("· {progress(team, now)} · limited by {limited.trip.name}", width: :fill)
   })
+}
+
+fn progress(team: Team, now: Moment) -> Text {
+  due = team.due_out() else return team.leg().title
+  if now < due { "due out in {minutes(due - now)}" } else { "due out {minutes(now - due)} ago" }
 }
 
 fn turn_countdown(team: Team, now: Moment) -> (Text, Style) {

@@ -106,7 +106,7 @@ test "someone who has turned back stays turned back through j and u" {
   _ = desk.press(2m, "t")
   _ = desk.press(3m, "b")
   expect line_with(desk.press(4m, down + each("sj", "oy\tu")), "Red ·")
-    == "RESERVE IN 20:00 Red · coming out · limited by Ana"
+    == "RESERVE IN 20:00 Red · due out in 1:00 · limited by Ana"
   expect desk.app.board.inside[0].members.map(member => member.trip.leg())
     == [:coming_out, :coming_out]
   expect not desk.press(22m).contains("TURN BACK")
@@ -116,7 +116,7 @@ test "a team that's coming out counts down to its reserve" {
   var desk = Desk()
   _ = desk.press(0s, "e")
   expect line_with(desk.press(10m, "b"), "Red ·")
-    == "RESERVE IN 12:00 Red · coming out · limited by Ben"
+    == "RESERVE IN 12:00 Red · due out in 10:00 · limited by Ben"
   expect desk.press(23m).contains("ON RESERVE -1:00")
 }
 
@@ -129,7 +129,7 @@ test "the first to reach their reserve needn't be the one who limited the turn" 
     == "TURN BACK IN 4:32 Red · at the task · limited by Ana"
 
   screen = desk.press(10m, "b")
-  expect line_with(screen, "Red ·") == "RESERVE IN 10:00 Red · coming out · limited by Ben"
+  expect line_with(screen, "Red ·") == "RESERVE IN 10:00 Red · due out in 4:00 · limited by Ben"
   expect line_with(screen, ">").ends_with(" 11 80 140 11:49 in 5:00")
 }
 
@@ -578,4 +578,45 @@ test "the debrief judges the turn and the way out with the margin" {
 
 fn notes_on(screen: Str) -> List<Text> {
   screen.lines().filter_map(line => copy (try line.strip_prefix("  - ")).trim())
+}
+
+// Ana enters alone at 14:00, reaches the task at 14:06 and turns back at 14:12.
+fn with_ana_coming_out(margin: Int = 0, reports: [Str] = ["14:00 Ana 300"]) -> Desk {
+  var desk = with_ana_inside(margin, reports)
+  _ = desk.press(6m, "t")
+  _ = desk.press(12m, "b")
+  desk
+}
+
+test "the heading says when a team is due out, whatever the margin" {
+  var desk = with_ana_coming_out(each(0, 50))
+  expect line_with(desk.press(14m), "Red ·")
+    == "RESERVE IN 10:00 Red · due out in 4:00 · limited by Ana"
+  expect desk.press(18m + 30s).contains("Red · due out 0:30 ago · limited by Ana")
+}
+
+test "the heading goes by the member who is due earliest" {
+  var desk = with_ben_late(1m)
+  expect desk.press(4m, "b").contains("due out in 3:00")
+  expect desk.press(4m, "oy").contains("due out in 4:00")
+}
+
+test "the time due out has a teammate's added time, and outlasts b, s, j, u and a restart" {
+  var desk = with_ben_late(5m + 30s)
+  _ = desk.press(6m, "t")
+  expect desk.press(10m, "b").contains("due out in 6:00")
+  for (keys, teams) in [("b", 1), ("s", 2), ("j", 1), ("oy\tu", 1)] {
+    _ = desk.press(11m, keys)
+    desk.restart()
+    screen = desk.press(11m, down)
+    expect screen.count("due out in 5:00") == teams and screen.contains("2 inside")
+  }
+}
+
+test "taking back a turn takes away the time due out, and a later b starts afresh" {
+  (key, expected) = each(("g", "11:30"), ("t", "11:00"))
+  var desk = with_ana_inside()
+  expect desk.press(4m, "b").contains("due out in 4:00")
+  expect not desk.press(11m, key).contains("due out")
+  expect desk.press(11m + 30s, "b").contains("due out in {expected}")
 }
