@@ -113,7 +113,7 @@ pub fn Member.is_cut_short(self) -> Bool {
     and (@turnaround() < forecast.turnaround() or @reserve_time() < forecast.reserve_time())
 }
 
-pub fn Member.is_overdue(self, now: Moment) -> Bool { now >= @check_due }
+pub fn Member.needs_check(self, now: Moment) -> Bool { now >= @check_due }
 
 pub fn Member.is_on_reserve(self, now: Moment) -> Bool {
   @forecast is not none and now >= @reserve_time()

@@ -27,7 +27,7 @@ test "a team is called until it turns back, and then its reserve is watched" {
 
 test "one member with no reading leaves the whole team no time" {
   team = first_team(entered(["Ana", "Ben"]), ["14:00 Ana 300"])
-  expect team.must_turn_back(at(0s)) and team.members[1].is_overdue(at(0s))
+  expect team.must_turn_back(at(0s)) and team.members[1].needs_check(at(0s))
 }
 
 test "the entry reading is the last in the check interval before entry" {
@@ -51,7 +51,7 @@ test "a missing entry reading doesn't hide that the first reading may be a repea
 test "a check is due an interval after the last reading was taken" {
   expect ana(["13:58 Ana 300"]).check_due == at(3m)
   member = ana(["13:58 Ana 300", "14:02 Ana 280"])
-  expect not member.is_overdue(at(7m - 1s)) and member.is_overdue(at(7m))
+  expect not member.needs_check(at(7m - 1s)) and member.needs_check(at(7m))
 }
 
 test "a reading that rises gives no time, and doesn't answer a check" {

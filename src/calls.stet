@@ -3,7 +3,7 @@
 import ./board { Board, Member, Team }
 import ./drill { TeamId }
 
-pub data Calls { turn_back: List<Team>, on_reserve: List<Member>, overdue: List<Member> }
+pub data Calls { turn_back: List<Team>, on_reserve: List<Member>, to_check: List<Member> }
 
 // Someone's time is up, and someone hasn't turned back. After a late entry they may be two people.
 spec fn is_out_of_time(team: Team, now: Moment) -> Bool {
@@ -22,11 +22,11 @@ pub fn Calls.new(board: Board, now: Moment) -> Calls {
 
   claim every team in board.inside {
     every member in team.members {
-      if now >= member.check_due { result.overdue.has(member) }
+      if now >= member.check_due { result.to_check.has(member) }
     }
   }
 
-  claim every member in result.overdue { now >= member.check_due }
+  claim every member in result.to_check { now >= member.check_due }
 
   claim every team in board.inside {
     every member in team.members {
@@ -42,7 +42,7 @@ pub fn Calls.new(board: Board, now: Moment) -> Calls {
     member.forecast is not none and now >= member.reserve_time()
   }
 
-  claim every member in result.on_reserve + result.overdue {
+  claim every member in result.on_reserve + result.to_check {
     any team in board.inside { team.members.has(member) }
   }
 
@@ -50,7 +50,9 @@ pub fn Calls.new(board: Board, now: Moment) -> Calls {
   Calls {
     turn_back: board.inside.filter(team => team.must_turn_back(now)),
     on_reserve: members.filter(member => member.is_on_reserve(now)),
-    overdue: members.filter(member => member.is_overdue(now)).sorted_by(member => member.check_due),
+    to_check: members
+      .filter(member => member.needs_check(now))
+      .sorted_by(member => member.check_due),
   }
 }
 
@@ -62,13 +64,13 @@ pub fn Calls.list(self) -> List<Call> {
     result.has(call) == match call {
       :turn_back(id) => any team in @turn_back { team.id == id }
       :on_reserve(name) => any member in @on_reserve { member.trip.name == name }
-      :check(name) => any member in @overdue { member.trip.name == name }
+      :check(name) => any member in @to_check { member.trip.name == name }
     }
   }
 
   @turn_back.map(team => Call.turn_back(team.id))
     + @on_reserve.map(member => Call.on_reserve(member.trip.name))
-    + @overdue.map(member => Call.check(member.trip.name))
+    + @to_check.map(member => Call.check(member.trip.name))
 }
 
 pub spec fn is_due(call: Call, board: Board, now: Moment) -> Bool {

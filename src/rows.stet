@@ -110,7 +110,7 @@ fn member_row(app: App, member: Member, now: Moment) {
       ui.label(" NO READING", style: Style { color: :red, bold: true }, width: :fill)
     }
 
-    if member.is_overdue(now) {
+    if member.needs_check(now) {
       check_cell("LATE {minutes(now - member.check_due)}", Style { ..caution, reverse: true })
     } else {
       check_cell("in {minutes(member.check_due - now)}")
