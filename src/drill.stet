@@ -1,6 +1,9 @@
 // What the instructor has recorded: who went in, with which team, and how far they have got.
 import json { Json }
 
+// Someone is overdue from this long after they were due out.
+const grace_period = 2m
+
 // A team that has been split has several parts, of which the first keeps the team's name.
 pub data TeamId { name: Text, part: Int = 1 }
 
@@ -62,6 +65,10 @@ pub fn Trip.due_out(self) -> Moment? {
   }
 
   (try @turned_back) + ((try @way_in_end()) - @entered)
+}
+
+pub fn Trip.is_overdue(self, time: Moment) -> Bool {
+  @due_out() is some(due) and time >= due + grace_period
 }
 
 // Returns how much of the time between these two moments was spent inside.

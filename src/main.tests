@@ -470,6 +470,24 @@ test "the answer to a check rings the bell if it's on the reserve" with scenario
   })
 }
 
+test "being overdue rings once, and again if the person is put back" with scenarios {
+  in_drill_folder(() => {
+    board = start_with_full_cylinders(["Ana"])
+    wait(10s)
+    board.type_text("b")
+    wait(2m + 9s)
+    expect rings(board) == 0
+    wait(5s)
+    expect shows(board, "OVERDUE: Ana") and rings(board) == 1
+
+    board.type_text("oy")
+    expect shows(board, "0 inside") and not screen(board).contains("OVERDUE")
+    board.type_text("u")
+    wait(1s)
+    expect shows(board, "OVERDUE: Ana") and rings(board) == 2
+  })
+}
+
 test "a call that one key ends and the next brings straight back rings again" with scenarios {
   in_drill_folder(() => {
     board = start_board()
@@ -525,7 +543,7 @@ fn calls_on(screen: Str) -> List<(Text, Text)> {
   var found = List<(Text, Text)>()
   for line in screen.lines() {
     (heading, some(names)) = line.cut(':') else continue
-    for kind in ["TURN BACK", "ON RESERVE", "PRESSURE CHECK"] {
+    for kind in ["TURN BACK", "OVERDUE", "ON RESERVE", "PRESSURE CHECK"] {
       if not heading.starts_with(kind) { continue }
       for name in names.split(',') { found.push((kind, name.trim())) }
     }

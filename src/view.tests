@@ -620,3 +620,26 @@ test "taking back a turn takes away the time due out, and a later b starts afres
   expect not desk.press(11m, key).contains("due out")
   expect desk.press(11m + 30s, "b").contains("due out in {expected}")
 }
+
+test "someone is overdue from two minutes after they're due out, whatever is reported" {
+  var desk = with_ana_coming_out(reports: [each("14:00 Ana 300", "14:05 Ana 250", "")])
+  expect not desk.press(20m - 1us).contains("OVERDUE")
+  expect line_with(desk.press(20m), "OVERDUE") == "OVERDUE: Ana"
+  expect desk.report(20m + 30s, "14:20:30 Ana 95").contains("OVERDUE: Ana")
+  expect not desk.press(21m, each("oy", "g", "t")).contains("OVERDUE")
+}
+
+test "each person is overdue until they're out, and at once if they're put back" {
+  var desk = with_ben_late(5m + 30s)
+  _ = desk.press(6m, "t")
+  _ = desk.press(10m, "b")
+  _ = desk.press(16m, "{up}oy")
+  expect line_with(desk.press(18m), "OVERDUE") == "OVERDUE: Ben"
+  expect line_with(desk.press(19m, "\tu"), "OVERDUE") == "OVERDUE (2): Ana, Ben"
+}
+
+test "someone is still overdue when a teammate enters after them" {
+  var desk = with_ana_coming_out()
+  screen = desk.press(20m, "\t e")
+  expect screen.contains("Red · going in") and line_with(screen, "OVERDUE") == "OVERDUE: Ana"
+}
