@@ -102,6 +102,10 @@ fn notes_on(trip: Trip, known: Evidence, exit: Reading?, rules: Rules) -> List<T
     notes.append(way_out_notes(trip, turned, known.gauge, exit, rules))
   }
 
+  if trip.due_out() is some(due) and trip.came_out is some(out) and trip.is_overdue(out) {
+    notes.push("out {minutes(out - due)} after due")
+  }
+
   notes
 }
 

@@ -116,6 +116,17 @@ test "a projection never brings that note, and an exit reading replaces it" {
     == ["50 INTO THE RESERVE"]
 }
 
+test "coming out two minutes or more after being due is noted, with or without readings" {
+  (out, expected) =
+    each((20m - 1s, ""), (20m, "out 2:00 after due"), (20m + 30s, "out 2:30 after due"))
+  var drill = entered(["Ana"])
+  drill.start_leg(TeamId { name: "Red" }, :at_task, at(6m))
+  drill.start_leg(TeamId { name: "Red" }, :coming_out, at(12m))
+  drill.confirm_out("Ana", at(out))
+  found = reviews_of(drill, [each("", "14:00 Ana 300"), each("", "14:20:30 Ana 95")])[0]
+  expect found.notes.filter(note => note.contains("due")).join("\n") == expected
+}
+
 test "there may be nothing to debrief" {
   expect lines(Record.new(), academy().rules) == ["Nobody has entered."]
 }
