@@ -108,6 +108,20 @@ pub fn Member.reserve_time(self) -> Moment {
   min(forecast.reserve_time(), (@if_stuck else forecast).reserve_time())
 }
 
+// This is none until they've turned back, or if they have no reading.
+pub fn Member.air_at_door(self, now: Moment) -> Int? {
+  claim (result is not none) == (@forecast is not none and @trip.turned_back is not none)
+  claim if result is some(door) and @forecast is some(projected) {
+    0 <= door <= max(projected.pressure_at(now), 0)
+  }
+
+  (forecast, turned, due) = (try @forecast, try @trip.turned_back, try @trip.due_out())
+  min(
+    forecast.air_at_door(turned, due, now),
+    (@if_stuck else forecast).air_at_door(turned, due, now),
+  )
+}
+
 pub fn Member.is_cut_short(self) -> Bool {
   @forecast is some(forecast)
     and (@turnaround() < forecast.turnaround() or @reserve_time() < forecast.reserve_time())

@@ -91,14 +91,22 @@ fn member_row(app: App, member: Member, now: Moment) {
   ui.row(() => {
     name_cell(app, member.trip.name)
     if member.forecast is some(forecast) {
-      number("{max(forecast.pressure_at(now), 0)}", Style { bold: true })
+      pressure = max(forecast.pressure_at(now), 0)
+      (way_out, target) = if member.air_at_door(now) is some(door) {
+        (pressure - door, "→{door}")
+      } else {
+        most = forecast.with_margin(forecast.entry_pressure)
+        (min(forecast.way_out_at(now), most), "{forecast.turn_pressure()}")
+      }
+
+      number("{pressure}", Style { bold: true })
       ui.canvas(
         height: :fixed(1),
-        (edit frame) => draw_air(edit frame, forecast, app.roster.rules.full, now),
+        (edit frame) => draw_air(edit frame, forecast, way_out, app.roster.rules.full, now),
       )
       rate_cell("{(1m + forecast.pace / 2) / forecast.pace}")
-      number("{min(forecast.way_out_at(now), forecast.with_margin(forecast.entry_pressure))}")
-      number("{forecast.turn_pressure()}")
+      number("{way_out}")
+      number(target)
       left = (if member.trip.leg() is :coming_out {
         member.reserve_time()
       } else {
@@ -159,7 +167,7 @@ fn doubts(member: Member, local: Zone) {
 }
 
 // The bar is a full cylinder. The spare air at its right end runs out at the turnaround time.
-fn draw_air(edit frame: Frame, forecast: Forecast, full: Int, now: Moment) {
+fn draw_air(edit frame: Frame, forecast: Forecast, way_out: Int, full: Int, now: Moment) {
   pressure = forecast.pressure_at(now)
 
   // Its margins are in the frame, so that it gives those up too for a long name.
@@ -170,7 +178,7 @@ fn draw_air(edit frame: Frame, forecast: Forecast, full: Int, now: Moment) {
       frame.put(column, 0, "·", muted)
     } else if level <= forecast.reserve {
       frame.put(column, 0, "░", Style { color: :red })
-    } else if level <= forecast.reserve + forecast.way_out_at(now) {
+    } else if level <= forecast.reserve + way_out {
       frame.put(column, 0, "▒", Style { color: :yellow })
     } else {
       frame.put(column, 0, "█", Style { color: :green })

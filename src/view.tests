@@ -130,7 +130,7 @@ test "the first to reach their reserve needn't be the one who limited the turn" 
 
   screen = desk.press(10m, "b")
   expect line_with(screen, "Red ·") == "RESERVE IN 10:00 Red · due out in 4:00 · limited by Ben"
-  expect line_with(screen, ">").ends_with(" 11 80 140 11:49 in 5:00")
+  expect line_with(screen, ">").ends_with(" 11 80 →110 11:49 in 5:00")
 }
 
 test "the countdown to the reserve is cut short too if there's no entry reading" {
@@ -456,7 +456,8 @@ test "someone who enters after the task was reached gets its way in from t, j or
 test "the debrief judges a late entrant's turn by the way out that the board showed" {
   var desk = with_ben_late(5m + 30s)
   _ = desk.press(6m, "t")
-  expect ways_out(desk.press(14m, "b")) == ["60 120", "60 120"]
+  expect ways_out(desk.press(14m)) == ["60 120", "60 120"]
+  expect ways_out(desk.press(14m, "b")) == ["60 →100", "60 →55"]
   _ = desk.report(20m, "14:20 Ben 55")
   screen = desk.press(20m, "oyd")
   expect screen.contains("turned back 0:30 late") and screen.contains("way out: 60 predicted")
@@ -642,4 +643,48 @@ test "someone is still overdue when a teammate enters after them" {
   var desk = with_ana_coming_out()
   screen = desk.press(20m, "\t e")
   expect screen.contains("Red · going in") and line_with(screen, "OVERDUE") == "OVERDUE: Ana"
+}
+
+test "someone who has turned back shows their air at the door, and needs the rest to get there" {
+  var desk = with_ana_coming_out()
+  expect line_with(desk.press(14m), ">") == "> Ana 160 ░░░▒▒███······· 10 40 →120 10:00 LATE 9:00"
+  expect line_with(desk.press(18m + 30s), ">")
+    == "> Ana 115 ░░░███········· 10 0 →115 5:30 LATE 13:30"
+  expect is_lined_up(desk.press(1h), ["10", "0", "→0", "-36:00", "LATE 55:00"])
+  expect ways_out(with_ana_coming_out(50).press(12m)) == ["90 →90"]
+}
+
+test "a rest at the task doesn't make the way out cheaper than the way in" {
+  var desk = with_ana_inside(reports: ["14:00 Ana 300", "14:05 Ana 200", "14:10 Ana 180"])
+  _ = desk.press(5m, "t")
+  turning = desk.press(10m, "b")
+  expect turning.contains("due out in 5:00") and ways_out(turning) == ["100 →80"]
+  expect ways_out(desk.press(12m)) == ["76 →80"]
+  expect ways_out(desk.report(12m, "14:12:00 Ana 156")) == ["60 →96"]
+}
+
+test "the air at the door allows for a teammate's way in, through b, s, j and a restart" {
+  var desk = with_ben_late(5m + 30s)
+  _ = desk.press(6m, "t")
+  expect ways_out(desk.press(10m, "b")) == ["60 →140", "60 →95"]
+  for key in ["b", "s", "j"] {
+    expect ways_out(desk.press(11m, key)) == ["50 →140", "50 →95"]
+  }
+
+  desk.restart()
+  expect ways_out(desk.press(11m)) == ["50 →140", "50 →95"]
+}
+
+test "g takes away the air at the door, and a later b works it out afresh" {
+  var desk = with_ana_inside()
+  expect ways_out(desk.press(4m, "b")) == ["40 →220"]
+  expect not desk.press(10m - 1s).contains("OVERDUE") and desk.press(10m).contains("OVERDUE: Ana")
+  screen = desk.press(11m, "g")
+  expect ways_out(screen) == ["110 180"] and not screen.contains("OVERDUE")
+  expect ways_out(desk.press(11m + 30s, "b")) == ["115 →70"]
+}
+
+test "with no entry reading, the air at the door allows for a gauge that was stuck from the start" {
+  screen = with_ana_coming_out(reports: ["14:05 Ana 250"]).press(12m)
+  expect line_with(screen, ">").starts_with("> Ana 180 ") and ways_out(screen) == ["110 →70"]
 }
