@@ -133,6 +133,11 @@ pub fn Member.is_on_reserve(self, now: Moment) -> Bool {
   @forecast is not none and now >= @reserve_time()
 }
 
+pub fn Member.is_short_of_air(self, now: Moment) -> Bool {
+  (some(door), some(forecast)) = (@air_at_door(now), @forecast) else return false
+  2 * door < forecast.reserve
+}
+
 // By neither forecast does anyone breathe their reserve uncalled, and nor is anyone called early.
 pub proof fn the_reserve_is_called_on_time(member: Member, forecast: Forecast, now: Moment) {
   require member.forecast == forecast

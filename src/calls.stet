@@ -6,6 +6,7 @@ import ./drill { TeamId }
 pub data Calls {
   turn_back: List<Team>,
   overdue: List<Member>,
+  short_of_air: List<Member>,
   on_reserve: List<Member>,
   to_check: List<Member>,
 }
@@ -19,6 +20,12 @@ spec fn is_out_of_time(team: Team, now: Moment) -> Bool {
 // This looks only at the keys that were pressed, so no report can bring the call or end it.
 spec fn is_two_minutes_late(member: Member, now: Moment) -> Bool {
   member.trip.due_out() is some(due) and now >= due + 2m
+}
+
+spec fn will_have_under_half_the_reserve(member: Member, now: Moment) -> Bool {
+  member.air_at_door(now) is some(door)
+    and member.forecast is some(forecast)
+    and door < forecast.reserve - door
 }
 
 pub fn Calls.new(board: Board, now: Moment) -> Calls {
@@ -52,14 +59,21 @@ pub fn Calls.new(board: Board, now: Moment) -> Calls {
     }
   }
 
+  claim every team in board.inside {
+    every member in team.members {
+      if will_have_under_half_the_reserve(member, now) { result.short_of_air.has(member) }
+    }
+  }
+
   // There are no false alarms.
+  claim every member in result.short_of_air { will_have_under_half_the_reserve(member, now) }
   claim every member in result.overdue { is_two_minutes_late(member, now) }
   claim every team in result.turn_back { board.inside.has(team) and is_out_of_time(team, now) }
   claim every member in result.on_reserve {
     member.forecast is not none and now >= member.reserve_time()
   }
 
-  claim every member in result.overdue + result.on_reserve + result.to_check {
+  claim every member in result.overdue + result.short_of_air + result.on_reserve + result.to_check {
     any team in board.inside { team.members.has(member) }
   }
 
@@ -67,6 +81,7 @@ pub fn Calls.new(board: Board, now: Moment) -> Calls {
   Calls {
     turn_back: board.inside.filter(team => team.must_turn_back(now)),
     overdue: members.filter(member => member.trip.is_overdue(now)),
+    short_of_air: members.filter(member => member.is_short_of_air(now)),
     on_reserve: members.filter(member => member.is_on_reserve(now)),
     to_check: members
       .filter(member => member.needs_check(now))
@@ -75,13 +90,19 @@ pub fn Calls.new(board: Board, now: Moment) -> Calls {
 }
 
 // A call stays the same one for as long as it goes on, whatever happens to the figures behind it.
-pub type Call = turn_back(TeamId) | overdue(Text) | on_reserve(Text) | check(Text)
+pub type Call =
+  | turn_back(TeamId)
+  | overdue(Text)
+  | short_of_air(Text)
+  | on_reserve(Text)
+  | check(Text)
 
 pub fn Calls.list(self) -> List<Call> {
   claim every call: Call {
     result.has(call) == match call {
       :turn_back(id) => any team in @turn_back { team.id == id }
       :overdue(name) => any member in @overdue { member.trip.name == name }
+      :short_of_air(name) => any member in @short_of_air { member.trip.name == name }
       :on_reserve(name) => any member in @on_reserve { member.trip.name == name }
       :check(name) => any member in @to_check { member.trip.name == name }
     }
@@ -89,6 +110,7 @@ pub fn Calls.list(self) -> List<Call> {
 
   @turn_back.map(team => Call.turn_back(team.id))
     + @overdue.map(member => Call.overdue(member.trip.name))
+    + @short_of_air.map(member => Call.short_of_air(member.trip.name))
     + @on_reserve.map(member => Call.on_reserve(member.trip.name))
     + @to_check.map(member => Call.check(member.trip.name))
 }
@@ -99,6 +121,9 @@ pub spec fn is_due(call: Call, board: Board, now: Moment) -> Bool {
       :turn_back(id) => team.id == id and is_out_of_time(team, now)
       :overdue(name) => any member in team.members {
         member.trip.name == name and is_two_minutes_late(member, now)
+      }
+      :short_of_air(name) => any member in team.members {
+        member.trip.name == name and will_have_under_half_the_reserve(member, now)
       }
       :on_reserve(name) => any member in team.members {
         member.trip.name == name and member.forecast is not none and now >= member.reserve_time()

@@ -488,6 +488,20 @@ test "being overdue rings once, and again if the person is put back" with scenar
   })
 }
 
+test "being short of air rings once, and a repeat doesn't ring again" with scenarios {
+  in_drill_folder(() => {
+    board = start_with_full_cylinders(["Ana"])
+    wait(3m)
+    board.type_text("b")
+    for _ in 0..2 {
+      wait(5s)
+      report("Ana", 150)
+      wait(2s)
+      expect shows(board, "SHORT OF AIR: Ana") and rings(board) == 1
+    }
+  })
+}
+
 test "a call that one key ends and the next brings straight back rings again" with scenarios {
   in_drill_folder(() => {
     board = start_board()
@@ -543,7 +557,7 @@ fn calls_on(screen: Str) -> List<(Text, Text)> {
   var found = List<(Text, Text)>()
   for line in screen.lines() {
     (heading, some(names)) = line.cut(':') else continue
-    for kind in ["TURN BACK", "OVERDUE", "ON RESERVE", "PRESSURE CHECK"] {
+    for kind in ["TURN BACK", "OVERDUE", "SHORT OF AIR", "ON RESERVE", "PRESSURE CHECK"] {
       if not heading.starts_with(kind) { continue }
       for name in names.split(',') { found.push((kind, name.trim())) }
     }

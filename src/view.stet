@@ -56,6 +56,7 @@ fn call_lines(app: App, now: Moment) {
   due = Calls.new(app.board, now)
   call_line("TURN BACK", due.turn_back.map(team => "{team.id}"), rows.alarm)
   call_line("OVERDUE", due.overdue.map(member => member.trip.name), rows.alarm)
+  call_line("SHORT OF AIR", due.short_of_air.map(member => member.trip.name), rows.alarm)
   call_line("ON RESERVE", due.on_reserve.map(member => member.trip.name), rows.alarm)
   call_line("PRESSURE CHECK", due.to_check.map(member => member.trip.name), Style {
     ..rows.caution,

@@ -688,3 +688,59 @@ test "with no entry reading, the air at the door allows for a gauge that was stu
   screen = with_ana_coming_out(reports: ["14:05 Ana 250"]).press(12m)
   expect line_with(screen, ">").starts_with("> Ana 180 ") and ways_out(screen) == ["110 →70"]
 }
+
+test "a repeat doesn't end SHORT OF AIR, but a new reading can" {
+  var desk = with_ana_coming_out()
+  low = desk.report(13m, "14:13:00 Ana 92")
+  expect ways_out(low) == ["80 →12"] and line_with(low, "SHORT") == "SHORT OF AIR: Ana"
+  repeated = desk.report(14m, "14:14:00 Ana 92")
+  expect repeated.contains(" →12 ") and repeated.contains("SHORT OF AIR: Ana")
+  easier = desk.report(16m, "14:16:00 Ana 76")
+  expect easier.contains(" →44 ") and not easier.contains("SHORT")
+}
+
+test "half the reserve isn't short, until being late uses some of it" {
+  var desk = with_ana_coming_out()
+  _ = desk.report(13m, "14:13:00 Ana 105")
+  (due_soon, late) = (desk.press(17m), desk.press(18m + 20s))
+  expect due_soon.contains(" →30 ") and not due_soon.contains("SHORT")
+  expect late.contains(" →25 ") and late.contains("SHORT OF AIR: Ana")
+  expect not desk.press(19m, each("oy", "g", "t")).contains("SHORT")
+}
+
+test "someone with no reading is never short of air" {
+  screen = with_ana_coming_out(reports: []).press(each(12m, 20m, 2h))
+  expect screen.contains("NO READING") and not screen.contains("→") and not screen.contains("SHORT")
+}
+
+// Each of these people is a team that has to turn back, or has every other call.
+fn crowded_desk() -> Desk {
+  names: List<Text> = List.filled_by(30, index => "Trainee {index}")
+  var desk = desk_for(names)
+  _ = desk.press(0s, "e")
+  for name in names[..15] {
+    desk.app.select(name)
+    desk.app.split()
+  }
+
+  desk.app.select(names[15])
+  _ = desk.press(12m, "b")
+  desk
+}
+
+test "all five calls fit on 80 by 24, in order, however many are called and whatever is open" {
+  var desk = crowded_desk()
+  screen = desk.press(30m, each("", "r", "d", "o", "q"))
+  for index, call in ["TURN BACK", "OVERDUE", "SHORT OF AIR", "ON RESERVE", "PRESSURE CHECK"] {
+    expect screen.lines()[1 + 2 * index].starts_with("{call} ({if index < 3 { 15 } else { 30 }}): ")
+  }
+}
+
+test "the five calls and every warning leave room for the selected person and the keys" {
+  var desk = crowded_desk()
+  _ = desk.report(30m, "14:30 Zoe 100")
+  (desk.app.read_failure, desk.app.save_failure, desk.app.clock_lead) = ("gone", "full", 1h)
+  screen = desk.press(30m)
+  expect screen.contains("due out 6:00 ago") and line_with(screen, ">").contains(" →0 ")
+  expect screen.contains("o out") and screen.contains("clock went back")
+}
