@@ -152,7 +152,7 @@ pub data Forecast {
   margin: Margin,
   // The air used going in. It's none for as long as the person is still going in.
   way_in: Pressure?,
-}
+} where latest.pressure <= entry_pressure
 
 // `stopped` is the end of the person's way in, if that's known. It may be in the future.
 pub fn Gauge.forecast(self, stopped: Moment?, rules: Rules) -> Forecast {
@@ -180,14 +180,21 @@ pub fn Gauge.forecast(self, stopped: Moment?, rules: Rules) -> Forecast {
 pub fn Forecast.pressure_at(self, now: Moment) -> Int { project(@latest, @pace, now) }
 
 // The way out is taken to cost the air that was `used` going in, plus the margin.
-pub fn Forecast.with_margin(self, used: Int) -> Int {
+fn Forecast.with_margin(self, used: Int) -> Int {
   claim 100 * (result - 1) < used * (100 + @margin) <= 100 * result
 
   used + (used * @margin).ceil_div(100)
 }
 
-pub fn Forecast.way_out_at(self, now: Moment) -> Int {
-  @with_margin(@way_in else (@entry_pressure - @pressure_at(now)))
+fn Forecast.way_in_at(self, now: Moment) -> Int {
+  @way_in else (@entry_pressure - @pressure_at(now))
+}
+
+pub fn Forecast.way_out_at(self, now: Moment) -> Int { @with_margin(@way_in_at(now)) }
+
+// A projection can fall below zero, but this counts no more as used than they took in.
+pub fn Forecast.capped_way_out_at(self, now: Moment) -> Size {
+  @with_margin(min(@way_in_at(now), @entry_pressure))
 }
 
 // Each unit that's used going in is needed again coming out, with the margin. So with no margin,
@@ -229,7 +236,8 @@ pub proof fn the_reserve_is_whole_until_its_time(forecast: Forecast, now: Moment
   claim if now > forecast.reserve_time() { forecast.pressure_at(now) < forecast.reserve }
 }
 
-// The air that's kept for the way out is never less than a reading showed had gone on the way in.
+// The air that's kept for the way out is never less than a reading showed had gone on the way in,
+// plus the margin.
 pub proof fn the_way_out_covers_the_way_in(
   gauge: Gauge,
   stopped: Moment?,
@@ -238,8 +246,8 @@ pub proof fn the_way_out_covers_the_way_in(
 ) {
   claim every reading in gauge.readings {
     if reading.at <= (stopped else reading.at) {
-      gauge.forecast(stopped, rules).way_out_at(now)
-        >= gauge.readings[0].pressure - reading.pressure
+      100 * gauge.forecast(stopped, rules).way_out_at(now)
+        >= (100 + rules.margin) * (gauge.readings[0].pressure - reading.pressure)
     }
   }
 }

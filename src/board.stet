@@ -6,7 +6,7 @@ import ./drill { Drill, Leg, TeamId, Trip }
 import ./evidence
 import ./history { History }
 import ./reports { Inbox }
-import ./roster { Roster, Rules }
+import ./roster { Pressure, Roster, Rules }
 
 // Someone who is inside.
 pub data Member {
@@ -109,7 +109,7 @@ pub fn Member.reserve_time(self) -> Moment {
 }
 
 // This is none until they've turned back, or if they have no reading.
-pub fn Member.air_at_door(self, now: Moment) -> Int? {
+pub fn Member.air_at_door(self, now: Moment) -> Pressure? {
   claim (result is not none) == (@forecast is not none and @trip.turned_back is not none)
   claim if result is some(door) and @forecast is some(projected) {
     0 <= door <= max(projected.pressure_at(now), 0)
@@ -134,6 +134,12 @@ pub fn Member.is_on_reserve(self, now: Moment) -> Bool {
 }
 
 pub fn Member.is_short_of_air(self, now: Moment) -> Bool {
+  claim never panics
+  claim result == match (@air_at_door(now), @forecast) {
+    (some(door), some(projected)) => door < projected.reserve - door
+    else => false
+  }
+
   (some(door), some(forecast)) = (@air_at_door(now), @forecast) else return false
   2 * door < forecast.reserve
 }

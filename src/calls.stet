@@ -22,12 +22,6 @@ spec fn is_two_minutes_late(member: Member, now: Moment) -> Bool {
   member.trip.due_out() is some(due) and now >= due + 2m
 }
 
-spec fn will_have_under_half_the_reserve(member: Member, now: Moment) -> Bool {
-  member.air_at_door(now) is some(door)
-    and member.forecast is some(forecast)
-    and door < forecast.reserve - door
-}
-
 pub fn Calls.new(board: Board, now: Moment) -> Calls {
   claim every team in board.inside {
     every member in team.members {
@@ -61,12 +55,12 @@ pub fn Calls.new(board: Board, now: Moment) -> Calls {
 
   claim every team in board.inside {
     every member in team.members {
-      if will_have_under_half_the_reserve(member, now) { result.short_of_air.has(member) }
+      if member.is_short_of_air(now) { result.short_of_air.has(member) }
     }
   }
 
   // There are no false alarms.
-  claim every member in result.short_of_air { will_have_under_half_the_reserve(member, now) }
+  claim every member in result.short_of_air { member.is_short_of_air(now) }
   claim every member in result.overdue { is_two_minutes_late(member, now) }
   claim every team in result.turn_back { board.inside.has(team) and is_out_of_time(team, now) }
   claim every member in result.on_reserve {
@@ -81,12 +75,31 @@ pub fn Calls.new(board: Board, now: Moment) -> Calls {
   Calls {
     turn_back: board.inside.filter(team => team.must_turn_back(now)),
     overdue: members.filter(member => member.trip.is_overdue(now)),
-    short_of_air: members.filter(member => member.is_short_of_air(now)),
+    short_of_air: those_short_of_air(members, now),
     on_reserve: members.filter(member => member.is_on_reserve(now)),
     to_check: members
       .filter(member => member.needs_check(now))
       .sorted_by(member => member.check_due),
   }
+}
+
+// This is a loop because the prover doesn't find these claims of a filter.
+fn those_short_of_air(members: [Member], now: Moment) -> List<Member> {
+  claim every member in result { members.has(member) and member.is_short_of_air(now) }
+  claim every member in members {
+    if member.is_short_of_air(now) { result.has(member) }
+  }
+
+  var short = List<Member>()
+  for index, member in members {
+    invariant every done in members[..index] {
+      if done.is_short_of_air(now) { short.has(done) }
+    }
+
+    if member.is_short_of_air(now) { short.push(member) }
+  }
+
+  short
 }
 
 // A call stays the same one for as long as it goes on, whatever happens to the figures behind it.
@@ -123,7 +136,7 @@ pub spec fn is_due(call: Call, board: Board, now: Moment) -> Bool {
         member.trip.name == name and is_two_minutes_late(member, now)
       }
       :short_of_air(name) => any member in team.members {
-        member.trip.name == name and will_have_under_half_the_reserve(member, now)
+        member.trip.name == name and member.is_short_of_air(now)
       }
       :on_reserve(name) => any member in team.members {
         member.trip.name == name and member.forecast is not none and now >= member.reserve_time()

@@ -1,9 +1,10 @@
 // Works out the air that someone who has turned back will have at the door.
 part of air
 
-pub fn Forecast.air_at_door(self, turned: Moment, due: Moment, now: Moment) -> Int {
+pub fn Forecast.air_at_door(self, turned: Moment, due: Moment, now: Moment) -> Pressure {
+  way_out = @capped_way_out_at(turned)
   start = max(@latest.at, turned)
-  expected = @pressure_at(start) - @air_needed(due - start, due - turned, @way_out_at(turned))
+  expected = @pressure_at(start) - @air_needed(due - start, due - turned, way_out)
   max(min(expected, @pressure_at(now)), 0)
 }
 
@@ -14,7 +15,7 @@ spec fn is_enough(air: Int, pace: Pace, left: Duration, whole: Duration, way_out
 }
 
 // A rest at the task slows a person's rate, but doesn't make the rest of the way out any easier.
-fn Forecast.air_needed(self, left: Duration, whole: Duration, way_out: Int) -> Int {
+fn Forecast.air_needed(self, left: Duration, whole: Duration, way_out: Size) -> Int {
   require left <= whole
   claim if left > 0s {
     is_enough(result, @pace, left, whole, way_out)
@@ -24,7 +25,6 @@ fn Forecast.air_needed(self, left: Duration, whole: Duration, way_out: Int) -> I
   }
 
   if left <= 0s { return 0 }
-  share = way_out.mul_div(left.micros(), whole.micros(), :ceiling)
-    else panic("a share is no more than the whole")
+  share = way_out.mul_div(left.micros(), whole.micros(), :ceiling) else never
   max(left.micros().ceil_div(@pace.micros()), share)
 }

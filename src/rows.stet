@@ -95,8 +95,7 @@ fn member_row(app: App, member: Member, now: Moment) {
       (way_out, target) = if member.air_at_door(now) is some(door) {
         (pressure - door, "→{door}")
       } else {
-        most = forecast.with_margin(forecast.entry_pressure)
-        (min(forecast.way_out_at(now), most), "{forecast.turn_pressure()}")
+        (forecast.capped_way_out_at(now), "{forecast.turn_pressure()}")
       }
 
       number("{pressure}", Style { bold: true })
