@@ -152,7 +152,7 @@ pub data Forecast {
   margin: Margin,
   // The air used going in. It's none for as long as the person is still going in.
   way_in: Pressure?,
-} where latest.pressure <= entry_pressure
+} where latest.pressure <= entry_pressure and (way_in else 0) <= entry_pressure
 
 // `stopped` is the end of the person's way in, if that's known. It may be in the future.
 pub fn Gauge.forecast(self, stopped: Moment?, rules: Rules) -> Forecast {

@@ -1,12 +1,12 @@
 // Puts the trips and the reports together, into teams and the times at which to call them.
-part silence
+part margin, silence
 
 import ./air { Forecast, Reading }
 import ./drill { Drill, Leg, TeamId, Trip }
 import ./evidence
 import ./history { History }
 import ./reports { Inbox }
-import ./roster { Pressure, Roster, Rules }
+import ./roster { Margin, Pressure, Roster, Rules }
 
 // Someone who is inside.
 pub data Member {
@@ -112,7 +112,16 @@ pub fn Member.reserve_time(self) -> Moment {
 pub fn Member.air_at_door(self, now: Moment) -> Pressure? {
   claim (result is not none) == (@forecast is not none and @trip.turned_back is not none)
   claim if result is some(door) and @forecast is some(projected) {
-    0 <= door <= max(projected.pressure_at(now), 0)
+    door <= max(projected.pressure_at(now), 0)
+  }
+
+  claim if @trip.turned_back is some(turn) and @trip.due_out() is some(end) {
+    match (@forecast, @if_stuck) {
+      (none, _) => result is none
+      (some(projected), none) => result == projected.air_at_door(turn, end, now)
+      (some(projected), some(stuck)) =>
+        result == min(projected.air_at_door(turn, end, now), stuck.air_at_door(turn, end, now))
+    }
   }
 
   (forecast, turned, due) = (try @forecast, try @trip.turned_back, try @trip.due_out())

@@ -2,8 +2,21 @@
 part of air
 
 pub fn Forecast.air_at_door(self, turned: Moment, due: Moment, now: Moment) -> Pressure {
+  claim if @way_in is some(used) {
+    (from, air) = if @latest.at < turned {
+      (turned, @pressure_at(turned))
+    } else {
+      (@latest.at, Int(@latest.pressure))
+    }
+
+    needed = @air_needed(due - from, due - turned, @with_margin(used))
+    result == (air - needed).clamp(0, max(@pressure_at(now), 0))
+  }
+
   way_out = @capped_way_out_at(turned)
   start = max(@latest.at, turned)
+  prove if @way_in is some(used) and used <= @entry_pressure { way_out == @with_margin(used) }
+  prove @pressure_at(@latest.at) == @latest.pressure
   expected = @pressure_at(start) - @air_needed(due - start, due - turned, way_out)
   max(min(expected, @pressure_at(now)), 0)
 }
@@ -27,4 +40,17 @@ fn Forecast.air_needed(self, left: Duration, whole: Duration, way_out: Size) -> 
   if left <= 0s { return 0 }
   share = way_out.mul_div(left.micros(), whole.micros(), :ceiling) else never
   max(left.micros().ceil_div(@pace.micros()), share)
+}
+
+// `dear` differs from `cheap` only by its larger margin.
+pub proof fn a_larger_margin_leaves_less_at_the_door(
+  cheap: Forecast,
+  dear: Forecast,
+  turned: Moment,
+  due: Moment,
+  now: Moment,
+) {
+  require dear == Forecast { ..cheap, margin: dear.margin }, dear.margin >= cheap.margin
+
+  claim dear.air_at_door(turned, due, now) <= cheap.air_at_door(turned, due, now)
 }

@@ -1,5 +1,19 @@
-// What the readings that come, or don't, can never do to a person's time.
+// What the readings that come, or don't, can never do to a person's time and air.
 part of board
+
+pub proof fn silence_never_raises_the_air_at_the_door(
+  member: Member,
+  earlier: Moment,
+  later: Moment,
+) {
+  require earlier <= later
+
+  claim if member.air_at_door(earlier) is some(before) {
+    member.air_at_door(later) is some(after) and after <= before
+  }
+
+  claim if member.is_short_of_air(earlier) { member.is_short_of_air(later) }
+}
 
 // `heard` is `silent` with any number of repeats added.
 pub proof fn a_repeat_is_the_same_as_silence(
@@ -9,6 +23,7 @@ pub proof fn a_repeat_is_the_same_as_silence(
   heard: [Reading],
   last_heard: (Reading?, Reading?),
   rules: Rules,
+  now: Moment,
 ) {
   require air.is_in_order(silent), air.is_in_order(heard)
   require every reading in silent { heard.has(reading) }
@@ -22,6 +37,8 @@ pub proof fn a_repeat_is_the_same_as_silence(
   claim repeating.forecast == quiet.forecast
   claim repeating.turnaround() == quiet.turnaround()
   claim repeating.reserve_time() == quiet.reserve_time()
+  claim repeating.air_at_door(now) == quiet.air_at_door(now)
+  claim repeating.is_short_of_air(now) == quiet.is_short_of_air(now)
 
   // The two gauges have the same readings, and both are in falling order, so they're equal.
   few = History.new(trip, last_out, silent, none, rules)

@@ -1,0 +1,82 @@
+// What a larger margin can never do.
+part of board
+
+pub proof fn a_larger_margin_gives_no_more_time_or_air(
+  trip: Trip,
+  last_out: Moment?,
+  readings: [Reading],
+  last_heard: Reading?,
+  rules: Rules,
+  margin: Margin,
+  now: Moment,
+) {
+  require air.is_in_order(readings), margin >= rules.margin
+
+  spec smaller = Member.new(trip, last_out, readings, last_heard, rules)
+  spec larger = Member.new(trip, last_out, readings, last_heard, Rules { ..rules, margin })
+  claim larger.turnaround() <= smaller.turnaround()
+  claim larger.reserve_time() == smaller.reserve_time()
+  claim if smaller.air_at_door(now) is some(more) {
+    larger.air_at_door(now) is some(less) and less <= more
+  } else {
+    larger.air_at_door(now) is none
+  }
+
+  // The margin plays no part in which readings count.
+  one = evidence.gather(trip, last_out, readings, none, rules)
+  other = evidence.gather(trip, last_out, readings, none, Rules { ..rules, margin })
+  prove History.new(trip, last_out, readings, none, rules)
+    == History.new(trip, last_out, readings, none, Rules { ..rules, margin })
+  prove every kept in one.gauge.readings[1..] { other.gauge.readings[1..].has(kept) }
+  prove every kept in other.gauge.readings[1..] { one.gauge.readings[1..].has(kept) }
+  same_members_sorted(
+    one.gauge.readings[1..],
+    other.gauge.readings[1..],
+    (a, b) => a.pressure > b.pressure,
+  )
+  prove one.gauge == other.gauge
+  prove one.gauge_if_stuck() == other.gauge_if_stuck()
+
+  it_gives_no_more_from_one_gauge(one.gauge, trip, rules, margin, now)
+  if one.gauge_if_stuck() is some(stuck) {
+    it_gives_no_more_from_one_gauge(stuck, trip, rules, margin, now)
+  }
+}
+
+proof fn it_gives_no_more_from_one_gauge(
+  gauge: air.Gauge,
+  trip: Trip,
+  rules: Rules,
+  margin: Margin,
+  now: Moment,
+) {
+  require margin >= rules.margin
+
+  spec smaller = gauge.forecast(trip.way_in_end(), rules)
+  spec larger = gauge.forecast(trip.way_in_end(), Rules { ..rules, margin })
+  claim larger.turnaround() <= smaller.turnaround()
+  claim larger.reserve_time() == smaller.reserve_time()
+  claim if trip.turned_back is some(turned) and trip.due_out() is some(due) {
+    larger.air_at_door(turned, due, now) <= smaller.air_at_door(turned, due, now)
+  }
+
+  it_leaves_the_pace_alone(gauge, rules, margin)
+  if trip.way_in_end() is some(time) {
+    it_leaves_the_pace_alone(gauge.until(time), rules, margin)
+    if gauge.readings.first_where(reading => reading.at > time) is some(next) {
+      it_leaves_the_pace_alone(gauge.until(next.at), rules, margin)
+    }
+
+    prove gauge.estimate_at(time, rules) == gauge.estimate_at(time, Rules { ..rules, margin })
+  }
+
+  prove larger == Forecast { ..smaller, margin }
+  prove larger.turn_pressure() >= smaller.turn_pressure()
+  if trip.turned_back is some(turned) and trip.due_out() is some(due) {
+    air.a_larger_margin_leaves_less_at_the_door(smaller, larger, turned, due, now)
+  }
+}
+
+proof fn it_leaves_the_pace_alone(gauge: air.Gauge, rules: Rules, margin: Margin) {
+  claim gauge.pace(Rules { ..rules, margin }) == gauge.pace(rules)
+}
