@@ -87,6 +87,10 @@ pub proof fn a_missing_entry_reading_gives_no_time(
   spec guessing = Member.new(trip, last_out, partial, last_heard.1, rules)
   claim guessing.turnaround() <= max(informed.turnaround(), now)
   claim guessing.reserve_time() <= max(informed.reserve_time(), now)
+  claim match (informed.air_at_door(now), guessing.air_at_door(now)) {
+    (some(door), some(guess)) => guess <= door
+    (_, guess) => guess is none
+  }
 
   actual = evidence.gather(trip, last_out, complete, none, rules).gauge
   known = evidence.gather(trip, last_out, partial, none, rules)
@@ -120,6 +124,13 @@ pub proof fn a_missing_entry_reading_gives_no_time(
     } else {
       prove actual.readings[1..].has(known.gauge.until(known.gauge.readings[1].at).latest())
       air.a_worse_gauge_gives_no_more_time(known.gauge, actual, trip.way_in_end(), rules)
+      if trip.turned_back is some(turned)
+          and trip.due_out() is some(due)
+          and trip.way_in_end() is some(end) {
+        air.a_worse_gauge_leaves_no_more_at_the_door(
+          known.gauge, actual, end, turned, due, rules, now,
+        )
+      }
     }
   }
 }

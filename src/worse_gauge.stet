@@ -33,6 +33,45 @@ pub proof fn a_worse_gauge_gives_no_more_time(
   it_runs_down_sooner(short, long, rules.reserve, rules.reserve)
 }
 
+pub proof fn a_worse_gauge_leaves_no_more_at_the_door(
+  worse: Gauge,
+  better: Gauge,
+  stopped: Moment,
+  turned: Moment,
+  due: Moment,
+  rules: Rules,
+  now: Moment,
+) {
+  require worse.is_no_better_than(better), better.readings.size > 1
+
+  spec short = worse.forecast(stopped, rules)
+  spec long = better.forecast(stopped, rules)
+  claim short.air_at_door(turned, due, now) <= long.air_at_door(turned, due, now)
+
+  it_breathes_faster(worse, better, rules)
+  it_has_used_more(worse, better, stopped, rules)
+  it_needs_more_to_get_out(short, long, turned, due, now)
+}
+
+proof fn it_needs_more_to_get_out(
+  short: Forecast,
+  long: Forecast,
+  turned: Moment,
+  due: Moment,
+  now: Moment,
+) {
+  require short.latest == long.latest, short.pace <= long.pace, short.margin == long.margin
+  require short.way_in is some(more) and long.way_in is some(less) and more >= less
+
+  claim short.air_at_door(turned, due, now) <= long.air_at_door(turned, due, now)
+
+  start = max(long.latest.at, turned)
+  a_faster_pace_leaves_less(long.latest, short.pace, long.pace, now)
+  a_faster_pace_leaves_less(long.latest, short.pace, long.pace, start)
+  prove short.air_needed(due - start, due - turned, short.capped_way_out_at(turned))
+    >= long.air_needed(due - start, due - turned, long.capped_way_out_at(turned))
+}
+
 proof fn it_runs_down_sooner(short: Forecast, long: Forecast, high: Int, low: Int) {
   require short.latest == long.latest, short.pace <= long.pace, 0 <= low <= high <= Int.max_value()
 
