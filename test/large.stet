@@ -39,6 +39,8 @@ fn main() {
   board.wait_for("TURN BACK IN")
   io.append_lines("drill/reports.txt", "{local.format("%H:%M:%S", Clock.now())} P9-3 700\n")
   board.wait_for("TURN BACK: T9")
+  board.press("b", "due out in")
+  board.press("\t".repeat(teams - 1) + "b", "SHORT OF AIR: P9-3")
   board.press("oy", "59 inside")
   board.press("d", "Predicted")
   board.quit("qy")
