@@ -1,6 +1,6 @@
 # Training Air Supply Board
 
-A full-screen terminal board for an instructor outside a firefighter drill. It projects each trainee's remaining air, counts down to when each team must turn back, calls overdue pressure checks, and gives a debrief. Each new call rings the bell.
+A full-screen terminal board for an instructor outside a firefighter drill. It projects each trainee's remaining air, counts down to when each team must turn back, calls overdue pressure checks, watches the way out, and gives a debrief. Each new call rings the bell.
 
 ```
 AIR BOARD  14:04:00  3 inside                     reserve 60 · checks every 5:00
@@ -14,6 +14,33 @@ Next to turn back: Red in 7:00
 ```
 
 The bar shows the reserve (░), the air for the way out (▒) and what's spare (█). *Return* is the air for the way out, and *Turn@* the pressure at which to turn back. *Time* is how long that person has until then, or until their reserve once they're coming out.
+
+## The way out
+
+```
+AIR BOARD  14:13:00  1 inside                     reserve 60 · checks every 5:00
+SHORT OF AIR: Ana
+────────────────────────────────────────────────────────────────────────────────
+   Name            Air                  Use/m Return  Turn@    Time       Check
+ RESERVE IN 2:00         Red · due out in 5:00 · limited by Ana
+>  Ana              92 ░░░▒▒··········     16     80    →12    2:00     in 5:00
+```
+
+Someone who has turned back is *due out* as long after the turn as their way in lasted. Once the whole team has turned back, its heading counts down to the member who is due earliest.
+
+In place of Turn@, →12 is the air that they should have at the door, and Return is their air less that. The board starts from their latest reading, or from their projected air at the turn if that's later. For the time until they're due, it takes off what they'd use at their rate, or that time's share of their air for the way out if that's more. The figure is never above their air now, so it falls if they're late. With no entry reading, it's no higher than if they had entered with their first reading.
+
+| Call | When |
+|-|-|
+| TURN BACK | A team's time is up, and it hasn't turned back |
+| OVERDUE | From two minutes after a person was due out, whatever is reported |
+| SHORT OF AIR | Their air at the door is below half the reserve. Someone with no reading has no such figure |
+| ON RESERVE | They're projected to be breathing their reserve |
+| PRESSURE CHECK | Their check is due |
+
+Confirming someone out ends their calls. Taking back their turn takes away their time due out, their figure at the door, OVERDUE and SHORT OF AIR, and a later `b` starts afresh. The debrief notes anyone who came out two minutes or more after they were due, as in "out 2:30 after due".
+
+Tired trainees use more air coming out, so the roster may have a line such as `margin 50`, a whole percentage from 0 to 200. It's 0 if it's left out, and above 0 the top line shows it. The air for the way out is the air used going in plus that percentage, rounded up, in the debrief too. So with a reserve of 60, someone who enters with 300 turns at 204 and not 180. The margin doesn't change when anyone is due out.
 
 ## Running it
 
@@ -54,7 +81,7 @@ Report a person's exit reading first, before that of a fresh cylinder. The board
 
 ## How it works out the time
 
-A person's rate is the fastest average between any earlier reading and their latest. Their air is projected from the latest at that rate. They must turn back when all that's left is the reserve plus the air that they used going in. At the task, someone who entered late is counted as going in for as long as any teammate there did. A reading that repeats the last one may be from a stuck gauge, so it changes none of this. [NOTES.md](NOTES.md) has the finer rules.
+A person's rate is the fastest average between any earlier reading and their latest. Their air is projected from the latest at that rate. They must turn back when all that's left is the reserve plus the air that they used going in, with any margin. At the task, someone who entered late is counted as going in for as long as any teammate there did. A reading that repeats the last one may be from a stuck gauge, so it changes none of this. [NOTES.md](NOTES.md) has the finer rules.
 
 ## What's proved, and what's only tested
 
@@ -77,16 +104,21 @@ Proved of reports:
 
 Proved of air and time:
 - A person's rate is the slowest that's no slower than their average since any earlier reading, and than the least rate that NOTES.md allows.
-- The air used going in follows the rule in NOTES.md, and what's kept for the way out is never less than a reading showed had gone by then.
+- The air used going in follows the rule in NOTES.md, and what's kept for the way out is never less than a reading showed had gone by then, plus the margin.
 - Until a person's turnaround time, their projected air covers the reserve and the way out, and until their reserve time it covers the reserve. After each it doesn't, unless the board has cut their time short for a missing entry reading.
 - A team's turnaround time is the earliest of its members', and so is its reserve time.
 - A team's time left falls by exactly the time that passes, and with no new report, projected air keeps falling. A step of the board's clock is at least the time that the machine has counted, whatever the wall clock does. Keeping that clock between ticks and over a restart is only tested.
 - Someone who has no reading for their trip has no time, and is due a check from the moment they enter. For anyone else, a check is due one interval after the last reading that answered one.
-- Any number of repeats on a trip leave a person just the air and the time that silence would.
-- With no entry reading, nobody has more time left than they'd have with one. That leaves out an entry reading that was lower than the first one inside, which the board can't guess.
+- Any number of repeats on a trip leave a person just the air and the time that silence would, at the door too. Silence never raises the air at the door or ends SHORT OF AIR.
+- A larger margin never gives anyone more time, or more air at the door.
+- With no entry reading, nobody has more time left, or more air at the door, than they'd have with one. That leaves out an entry reading that was lower than the first one inside, which the board can't guess.
+
+Proved of the way out:
+- A person is due out just when they have turned back, at the time given above. No action moves that time without taking back the turn. A team that has all turned back is due at the earliest of its members' times.
+- A person has a figure at the door just when they have turned back and have a reading, and it's the one that NOTES.md describes. The Return that's shown beside it is only tested.
 
 Proved of calls:
-- A team is called just when a member's time is up and not all have turned back. A person is called just when their check is due, or they have a reading and their reserve time has come.
+- A team is called just when a member's time is up and not all have turned back. A person is called just when their check is due, they were due out two minutes ago or more, their air at the door is below half the reserve, or they have a reading and their reserve time has come.
 - The list that the bell goes by has all of those calls and no others. Each time that it's compared with the one before, one ring is sent if there's a new call, and otherwise none. That this happens on every frame is only tested.
 
 Proved of the debrief:
