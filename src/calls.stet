@@ -91,11 +91,7 @@ fn those_short_of_air(members: [Member], now: Moment) -> List<Member> {
   }
 
   var short = List<Member>()
-  for index, member in members {
-    invariant every done in members[..index] {
-      if done.is_short_of_air(now) { short.has(done) }
-    }
-
+  for member in members {
     if member.is_short_of_air(now) { short.push(member) }
   }
 

@@ -15,8 +15,6 @@ pub fn Forecast.air_at_door(self, turned: Moment, due: Moment, now: Moment) -> P
 
   way_out = @capped_way_out_at(turned)
   start = max(@latest.at, turned)
-  prove if @way_in is some(used) and used <= @entry_pressure { way_out == @with_margin(used) }
-  prove @pressure_at(@latest.at) == @latest.pressure
   expected = @pressure_at(start) - @air_needed(due - start, due - turned, way_out)
   max(min(expected, @pressure_at(now)), 0)
 }

@@ -27,13 +27,6 @@ pub proof fn a_larger_margin_gives_no_more_time_or_air(
   other = evidence.gather(trip, last_out, readings, none, Rules { ..rules, margin })
   prove History.new(trip, last_out, readings, none, rules)
     == History.new(trip, last_out, readings, none, Rules { ..rules, margin })
-  prove every kept in one.gauge.readings[1..] { other.gauge.readings[1..].has(kept) }
-  prove every kept in other.gauge.readings[1..] { one.gauge.readings[1..].has(kept) }
-  same_members_sorted(
-    one.gauge.readings[1..],
-    other.gauge.readings[1..],
-    (a, b) => a.pressure > b.pressure,
-  )
   prove one.gauge == other.gauge
   prove one.gauge_if_stuck() == other.gauge_if_stuck()
 
@@ -60,14 +53,11 @@ proof fn it_gives_no_more_from_one_gauge(
     larger.air_at_door(turned, due, now) <= smaller.air_at_door(turned, due, now)
   }
 
-  it_leaves_the_pace_alone(gauge, rules, margin)
   if trip.way_in_end() is some(time) {
     it_leaves_the_pace_alone(gauge.until(time), rules, margin)
     if gauge.readings.first_where(reading => reading.at > time) is some(next) {
       it_leaves_the_pace_alone(gauge.until(next.at), rules, margin)
     }
-
-    prove gauge.estimate_at(time, rules) == gauge.estimate_at(time, Rules { ..rules, margin })
   }
 
   prove larger == Forecast { ..smaller, margin }

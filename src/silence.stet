@@ -104,9 +104,6 @@ pub proof fn a_missing_entry_reading_gives_no_time(
     )
     prove informed.forecast == actual.forecast(trip.way_in_end(), rules)
     prove guessing.forecast == known.gauge.forecast(trip.way_in_end(), rules)
-    prove every kept in actual.readings[1..] {
-      known.gauge.readings[1..].has(kept) and kept.pressure < entry.pressure
-    }
 
     prove stuck.readings[0].pressure <= entry.pressure
 
