@@ -1,7 +1,7 @@
 # Notes
 
 ## Open questions
-None.
+- Should `c` withdraw a reading when the gauge gives the same figure again? The ticket for `c` says that the old reading always goes. But 250 at 14:05 would then become 250 at 14:10, and a stuck gauge would gain time, against rule 8. So for now the rule wins, as "Typed pressures" below says.
 
 ## Rules that must always hold
 1. A team's turnaround time is that of its most limited member.
@@ -18,6 +18,8 @@ None.
 12. Anyone who has turned back and is two minutes late is called until they're confirmed out or their turn is taken back, whatever reports come or don't.
 13. Silence and repeated readings never raise anyone's air at the door, and never end SHORT OF AIR.
 14. A larger margin never gives anyone more time, or more air at the door.
+15. A figure that was taken stays taken, and a reading that was withdrawn stays withdrawn, after a restart and in the printed debrief.
+16. The box for a pressure changes nothing until Enter takes a figure, and then only that person's readings.
 
 ## Other rules
 Estimates
@@ -52,6 +54,13 @@ Reports
 - A line that came while the board was closed is taken on the day of the drill, if its time falls between the first entry and the last exit on record, give or take a check interval. So a debrief can wait for another day.
 - A line that repeats an earlier one is the same report, even on another day. A report that stands below its own void is refused, even if that void matched nothing. To count, it needs another time.
 - For someone inside, take the last report to come that isn't refused or voided. If it's dated before their entry and isn't their entry reading, the board warns under their row that it's ignored. That changes no figure and rings nothing.
+
+Typed pressures
+- A typed figure is the report `HH:MM:SS NAME FIGURE`, at the whole second of Enter by the board's clock. The same line in the file is the same report.
+- If that line wouldn't count at that second, because it's been voided, was refused or was taken at another time, the figure is refused and the box stays open. Enter takes it a second later.
+- `c` replaces the reading that the box named when it opened, whatever comes meanwhile. If that has been voided since, nothing else is withdrawn. Two reports that were given just the same time and pressure are one reading, and go together.
+- If the figure for `c` is the same as the reading that it replaces, and that's the one that the person's air is projected from, the reading stands and the figure is a repeat of it. That goes for their last trip even once they're out, since `u` can put them back. If `c` later replaces the repeat with another figure, both are withdrawn.
+- `p` and `c` leave the marks and the cursor as they are. The box takes the place of the key help, so it covers no call.
 
 Teams and calls
 - A check is due one interval after the last reading that answered one was taken, also on the way out.
