@@ -1,5 +1,6 @@
 // Reads the report file, whose lines look like "14:03:20 Ana 270". The inbox remembers every
-// report that it has seen, so losing a line or the whole file changes no countdown.
+// report that it has seen, so losing a line or the whole file changes no countdown. A figure that's
+// typed on the board is kept just as its line would be.
 import json { Json }
 import time { TimeOfDay }
 import zone { LocalTime, Zone }
@@ -118,6 +119,31 @@ fn Inbox.take_line(edit self, line: Line, context: Context) {
 fn Inbox.void(edit self, key: Str) {
   edit report = @reports.get(key) else fail Fault.unmatched
   report.status = :voided
+}
+
+// Takes in a figure that was typed just now, and returns its reading. Returns none if its line
+// wouldn't count at this second. `refusals` are those of the report file as it stands.
+pub fn Inbox.take_typed(
+  edit self,
+  name: Str,
+  pressure: Pressure,
+  refusals: [Refusal],
+  context: Context,
+) -> Reading? {
+  reading = Reading { at: Moment.from_seconds(context.now.seconds()), pressure }
+  report = Report { name, reading, status: :counted }
+  key = Line { is_void: false, stamp: context.zone.to_local(reading.at).time, name, pressure }.key()
+
+  // A void that has matched nothing so far would withdraw it at the next read of the file.
+  if refusals.any(refusal => refusal.is_void_of(key, context)) { return none }
+  if not @reports.has(key) { @reports[key] = report }
+  if @reports.get(key) == report { reading } else { none }
+}
+
+fn Refusal.is_void_of(self, key: Str, context: Context) -> Bool {
+  if @fault is not :unmatched { return false }
+  line = parse_line(roster.words_of(@line), context) catch Fault(_) { return false }
+  line.key() == key
 }
 
 pub spec fn Inbox.counts(self, name: Str, reading: Reading) -> Bool {

@@ -132,3 +132,35 @@ test "each report counts, is refused or is voided below, however often the file 
     expect counts == not (is_refused or entries[index + 1..].has((true, minute)))
   }
 }
+
+test "a typed figure is the same report as its line, at the whole second" {
+  local = zone.parse_posix(each("UTC0", "IST-5:30")) else panic("a zone")
+  context = Context { ..context_at(6m + each(0ms, 999ms)), zone: local }
+  line = "{local.format("%H:%M:%S", at(6m))} Mary Ann 210\n"
+  var typed = Inbox.new(), read_in = Inbox.new()
+  for _ in 0..2 {
+    expect typed.take_typed("Mary Ann", 210, [], context) == Reading { at: at(6m), pressure: 210 }
+  }
+
+  expect read_in.take_file(line, context) == [] and typed == read_in
+  expect typed.take_file(line, context) == [] and typed == read_in
+  expect typed.take_file("void {line}", context) == [] and typed.readings_of("Mary Ann") == []
+}
+
+test "a typed figure whose line wouldn't count is refused, and is taken a second later" {
+  (text, came) = each(
+    ("14:06 Ana 210\nvoid 14:06 Ana 210\n", 6m),
+    ("Void, 14:06, ana, 210\n", 5m),
+    ("14:06 Ana 210\n", 0m),        // from the future
+    ("14:06 Ana 210\n", 5m + 30s),  // from a watch that's fast
+    ("14:06 Ana 210\n", 6m - 24h),
+  )
+  var inbox = Inbox.new()
+  refusals = inbox.take_file(text, context_at(came))
+  before = copy inbox
+  expect inbox.take_typed("Ana", 210, refusals, context_at(6m)) is none and inbox == before
+  expect inbox.take_typed("Ana", 210, refusals, context_at(6m + 1s)) is not none
+
+  _ = inbox.take_file(text, context_at(7m))
+  expect inbox.readings_of("Ana").has((6m + 1s, 210))
+}
