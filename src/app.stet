@@ -3,9 +3,12 @@
 import zone { Zone }
 import ./board { Board }
 import ./drill { Leg }
+import ./air { Reading }
+import ./prompt { Prompt }
 import ./record { Record }
 import ./reports { Context, Refusal }
 import ./roster { Roster }
+import ./wording { clock_time }
 
 // If the computer's clock has gone back, a restart can give back this much of a countdown.
 const clock_interval = 5s
@@ -41,6 +44,7 @@ pub type App {
   pub message: Text = "",
   pub page: Page = :board,
   pub question: Question? = none,
+  pub prompt: Prompt? = none,
 }
   claim @board == Board.new(@roster, @record.drill, @record.inbox)
   claim every method { @roster == old @roster }
@@ -76,15 +80,40 @@ pub fn App.take_reports(edit self, text: Frozen<Text>, now: Moment) {
   @read_failure = none
   if @report_text == text { return }
 
-  names = @seats().map(seat => seat.name)
-  rules = @roster.rules
-
   // The first read brings the lines that came while the board was closed.
-  drill = if @report_text is none { @record.drill.period(rules.check_interval) } else { none }
-  context = Context { names, full: rules.full, zone: @zone, now, drill }
+  interval = @roster.rules.check_interval
+  drill = if @report_text is none { @record.drill.period(interval) } else { none }
+  context = Context { ..@context(now), drill }
   var refusals = List<Refusal>()
   @change((edit record) => refusals = record.inbox.take_file(text.value, context))
   (@report_text, @refusals) = (text, refusals)
+}
+
+fn App.context(self, now: Moment) -> Context {
+  Context { names: @seats().map(seat => seat.name), full: @roster.rules.full, zone: @zone, now }
+}
+
+pub fn App.ask_pressure(edit self) { @prompt = Prompt { name: @selected } }
+
+// Takes the figure in the box, or else leaves the box open with the reason. The marks stay, since
+// entry readings are typed just before those who are marked go in.
+pub fn App.take_figure(edit self, now: Moment) {
+  asked = @prompt else return
+  pressure = asked.pressure(@roster.rules.full) catch refusal {
+    @prompt = Prompt { ..asked, refusal }
+    return
+  }
+
+  (refusals, context) = (@refusals, @context(now))
+  var taken: Reading? = none
+  @change((edit record) => taken = record.inbox.take_typed(asked.name, pressure, refusals, context))
+  reading = taken else {
+    @prompt = Prompt { ..asked, refusal: :second_is_used }
+    return
+  }
+
+  @prompt = none
+  @say("Took {pressure} for {asked.name} at {clock_time(reading.at, @zone)}.")
 }
 
 pub fn App.record_clock(edit self, now: Moment) {

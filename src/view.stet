@@ -4,6 +4,7 @@ import extra/tui { Style }
 import ./app { App }
 import ./calls { Calls }
 import ./debrief
+import ./prompt { Prompt }
 import ./rows
 import ./wording { clock_time, minutes }
 
@@ -82,9 +83,12 @@ fn board_page(edit app: App, now: Moment) {
   was = seats.find(app.seat()) else panic("the cursor is on the board")
   rows.column_titles(app)
   selected = ui.list("people", seats.size, was, index => rows.seat(app, seats[index], now))
-  if selected != was { app.select(seats[selected].name) }
+
+  // A click gets past the box, and mustn't move the cursor from the person that it names.
+  if selected != was and app.prompt is none { app.select(seats[selected].name) }
 
   ui.intercept_keys(event => {
+    if app.prompt is not none { return prompt_key(edit app, event, now) }
     if app.question is not none or event != :key(:tab, :plain) { return false }
     app.select_next_team()
     true
@@ -99,18 +103,47 @@ fn board_page(edit app: App, now: Moment) {
   if ui.is_pressed(:char('j')) { app.rejoin() }
   if ui.is_pressed(:char('o')) and app.selected_team() is not none { app.question = :is_out }
   if ui.is_pressed(:char('u')) { app.undo_out() }
+  if ui.is_pressed(:char('p')) { app.ask_pressure() }
   if ui.is_pressed(:char('r')) { app.page = :refusals }
   if ui.is_pressed(:char('d')) { app.page = :debrief }
 
   file_warnings(app)
+  if app.prompt is some(asked) { prompt_box(asked) } else { key_help() }
+}
+
+fn key_help() {
   ui.label(
     "e enter  t at task  s split  b turn back  o out  g going in  j rejoin  u not out",
     style: rows.muted,
   )
-  ui.label(
-    "↑↓ person  Tab team  Space mark  r refused reports  d debrief  q quit",
-    style: rows.muted,
-  )
+  ui.label("↑↓ Tab select  Space mark  p pressure  r refused  d debrief  q quit", style: rows.muted)
+}
+
+// This isn't a dialog, which would cover the countdowns in the middle of the screen.
+fn prompt_box(asked: Prompt) {
+  ui.panel("Pressure for {asked.name}", () => {
+    ui.label("{asked.figure}_", style: Style { bold: true })
+    ui.row(gap: 2, () => {
+      ui.label(asked.refusal?.message else "", style: rows.caution, width: :fill)
+      ui.label("Enter take  Esc close", style: rows.muted)
+    })
+  })
+}
+
+// Returns true if the event goes no further. Only the terminal's own keys, to redraw and to
+// suspend, get past the box.
+fn prompt_key(edit app: App, event: tui.Event, now: Moment) -> Bool {
+  edit asked = app.prompt else return false
+  match event {
+    :key(:char(digit), :plain) if digit is '0'..='9' => asked.add_digit(digit)
+    :key(:backspace, :plain) | :key(:char('h'), :ctrl) => asked.backspace()
+    :key(:enter, :plain) => app.take_figure(now)
+    :key(:escape, :plain) | :key(:char('c'), :ctrl) => app.prompt = none
+    :key(:char('l' | 'z'), :ctrl) => return false
+    else => {}
+  }
+
+  true
 }
 
 fn file_warnings(app: App) {

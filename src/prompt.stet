@@ -1,0 +1,34 @@
+// The box in which the instructor types a pressure. It's no part of the record.
+import ./roster { Pressure }
+
+pub table Refusal | message: Str {
+  empty           | "Type the pressure first."
+  above_full      | "That's more than a full cylinder."
+  second_is_used  | "That can't count at this second. Press Enter again."
+}
+
+pub data Prompt {
+  name: Text,
+  // It has only digits.
+  figure: Text = "",
+  // Why the last Enter took nothing.
+  refusal: Refusal? = none,
+}
+
+pub fn Prompt.add_digit(edit self, digit: Char) {
+  @figure.push_char(digit)
+  @refusal = none
+}
+
+pub fn Prompt.backspace(edit self) {
+  _ = @figure.pop()
+  @refusal = none
+}
+
+pub fn Prompt.pressure(self, full: Pressure) -> Pressure {
+  if @figure.is_empty() { fail Refusal.empty }
+  number = @figure.parse_digits(10) else fail Refusal.above_full
+  pressure = Pressure.of(number) else fail Refusal.above_full
+  if pressure > full { fail Refusal.above_full }
+  pressure
+}
