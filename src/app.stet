@@ -95,6 +95,12 @@ fn App.context(self, now: Moment) -> Context {
 
 pub fn App.ask_pressure(edit self) { @prompt = Prompt { name: @selected } }
 
+pub fn App.ask_correction(edit self) {
+  last = @record.inbox.last_heard().get(@selected)
+    else return @say("{@selected} has no reading to correct.")
+  @prompt = Prompt { name: @selected, replaces: last }
+}
+
 // Takes the figure in the box, or else leaves the box open with the reason. The marks stay, since
 // entry readings are typed just before those who are marked go in.
 pub fn App.take_figure(edit self, now: Moment) {
@@ -106,7 +112,13 @@ pub fn App.take_figure(edit self, now: Moment) {
 
   (refusals, context) = (@refusals, @context(now))
   var taken: Reading? = none
-  @change((edit record) => taken = record.inbox.take_typed(asked.name, pressure, refusals, context))
+  @change((edit record) => {
+    taken = record.inbox.take_typed(asked.name, pressure, refusals, context)
+    if taken is some(fresh) and asked.replaces is some(doubted) {
+      record.inbox.replace(asked.name, doubted, fresh)
+    }
+  })
+
   reading = taken else {
     @prompt = Prompt { ..asked, refusal: :second_is_used }
     return

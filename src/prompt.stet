@@ -1,4 +1,5 @@
 // The box in which the instructor types a pressure. It's no part of the record.
+import ./air { Reading }
 import ./roster { Pressure }
 
 pub table Refusal | message: Str {
@@ -9,6 +10,8 @@ pub table Refusal | message: Str {
 
 pub data Prompt {
   name: Text,
+  // This is fixed as the box opens, so that a report that comes meanwhile isn't withdrawn unseen.
+  replaces: Reading? = none,
   // It has only digits.
   figure: Text = "",
   // Why the last Enter took nothing.

@@ -140,6 +140,18 @@ pub fn Inbox.take_typed(
   if @reports.get(key) == report { reading } else { none }
 }
 
+// Withdraws one of a person's readings, as a void would, since `fresh` has taken its place.
+pub fn Inbox.replace(edit self, name: Str, doubted: Reading, fresh: Reading) {
+  // The same figure in the same second is the same report.
+  if doubted == fresh { return }
+
+  for _, edit report in @reports {
+    if report.name == name and report.status is :counted and report.reading == doubted {
+      report.status = :voided
+    }
+  }
+}
+
 fn Refusal.is_void_of(self, key: Str, context: Context) -> Bool {
   if @fault is not :unmatched { return false }
   line = parse_line(roster.words_of(@line), context) catch Fault(_) { return false }

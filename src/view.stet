@@ -1,4 +1,5 @@
 // What the screen shows, and what each key does.
+import zone { Zone }
 import extra/term_ui as ui
 import extra/tui { Style }
 import ./app { App }
@@ -104,11 +105,12 @@ fn board_page(edit app: App, now: Moment) {
   if ui.is_pressed(:char('o')) and app.selected_team() is not none { app.question = :is_out }
   if ui.is_pressed(:char('u')) { app.undo_out() }
   if ui.is_pressed(:char('p')) { app.ask_pressure() }
+  if ui.is_pressed(:char('c')) { app.ask_correction() }
   if ui.is_pressed(:char('r')) { app.page = :refusals }
   if ui.is_pressed(:char('d')) { app.page = :debrief }
 
   file_warnings(app)
-  if app.prompt is some(asked) { prompt_box(asked) } else { key_help() }
+  if app.prompt is some(asked) { prompt_box(asked, app.zone) } else { key_help() }
 }
 
 fn key_help() {
@@ -116,13 +118,22 @@ fn key_help() {
     "e enter  t at task  s split  b turn back  o out  g going in  j rejoin  u not out",
     style: rows.muted,
   )
-  ui.label("↑↓ Tab select  Space mark  p pressure  r refused  d debrief  q quit", style: rows.muted)
+  ui.label(
+    "↑↓ Tab select  Space mark  p pressure  c correct  r refused  d debrief  q quit",
+    style: rows.muted,
+  )
 }
 
 // This isn't a dialog, which would cover the countdowns in the middle of the screen.
-fn prompt_box(asked: Prompt) {
+fn prompt_box(asked: Prompt, local: Zone) {
   ui.panel("Pressure for {asked.name}", () => {
-    ui.label("{asked.figure}_", style: Style { bold: true })
+    ui.row(gap: 2, () => {
+      ui.label("{asked.figure}_", style: Style { bold: true }, width: :fill)
+      if asked.replaces is some(doubted) {
+        ui.label("Replaces {doubted.pressure} at {clock_time(doubted.at, local)}")
+      }
+    })
+
     ui.row(gap: 2, () => {
       ui.label(asked.refusal?.message else "", style: rows.caution, width: :fill)
       ui.label("Enter take  Esc close", style: rows.muted)

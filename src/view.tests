@@ -1,6 +1,5 @@
 // A Session runs the view with no terminal.
 import json
-import zone { Zone }
 import ./drill { Drill }
 import ./record { Record }
 import ./roster
@@ -730,7 +729,7 @@ fn crowded_desk() -> Desk {
 
 test "all five calls fit on 80 by 24, in order, however many are called and whatever is open" {
   var desk = crowded_desk()
-  screen = desk.press(30m, each("", "r", "d", "o", "q", "p"))
+  screen = desk.press(30m, each("", "r", "d", "o", "q", "p", "c"))
   for index, call in ["TURN BACK", "OVERDUE", "SHORT OF AIR", "ON RESERVE", "PRESSURE CHECK"] {
     expect screen.lines()[1 + 2 * index].starts_with("{call} ({if index < 3 { 15 } else { 30 }}): ")
   }
@@ -849,4 +848,93 @@ test "the five calls and every warning leave room for the box and the selected p
   screen = desk.press(30m, "p999\r")
   expect screen.contains("Pressure for Trainee 15") and screen.contains("more than a full")
   expect screen.contains("due out 6:00 ago") and screen.contains("clock went back")
+}
+
+test "the key help is whole in 80 columns" {
+  var desk = Desk()
+  expect line_with(desk.press(0s), "q quit")
+    == "↑↓ Tab select Space mark p pressure c correct r refused d debrief q quit"
+}
+
+test "c says so if the person has no reading, and opens nothing" {
+  var desk = with_ana_typed_in()
+  _ = desk.report(1m, each("", "14:30 Ben 200", "14:01 Ben 200\nvoid 14:01 Ben 200"))
+  screen = desk.press(1m, "{down}c")
+  expect screen.contains("Ben has no reading") and not screen.contains("Pressure for")
+}
+
+test "c puts right a slip, and the calls stand until it does" {
+  var desk = with_ana_typed_in()
+  _ = desk.press(3m, "p27\r")
+  expect desk.press(3m, "c").contains("Replaces 27 at 14:03:00")
+  doubted = desk.press(3m, each("25", "\r", "301\r") + "\x1b")
+  expect doubted.contains("TURN BACK: Red") and doubted.contains("ON RESERVE: Ana")
+
+  _ = desk.press(3m + 50s, "c252")
+  screen = desk.press(4m, "\r")
+  expect screen.contains("Took 252 for Ana at 14:04:00.") and desk.turnaround() == 10m
+  expect Calls.new(desk.app.board, at(4m)).list() == []
+  expect line_with(screen, ">").starts_with("> Ana 252 ")
+  expect line_with(screen, ">").ends_with(" 12 48 180 6:00 in 5:00")
+}
+
+test "a line that c has withdrawn stays withdrawn while it's in the file, and isn't refused" {
+  var desk = with_ana_typed_in()
+  _ = desk.report(5m, "14:05:00 Ana 205")
+  _ = desk.press(6m, "c240\r")
+  if each(false, true) { desk.restart() }
+  screen = desk.report(6m, "14:05:00 Ana 205\n")
+  expect line_with(screen, ">").ends_with(" 10 60 180 6:00 in 5:00")
+  expect desk.turnaround() == 12m and desk.app.refusals == []
+}
+
+test "c replaces the last reading to come, even if it was ignored" {
+  var desk = with_ana_typed_in()
+  _ = desk.press(5m, "p240\r")
+  expect desk.press(5m + 30s, "p250\r").contains("Ignored 250 at 14:05:30")
+  expect desk.press(5m + 40s, "c").contains("Replaces 250 at 14:05:30")
+  screen = desk.press(6m, "228\r")
+  expect not screen.contains("Ignored") and desk.turnaround() == 10m
+  expect line_with(screen, ">").ends_with(" 12 72 180 4:00 in 5:00")
+
+  _ = desk.report(6m, "13:06 Ana 90")
+  expect desk.press(6m, "c").contains("Replaces 90 at 13:06:00")
+}
+
+fn Desk.pressures_of(self, name: Str) -> List<Int> {
+  readings = @app.record.inbox.readings()
+  own = readings.get(name) else return []
+  own.map(reading => Int(reading.pressure))
+}
+
+test "c withdraws just the reading that it named, whatever comes while the box is open" {
+  var desk = with_ana_typed_in()
+  _ = desk.report(3m, "14:03 Ana 27\n14:03 Ben 27")
+  _ = desk.press(3m, "c")
+  screen = desk.report(4m, each("", "void 14:03 Ana 27\n") + "14:04 Ana 260")
+  expect screen.contains("Replaces 27 at 14:03:00")
+  _ = desk.press(5m, "250\r")
+  expect desk.pressures_of("Ana") == [300, 260, 250] and desk.pressures_of("Ben") == [27]
+}
+
+test "several figures in one second neither lose the last nor bring back one that was withdrawn" {
+  var desk = with_ana_typed_in()
+  _ = desk.press(5m, "p250\rc250\r")
+  expect desk.pressures_of("Ana") == [300, 250]
+  expect desk.press(5m, "c240\rc250\r").contains("Press Enter again")
+  expect desk.pressures_of("Ana") == [300, 240]
+  _ = desk.press(5m + 1s, "\r")
+  expect desk.pressures_of("Ana") == [300, 250]
+}
+
+test "c puts right an exit reading in the debrief" {
+  var desk = with_ana_typed_in()
+  for (elapsed, keys) in [(6m, "t"), (12m, "b"), (18m, "oy"), (18m + 10s, "p11\r")] {
+    _ = desk.press(elapsed, keys)
+  }
+
+  expect desk.press(18m + 15s, "d").contains("INTO THE RESERVE")
+  screen = desk.press(18m + 20s, "dc110\rd")
+  expect line_with(screen, "Ana  ") == "Ana Red 18:00 190 180 +10 180 +10 110"
+  expect not screen.contains("RESERVE")
 }
