@@ -110,12 +110,12 @@ pub fn App.take_figure(edit self, now: Moment) {
     return
   }
 
-  (refusals, context) = (@refusals, @context(now))
-  var taken: Reading? = none
+  (refusals, context, rules) = (@refusals, @context(now), @roster.rules)
+  var taken: Reading? = none, stands = false
   @change((edit record) => {
     taken = record.inbox.take_typed(asked.name, pressure, refusals, context)
     if taken is some(fresh) and asked.replaces is some(doubted) {
-      record.inbox.replace(asked.name, doubted, fresh)
+      stands = record.inbox.replace(asked.name, doubted, fresh, record.basis(asked.name, rules))
     }
   })
 
@@ -125,7 +125,8 @@ pub fn App.take_figure(edit self, now: Moment) {
   }
 
   @prompt = none
-  @say("Took {pressure} for {asked.name} at {clock_time(reading.at, @zone)}.")
+  note = if stands { " It's a repeat, so the first {pressure} stands." } else { "" }
+  @say("Took {pressure} for {asked.name} at {clock_time(reading.at, @zone)}.{note}")
 }
 
 pub fn App.record_clock(edit self, now: Moment) {

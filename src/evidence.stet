@@ -180,6 +180,9 @@ fn Evidence.add(edit self, reading: Reading, trip: Trip) {
 // assumed isn't one.
 pub fn Evidence.latest(self) -> Reading? { @answers.last() else @entry }
 
+// Returns the reading that the air is projected from, as it was reported.
+pub fn Evidence.basis(self) -> Reading? { @gauge.readings[1..].last() else @entry }
+
 // A missing entry reading may have been the same as the first one that came, which would then have
 // been a repeat. Returns the gauge as it would be in that case.
 pub fn Evidence.gauge_if_stuck(self) -> Gauge? {

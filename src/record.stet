@@ -1,8 +1,11 @@
 // All that has to survive a restart. The rest of the board is worked out from it.
 import json { Json }
+import ./air { Reading }
+import ./board
 import ./drill { Drill }
+import ./evidence
 import ./reports { Inbox }
-import ./roster { Roster, Team }
+import ./roster { Roster, Rules, Team }
 
 pub data Record {
   drill: Drill,
@@ -33,6 +36,16 @@ pub fn Record.respell(self, academy: Roster) -> Roster {
 
 fn spelling_in(known: [Text], name: Text) -> Text {
   known.first_where(other => roster.is_same_name(other, name)) else name
+}
+
+// Returns the reading that a person's air is projected from on their last trip. They needn't be
+// inside, since someone who is out can be put back.
+pub fn Record.basis(self, name: Str, rules: Rules) -> Reading? {
+  index = try @drill.trips.find_last_where(trip => trip.name == name)
+  readings = @inbox.readings()
+  last_out = @drill.last_out(name, before: index)
+  evidence.gather(@drill.trips[index], last_out, board.readings_of(readings, name), none, rules)
+    .basis()
 }
 
 spec fn is_no_later(time: Moment?, latest: Moment?) -> Bool {

@@ -15,7 +15,14 @@ const clock_tolerance = 1m
 // doesn't begin to count when its time comes.
 pub type Status = counted | from_future | voided
 
-pub data Report { name: Text, reading: Reading, status: Status }
+pub data Report {
+  name: Text,
+  reading: Reading,
+  status: Status,
+  // The reading that would have replaced this one, had it not been a repeat. Replacing that one
+  // replaces both.
+  repeated_by: Reading? = none,
+}
 
 // The reports are in the order that they came. The key is the line in a standard spelling.
 pub type Inbox { pub readonly reports: Map<Text, Report> }
@@ -140,16 +147,31 @@ pub fn Inbox.take_typed(
   if @reports.get(key) == report { reading } else { none }
 }
 
-// Withdraws one of a person's readings, as a void would, since `fresh` has taken its place.
-pub fn Inbox.replace(edit self, name: Str, doubted: Reading, fresh: Reading) {
+// Withdraws one of a person's readings, as a void would, since `fresh` has taken its place. But
+// `basis`, which their air is projected from, stands if `fresh` only repeats it. Otherwise a stuck
+// gauge would gain time whenever it was read again. Returns true if it stands for that reason.
+pub fn Inbox.replace(
+  edit self,
+  name: Str,
+  doubted: Reading,
+  fresh: Reading,
+  basis: Reading?,
+) -> Bool {
   // The same figure in the same second is the same report.
-  if doubted == fresh { return }
+  if doubted == fresh { return false }
 
+  var stands = false
   for _, edit report in @reports {
-    if report.name == name and report.status is :counted and report.reading == doubted {
+    if report.name != name or report.status is not :counted { continue }
+    if report.reading != doubted and report.repeated_by != doubted { continue }
+    if report.reading == basis and report.reading.pressure == fresh.pressure {
+      (report.repeated_by, stands) = (fresh, true)
+    } else {
       report.status = :voided
     }
   }
+
+  stands
 }
 
 fn Refusal.is_void_of(self, key: Str, context: Context) -> Bool {

@@ -938,3 +938,40 @@ test "c puts right an exit reading in the debrief" {
   expect line_with(screen, "Ana  ") == "Ana Red 18:00 190 180 +10 180 +10 110"
   expect not screen.contains("RESERVE")
 }
+
+test "a stuck gauge gains no time by being read again with c" {
+  var desk = with_ana_typed_in()
+  _ = desk.press(5m, "p250\r")
+  for elapsed in [8m, 10m] {
+    screen = desk.press(elapsed, "c250\r")
+    expect desk.turnaround() == 12m and screen.contains("hasn't moved since 14:05:00")
+    expect screen.contains("It's a repeat, so the first 250 stands.")
+    desk.restart()
+  }
+
+  expect desk.pressures_of("Ana") == [300, 250, 250]
+}
+
+test "nor does one that has been stuck since entry, or that's read while wrongly out" {
+  var desk = Desk(["13:59 Ana 300", "14:00 Ana 280"])
+  _ = desk.press(0s, " e")
+  _ = desk.press(4m, each("c280\r", "oy\x1b[Hc280\ru"))
+  expect desk.turnaround() == 11m and desk.press(4m).contains("hasn't moved since 14:00:00")
+}
+
+test "a slip that c has repeated can still be put right, after a restart too" {
+  var desk = with_ana_typed_in()
+  _ = desk.press(3m, "p27\r")
+  for repeat in 1..=each(1, 2) { _ = desk.press(3m + 10s * repeat, "c27\r") }
+  desk.restart()
+  expect not desk.press(4m, "c252\r").contains("stands")
+  expect desk.pressures_of("Ana") == [300, 252] and desk.turnaround() == 10m
+}
+
+test "c withdraws a reading for the same figure if no air is projected from it" {
+  var desk = Desk(["13:58 Ana 300"])
+  _ = desk.press(0s, "c300\r e")
+  _ = desk.report(5m, "14:05 Ana 240\n" + each("14:05 Ana 250", "14:06 Ana 250", "13:06 Ana 250"))
+  expect not desk.press(6m + 1s, "c250\r").contains("stands")
+  expect desk.pressures_of("Ana") == [300, 240, 250]
+}
