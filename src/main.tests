@@ -591,3 +591,69 @@ test "the bell rings once with each frame that shows a new call, and with no oth
     }
   })
 }
+
+// Ana has 300 typed for her and enters alone, with no pause between the keys.
+fn start_with_ana_typed_in() -> HostProcess {
+  board = start_board()
+  board.type_text(" p300\re")
+  expect shows(board, "1 inside") and not screen(board).contains("No reading")
+  board
+}
+
+test "the bell rings while the box is open, and the figure is still there" with scenarios {
+  in_drill_folder(() => {
+    board = start_with_ana_typed_in()
+    wait(5m - 5s)
+    board.type_text("p24")
+    wait(1s)
+    expect rings(board) == 0
+    wait(5s)
+    expect shows(board, "PRESSURE CHECK: Ana") and shows(board, "24_") and rings(board) == 1
+
+    board.type_text("bq\x1b[B0\r")
+    expect shows(board, "Took 240 for Ana") and shows(board, "going in") and rings(board) == 1
+    expect read_file("drill/reports.txt") is none
+  })
+}
+
+test "a slip rings once, and its correction outlasts any stop and is in the printed debrief"
+    with scenarios {
+  in_drill_folder(() => {
+    board = start_with_ana_typed_in()
+    wait(3m)
+    if each(false, true) { board.type_text("p27\r") } else { report("Ana", 27) }
+    expect shows(board, "TURN BACK: Red") and shows(board, "ON RESERVE: Ana") and rings(board) == 1
+
+    file = read_file("drill/reports.txt")
+    wait(1s)
+    board.type_text("c270\roy")
+    wait(1s)
+    match each(Stop.all) {
+      :quit => board.type_text("q")
+      :kill => board.signal(:kill)
+      :power_cut => scenarios.power_loss()
+    }
+
+    wait(1s)
+    printed = run_command("drill --debrief")
+    expect printed.stdout.contains(" 270\n") and not printed.stdout.contains("RESERVE")
+    expect not printed.stderr.contains("Line") and read_file("drill/reports.txt") == file
+
+    restarted = start_board()
+    wait(1s)
+    restarted.type_text("uc")
+    expect shows(restarted, "Replaces 270") and shows(restarted, "TURN BACK IN")
+    expect rings(restarted) == 0 and not screen(restarted).contains("refused.")
+  })
+}
+
+test "a typed figure is timed by the board's clock, when the computer's has gone back"
+    with scenarios {
+  in_drill_folder(() => {
+    board = start_with_ana_typed_in()
+    scenarios.move_clock(-1h)
+    wait(10s)
+    board.type_text("p100\r")
+    expect shows(board, "TURN BACK: Red") and not screen(board).contains("before this trip")
+  })
+}

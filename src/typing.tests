@@ -1,0 +1,101 @@
+// Compares typing on the board with a model, which only ever adds lines to the report file.
+import json
+import zone { Zone }
+import ./app { App }
+import ./record { Record }
+import ./samples { academy, at }
+import ./wording { clock_time }
+
+// With so few figures and seconds, the same report often comes in several ways.
+type Level = Int where 1 <= it <= 3
+type Way = typed | corrected | line | void | next_second | restart
+data Step { way: Way, is_ben: Bool, level: Level }
+
+data Entry { second: Int, name: Text, pressure: Int }
+
+fn Entry.line(self) -> Text {
+  "{clock_time(at(1s * @second), Zone.new_utc())} {@name} {@pressure}\n"
+}
+
+fn app_with(record: Record, file: Str, now: Moment) -> App {
+  var app = App.new(academy(), Zone.new_utc(), record)
+  app.take_reports(Frozen.of("{file}"), now)
+  app
+}
+
+// Nobody enters, so no reading stands for being repeated.
+test "typing counts as lines and voids would, among the file's own and through restarts" (
+  steps: [Step; 12],
+) {
+  var app = app_with(Record.new(), "", at(0s)), file = "", second = 0
+  var model = "", counted = List<Entry>(), voided = List<Entry>()
+  for step in steps {
+    entry = Entry { second, name: if step.is_ben { "Ben" } else { "Ana" }, pressure: step.level }
+    now = at(1s * second + 500ms)
+    var withdrawn: Entry? = none, is_added = false
+    match step.way {
+      :typed | :corrected => {
+        doubted = counted.last_where(each => step.way is :corrected and each.name == entry.name)
+        app.select(entry.name)
+        if step.way is :typed { app.ask_pressure() } else { app.ask_correction() }
+        expect (app.prompt is none) == (step.way is :corrected and doubted is none)
+        edit asked = app.prompt else continue
+        asked.figure = "{entry.pressure}"
+        app.take_figure(now)
+        is_added = app.prompt is none
+        expect is_added == not voided.has(entry)
+        if is_added and doubted != entry { withdrawn = doubted }
+        app.prompt = none
+      }
+      :line => (file, is_added) = (file + entry.line(), true)
+      :void => (file, withdrawn) = ("{file}void {entry.line()}", entry)
+      :next_second => second += 1
+      :restart =>
+        app = app_with(json.decode_saved<Record>(json.encode(app.record.value)), file, now)
+    }
+
+    if withdrawn is some(gone) {
+      model.add("void {gone.line()}")
+      voided.push(gone)
+      counted.retain(each => each != gone)
+    }
+
+    if is_added { model.add(entry.line()) }
+    if is_added and not voided.has(entry) { counted.push_unique(entry) }
+
+    app.take_reports(Frozen.of(file), now)
+    expect app.record.inbox == app_with(Record.new(), model, now).record.inbox
+  }
+}
+
+type Figure = Int where 0 <= it <= 3
+type Pause = Int where 0 <= it <= 3
+
+fn App.type_in(edit self, pressure: Int, is_correction: Bool, now: Moment) {
+  if is_correction { @ask_correction() } else { @ask_pressure() }
+  edit asked = @prompt else return
+  asked.figure = "{pressure}"
+  @take_figure(now)
+  @prompt = none
+}
+
+test "whatever came before, giving the last reading again by p or c gains no time on silence" (
+  before: [(Figure, Bool, Pause); 3],
+  repeats: [(Bool, Pause); 3],
+) {
+  var app = app_with(Record.new(), "13:59 Ana 300\n14:00 Ana 290\n", at(0s)), now = at(0s)
+  app.toggle_mark()
+  app.enter(now)
+  for (figure, is_correction, pause) in before {
+    now += 1s + 70s * pause
+    app.type_in(290 - 30 * figure, is_correction, now)
+  }
+
+  silent = app.board.inside[0].turnaround()
+  last = app.record.inbox.last_heard().get("Ana") else panic("she has a reading")
+  for (is_correction, pause) in repeats {
+    now += 70s * pause
+    app.type_in(last.pressure, is_correction, now)
+    expect app.board.inside[0].turnaround() <= silent
+  }
+}
