@@ -41,6 +41,9 @@ fn main() {
   board.wait_for("TURN BACK: T9")
   board.press("b", "due out in")
   board.press("\t".repeat(teams - 1) + "b", "SHORT OF AIR: P9-3")
+  board.press("p100\r", "ON RESERVE")
+  board.press("c", "Replaces 100")
+  board.press("2200\r", "Took 2200")
   board.press("oy", "59 inside")
   board.press("d", "Predicted")
   board.quit("qy")

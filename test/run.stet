@@ -25,6 +25,9 @@ fn main() {
   io.remove("drill/reports.txt")
   var restarted = Board()
   restarted.wait_for("Red/2 · at the task · limited by Ana")
+  restarted.press("p27\r", "ON RESERVE: Ben")
+  restarted.press("c", "Replaces 27")
+  restarted.press("279\x7f0\r", "Took 270 for Ben")
   restarted.press("oy", "1 inside")
   restarted.press("oy", "0 inside")
   restarted.press("d", "Predicted")
