@@ -6,8 +6,8 @@ import ./drill { Leg }
 import ./air { Reading }
 import ./prompt { Prompt }
 import ./record { Record }
-import ./reports { Context, Refusal }
-import ./roster { Roster }
+import ./reports { Context, Inbox, Refusal, Report }
+import ./roster { Pressure, Roster }
 import ./wording { clock_time }
 
 // If the computer's clock has gone back, a restart can give back this much of a countdown.
@@ -52,6 +52,9 @@ pub type App {
   claim every method {
     @revision > old @revision or (@revision == old @revision and identical(@record, old @record))
   }
+  claim every method except [take_reports, take_figure, change] {
+    identical(@record.inbox, old @record.inbox)
+  }
   // `change` does what its caller asks, so the caller answers for it.
   claim every method except [confirm_out, change] {
     every i, trip in old @record.drill.trips {
@@ -93,17 +96,59 @@ fn App.context(self, now: Moment) -> Context {
   Context { names: @seats().map(seat => seat.name), full: @roster.rules.full, zone: @zone, now }
 }
 
-pub fn App.ask_pressure(edit self) { @prompt = Prompt { name: @selected } }
+pub fn App.ask_pressure(edit self) {
+  claim identical(self, App { ..old self, prompt: Prompt { name: @selected } })
+
+  @prompt = Prompt { name: @selected }
+}
 
 pub fn App.ask_correction(edit self) {
+  claim identical(self, App { ..old self, prompt: @prompt, message: @message })
+  claim if @record.inbox.last_heard().get(@selected) is some(heard) {
+    @prompt == Prompt { name: @selected, replaces: heard }
+  } else {
+    @prompt == old @prompt
+  }
+
   last = @record.inbox.last_heard().get(@selected)
     else return @say("{@selected} has no reading to correct.")
   @prompt = Prompt { name: @selected, replaces: last }
 }
 
+// The figure counts for the person in the box, at this second. No other report is added, and none
+// changes but the one that it replaces, with any that that one had repeated.
+spec fn has_taken(before: Inbox, after: Inbox, asked: Prompt, full: Pressure, now: Moment) -> Bool {
+  typed = asked.figure.parse_digits(10) else return false
+  pressure = Pressure.of(typed) else return false
+  fresh = Reading { at: Moment.from_seconds(now.seconds()), pressure }
+  pressure <= full
+    and after.counts(asked.name, fresh)
+    and (every key, report in after.reports {
+      before.reports.has(key) or (report.name == asked.name and report.reading == fresh)
+    })
+    and (every key, report in before.reports {
+      after.reports.get(key) == report or (report.name == asked.name and is_replaced(asked, report))
+    })
+    and if asked.replaces is some(doubted) and doubted.pressure != pressure {
+      not after.counts(asked.name, doubted)
+    }
+}
+
+spec fn is_replaced(asked: Prompt, report: Report) -> Bool {
+  asked.replaces is some(doubted) and (report.reading == doubted or report.repeated_by == doubted)
+}
+
 // Takes the figure in the box, or else leaves the box open with the reason. The marks stay, since
 // entry readings are typed just before those who are marked go in.
 pub fn App.take_figure(edit self, now: Moment) {
+  claim identical(@record.drill, old @record.drill)
+  claim @selected == old @selected and @marked == old @marked
+  claim if old @prompt is some(box) and @prompt is none {
+    has_taken(old @record.inbox, @record.inbox, box, @roster.rules.full, now)
+  } else {
+    identical(@record.inbox, old @record.inbox)
+  }
+
   asked = @prompt else return
   pressure = asked.pressure(@roster.rules.full) catch refusal {
     @prompt = Prompt { ..asked, refusal }

@@ -29,6 +29,10 @@ pub fn Prompt.backspace(edit self) {
 }
 
 pub fn Prompt.pressure(self, full: Pressure) -> Pressure {
+  claim succeeds
+    == (not @figure.is_empty() and @figure.parse_digits(10) is some(typed) and typed <= full)
+  claim if succeeds { @figure.parse_digits(10) is some(typed) and result == typed }
+
   if @figure.is_empty() { fail Refusal.empty }
   number = @figure.parse_digits(10) else fail Refusal.above_full
   pressure = Pressure.of(number) else fail Refusal.above_full

@@ -31,6 +31,7 @@ pub type Inbox { pub readonly reports: Map<Text, Report> }
       @reports.get(key) is some(kept)
         and kept.name == report.name
         and kept.reading == report.reading
+        and (report.status is :counted or kept.status is not :counted)
     }
   }
 
@@ -137,6 +138,26 @@ pub fn Inbox.take_typed(
   refusals: [Refusal],
   context: Context,
 ) -> Reading? {
+  claim if result is some(taken) {
+    @counts(name, taken)
+      and taken.pressure == pressure
+      and taken.at == Moment.from_seconds(context.now.seconds())
+  } else {
+    identical(self, old self)
+  }
+
+  claim every key, report in old @reports { @reports.get(key) == report }
+  claim every key, report in @reports {
+    (old @reports).has(key) or (report.name == name and report.reading == result)
+  }
+
+  // Nothing stands in its way but a void, or a report with the same line.
+  spec stamp = context.zone.to_local(Moment.from_seconds(context.now.seconds())).time
+  claim if result is none {
+    (old @reports).has("{stamp} {name} {pressure}")
+      or any refusal in refusals { refusal.fault is :unmatched }
+  }
+
   reading = Reading { at: Moment.from_seconds(context.now.seconds()), pressure }
   report = Report { name, reading, status: :counted }
   key = Line { is_void: false, stamp: context.zone.to_local(reading.at).time, name, pressure }.key()
@@ -157,13 +178,28 @@ pub fn Inbox.replace(
   fresh: Reading,
   basis: Reading?,
 ) -> Bool {
-  // The same figure in the same second is the same report.
-  if doubted == fresh { return false }
+  claim every key, _ in @reports { (old @reports).has(key) }
+  claim every key, report in old @reports {
+    @reports.get(key) == report
+      or (report.name == name and (report.reading == doubted or report.repeated_by == doubted))
+  }
+
+  claim if @counts(name, doubted) {
+    doubted == fresh or (doubted == basis and doubted.pressure == fresh.pressure)
+  }
+
+  claim if (old self).counts(name, fresh) { @counts(name, fresh) }
+  claim if basis is some(first) and first.pressure == fresh.pressure {
+    @counts(name, first) == (old self).counts(name, first)
+  }
 
   var stands = false
   for _, edit report in @reports {
     if report.name != name or report.status is not :counted { continue }
     if report.reading != doubted and report.repeated_by != doubted { continue }
+
+    // The same figure in the same second is the same report.
+    if report.reading == fresh { continue }
     if report.reading == basis and report.reading.pressure == fresh.pressure {
       (report.repeated_by, stands) = (fresh, true)
     } else {
