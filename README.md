@@ -50,16 +50,14 @@ Each drill needs a new folder with a roster.txt, which has the teams and the aca
     mkdir drill && cp example/roster.txt drill
     tmp/main drill
 
-Whoever takes the pressures adds lines of `TIME NAME PRESSURE` to reports.txt in that folder. Take one for each person before they enter. From another terminal:
-
-    for name in Ana Ben Cy; do echo "$(date +%T) $name 300" >> drill/reports.txt; done
-
-The time is local, as HH:MM or HH:MM:SS, and commas may stand for the spaces. Deleting a line doesn't withdraw it. To do that, add it again with `void` in front, as in `void 14:03 Ana 27`.
+Take a pressure for each person before they enter. Ana is selected at the start, so press `p`, type 300 and press Enter. Press ↓ and do the same for Ben, and then for Cy. Now `e` sends team Red in, and its countdown begins. Type each pressure that comes over the radio in the same way.
 
 | Key | |
 |-|-|
 | ↑ ↓, Tab | Select a person, or the next team |
 | Space | Mark a person, for `e` or `s` |
+| `p` | Type the selected person's pressure |
+| `c` | Correct the selected person's last reading |
 | `e` | The team enters, or just those who are marked |
 | `t` | The team has reached the task. All keep air for the longest way in among them |
 | `s` | Split off those who are marked, or else the selected person |
@@ -78,6 +76,24 @@ The drill is saved in the folder's record.json as it goes, so the same command r
 That also takes in the reports that came after the board was closed, and lists any refused lines on standard error.
 
 Report a person's exit reading first, before that of a fresh cylinder. The board can't always tell them apart: with 300 on entry and no other reading, a fresh cylinder's 290 is shown as 10 used.
+
+## Typing and correcting a pressure
+
+`p` and `c` are for the selected person, inside or outside, whoever is marked. Both open a box that takes digits and Backspace. Enter takes the figure as a reading at that second by the board's clock, and Esc or Ctrl-C closes the box and changes nothing. An empty figure, or one above `full`, is refused. While the box is open, the countdowns, calls and bell go on, and the other keys do nothing.
+
+Use `c` when you doubt a reading and have had the gauge read again. Its box names the person's last reading to come that isn't refused or withdrawn, typed or from the file, as in "Replaces 27 at 14:03:00". Enter withdraws that reading and takes the new one. The new one is timed at Enter, so correct an entry reading before the person goes in, or they'll be left without one.
+
+If the gauge gives the same figure again, it may be stuck. So if the person's air is projected from the old reading, that one stands, the new one is a repeat, and the board says so. A later `c` with another figure withdraws both.
+
+## The report file
+
+Someone else can take the pressures, by adding lines of `TIME NAME PRESSURE` to reports.txt in the drill's folder. From another terminal:
+
+    for name in Ana Ben Cy; do echo "$(date +%T) $name 300" >> drill/reports.txt; done
+
+The time is local, as HH:MM or HH:MM:SS, and commas may stand for the spaces. Deleting a line doesn't withdraw it. To do that, add it again with `void` in front, as in `void 14:03 Ana 27`. That withdraws a typed reading too, given its time to the second.
+
+The board never writes this file, and doesn't need it. Without it the board shows "No reports", and `--debrief` says that it's using only the saved reports. Typed readings count all the same.
 
 ## How it works out the time
 
@@ -101,6 +117,13 @@ Proved of reports:
 - The entry reading, and the readings that are projected from, answer a check or are ignored as too high, are just those that NOTES.md describes. Nobody is credited with more air than any reading on their trip has shown.
 - The last report to come that counts for a person is pointed out just when it's dated before their entry and isn't their entry reading, and that changes no figure. Keeping the reports in the order that they came is only tested.
 - A gauge is held to be stuck just when its lowest pressure has been repeated after two minutes inside. The time that the warning names is only tested.
+
+Proved of typed pressures:
+- No action changes the reports but reading the file and Enter in the box. An Enter that leaves the box open changes none.
+- `p` and `c` open the box for the selected person. `c` opens it just when they have a reading that counts, and names the last of those to come.
+- When Enter closes the box, the figure is no more than `full`, and counts for that person at that second. No other report is added, and no trip or mark changes. That Enter does take every figure that it should is only tested.
+- `c` with another figure withdraws the reading that it named. It changes no other report, except one that the named reading had repeated. That `c` with the same figure gains no time, and when it withdraws the reading, are only tested.
+- No line and no action makes a withdrawn report count again. That taken and withdrawn readings stay so over a restart is only tested.
 
 Proved of air and time:
 - A person's rate is the slowest that's no slower than their average since any earlier reading, and than the least rate that NOTES.md allows.
