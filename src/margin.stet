@@ -53,12 +53,7 @@ proof fn it_gives_no_more_from_one_gauge(
     larger.air_at_door(turned, due, now) <= smaller.air_at_door(turned, due, now)
   }
 
-  if trip.way_in_end() is some(time) {
-    it_leaves_the_pace_alone(gauge.until(time), rules, margin)
-    if gauge.readings.first_where(reading => reading.at > time) is some(next) {
-      it_leaves_the_pace_alone(gauge.until(next.at), rules, margin)
-    }
-  }
+  if trip.way_in_end() is some(time) { it_leaves_the_pace_alone(gauge.until(time), rules, margin) }
 
   prove larger == Forecast { ..smaller, margin }
   prove larger.turn_pressure() >= smaller.turn_pressure()
