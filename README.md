@@ -97,56 +97,66 @@ The board never writes this file, and doesn't need it. Without it the board show
 
 ## How it works out the time
 
-A person's rate is the fastest average between any earlier reading and their latest. Their air is projected from the latest at that rate. They must turn back when all that's left is the reserve plus the air that they used going in, with any margin. At the task, someone who entered late is counted as going in for as long as any teammate there did. A reading that repeats the last one may be from a stuck gauge, so it changes none of this. [NOTES.md](NOTES.md) has the finer rules.
+A person's rate is the fastest average between any earlier reading and their latest. A drop in under a minute is spread over a minute. Their air is projected from the latest at that rate. They must turn back when all that's left is the reserve plus the air that they used going in, with any margin. At the task, someone who entered late is counted as going in for as long as any teammate there did. A reading that repeats the last one may be from a stuck gauge, so it changes none of this. [NOTES.md](NOTES.md) has the finer rules.
 
 ## What's proved, and what's only tested
 
-The proofs start from a report line that has been parsed, and from the action that a key calls. They stop at the figures and the calls that the screen is given, and cover the calls of a function that return.
+The proofs cover how the record changes, and how the figures and calls are worked out from it. They don't rule out a crash: indexes and arithmetic that aren't proved safe are checked as the program runs. Below, a reading *counts* if it hasn't been refused or withdrawn. One that counts may still be ignored, as too high or too early.
 
 Proved of who is inside:
-- No action but confirming a person out ends their time inside, and that ends only the selected person's. No action puts anyone inside twice.
+- Only confirming a person out ends their time inside, and it ends nobody else's. Nobody is inside twice.
 - Everyone inside is in their team on the board, nobody else is, and no team is there twice.
-- Entering, starting a leg, splitting, rejoining and putting someone back in touch nobody but those they name, which for rejoining is both parts. Putting someone back may also add to their teammates' way in. Splitting changes nothing about a person but their team. Working out who is meant, from the cursor and the marks, is only tested.
-- Rejoining a team, or being put back in it, changes a person's leg just when a teammate has gone further in, and then puts them where the furthest is. That leaves out teammates who have turned back, or who entered after that person stopped.
-- No action leaves anyone at the task with a shorter way in than a teammate who is there too, and nor does opening an earlier build's record. Time is added only to match such a teammate, and is kept just until the person is going in again.
-- The board is never out of date with the record, and every change to the record is marked for saving.
+- Entering, `t`, `b`, `g`, splitting and rejoining change only the people that they're for. Putting someone back may also add to their teammates' way in. Splitting changes nothing about a person but their team.
+- Someone who rejoins a team, or is put back in it, is counted as being as far in as the furthest teammate, and otherwise stays as they were. That leaves out teammates who have turned back, or who entered after that person stopped going in.
+- Nobody at the task has a shorter way in than a teammate who is there too, even in an earlier build's record. Time is added only to match such a teammate, and is kept until the person is going in again.
+- The board always matches the record, and every change to the record is marked for saving.
 
 Proved of reports:
-- Reading the report file never removes a report that has come, or changes its time or pressure. No line but a void withdraws one, and that withdraws only its own. No line gives a report above `full`, or one that's dated later than it came. Going through the file's lines is only tested.
-- Each person's figures come from the roster's rules and from the reports that count under their name: all of those, in order, and no others.
-- The entry reading, and the readings that are projected from, answer a check or are ignored as too high, are just those that NOTES.md describes. Nobody is credited with more air than any reading on their trip has shown.
-- The last report to come that counts for a person is pointed out just when it's dated before their entry and isn't their entry reading, and that changes no figure. Keeping the reports in the order that they came is only tested.
-- A gauge is held to be stuck just when its lowest pressure has been repeated after two minutes inside. The time that the warning names is only tested.
+- No line removes a report that has come, or changes its time or pressure. Only a void withdraws a report, and only the one that it names. Nothing makes a withdrawn report count again.
+- No line gives a report above `full`, or one that's dated later than it came.
+- Each person's figures use the roster's rules and all of their own readings that count, in order of time, and nobody else's.
+- The rules in NOTES.md decide which is the entry reading, and which readings are projected from, answer a check or are ignored as too high. Nobody is credited with more air than any reading on their trip has shown.
+- A person's last report is pointed out exactly when it's dated before their entry and isn't their entry reading. That changes no figure.
+- A gauge is held to be stuck exactly when its lowest pressure has been repeated after two minutes inside.
 
 Proved of typed pressures:
-- No action changes the reports but reading the file and Enter in the box. An Enter that leaves the box open changes none.
-- `p` and `c` open the box for the selected person. `c` opens it just when they have a reading that counts, and names the last of those to come.
-- When Enter closes the box, the figure is no more than `full`, and counts for that person at that second. No other report is added, and no trip or mark changes. That Enter does take every figure that it should is only tested.
-- `c` with another figure withdraws the reading that it named. It changes no other report, except one that the named reading had repeated. That `c` with the same figure gains no time, and when it withdraws the reading, are only tested.
-- No line and no action makes a withdrawn report count again. That taken and withdrawn readings stay so over a restart is only tested.
+- The reports change only when the file is read or Enter takes a figure. An Enter that leaves the box open changes none.
+- `p` and `c` open the box for the selected person. `c` opens it exactly when they have a reading that counts, and names the last of those to come.
+- When Enter closes the box, the figure is no more than `full`, and counts for that person at that second. No other report is added, and no trip or mark changes.
+- `c` with another figure withdraws the reading that it named. It changes no other report, except one that the named reading had repeated.
 
 Proved of air and time:
-- A person's rate is the slowest that's no slower than their average since any earlier reading, and than the least rate that NOTES.md allows.
-- The air used going in follows the rule in NOTES.md, and what's kept for the way out is never less than a reading showed had gone by then, plus the margin.
-- Until a person's turnaround time, their projected air covers the reserve and the way out, and until their reserve time it covers the reserve. After each it doesn't, unless the board has cut their time short for a missing entry reading.
+- A person's rate is their fastest average from an earlier reading to their latest, or the least rate in NOTES.md if that's faster. A drop in under a minute is spread over a minute, so a short burst can be faster than the rate.
+- The air used going in follows the rule in NOTES.md. What's kept for the way out is never less than a reading showed had gone on the way in, plus the margin.
+- Until a person's turnaround time, their projected air covers the reserve and the way out, and until their reserve time it covers the reserve. Neither time is earlier than it need be, unless it's cut short for a missing entry reading.
 - A team's turnaround time is the earliest of its members', and so is its reserve time.
-- A team's time left falls by exactly the time that passes, and with no new report, projected air keeps falling. A step of the board's clock is at least the time that the machine has counted, whatever the wall clock does. Keeping that clock between ticks and over a restart is only tested.
+- With no new report or key, a team's time left falls by exactly the time that passes, and projected air keeps falling. So a missed check adds no time, but the board can't know if it would have taken some away.
+- Each step of the board's clock is at least the time that the machine has counted, even if the computer's clock is set back.
 - Someone who has no reading for their trip has no time, and is due a check from the moment they enter. For anyone else, a check is due one interval after the last reading that answered one.
-- Any number of repeats on a trip leave a person just the air and the time that silence would, at the door too. Silence never raises the air at the door or ends SHORT OF AIR.
+- Repeats of a reading leave a person the same air and time as silence would, at the door too. That holds only while the first reading stands: if it's withdrawn, the next is believed as new, and a stuck gauge can gain time.
+- Silence never raises the air at the door or ends SHORT OF AIR.
 - A larger margin never gives anyone more time, or more air at the door.
-- With no entry reading, nobody has more time left, or more air at the door, than they'd have with one. That leaves out an entry reading that was lower than the first one inside, which the board can't guess.
+- A missing entry reading never gives anyone more time, or more air at the door, unless it would have been lower than their first reading inside.
 
 Proved of the way out:
-- A person is due out just when they have turned back, at the time given above. No action moves that time without taking back the turn. A team that has all turned back is due at the earliest of its members' times.
-- A person has a figure at the door just when they have turned back and have a reading, and it's the one that NOTES.md describes. The Return that's shown beside it is only tested.
+- A person has a time due out exactly when they have turned back, and it's the one given above. Nothing moves it without taking back the turn. A team that has all turned back is due at the earliest of its members' times.
+- A person has a figure at the door exactly when they have turned back and have a reading, and it's the one that NOTES.md describes.
 
 Proved of calls:
-- A team is called just when a member's time is up and not all have turned back. A person is called just when their check is due, they were due out two minutes ago or more, their air at the door is below half the reserve, or they have a reading and their reserve time has come.
-- The list that the bell goes by has all of those calls and no others. Each time that it's compared with the one before, one ring is sent if there's a new call, and otherwise none. That this happens on every frame is only tested.
+- A team is called exactly when a member's time is up and not all have turned back.
+- A person is called exactly when their check is due, they were due out two minutes ago or more, their air at the door is below half the reserve, or they have a reading and their reserve time has come.
+- Each time that the board looks for new calls, it rings once if there are any, and otherwise not at all.
 
 Proved of the debrief:
-- Every trip has a review. Any actual use is the drop between two of that person's own reports, one from the check interval before they entered and one from around when they came out, and it's never negative.
-- Of the readings that may be the exit reading, it takes the one that NOTES.md describes, and gives the use whenever it has both. Leaving out those of the person's next trip is only tested.
-- If a reading that was taken inside is below the reserve, the review of that trip mentions the reserve once the person is out. The shortfall that it gives, that a low entry reading brings it too, and that a projection never does, are only tested.
+- Every trip is reviewed. Used is never an estimate, and never negative. It's the drop between two of that person's own readings, one from the check interval before they entered and one from around when they came out.
+- Among the readings that could be the exit reading, it takes the one that NOTES.md describes. Finding those readings is only tested.
+- If a reading from inside counts and is below the reserve, the debrief mentions the reserve once the person is out.
 
-Only tested: parsing the roster and the reports, with their names, dates and times in the future; that a name in another case is the same person; that reading the report file again changes nothing; that the higher of two readings with the same time never gives more time; the keys; all that's drawn; the rest of the debrief; and saving and resuming, including after a power cut or with a failing disk. Indexes and arithmetic that aren't proved safe are checked at run time.
+Only tested:
+- The keys, including that each one records the right step, at the right time, for the people that the cursor and the marks mean.
+- All that's drawn, including the Return column and the time in a stuck gauge's warning, and that the board looks for new calls on every frame.
+- Reading the roster and the report file: names and their case, dates, times in the future, keeping reports in the order that they came, and that reading the file again changes nothing.
+- That Enter takes every figure that it should, and what `c` does with the same figure, including that it gains no time.
+- That the higher of two readings with the same time never gives more time.
+- The rest of the debrief: Planned, Predicted, the size of a shortfall and all the other notes. REVIEWS.md lists faults in the notes on the turn and the way out.
+- Keeping the clock, saving and resuming, including after a power cut or with a failing disk. So it's only tested that a restart keeps everyone inside, and keeps readings taken or withdrawn.
