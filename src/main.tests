@@ -1,10 +1,11 @@
 // These tests run the real main on a simulated machine, where waiting takes no time.
+import file_details
 import time
 import zone
 import extra/tui
 import server/scenarios {
-  HostProcess, becomes_true, read_file, remove_file, run_command, set_disk_fault, start_command,
-  wait, write_file,
+  HostProcess, becomes_true, main_host, read_file, remove_file, run_command, set_disk_fault,
+  start_command, wait, write_file,
 }
 import ./record { Record }
 import ./reports
@@ -655,5 +656,51 @@ test "a typed figure is timed by the board's clock, when the computer's has gone
     wait(10s)
     board.type_text("p100\r")
     expect shows(board, "TURN BACK: Red") and not screen(board).contains("before this trip")
+  })
+}
+
+fn move_folder(from: Path, to: Path) {
+  main_host().run_function(() => io.rename(from, to) catch e { panic("{e}") })
+}
+
+// Makes `link` lead to `target`, wherever it led before.
+fn point_link(link: Path, target: Path) {
+  main_host().run_function(() => {
+    io.remove(link) catch e { panic("{e}") }
+    file_details.make_symlink(target, link) catch e { panic("{e}") }
+  })
+}
+
+fn names_on_record(folder: Str) -> List<Text> {
+  saved = read_file("{folder}/record.json") else return []
+  found = json.decode_saved<Record>(saved) catch e { panic("{e}") }
+  found.drill.trips.map(trip => trip.name)
+}
+
+test "a board that's left open keeps to its own folder when another takes its name" with scenarios {
+  in_drill_folder(() => {
+    is_link = each(false, true)
+    if is_link {
+      move_folder("drill", "morning")
+      point_link("drill", "morning")
+    }
+
+    first = start_with_ana_typed_in()
+    wait(1s)
+    folder = if is_link { "noon" } else { "drill" }
+    if is_link { point_link("drill", "noon") } else { move_folder("drill", "morning") }
+    write_file("{folder}/roster.txt", roster_text)
+    second = start_board()
+    second.type_text("\x1b[B eqy")
+    expect second.wait_for_exit(1s) == 0
+    left = read_file("{folder}/record.json")
+
+    write_file("{folder}/reports.txt", "{zone.format("%H:%M:%S", Clock.now())} Ana 111\n")
+    wait(6s)
+    first.type_text("qy")
+    expect first.wait_for_exit(1s) == 0
+    expect read_file("{folder}/record.json") == left
+    expect not first.terminal_output().contains("111")
+    expect names_on_record("morning") == ["Ana"] and shows(start_board(), "limited by Ben")
   })
 }
