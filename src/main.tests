@@ -671,10 +671,9 @@ fn point_link(link: Path, target: Path) {
   })
 }
 
-fn names_on_record(folder: Str) -> List<Text> {
-  saved = read_file("{folder}/record.json") else return []
-  found = json.decode_saved<Record>(saved) catch e { panic("{e}") }
-  found.drill.trips.map(trip => trip.name)
+fn record_in(folder: Str) -> Record {
+  saved = read_file("{folder}/record.json") else return Record.new()
+  json.decode_saved<Record>(saved) catch e { panic("{e}") }
 }
 
 test "a board that's left open keeps to its own folder when another takes its name" with scenarios {
@@ -701,6 +700,74 @@ test "a board that's left open keeps to its own folder when another takes its na
     expect first.wait_for_exit(1s) == 0
     expect read_file("{folder}/record.json") == left
     expect not first.terminal_output().contains("111")
-    expect names_on_record("morning") == ["Ana"] and shows(start_board(), "limited by Ben")
+    expect record_in("morning").drill.is_inside("Ana") and shows(start_board(), "limited by Ben")
+  })
+}
+
+const places: [Str] = ["drill", "morning", "noon"]
+
+type Place = Int where 0 <= it <= 2
+
+// Each of three drills has one trainee and one report. A step swaps two folders' names, and then
+// starts or quits the board of the drill that's now at the first, by its name or through a link.
+test "however folders are renamed and linked, each one's record has just its own drill" (
+  steps: [(Place, Place, Bool); 5],
+) with scenarios {
+  in_drill_folder(() => {
+    var trainees: List<Text> = ["Ana", "Ben", "Cy"]
+    var boards = Map<Text, HostProcess>(), entered = Set<Text>()
+    for place, name in trainees {
+      write_file("{places[place]}/roster.txt", roster_text)
+      write_file("{places[place]}/reports.txt", "{zone.format("%H:%M", Clock.now())} {name} 300\n")
+    }
+
+    for (one, other, is_linked) in steps {
+      move_folder("./{places[one]}", "spare")
+      if one != other { move_folder("./{places[other]}", "./{places[one]}") }
+      move_folder("spare", "./{places[other]}")
+      trainees.swap(one, other)
+      point_link("today", if one == 0 { "drill" } else if one == 1 { "morning" } else { "noon" })
+
+      name = trainees[one]
+      if boards.swap_remove(name) is some(board) {
+        board.type_text("qy")
+        expect board.wait_for_exit(1s) == 0
+      } else {
+        board = start_command(if is_linked { "today" } else { places[one] }, has_terminal: true)
+        expect shows(board, "Ana")
+        row = samples.academy().teams[0].members.find(name) else panic("they're in team Red")
+        if not entered.has(name) { board.type_text("\x1b[B".repeat(row) + " e") }
+        entered.add(name)
+        boards[name] = board
+      }
+
+      wait(1s)
+      for place, own in trainees {
+        saved = record_in(places[place])
+        expected: List<Text> = if entered.has(own) { [own] } else { [] }
+        expect saved.drill.trips.map(trip => trip.name) == expected
+        expect saved.inbox.reports.map((_, each) => each.name) == expected
+      }
+    }
+  })
+}
+
+test "each of a drill's files may be a link to another in its folder" with scenarios {
+  in_drill_folder(() => {
+    write_file("drill/kept/teams", roster_text)
+    write_file("drill/kept/saved", json.encode(Record.new()))
+    point_link("drill/roster.txt", "kept/teams")
+    point_link("drill/record.json", "kept/saved")
+    board = start_board()
+
+    write_file("drill/kept/radio", "{zone.format("%H:%M", Clock.now())} Ana 280\n")
+    point_link(
+      "drill/reports.txt",
+      if each(false, true) { "/here/drill/kept/radio" } else { "kept/radio" },
+    )
+    expect shows(board, "280 at")
+    board.type_text("q")
+    expect board.wait_for_exit(1s) == 0
+    expect (read_file("drill/kept/saved") else "").contains("Ana 280")
   })
 }
