@@ -20,6 +20,7 @@
 14. A larger margin never gives anyone more time, or more air at the door.
 15. A figure that was taken stays taken, and a reading that was withdrawn stays withdrawn, after a restart and in the printed debrief.
 16. The box for a pressure changes nothing until Enter takes a figure, and then only that person's readings.
+17. A board never changes another drill's record, or takes in its reports.
 
 ## Other rules
 Estimates
@@ -88,5 +89,6 @@ Running
 - A roster is refused if one team's name is another's followed by `/` and digits, ignoring case. The refusal names the later line.
 - `q` and Ctrl-C ask first while anyone is inside.
 - A change is saved within about half a second. A save that fails is shown and tried again, and if the last one fails, the record is printed.
+- A drill's file may be a link to another file in its folder. Once the folder has moved, such a file can't be read or saved, and the board says so.
 - The board won't start on a damaged record.json, or on a folder that another board has open.
 - If the computer's clock is set back, the board keeps its own time and says so. After a restart it goes on from no earlier than the last time on record, and while anyone is inside the time is recorded every five seconds. If the clock is behind that, the time that the board was closed can't be counted.

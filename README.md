@@ -69,7 +69,7 @@ Take a pressure for each person before they enter. Ana is selected at the start,
 | `r`, `d` | Show the refused reports, or the debrief |
 | `q` | Quit |
 
-The drill is saved in the folder's record.json as it goes, so the same command resumes it. To print the debrief:
+The drill is saved in the folder's record.json as it goes, so the same command resumes it. A board keeps to the folder that it opened, even if that's renamed or another takes its name. If it can't save there, it shows NOT SAVED, carries on, and prints the record when it quits. To print the debrief:
 
     tmp/main drill --debrief
 

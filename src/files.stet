@@ -4,6 +4,7 @@ import cores
 import io
 import json
 import tasks
+import ./folder { Folder }
 import ./record { Record }
 import ./roster { Roster }
 
@@ -44,16 +45,16 @@ fn Tray.post_save(edit self, revision: Int, take failure: Text?) {
   @failure = failure
 }
 
-pub fn load_roster(folder: Path) -> Roster {
-  roster.parse(io.read_text("{folder}/roster.txt")) catch e {
+pub fn load_roster(folder: Folder) -> Roster {
+  roster.parse(folder.read_text("roster.txt")) catch e {
     fail Failure { message: "can't use roster.txt: {e}" }
   }
 }
 
 // A damaged record is an error and not a fresh start, which would show that nobody is inside.
-pub fn load_record(folder: Path) -> Record {
+pub fn load_record(folder: Folder) -> Record {
   {
-    saved = io.read("{folder}/record.json") catch io.Error { reason: :missing, .. } {
+    saved = folder.read("record.json") catch io.Error { reason: :missing, .. } {
       return Record.new()
     }
 
@@ -63,15 +64,14 @@ pub fn load_record(folder: Path) -> Record {
   }
 }
 
-pub fn save_record(folder: Path, record: Record) {
-  path: Path = "{folder}/record.json"
+pub fn save_record(folder: Folder, record: Record) {
   text = json.encode(record)
-  use_disk(() => io.save(path, text))
+  use_disk(() => folder.save("record.json", text))
 }
 
 // Two boards would each overwrite the other's record of who is inside.
-pub fn lock(folder: Path) -> io.Lock {
-  io.lock("{folder}/", 0s) catch e {
+pub fn lock(folder: Folder) -> io.Lock {
+  folder.lock() catch e {
     if e.reason is :busy {
       fail Failure { message: "another board is open on that folder" }
     }
@@ -80,14 +80,13 @@ pub fn lock(folder: Path) -> io.Lock {
   }
 }
 
-pub fn read_reports(folder: Path) -> ReportFile {
-  path: Path = "{folder}/reports.txt"
-  bytes = use_disk(() => io.read(path)) catch e { return :unreadable(e.reason) }
+pub fn read_reports(folder: Folder) -> ReportFile {
+  bytes = use_disk(() => folder.read("reports.txt")) catch e { return :unreadable(e.reason) }
   :contents(Frozen.of(bytes.utf8_lossy()))
 }
 
 // The file is read whole each time, since it may have been edited or replaced.
-pub fn watch_reports(folder: Path) {
+pub fn watch_reports(folder: Folder) {
   loop {
     Mail.post_reports(read_reports(folder))
     if tasks.sleep(read_interval) is not :woke { return }
@@ -95,7 +94,7 @@ pub fn watch_reports(folder: Path) {
 }
 
 // The drill won't wait for a full disk, so a save that fails is shown and tried again.
-pub fn keep_saving(folder: Path) {
+pub fn keep_saving(folder: Folder) {
   while tasks.sleep(save_interval) is :woke {
     (revision, record) = Mail.unsaved() else continue
     var failure: Text? = none

@@ -15,6 +15,7 @@ import ./board_clock { BoardClock }
 import ./calls { Call, Calls }
 import ./debrief
 import ./files { Failure, Mail, Tray }
+import ./folder { Folder }
 import ./view
 
 // Shows the air supply board for the drill in FOLDER, which holds roster.txt and reports.txt.
@@ -24,6 +25,17 @@ data Options {
 }
 
 Options is cli.Cli { folder as "FOLDER" }
+
+// A path can come to name another drill's files, so only the folder that was opened is used.
+claim never uses files except [
+  Folder.open_to_read,
+  Folder.open_to_edit,
+  Folder.lock,
+  Folder.read,
+  Folder.read_text,
+  Folder.save,
+  local_zone,
+]
 
 // How long the program has to finish after a signal such as SIGTERM.
 const time_to_stop = 5s
@@ -89,7 +101,7 @@ fn run_view(edit state: State) -> ui.Ending {
 }
 
 // Takes over the terminal, runs the view until it ends, and then puts the terminal back.
-fn run_on_screen(folder: Path, edit state: State) -> ui.Ending {
+fn run_on_screen(folder: Folder, edit state: State) -> ui.Ending {
   (ending, received) = terminal.full_screen(time_to_stop, screen => {
     with ScreenIo = screen.io(), Mail = Tray.new() {
       tasks.cancel_when(
@@ -108,7 +120,7 @@ fn run_on_screen(folder: Path, edit state: State) -> ui.Ending {
   ending
 }
 
-fn save_at_end(folder: Path, app: App) {
+fn save_at_end(folder: Folder, app: App) {
   if app.revision == 0 { return }
   files.save_record(folder, app.record.value) catch e {
     Console.print(json.encode(app.record.value))
@@ -116,7 +128,10 @@ fn save_at_end(folder: Path, app: App) {
   }
 }
 
-fn run_board(folder: Path) -> u8 {
+fn open_failure(cause: io.Error) -> Failure { Failure { message: "can't use roster.txt: {cause}" } }
+
+fn run_board(path: Path) -> u8 {
+  folder = Folder.open_to_edit(path) catch e { fail open_failure(e) }
   roster = files.load_roster(folder)
   _lock = files.lock(folder)
   var state = State.new(App.new(roster, local_zone(), files.load_record(folder)))
@@ -133,7 +148,8 @@ fn run_board(folder: Path) -> u8 {
 }
 
 // This saves nothing, so it can run while the board is up.
-fn print_debrief(folder: Path) -> u8 {
+fn print_debrief(path: Path) -> u8 {
+  folder = Folder.open_to_read(path) catch e { fail open_failure(e) }
   var app = App.new(files.load_roster(folder), local_zone(), files.load_record(folder))
   match files.read_reports(folder) {
     :contents(text) => app.take_reports(text, Clock.now())
@@ -147,8 +163,8 @@ fn print_debrief(folder: Path) -> u8 {
 
 fn main() -> u8 {
   options = cli.read<Options>("airboard") catch e { return cli.report(e) }
-  folder = options.folder.path()
-  (if options.debrief { print_debrief(folder) } else { run_board(folder) }) catch e {
+  path = options.folder.path()
+  (if options.debrief { print_debrief(path) } else { run_board(path) }) catch e {
     io.report(1, "airboard: {e.message}")
   }
 }

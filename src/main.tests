@@ -755,7 +755,7 @@ test "however folders are renamed and linked, each one's record has just its own
 test "each of a drill's files may be a link to another in its folder" with scenarios {
   in_drill_folder(() => {
     write_file("drill/kept/teams", roster_text)
-    write_file("drill/kept/saved", json.encode(Record.new()))
+    if each(false, true) { write_file("drill/kept/saved", json.encode(Record.new())) }
     point_link("drill/roster.txt", "kept/teams")
     point_link("drill/record.json", "kept/saved")
     board = start_board()
@@ -769,5 +769,30 @@ test "each of a drill's files may be a link to another in its folder" with scena
     board.type_text("q")
     expect board.wait_for_exit(1s) == 0
     expect (read_file("drill/kept/saved") else "").contains("Ana 280")
+  })
+}
+
+test "a board that can't follow its folder says so, goes on, and prints its record" with scenarios {
+  in_drill_folder(() => {
+    is_removed = each(false, true)
+    if not is_removed {
+      write_file("drill/saved", json.encode(Record.new()))
+      point_link("drill/record.json", "saved")
+    }
+
+    board = start_with_ana_typed_in()
+    wait(1s)
+    move_folder("drill", "morning")
+    if is_removed {
+      main_host().run_function(() => io.remove_tree("morning") catch e { panic("{e}") })
+    }
+
+    write_file("drill/roster.txt", roster_text)
+    board.type_text("p100\r")
+    expect shows(board, "NOT SAVED") and shows(board, "TURN BACK: Red")
+
+    board.type_text("qy")
+    expect board.wait_for_exit(1s) == 1 and board.terminal_output().contains("Ana 100")
+    expect read_file("drill/record.json") is none and read_file("drill/saved") is none
   })
 }
