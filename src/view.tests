@@ -975,3 +975,35 @@ test "c withdraws a reading for the same figure if no air is projected from it" 
   expect not desk.press(6m + 1s, "c250\r").contains("stands")
   expect desk.pressures_of("Ana") == [300, 240, 250]
 }
+
+// Ana has 250 at 14:05, and `c` is given 25 at 14:10.
+fn with_a_slip() -> Desk {
+  var desk = with_ana_typed_in()
+  _ = desk.press(5m, "p250\r")
+  _ = desk.press(10m, "c25\r")
+  desk
+}
+
+test "a stuck gauge gains no time from a slip in c that's put right" {
+  var desk = with_a_slip()
+  if each(false, true) { desk.restart() }
+  if each(false, true) { _ = desk.press(10m + 2s, "c205\r") }
+  if each(false, true) { desk.restart() }
+  expect desk.press(10m + 5s, "c250\r").contains("It's a repeat, so the first 250 stands.")
+  if each(false, true) { desk.restart() }
+  screen = desk.press(10m + 5s)
+  expect line_with(screen, ">").starts_with("> Ana 199 ") and desk.turnaround() == 12m
+  expect screen.contains("PRESSURE CHECK: Ana") and screen.contains("hasn't moved since 14:05:00")
+
+  moved = desk.press(11m, "c256\r")
+  expect line_with(moved, ">").starts_with("> Ana 256 ") and not moved.contains("hasn't moved")
+  expect desk.pressures_of("Ana") == [300, 256]
+}
+
+test "an entry reading stands again when a slip in c is put right" {
+  var desk = with_ana_typed_in()
+  _ = desk.press(5m, "c30\r")
+  screen = desk.press(5m + 10s, "c300\r")
+  expect line_with(screen, ">").starts_with("> Ana 248 ") and desk.turnaround() == 12m
+  expect screen.contains("hasn't moved since 14:00:00") and not screen.contains("No reading")
+}
