@@ -99,3 +99,48 @@ test "whatever came before, giving the last reading again by p or c gains no tim
     expect app.board.inside[0].turnaround() <= silent
   }
 }
+
+// What may happen between two corrections, other than a new reading.
+type Event = nothing | restart | enter | come_out | put_back | void(Figure)
+
+// `lines` are those of the reports that may be voided.
+fn App.undergo(edit self, event: Event, lines: [Text], now: Moment) {
+  match event {
+    :nothing => {}
+    :restart => self = app_with(json.decode_saved<Record>(json.encode(@record.value)), "", now)
+    :enter => @enter(now)
+    :come_out => @confirm_out(now)
+    :put_back => @undo_out()
+    :void(index) => @take_reports(Frozen.of("void {lines[index % lines.size]}\n"), now)
+  }
+
+  @select("Ana")
+}
+
+test "slips in c that are put right with c leave just what the right figure alone would have" (
+  enters_first: Bool,
+  before: [(Figure, Bool, Pause); 3],
+  slips: [(Figure?, Event); 3],
+  right: Figure,
+) {
+  var app = app_with(Record.new(), "13:59 Ana 300\n14:00 Ana 290\n", at(0s)), now = at(0s)
+  if enters_first { app.enter(now) }
+  for (figure, is_correction, pause) in before {
+    now += 1s + 70s * pause
+    app.type_in(290 - 30 * figure, is_correction, now)
+  }
+
+  // The reading that `c` names isn't voided, or the right figure alone would replace another.
+  lines = app.record.inbox.reports.keys().reversed()
+  var alone = copy app
+  for (slip, event) in slips {
+    now += 20s
+    if slip is some(figure) and figure != right { app.type_in(290 - 30 * figure, true, now) }
+    app.undergo(event, lines[1..], now)
+    alone.undergo(event, lines[1..], now)
+  }
+
+  app.type_in(290 - 30 * right, true, now + 5s)
+  alone.type_in(290 - 30 * right, true, now + 5s)
+  expect app.record.inbox.readings() == alone.record.inbox.readings() and app.board == alone.board
+}
