@@ -1,7 +1,7 @@
 # Notes
 
 ## Open questions
-- Should `c` withdraw a reading when the gauge gives the same figure again? The ticket for `c` says that the old reading always goes. But 250 at 14:05 would then become 250 at 14:10, and a stuck gauge would gain time, against rule 8. So for now the rule wins, as "Typed pressures" below says.
+- Should a line that comes while the box for `c` is open end a run of corrections? The ticket says that any other reading does, so it does, though rule 18 then doesn't hold. Say that 250 at 14:05 is replaced by a slip of 25, and `14:10 Ana 250` comes before the slip is put right. The line is believed as new, and a stuck gauge gains time.
 
 ## Rules that must always hold
 1. A team's turnaround time is that of its most limited member.
@@ -18,9 +18,10 @@
 12. Anyone who has turned back and is two minutes late is called until they're confirmed out or their turn is taken back, whatever reports come or don't.
 13. Silence and repeated readings never raise anyone's air at the door, and never end SHORT OF AIR.
 14. A larger margin never gives anyone more time, or more air at the door.
-15. A figure that was taken stays taken, and a reading that was withdrawn stays withdrawn, after a restart and in the printed debrief.
+15. A figure that was taken stays taken, and a reading that was withdrawn stays withdrawn, after a restart and in the printed debrief. The one exception, for the sake of rule 8, is a reading that a run of corrections comes back to.
 16. The box for a pressure changes nothing until Enter takes a figure, and then only that person's readings.
 17. A board never changes another drill's record, or takes in its reports.
+18. A slip in `c` that's put right with `c` gives no more time than the right figure alone would have.
 
 ## Other rules
 Estimates
@@ -61,6 +62,8 @@ Typed pressures
 - If that line wouldn't count at that second, because it's been voided, was refused or was taken at another time, the figure is refused and the box stays open. Enter takes it a second later.
 - `c` replaces the reading that the box named when it opened, whatever comes meanwhile. If that has been voided since, nothing else is withdrawn. Two reports that were given just the same time and pressure are one reading, and go together.
 - If the figure for `c` is the same as the reading that it replaces, and that's the one that the person's air is projected from, the reading stands and the figure is a repeat of it. That goes for their last trip even once they're out, since `u` can put them back. If `c` later replaces the repeat with another figure, both are withdrawn.
+- When a run of corrections comes back to a figure, the readings that it replaced with that figure are judged by that same rule at that moment, as if there had been no slip. So an entry reading stands again even if the slip came before entry. One that doesn't stand then is withdrawn for good, and so is any that an earlier build withdrew.
+- A reading that's refused, or has been voided since, doesn't end a run of corrections.
 - `p` and `c` leave the marks and the cursor as they are. The box takes the place of the key help, so it covers no call.
 
 Teams and calls

@@ -85,13 +85,15 @@ Use `c` when you doubt a reading and have had the gauge read again. Its box name
 
 If the gauge gives the same figure again, it may be stuck. So if the person's air is projected from the old reading, that one stands, the new one is a repeat, and the board says so. A later `c` with another figure withdraws both.
 
+A slip in `c` can be put right with `c`. If a run of corrections to one person, with no other reading for them in between, comes back to a figure that it replaced, and their air was projected from that reading, the reading stands again and the new figure repeats it. A reading that a `void` line names stays withdrawn.
+
 ## The report file
 
 Someone else can take the pressures, by adding lines of `TIME NAME PRESSURE` to reports.txt in the drill's folder. From another terminal:
 
     for name in Ana Ben Cy; do echo "$(date +%T) $name 300" >> drill/reports.txt; done
 
-The time is local, as HH:MM or HH:MM:SS, and commas may stand for the spaces. Deleting a line doesn't withdraw it. To do that, add it again with `void` in front, as in `void 14:03 Ana 27`. That withdraws a typed reading too, given its time to the second.
+The time is local, as HH:MM or HH:MM:SS, and commas may stand for the spaces. Deleting a line doesn't withdraw it. To do that, add it again with `void` in front, as in `void 14:03 Ana 27`. That withdraws a typed reading too, given its time to the second. Voiding the first of two equal readings can still give time, since the second is then believed as new, even if the gauge is stuck.
 
 The board never writes this file, and doesn't need it. Without it the board shows "No reports", and `--debrief` says that it's using only the saved reports. Typed readings count all the same.
 
@@ -112,7 +114,7 @@ Proved of who is inside:
 - The board always matches the record, and every change to the record is marked for saving.
 
 Proved of reports:
-- No line removes a report that has come, or changes its time or pressure. Only a void withdraws a report, and only the one that it names. Nothing makes a withdrawn report count again.
+- No line removes a report that has come, or changes its time or pressure. Only a void withdraws a report, and only the one that it names. No line makes a withdrawn report count again, and nothing at all does once a void has named it.
 - No line gives a report above `full`, or one that's dated later than it came.
 - Each person's figures use the roster's rules and all of their own readings that count, in order of time, and nobody else's.
 - The rules in NOTES.md decide which is the entry reading, and which readings are projected from, answer a check or are ignored as too high. Nobody is credited with more air than any reading on their trip has shown.
@@ -123,7 +125,7 @@ Proved of typed pressures:
 - The reports change only when the file is read or Enter takes a figure. An Enter that leaves the box open changes none.
 - `p` and `c` open the box for the selected person. `c` opens it exactly when they have a reading that counts, and names the last of those to come.
 - When Enter closes the box, the figure is no more than `full`, and counts for that person at that second. No other report is added, and no trip or mark changes.
-- `c` with another figure withdraws the reading that it named. It changes no other report, except one that the named reading had repeated.
+- `c` with another figure withdraws the reading that it named. It withdraws no other report, except one that the named reading had repeated. A withdrawn reading counts again only if `c` had replaced it, and `c` now gives that person the same figure.
 
 Proved of air and time:
 - A person's rate is their fastest average from an earlier reading to their latest, or the least rate in NOTES.md if that's faster. A drop in under a minute is spread over a minute, so a short burst can be faster than the rate.
@@ -156,7 +158,7 @@ Only tested:
 - The keys, including that each one records the right step, at the right time, for the people that the cursor and the marks mean.
 - All that's drawn, including the Return column and the time in a stuck gauge's warning, and that the board looks for new calls on every frame.
 - Reading the roster and the report file: names and their case, dates, times in the future, keeping reports in the order that they came, and that reading the file again changes nothing.
-- That Enter takes every figure that it should, and what `c` does with the same figure, including that it gains no time.
+- That Enter takes every figure that it should, what `c` does with the same figure, and which reading stands again after a slip, including that neither gains time.
 - That the higher of two readings with the same time never gives more time.
 - The rest of the debrief: Planned, Predicted, the size of a shortfall and all the other notes. REVIEWS.md lists faults in the notes on the turn and the way out.
 - Keeping the clock, saving and resuming, including after a power cut or with a failing disk. So it's only tested that a restart keeps everyone inside, and keeps readings taken or withdrawn.

@@ -116,7 +116,8 @@ pub fn App.ask_correction(edit self) {
 }
 
 // The figure counts for the person in the box, at this second. No other report is added, and none
-// changes but the one that it replaces, with any that that one had repeated.
+// changes but the one that it replaces, with any that that one had repeated, and those that earlier
+// corrections replaced. One of those counts again only if it has this figure.
 spec fn has_taken(before: Inbox, after: Inbox, asked: Prompt, full: Pressure, now: Moment) -> Bool {
   typed = asked.figure.parse_digits(10) else return false
   pressure = Pressure.of(typed) else return false
@@ -129,13 +130,18 @@ spec fn has_taken(before: Inbox, after: Inbox, asked: Prompt, full: Pressure, no
     and (every key, report in before.reports {
       after.reports.get(key) == report or (report.name == asked.name and is_replaced(asked, report))
     })
+    and (every key, report in before.reports {
+      if report.status is not :counted and after.reports.get(key)?.status == :counted {
+        report.reading.pressure == pressure
+      }
+    })
     and if asked.replaces is some(doubted) and doubted.pressure != pressure {
       not after.counts(asked.name, doubted)
     }
 }
 
 spec fn is_replaced(asked: Prompt, report: Report) -> Bool {
-  asked.replaces is some(doubted) and (report.reading == doubted or report.repeated_by == doubted)
+  asked.replaces is some(doubted) and (report.goes_with(doubted) or report.may_return())
 }
 
 // Takes the figure in the box, or else leaves the box open with the reason. The marks stay, since
@@ -160,7 +166,7 @@ pub fn App.take_figure(edit self, now: Moment) {
   @change((edit record) => {
     taken = record.inbox.take_typed(asked.name, pressure, refusals, context)
     if taken is some(fresh) and asked.replaces is some(doubted) {
-      stands = record.inbox.replace(asked.name, doubted, fresh, record.basis(asked.name, rules))
+      stands = record.correct(asked.name, doubted, fresh, rules)
     }
   })
 

@@ -38,9 +38,22 @@ fn spelling_in(known: [Text], name: Text) -> Text {
   known.first_where(other => roster.is_same_name(other, name)) else name
 }
 
+// Puts `fresh`, which has just been taken, in the place of `doubted`. Returns true if it's a repeat
+// of a reading that stands.
+pub fn Record.correct(
+  edit self,
+  name: Str,
+  doubted: Reading,
+  fresh: Reading,
+  rules: Rules,
+) -> Bool {
+  @inbox.replace(name, doubted, fresh)
+  @inbox.repeat(name, doubted, fresh, @basis(name, rules))
+}
+
 // Returns the reading that a person's air is projected from on their last trip. They needn't be
 // inside, since someone who is out can be put back.
-pub fn Record.basis(self, name: Str, rules: Rules) -> Reading? {
+fn Record.basis(self, name: Str, rules: Rules) -> Reading? {
   index = try @drill.trips.find_last_where(trip => trip.name == name)
   readings = @inbox.readings()
   last_out = @drill.last_out(name, before: index)

@@ -22,6 +22,9 @@ pub data Report {
   // The reading that would have replaced this one, had it not been a repeat. Replacing that one
   // replaces both.
   repeated_by: Reading? = none,
+  // Set while it's withdrawn only because a correction gave another figure, which may be a slip.
+  // It's the latest reading in that run of corrections.
+  replaced_by: Reading? = none,
 }
 
 // The reports are in the order that they came. The key is the line in a standard spelling.
@@ -31,11 +34,20 @@ pub type Inbox { pub readonly reports: Map<Text, Report> }
       @reports.get(key) is some(kept)
         and kept.name == report.name
         and kept.reading == report.reading
-        and (report.status is :counted or kept.status is not :counted)
+        and (not report.is_gone_for_good() or kept.is_gone_for_good())
+    }
+  }
+  claim every method except [replace] {
+    every key, report in old @reports {
+      report.status is :counted or (@reports.get(key) is some(kept) and kept.status is not :counted)
     }
   }
 
 pub Inbox is Json
+
+pub fn Report.may_return(self) -> Bool { @status is :voided and @replaced_by is not none }
+
+pub spec fn Report.is_gone_for_good(self) -> Bool { @status is not :counted and not @may_return() }
 
 pub table Fault | message: Str {
   malformed     | "expected TIME NAME PRESSURE"
@@ -111,7 +123,7 @@ fn Inbox.take_line(edit self, line: Line, context: Context) {
   }
 
   claim if (old @reports).get(own) is some(report) {
-    not line.is_void or @reports.get(own) == Report { ..report, status: :voided }
+    not line.is_void or @reports.get(own) == Report { ..report, status: :voided, replaced_by: none }
   } else if line.is_void {
     not @reports.has(own)
   } else {
@@ -126,7 +138,7 @@ fn Inbox.take_line(edit self, line: Line, context: Context) {
 
 fn Inbox.void(edit self, key: Str) {
   edit report = @reports.get(key) else fail Fault.unmatched
-  report.status = :voided
+  (report.status, report.replaced_by) = (:voided, none)
 }
 
 // Takes in a figure that was typed just now, and returns its reading. Returns none if its line
@@ -168,10 +180,61 @@ pub fn Inbox.take_typed(
   if @reports.get(key) == report { reading } else { none }
 }
 
-// Withdraws one of a person's readings, as a void would, since `fresh` has taken its place. But
-// `basis`, which their air is projected from, stands if `fresh` only repeats it. Otherwise a stuck
+// Whether correcting `doubted` puts this report in doubt.
+pub fn Report.goes_with(self, doubted: Reading) -> Bool {
+  @status is :counted and (@reading == doubted or @repeated_by == doubted)
+}
+
+// The first half of a correction. Withdraws `doubted` if `fresh` has another figure. If the run of
+// corrections has come back to a figure, it puts back the readings that had it, as if there had
+// been no slip. `repeat` then decides whether those stand.
+pub fn Inbox.replace(edit self, name: Str, doubted: Reading, fresh: Reading) {
+  claim every key, _ in @reports { (old @reports).has(key) }
+  claim every key, report in old @reports {
+    @reports.get(key) == report
+      or (report.name == name and (report.goes_with(doubted) or report.may_return()))
+  }
+
+  claim every key, report in old @reports {
+    if report.status is not :counted and @reports.get(key)?.status == :counted {
+      report.reading.pressure == fresh.pressure
+    }
+  }
+
+  claim if @counts(name, doubted) { doubted.pressure == fresh.pressure }
+  claim every same: Reading {
+    if same.pressure == fresh.pressure and (old self).counts(name, same) { @counts(name, same) }
+  }
+
+  latest = @latest_before(name, doubted, fresh)
+  for _, edit report in @reports {
+    is_in_run = report.may_return() and latest.any(reading => report.replaced_by == reading)
+    if report.name != name or not (is_in_run or report.goes_with(doubted)) { continue }
+    if report.reading.pressure != fresh.pressure {
+      (report.status, report.replaced_by) = (:voided, fresh)
+    } else if is_in_run {
+      (report.status, report.repeated_by, report.replaced_by) = (:counted, doubted, none)
+    }
+  }
+}
+
+// Returns those of a person's readings that no other has followed, leaving aside `fresh` and any
+// that don't count. A run of corrections that ended with one of these is still going on.
+fn Inbox.latest_before(self, name: Str, doubted: Reading, fresh: Reading) -> List<Reading> {
+  var latest = List<Reading>()
+  for _, report in @reports {
+    if report.name != name or (report.reading == fresh and fresh != doubted) { continue }
+    if report.status is :counted { latest.clear() }
+    latest.push(report.reading)
+  }
+
+  latest
+}
+
+// The second half of a correction, for the readings in doubt that `fresh` only repeats. They're
+// withdrawn too, but `basis`, which the person's air is projected from, stands. Otherwise a stuck
 // gauge would gain time whenever it was read again. Returns true if it stands for that reason.
-pub fn Inbox.replace(
+pub fn Inbox.repeat(
   edit self,
   name: Str,
   doubted: Reading,
@@ -180,8 +243,7 @@ pub fn Inbox.replace(
 ) -> Bool {
   claim every key, _ in @reports { (old @reports).has(key) }
   claim every key, report in old @reports {
-    @reports.get(key) == report
-      or (report.name == name and (report.reading == doubted or report.repeated_by == doubted))
+    @reports.get(key) == report or (report.name == name and report.goes_with(doubted))
   }
 
   claim if @counts(name, doubted) {
@@ -195,15 +257,14 @@ pub fn Inbox.replace(
 
   var stands = false
   for _, edit report in @reports {
-    if report.name != name or report.status is not :counted { continue }
-    if report.reading != doubted and report.repeated_by != doubted { continue }
+    if report.name != name or not report.goes_with(doubted) { continue }
 
     // The same figure in the same second is the same report.
     if report.reading == fresh { continue }
     if report.reading == basis and report.reading.pressure == fresh.pressure {
       (report.repeated_by, stands) = (fresh, true)
     } else {
-      report.status = :voided
+      (report.status, report.repeated_by) = (:voided, none)
     }
   }
 

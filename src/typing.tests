@@ -64,7 +64,11 @@ test "typing counts as lines and voids would, among the file's own and through r
     if is_added and not voided.has(entry) { counted.push_unique(entry) }
 
     app.take_reports(Frozen.of(file), now)
-    expect app.record.inbox == app_with(Record.new(), model, now).record.inbox
+
+    // Unlike a void, a correction remembers what took a reading's place.
+    var reports = copy app.record.inbox.reports
+    for _, edit report in reports { report.replaced_by = none }
+    expect reports == app_with(Record.new(), model, now).record.inbox.reports
   }
 }
 

@@ -923,8 +923,8 @@ test "several figures in one second neither lose the last nor bring back one tha
   expect desk.pressures_of("Ana") == [300, 250]
   expect desk.press(5m, "c240\rc250\r").contains("Press Enter again")
   expect desk.pressures_of("Ana") == [300, 240]
-  _ = desk.press(5m + 1s, "\r")
-  expect desk.pressures_of("Ana") == [300, 250]
+  expect desk.press(5m + 1s, "\r").contains("the first 250 stands")
+  expect desk.pressures_of("Ana") == [300, 250, 250]
 }
 
 test "c puts right an exit reading in the debrief" {
@@ -1006,4 +1006,55 @@ test "an entry reading stands again when a slip in c is put right" {
   screen = desk.press(5m + 10s, "c300\r")
   expect line_with(screen, ">").starts_with("> Ana 248 ") and desk.turnaround() == 12m
   expect screen.contains("hasn't moved since 14:00:00") and not screen.contains("No reading")
+}
+
+test "a reading that a void names stays withdrawn, even once the line has gone" {
+  var desk = with_a_slip()
+  _ = desk.report(10m + 1s, "void 14:05:00 Ana 250")
+  expect desk.app.refusals == []
+  _ = desk.report(10m + 2s, "")
+  desk.restart()
+  expect not desk.press(10m + 5s, "c250\r").contains("stands")
+  expect desk.pressures_of("Ana") == [300, 250]
+}
+
+test "only another reading that counts for that person ends a run of corrections" {
+  (lines, stands) = each(
+    ("14:10 Ana 260", false),
+    ("14:10 Ben 260", true),
+    ("14:30 Ana 260", true),
+    ("14:10 Ana 260\nvoid 14:10 Ana 260", true),
+    ("void 14:10 Ana 25", true),
+  )
+  var desk = with_a_slip()
+  _ = desk.press(10m + 1s, "c")
+  _ = desk.report(10m + 2s, lines)
+  expect desk.press(10m + 5s, "250\r").contains("stands") == stands
+  expect desk.pressures_of("Ana") == [300, if stands { 250 } else { 260 }, 250]
+}
+
+test "a run of corrections doesn't reach back past p" {
+  var desk = with_ana_typed_in()
+  for minute, keys in ["p250\r", "c260\r", "p255\rc255\r", "c25\r", "c250\r"] {
+    _ = desk.press(5m + 1m * minute, keys)
+  }
+
+  expect desk.pressures_of("Ana") == [300, 260, 250]
+}
+
+test "a run can come back to any of its figures, and more than once" {
+  var desk = with_a_slip()
+  _ = desk.press(11m, "c250\r")
+  expect desk.press(12m, "c25\r").contains("hasn't moved since 14:10:00")
+  expect desk.press(13m, "c250\r").contains("hasn't moved since 14:05:00")
+  expect desk.pressures_of("Ana") == [300, 250, 250]
+}
+
+test "a reading that no air was projected from doesn't stand again" {
+  var desk = with_ana_typed_in()
+  for minute, keys in ["p240\r", "p250\r", "c25\r", "c250\r"] {
+    expect not desk.press(5m + 1m * minute, keys).contains("stands")
+  }
+
+  expect desk.pressures_of("Ana") == [300, 240, 250]
 }
