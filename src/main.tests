@@ -796,3 +796,20 @@ test "a board that can't follow its folder says so, goes on, and prints its reco
     expect read_file("drill/record.json") is none and read_file("drill/saved") is none
   })
 }
+
+const ctrl_z = "\x1a"
+const leave_screen = "\x1b[?1049l"
+
+test "Ctrl-Z doesn't keep a check from being called" with scenarios {
+  in_drill_folder(() => {
+    (keys, shown) =
+      each(("", "o out"), ("d", "STILL INSIDE"), ("o", "Have you seen"), ("p24", "24_"))
+    board = start_with_ana_typed_in()
+    scenarios.move_clock(5m - 3s)
+    board.type_text(keys + ctrl_z)
+    wait(1s)
+    expect rings(board) == 0 and not board.terminal_output().contains(leave_screen)
+    wait(3s)
+    expect shows(board, "PRESSURE CHECK: Ana") and shows(board, shown) and rings(board) == 1
+  })
+}
