@@ -813,3 +813,26 @@ test "Ctrl-Z doesn't keep a check from being called" with scenarios {
     expect shows(board, "PRESSURE CHECK: Ana") and shows(board, shown) and rings(board) == 1
   })
 }
+
+test "whatever is open, no control key but Ctrl-C takes the board off the screen" with scenarios {
+  in_drill_folder(() => {
+    board = start_command("drill", has_terminal: true)
+    expect shows(board, "No reports")
+    board.type_text(each("", "p300\re") + each("", "r", "d", "o", "p24", "c", "eq"))
+    wait(1s)
+
+    // Only the clock and the countdowns have digits that change.
+    before = screen(board).bytes.filter(byte => byte.is_letter())
+    board.type_text(ctrl_z)
+    wait(100ms)
+    expect screen(board).bytes.filter(byte => byte.is_letter()) == before
+
+    for code in 0..32 {
+      if code != 3 { board.type_bytes([u8(code)]) }
+    }
+
+    board.type_text("\x1b{ctrl_z}")
+    wait(1s)
+    expect board.exit_code() is none and not board.terminal_output().contains(leave_screen)
+  })
+}
