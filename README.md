@@ -68,6 +68,7 @@ Take a pressure for each person before they enter. Ana is selected at the start,
 | `u` | The selected person isn't out after all |
 | `r`, `d` | Show the refused reports, or the debrief |
 | `q` | Quit |
+| Ctrl-Z | Nothing, so that it can't stop the calls |
 
 The drill is saved in the folder's record.json as it goes, so the same command resumes it. A board keeps to the folder that it opened, even if that's renamed or another takes its name. If it can't save there, it shows NOT SAVED, carries on, and prints the record when it quits. To print the debrief:
 

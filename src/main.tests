@@ -73,7 +73,7 @@ test "the terminal is put back after SIGTERM" with scenarios {
     board = start_board()
     board.signal(:term)
     expect board.wait_for_exit(1s) == 143
-    expect board.terminal_output().contains("\x1b[?1049l")
+    expect board.terminal_output().contains(leave_screen)
   })
 }
 

@@ -19,6 +19,9 @@ pub fn options() -> ui.Options {
 // This runs again after every key or timer, so change the state only inside a handler, such as
 // `if ui.is_pressed(…)` or `if ui.every(…)`.
 pub fn show(edit app: App, now: Moment) {
+  // Ctrl-Z would suspend the board, and nothing would be called.
+  ui.intercept_keys(event => event == :key(:char('z'), :ctrl))
+
   title(app, now)
   call_lines(app, now)
   match app.page {
@@ -141,8 +144,7 @@ fn prompt_box(asked: Prompt, local: Zone) {
   })
 }
 
-// Returns true if the event goes no further. Only the terminal's own keys, to redraw and to
-// suspend, get past the box.
+// Returns true if the event goes no further. Only the terminal's key to redraw gets past the box.
 fn prompt_key(edit app: App, event: tui.Event, now: Moment) -> Bool {
   edit asked = app.prompt else return false
   match event {
@@ -150,7 +152,7 @@ fn prompt_key(edit app: App, event: tui.Event, now: Moment) -> Bool {
     :key(:backspace, :plain) | :key(:char('h'), :ctrl) => asked.backspace()
     :key(:enter, :plain) => app.take_figure(now)
     :key(:escape, :plain) | :key(:char('c'), :ctrl) => app.prompt = none
-    :key(:char('l' | 'z'), :ctrl) => return false
+    :key(:char('l'), :ctrl) => return false
     else => {}
   }
 
