@@ -1058,3 +1058,13 @@ test "a reading that no air was projected from doesn't stand again" {
 
   expect desk.pressures_of("Ana") == [300, 240, 250]
 }
+
+test "a short way out is given its share of the air between the readings around the turn" {
+  var desk = with_ana_typed_in()
+  for (elapsed, keys) in [(2m, "t"), (5m, "p230\r"), (9m + 30s, "b"), (11m + 30s, "oyd")] {
+    _ = desk.press(elapsed, keys)
+  }
+
+  expect notes_on(desk.report(14m, "{each("14:11:30", "14:14:00")} Ana 170"))
+    == ["way out: 29 predicted, about 18 used"]
+}
