@@ -1,3 +1,4 @@
+import zone
 import ./drill { Drill, TeamId }
 import ./samples { academy, at, entered, inbox_of }
 
@@ -129,4 +130,58 @@ test "coming out two minutes or more after being due is noted, with or without r
 
 test "there may be nothing to debrief" {
   expect lines(Record.new(), academy().rules) == ["Nobody has entered."]
+}
+
+type HalfMinutes = Int where 1 <= it <= 20
+type Level = Int where 0 <= it <= 5
+
+test "the way out used what a straight line through the answered checks gives" (
+  lines: [(HalfMinutes, Level); 5],
+  turn: HalfMinutes,
+  exit: (HalfMinutes, Level),
+) {
+  (turned, out, exit_time) = (at(30s * turn), at(10m), 9m + 15s * exit.0)
+  var drill = entered(["Ana"])
+  drill.start_leg(TeamId { name: "Red" }, :coming_out, turned)
+  drill.confirm_out("Ana", out)
+
+  // The set is drained after an exit reading that's taken outside.
+  timed = lines.map(((time, level)) => (30s * time, 290 - 7 * time - 21 * level))
+    + [(-2m, 300), (exit_time, 10 + exit.1), (if exit_time < 10m { 1h } else { 15m }, 0)]
+  inbox = inbox_of([
+    timed.map(((time, left)) => "{zone.format("%H:%M:%S", at(time))} Ana {left}").join("\n"),
+  ])
+  found = reviews(Record { drill, inbox }, academy().rules)[0]
+  left = 10 + exit.1
+  if at(exit_time) <= turned {
+    expect not found.notes.any(note => note.starts_with("way out"))
+    return
+  }
+
+  // The lowest pressure at each second inside that has a reading.
+  var known = Map.of_pairs([(0, 300)])
+  own = inbox.readings()
+  for answer in evidence.gather(
+    drill.trips[0],
+    none,
+    board.readings_of(own, "Ana"),
+    none,
+    academy().rules,
+  ).answers {
+    if answer.pressure >= left {
+      known[(min(answer.at, out) - at(0s)).seconds()] = answer.pressure
+    }
+  }
+
+  var from = 30 * turn, to = 30 * turn, used = 0
+  while not known.has(from) { from -= 1 }
+  while not known.has(to) { to += 1 }
+  (span, weighted) = if from == to {
+    (1, known[from])
+  } else {
+    (to - from, known[from] * (to - 30 * turn) + known[to] * (30 * turn - from))
+  }
+
+  while (2 * (left + used) + 1) * span <= 2 * weighted { used += 1 }
+  expect found.notes.any(note => note.ends_with(" predicted, about {used} used"))
 }
