@@ -83,6 +83,7 @@ Debrief
 - The exit reading is the first one in the check interval after a person is confirmed out, or else the last in the minute before. A figure that needs a missing reading is shown as `?`.
 - The exit reading shows how far someone went into the reserve, and a lower reading after it isn't from the trip. With no exit reading, the trip's lowest believed reading, which may be the entry reading, gives "at least" that shortfall. A projection never brings either note.
 - A turn is judged by the way out that the board showed then, with any added time.
+- The air used on the way out is the air at the turn less the exit reading, to the nearest unit, with halves rounded up. For this note alone, the air at the turn is on a straight line between the nearest readings on either side that count now and answer a check. The entry reading is counted at entry, and the exit reading at no later than coming out. The note needs an exit reading from after the turn.
 - Anyone who was confirmed out two minutes or more after they were due gets a note of how long, with or without readings. Someone who never turned back was never due.
 - The debrief uses the rules that roster.txt has now.
 

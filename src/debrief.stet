@@ -1,6 +1,6 @@
 // Compares the air that each person was expected to use with what their gauge showed.
 import unicode
-import ./air { Gauge, Reading }
+import ./air { Reading }
 import ./board
 import ./drill { Trip }
 import ./evidence { Evidence }
@@ -99,7 +99,7 @@ fn notes_on(trip: Trip, known: Evidence, exit: Reading?, rules: Rules) -> List<T
   }
 
   if known.entry is not none and trip.turned_back is some(turned) {
-    notes.append(way_out_notes(trip, turned, known.gauge, exit, rules))
+    notes.append(way_out_notes(trip, turned, known, exit, rules))
   }
 
   if trip.due_out() is some(due) and trip.came_out is some(out) and trip.is_overdue(out) {
@@ -113,24 +113,45 @@ fn notes_on(trip: Trip, known: Evidence, exit: Reading?, rules: Rules) -> List<T
 fn way_out_notes(
   trip: Trip,
   turned: Moment,
-  gauge: Gauge,
+  known: Evidence,
   exit: Reading?,
   rules: Rules,
 ) -> List<Text> {
   var notes = List<Text>()
   before_turn = Trip { ..trip, turned_back: none }
-  forecast = gauge.until(turned).forecast(before_turn.way_in_end(), rules)
+  forecast = known.gauge.until(turned).forecast(before_turn.way_in_end(), rules)
   if turned > forecast.turnaround() {
     notes.push("turned back {minutes(turned - forecast.turnaround())} late")
   }
 
   if exit is some(reading) and reading.at > turned {
-    // They had at least this much at the turn. The gauge doesn't know that if it's a repeat.
-    used = max(gauge.estimate_at(turned, rules), reading.pressure) - reading.pressure
+    used = amount(used_coming_out(trip, known, reading))
     notes.push("way out: {forecast.way_out_at(turned)} predicted, about {used} used")
   }
 
   notes
+}
+
+// The board's own estimate of the air at the turn errs low, which would make the way out look
+// cheap.
+fn used_coming_out(trip: Trip, known: Evidence, exit: Reading) -> Int? {
+  (turned, out) = (try trip.turned_back, try trip.came_out)
+  var readings = known.answers.filter(answer => answer.at < exit.at)
+  if known.entry is some(entry) { readings.insert(0, Reading { ..entry, at: trip.entered }) }
+  readings.push(Reading { ..exit, at: min(exit.at, out) })
+  (try interpolate(readings, turned)) - exit.pressure
+}
+
+// Returns the pressure at `time` on a straight line between the nearest readings on either side. Of
+// several with the same time, the lowest comes last, and counts.
+fn interpolate(readings: [Reading], time: Moment) -> Int? {
+  before = try readings.last_where(reading => reading.at <= time)
+  if before.at == time { return before.pressure }
+  next = try readings.first_where(reading => reading.at > time)
+  after = try readings.last_where(reading => reading.at == next.at)
+  (left, whole) = (after.at - time, after.at - before.at)
+  after.pressure
+    + (try (before.pressure - after.pressure).mul_div(left.micros(), whole.micros(), :half_up))
 }
 
 // It's the drop between two of this person's reports, from before they entered and as they came

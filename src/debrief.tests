@@ -152,8 +152,10 @@ test "the way out used what a straight line through the answered checks gives" (
     timed.map(((time, left)) => "{zone.format("%H:%M:%S", at(time))} Ana {left}").join("\n"),
   ])
   found = reviews(Record { drill, inbox }, academy().rules)[0]
-  left = 10 + exit.1
-  if at(exit_time) <= turned {
+
+  // One of the other lines is the exit reading if it's from just when she came out.
+  left = found.left else panic("there's an exit reading")
+  if (if left == 10 + exit.1 { at(exit_time) } else { out }) <= turned {
     expect not found.notes.any(note => note.starts_with("way out"))
     return
   }
@@ -184,4 +186,9 @@ test "the way out used what a straight line through the answered checks gives" (
 
   while (2 * (left + used) + 1) * span <= 2 * weighted { used += 1 }
   expect found.notes.any(note => note.ends_with(" predicted, about {used} used"))
+}
+
+test "the air used on the way out rounds a half up, and counts the entry reading at entry" {
+  expect reviews_of(one_trip(), ["13:56 Ana 300", "14:16 Ana 148"])[0].notes
+    == ["way out: 30 predicted, about 29 used"]
 }
