@@ -1068,3 +1068,34 @@ test "a short way out is given its share of the air between the readings around 
   expect notes_on(desk.report(14m, "{each("14:11:30", "14:14:00")} Ana 170"))
     == ["way out: 29 predicted, about 18 used"]
 }
+
+// Ana is confirmed out, with this pressure at that time. Returns the debrief's notes.
+fn Desk.come_out(edit self, elapsed: Duration, pressure: Int) -> List<Text> {
+  notes_on(@press(elapsed, "p{pressure}\royd"))
+}
+
+test "a line from before the turn that comes after it doesn't make the turn late" {
+  var desk = with_ana_typed_in()
+  _ = desk.press(10m + 20s, "b")
+  _ = desk.report(10m + 40s, "14:10 Ana 150")
+  if each(false, true) { desk.restart() }
+  _ = desk.press(11m, each("", "b"))
+  expect desk.come_out(18m, 70) == ["way out: 104 predicted, about 77 used"]
+}
+
+test "nor does a correction after the turn" {
+  var desk = with_ana_typed_in()
+  for (elapsed, keys) in [(10m, "p230\r"), (15m, "b"), (16m, "c188\r")] {
+    _ = desk.press(elapsed, keys)
+  }
+
+  expect desk.come_out(28m, 100) == ["way out: 106 predicted, about 95 used"]
+}
+
+test "the predicted way out is the Return that was shown, though the air had run out" {
+  var desk = with_ana_typed_in()
+  _ = desk.press(2m, "p200\r")
+  _ = desk.press(8m, "b")
+  expect desk.come_out(14m, 40)
+    == ["20 INTO THE RESERVE", "turned back 5:36 late", "way out: 300 predicted, about 80 used"]
+}
