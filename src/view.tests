@@ -1099,3 +1099,41 @@ test "the predicted way out is the Return that was shown, though the air had run
   expect desk.come_out(14m, 40)
     == ["20 INTO THE RESERVE", "turned back 5:36 late", "way out: 300 predicted, about 80 used"]
 }
+
+type Move = task | back | further | typed | corrected | line | void | restart
+type Tens = Int where 0 <= it <= 9
+
+test "the debrief gives the time and Return from just before the last turn, whatever came after" (
+  first: [(Move, Tens, Tens); 3],
+  later: [(Move, Tens, Tens); 3],
+  has_margin: Bool,
+) {
+  var desk = with_ana_inside(if has_margin { 50 } else { 0 }), now = 0s, expected = List<Text>()
+  for (move, tens, pause) in first[..] + [(:back, 0, 9)] + later[..] {
+    now += 1s + 30s * pause
+    (before, member) = (desk.press(now), copy desk.app.board.inside[0].members[0])
+    (pressure, lines) = (300 - 30 * tens, desk.app.record.inbox.reports.keys())
+    match move {
+      :task | :further => {
+        _ = desk.press(now, if move is :task { "t" } else { "g" })
+        expected.clear()
+      }
+      :back => _ = desk.press(now, "b")
+      :typed => _ = desk.press(now, "p{pressure}\r")
+      :corrected => _ = desk.press(now, "c{pressure}\r")
+      :line => _ = desk.report(now, "{clock_time(at(now - 3m), desk.app.zone)} Ana {pressure}")
+      :void => _ = desk.report(now, "void {lines[tens % lines.size]}")
+      :restart => desk.restart()
+    }
+
+    if move is :back and member.trip.turned_back is none and not member.lacks_entry_reading {
+      late = at(now) - member.turnaround()
+      if late > 0s { expected.push("turned back {minutes(late)} late") }
+      row = line_with(before, ">").words().list()
+      expected.push("way out: {row[row.size - 5]} predicted")
+    }
+  }
+
+  notes = desk.come_out(now + 1m, 1).map(note => copy note.cut(',').0)
+  expect notes.filter(note => note.starts_with("turned") or note.starts_with("way")) == expected
+}
