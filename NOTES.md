@@ -22,6 +22,7 @@
 16. The box for a pressure changes nothing until Enter takes a figure, and then only that person's readings.
 17. A board never changes another drill's record, or takes in its reports.
 18. A slip in `c` that's put right with `c` gives no more time than the right figure alone would have.
+19. Nothing that's reported after a turn changes how late it was, or its predicted way out.
 
 ## Other rules
 Estimates
@@ -82,7 +83,8 @@ Teams and calls
 Debrief
 - The exit reading is the first one in the check interval after a person is confirmed out, or else the last in the minute before. A figure that needs a missing reading is shown as `?`.
 - The exit reading shows how far someone went into the reserve, and a lower reading after it isn't from the trip. With no exit reading, the trip's lowest believed reading, which may be the entry reading, gives "at least" that shortfall. A projection never brings either note.
-- A turn is judged by the way out that the board showed then, with any added time.
+- How late a turn was, and its predicted way out, are the person's own countdown and Return just before `b`, with any added time, from the readings that counted then. A second `b` doesn't change them, and after a turn is taken back the next is judged afresh. A turn that an earlier build saved is judged by the readings dated up to it that count now.
+- Someone who had no entry reading when they turned gets neither note, even if one comes later. Someone who had one keeps both, even if it's withdrawn.
 - The air used on the way out is the air at the turn less the exit reading, to the nearest unit, with halves rounded up. For this note alone, the air at the turn is on a straight line between the nearest readings on either side that count now and answer a check. The entry reading is counted at entry, and the exit reading at no later than coming out. The note needs an exit reading from after the turn.
 - Anyone who was confirmed out two minutes or more after they were due gets a note of how long, with or without readings. Someone who never turned back was never due.
 - The debrief uses the rules that roster.txt has now.

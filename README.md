@@ -76,6 +76,8 @@ The drill is saved in the folder's record.json as it goes, so the same command r
 
 That also takes in the reports that came after the board was closed, and lists any refused lines on standard error.
 
+The debrief judges a turn by the countdown and the Return that the person had just before `b`, whatever is reported or corrected afterwards. In a note such as "way out: 29 predicted, about 18 used", the second figure takes the air at the turn from a straight line between the readings on either side of it.
+
 Report a person's exit reading first, before that of a fresh cylinder. The board can't always tell them apart: with 300 on entry and no other reading, a fresh cylinder's 290 is shown as 10 used.
 
 ## Typing and correcting a pressure
@@ -161,5 +163,5 @@ Only tested:
 - Reading the roster and the report file: names and their case, dates, times in the future, keeping reports in the order that they came, and that reading the file again changes nothing.
 - That Enter takes every figure that it should, what `c` does with the same figure, and which reading stands again after a slip, including that neither gains time.
 - That the higher of two readings with the same time never gives more time.
-- The rest of the debrief: Planned, Predicted, the size of a shortfall and all the other notes. REVIEWS.md lists faults in the notes on the turn and the way out.
+- The rest of the debrief: Planned, Predicted, the size of a shortfall and all the other notes.
 - Keeping the clock, saving and resuming, including after a power cut or with a failing disk. So it's only tested that a restart keeps everyone inside, and keeps readings taken or withdrawn.

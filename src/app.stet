@@ -55,6 +55,7 @@ pub type App {
   claim every method except [take_reports, take_figure, change] {
     identical(@record.inbox, old @record.inbox)
   }
+  claim every method except [start_leg, change] { identical(@record.turns, old @record.turns) }
   // `change` does what its caller asks, so the caller answers for it.
   claim every method except [confirm_out, change] {
     every i, trip in old @record.drill.trips {
@@ -80,6 +81,8 @@ fn App.change(edit self, change: fn(edit Record)) {
 }
 
 pub fn App.take_reports(edit self, text: Frozen<Text>, now: Moment) {
+  claim identical(@record.drill, old @record.drill)
+
   @read_failure = none
   if @report_text == text { return }
 
@@ -259,7 +262,7 @@ pub fn App.start_leg(edit self, leg: Leg, now: Moment) {
     return @say("That key is for the whole team. Split it first, or unmark.")
   }
 
-  @change((edit record) => record.drill.start_leg(team.id, leg, now))
+  @change((edit record) => record.start_leg(team.id, leg, now))
   @finish("{team.id} is {leg.title}.")
 }
 

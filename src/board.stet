@@ -24,7 +24,7 @@ pub data Member {
   before_trip: Reading?,
 }
 
-fn Member.new(
+pub fn Member.new(
   trip: Trip,
   last_out: Moment?,
   readings: [Reading],

@@ -1,7 +1,7 @@
 // Compares the air that each person was expected to use with what their gauge showed.
 import unicode
 import ./air { Reading }
-import ./board
+import ./board { Member }
 import ./drill { Trip }
 import ./evidence { Evidence }
 import ./record { Record }
@@ -53,7 +53,7 @@ fn actual_use(entry: Reading?, exit: Reading?) -> Int? {
   (try entry).pressure - (try exit).pressure
 }
 
-fn review(trip: Trip, out: Moment, known: Evidence, rules: Rules) -> Review {
+fn review(trip: Trip, out: Moment, before_turn: Member?, known: Evidence, rules: Rules) -> Review {
   proved require air.is_in_order(known.answers)
 
   claim result.trip == trip and result.left == exit_reading(known, out)?.pressure
@@ -69,7 +69,7 @@ fn review(trip: Trip, out: Moment, known: Evidence, rules: Rules) -> Review {
     }
   }
 
-  claim result.notes == notes_on(trip, known, exit_reading(known, out), rules)
+  claim result.notes == notes_on(trip, before_turn, known, exit_reading(known, out), rules)
 
   exit = exit_reading(known, out)
   end = min(exit?.at else out, out)
@@ -81,11 +81,17 @@ fn review(trip: Trip, out: Moment, known: Evidence, rules: Rules) -> Review {
     predicted: known.entry.map(entry => entry.pressure - max(forecast.pressure_at(end), 0)),
     actual: actual_use(known.entry, exit),
     left: exit?.pressure,
-    notes: notes_on(trip, known, exit, rules),
+    notes: notes_on(trip, before_turn, known, exit, rules),
   }
 }
 
-fn notes_on(trip: Trip, known: Evidence, exit: Reading?, rules: Rules) -> List<Text> {
+fn notes_on(
+  trip: Trip,
+  before_turn: Member?,
+  known: Evidence,
+  exit: Reading?,
+  rules: Rules,
+) -> List<Text> {
   claim if (exit else known.latest()) is some(lowest) and lowest.pressure < rules.reserve {
     mentions_reserve(result)
   }
@@ -98,8 +104,8 @@ fn notes_on(trip: Trip, known: Evidence, exit: Reading?, rules: Rules) -> List<T
     notes.push("{qualifier}{rules.reserve - lowest.pressure} INTO THE RESERVE")
   }
 
-  if known.entry is not none and trip.turned_back is some(turned) {
-    notes.append(way_out_notes(trip, turned, known, exit, rules))
+  if before_turn is some(shown) and not shown.lacks_entry_reading {
+    notes.append(way_out_notes(trip, shown, known, exit))
   }
 
   if trip.due_out() is some(due) and trip.came_out is some(out) and trip.is_overdue(out) {
@@ -109,24 +115,17 @@ fn notes_on(trip: Trip, known: Evidence, exit: Reading?, rules: Rules) -> List<T
   notes
 }
 
-// Judges the turn by what the board showed at the time.
-fn way_out_notes(
-  trip: Trip,
-  turned: Moment,
-  known: Evidence,
-  exit: Reading?,
-  rules: Rules,
-) -> List<Text> {
+// Judges the turn by what the board had for the person just before it, which is `shown`.
+fn way_out_notes(trip: Trip, shown: Member, known: Evidence, exit: Reading?) -> List<Text> {
+  (some(turned), some(forecast)) = (trip.turned_back, shown.forecast) else return []
   var notes = List<Text>()
-  before_turn = Trip { ..trip, turned_back: none }
-  forecast = known.gauge.until(turned).forecast(before_turn.way_in_end(), rules)
-  if turned > forecast.turnaround() {
-    notes.push("turned back {minutes(turned - forecast.turnaround())} late")
+  if turned > shown.turnaround() {
+    notes.push("turned back {minutes(turned - shown.turnaround())} late")
   }
 
   if exit is some(reading) and reading.at > turned {
     used = amount(used_coming_out(trip, known, reading))
-    notes.push("way out: {forecast.way_out_at(turned)} predicted, about {used} used")
+    notes.push("way out: {forecast.capped_way_out_at(turned)} predicted, about {used} used")
   }
 
   notes
@@ -217,17 +216,18 @@ fn reviews(record: Record, rules: Rules) -> List<Review> {
     next_trip = trips[index + 1..].first_where(later => later.name == trip.name)
     until = min(out + rules.check_interval, next_trip?.entered else out + rules.check_interval)
     last_out = record.drill.last_out(trip.name, before: index)
-    known = evidence.gather(trip, last_out, board.readings_of(readings, trip.name), until, rules)
+    own = board.readings_of(readings, trip.name)
+    known = evidence.gather(trip, last_out, own, until, rules)
 
     // The note is made from a reading that's no higher than any from inside.
-    prove every reading in board.readings_of(readings, trip.name) {
+    prove every reading in own {
       if trip.entered < reading.at <= min(out, until) and reading.pressure < rules.full {
         (exit_reading(known, out) else known.latest()) is some(lowest)
           and lowest.pressure <= reading.pressure
       }
     }
 
-    found.push(review(trip, out, known, rules))
+    found.push(review(trip, out, record.before_turn(index, own, rules), known, rules))
   }
 
   found

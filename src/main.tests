@@ -836,3 +836,18 @@ test "whatever is open, no control key but Ctrl-C takes the board off the screen
     expect board.exit_code() is none and not board.terminal_output().contains(leave_screen)
   })
 }
+
+test "the printed debrief judges a turn by the readings that had come by then" with scenarios {
+  in_drill_folder(() => {
+    board = start_with_ana_typed_in()
+    scenarios.move_clock(10m + 20s)
+    board.type_text("b")
+    wait(1s)
+    write_file("drill/reports.txt", "{zone.format("%H:%M", Clock.now())} Ana 150\n")
+    scenarios.move_clock(7m + 39s)
+    board.type_text("p70\royq")
+    expect board.wait_for_exit(1s) == 0
+    expect run_command("drill --debrief").stdout.lines().filter(line => line.starts_with("  - "))
+      == ["  - way out: 104 predicted, about 77 used"]
+  })
+}

@@ -1,17 +1,27 @@
 // All that has to survive a restart. The rest of the board is worked out from it.
 import json { Json }
 import ./air { Reading }
-import ./board
-import ./drill { Drill }
+import ./board { Member }
+import ./drill { Drill, Leg, TeamId, Trip }
 import ./evidence
 import ./reports { Inbox }
 import ./roster { Roster, Rules, Team }
+
+// A person's readings that counted just before they turned back. It keeps those and not the
+// figures, since the roster's rules may change.
+pub data Turn { readings: List<Reading> }
+  where every i in 1..readings.size {
+    readings[i - 1].at < readings[i].at
+      or (readings[i - 1].at == readings[i].at and readings[i - 1].pressure >= readings[i].pressure)
+  }
 
 pub data Record {
   drill: Drill,
   inbox: Inbox,
   // How far the board's clock had got, since there may be no key or report for a long time.
   clock: Moment? = none,
+  // The last turn on each trip, by the trip's index. An earlier build's turns aren't here.
+  turns: Map<Int, Turn> = Map(),
 }
 
 pub Record is Json { is_saved = true }
@@ -36,6 +46,37 @@ pub fn Record.respell(self, academy: Roster) -> Roster {
 
 fn spelling_in(known: [Text], name: Text) -> Text {
   known.first_where(other => roster.is_same_name(other, name)) else name
+}
+
+pub fn Record.start_leg(edit self, team: TeamId, leg: Leg, now: Moment) {
+  claim every index, trip in old @drill.trips {
+    if trip.turned_back is none and @drill.trips[index].turned_back is not none {
+      @turns.get(index) is some(turn)
+        and turn.readings == board.readings_of(@inbox.readings(), trip.name)
+    } else {
+      @turns.get(index) == (old @turns).get(index)
+    }
+  }
+
+  (before, readings) = (copy @drill.trips, @inbox.readings())
+  @drill.start_leg(team, leg, now)
+  for index, trip in before {
+    if trip.turned_back is none and @drill.trips[index].turned_back is not none {
+      @turns[index] = Turn { readings: board.readings_of(readings, trip.name) }
+    }
+  }
+}
+
+// Returns the person on the trip at this index as the board had them just before they turned back.
+// `own` are their readings that count now, for a turn that an earlier build saved.
+pub fn Record.before_turn(self, index: Size, own: [Reading], rules: Rules) -> Member? {
+  proved require air.is_in_order(own)
+
+  trip = @drill.trips[index]
+  turned = try trip.turned_back
+  readings = @turns.get(index)?.readings else own.filter(reading => reading.at <= turned)
+  last_out = @drill.last_out(trip.name, before: index)
+  Member.new(Trip { ..trip, turned_back: none, came_out: none }, last_out, readings, none, rules)
 }
 
 // Puts `fresh`, which has just been taken, in the place of `doubted`. Returns true if it's a repeat

@@ -1137,3 +1137,46 @@ test "the debrief gives the time and Return from just before the last turn, what
   notes = desk.come_out(now + 1m, 1).map(note => copy note.cut(',').0)
   expect notes.filter(note => note.starts_with("turned") or note.starts_with("way")) == expected
 }
+
+test "a turn's notes outlast the entry reading, and don't come with a late one" {
+  var desk = with_ana_typed_in()
+  _ = desk.press(13m, "b")
+  _ = desk.press(14m, "c160\r")
+  expect desk.come_out(20m, 90)
+    == ["no entry reading", "turned back 1:00 late", "way out: 130 predicted, about ? used"]
+
+  var unread = with_ana_coming_out(reports: [])
+  _ = unread.report(13m, "14:00 Ana 300")
+  expect unread.come_out(18m, 90) == []
+}
+
+test "a turn is judged by the roster's present rules" {
+  var desk = with_ana_coming_out()
+  _ = desk.report(13m, "14:06 Ana 200")
+  desk.app =
+    App.new(roster.parse("{roster_text}\nmargin 150"), desk.app.zone, desk.app.record.value)
+  expect desk.come_out(18m, 80)
+    == ["turned back 3:00 late", "way out: 150 predicted, about 60 used"]
+}
+
+test "a teammate's later turn leaves the first as it was" {
+  var desk = with_ana_coming_out()
+  _ = desk.report(13m, "14:06 Ana 200\n14:13 Ben 300")
+  _ = desk.press(13m, "\t e")
+  _ = desk.press(14m, "b{up}")
+  expect desk.come_out(18m, 80) == ["way out: 60 predicted, about 60 used", "STILL INSIDE"]
+}
+
+test "a turn that an earlier build saved is judged by the readings dated up to it" {
+  var desk = Desk()
+  saved = json.decode_saved<Record>("""
+    \{"inbox":\{"reports":\{}},"drill":\{"stet_version":2,"trips":[
+    \{"name":"Ana","team":\{"name":"Red"},"entered":"{at(0s)}","turned_back":"{at(10m + 20s)}"}]}}
+    """)
+  desk.app = App.new(academy(), desk.app.zone, saved)
+  _ = desk.report(11m, "14:00 Ana 300")
+  _ = desk.press(11m, "b")
+  _ = desk.report(11m, "14:10 Ana 150")
+  expect desk.come_out(18m, 70)
+    == ["turned back 2:20 late", "way out: 155 predicted, about 77 used"]
+}
