@@ -851,3 +851,26 @@ test "the printed debrief judges a turn by the readings that had come by then" w
       == ["  - way out: 104 predicted, about 77 used"]
   })
 }
+
+fn rename_red(name: Str) {
+  write_file("drill/roster.txt", roster_text.replace("Red", name))
+}
+
+test "a team can't be renamed as a part of one that's on record" with scenarios {
+  in_drill_folder(() => {
+    board = start_with_ana_typed_in()
+    board.type_text("qy")
+    expect board.wait_for_exit(1s) == 0
+    saved = read_file("drill/record.json")
+
+    rename_red("Red/2")
+    refused = start_command("drill", has_terminal: true)
+    expect refused.wait_for_exit(1s) == 1 and read_file("drill/record.json") == saved
+    expect refused.terminal_output()
+      .contains("line 5: team Red/2 would look like a part of team Red")
+    expect run_command("drill --debrief").exit_code == 0
+
+    rename_red("Green")
+    expect shows(start_board(), "Red · going in · limited by Ana")
+  })
+}
