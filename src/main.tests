@@ -9,6 +9,7 @@ import server/scenarios {
 }
 import ./record { Record }
 import ./reports
+import ./roster
 import ./samples { roster_text }
 
 fn in_drill_folder(scene: fn()) {
@@ -872,5 +873,24 @@ test "a team can't be renamed as a part of one that's on record" with scenarios 
 
     rename_red("Green")
     expect shows(start_board(), "Red · going in · limited by Ana")
+  })
+}
+
+test "a name on record clashes with just the names that it would in the roster" with scenarios {
+  in_drill_folder(() => {
+    (first, second) = (each("Red", "Red/2"), each("RED", "red/2", "Red/3", "Red/2/2", "Red/b"))
+    rename_red(first)
+    board = start_board()
+    board.type_text(each("esqy", " eoyq"))
+    expect board.wait_for_exit(1s) == 0
+
+    var clashes = false
+    _ = roster.parse("team {first}: Ana\nteam {second}: Ben") catch e {
+      clashes = e.message.contains("a part of")
+    }
+
+    rename_red(second)
+    restarted = start_command("drill", has_terminal: true)
+    expect shows(restarted, if clashes { "roster.txt: line 5: " } else { "AIR BOARD" })
   })
 }
