@@ -92,7 +92,7 @@ Debrief
 Running
 - The roster is read at the start. To change it, quit and start again. Someone who is inside stays on the board even if they've been taken off it. A name that changes only its case is the same person or team, and keeps the spelling that's on record.
 - A roster may have one margin, a whole percentage from 0 to 200. It's 0 if there's none, and a bad or second one is refused, naming its line.
-- A roster is refused if one team's name is another's followed by `/` and digits, ignoring case. The refusal names the later line.
+- A roster is refused if one team's name is another's followed by `/` and digits, ignoring case. The refusal names the later line. When the board starts, the names that teams on record entered with count too, either way round and even if they're out, and the refusal names the roster's line. The printed debrief doesn't count them.
 - `q` and Ctrl-C ask first while anyone is inside.
 - A change is saved within about half a second. A save that fails is shown and tried again, and if the last one fails, the record is printed.
 - A drill's file may be a link to another file in its folder. Once the folder has moved, such a file can't be read or saved, and the board says so.

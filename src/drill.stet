@@ -290,6 +290,9 @@ pub fn Drill.is_inside(self, name: Str) -> Bool {
 
 pub fn Drill.count_inside(self) -> Size { @trips.count(trip => trip.is_inside()) }
 
+// Returns the name that each team entered with, once.
+pub fn Drill.team_names(self) -> List<Text> { Set.of(@trips.map(trip => trip.team.name)).keys() }
+
 pub data Period { start: Moment, end: Moment }
 
 // Returns the time from the first entry to the last entry or exit, with `margin` on each side.

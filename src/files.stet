@@ -45,8 +45,8 @@ fn Tray.post_save(edit self, revision: Int, take failure: Text?) {
   @failure = failure
 }
 
-pub fn load_roster(folder: Folder) -> Roster {
-  roster.parse(folder.read_text("roster.txt")) catch e {
+pub fn load_roster(folder: Folder, on_record: [Text] = []) -> Roster {
+  roster.parse(folder.read_text("roster.txt"), on_record) catch e {
     fail Failure { message: "can't use roster.txt: {e}" }
   }
 }

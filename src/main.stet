@@ -132,9 +132,10 @@ fn open_failure(cause: io.Error) -> Failure { Failure { message: "can't use rost
 
 fn run_board(path: Path) -> u8 {
   folder = Folder.open_to_edit(path) catch e { fail open_failure(e) }
-  roster = files.load_roster(folder)
   _lock = files.lock(folder)
-  var state = State.new(App.new(roster, local_zone(), files.load_record(folder)))
+  saved = files.load_record(folder)
+  roster = files.load_roster(folder, saved.drill.team_names())
+  var state = State.new(App.new(roster, local_zone(), saved))
   ending = run_on_screen(folder, edit state) catch e {
     save_at_end(folder, state.app)
     fail e

@@ -35,7 +35,7 @@ pub fn Record.respell(self, academy: Roster) -> Roster {
 
   var people = Set.of(@drill.trips.map(trip => trip.name))
   for _, report in @inbox.reports { people.add(report.name) }
-  (names, team_names) = (people.keys(), @drill.trips.map(trip => trip.team.name))
+  (names, team_names) = (people.keys(), @drill.team_names())
   teams = academy.teams.map(team => Team {
     name: spelling_in(team_names, team.name),
     members: team.members.map(name => spelling_in(names, name)),

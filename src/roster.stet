@@ -35,7 +35,8 @@ pub fn is_same_name(a: Str, b: Str) -> Bool { unicode.name_key(a) == unicode.nam
 // Returns the words of a line, less any comment.
 pub fn words_of(line: Str) -> List<Text> { unicode.words(line.cut('#').0).map(word => copy word) }
 
-pub fn parse(text: Str) -> Roster {
+// `on_record` are the names that teams have already entered with.
+pub fn parse(text: Str, on_record: [Text] = []) -> Roster {
   var settings = Map<Setting, PositivePressure>(), teams = List<Team>()
   var margin: Margin? = none
   for index, line in text.trim_prefix("\u{feff}").lines() {
@@ -44,7 +45,7 @@ pub fn parse(text: Str) -> Roster {
     rest = words[1..].join(" ")
     {
       match keyword {
-        "team" => add_team(edit teams, rest)
+        "team" => add_team(edit teams, rest, on_record)
         "margin" => set_margin(edit margin, rest)
         else => set(edit settings, keyword, rest)
       }
@@ -89,16 +90,18 @@ fn required(settings: Map<Setting, PositivePressure>, setting: Setting) -> Posit
 }
 
 // A report gives only a name, so no two people may share one.
-fn add_team(edit teams: List<Team>, text: Str) {
+fn add_team(edit teams: List<Team>, text: Str, on_record: [Text]) {
   (title, names) = text.cut(':')
   var team = Team { name: title.trim(), members: [] }
   if teams.any(other => is_same_name(other.name, team.name)) {
     fail Invalid { message: "team {team.name} is listed twice" }
   }
 
-  for other in teams {
-    refuse_part_name(team.name, other.name)
-    refuse_part_name(other.name, team.name)
+  for other in teams { refuse_clash(team.name, other.name) }
+  for other in on_record {
+    refuse_clash(team.name, other) catch e {
+      fail Invalid { message: "{e.message}, and {other} has entered in this drill" }
+    }
   }
 
   for part in (names else "").split(',') {
@@ -115,6 +118,11 @@ fn add_team(edit teams: List<Team>, text: Str) {
   }
 
   teams.push(team)
+}
+
+fn refuse_clash(one: Str, other: Str) {
+  refuse_part_name(one, other)
+  refuse_part_name(other, one)
 }
 
 // The board names the parts of a split team Red/2, Red/3 and so on.
