@@ -156,12 +156,14 @@ Proved of the debrief:
 - Every trip is reviewed. Used is never an estimate, and never negative. It's the drop between two of that person's own readings, one from the check interval before they entered and one from around when they came out.
 - Among the readings that could be the exit reading, it takes the one that NOTES.md describes. Finding those readings is only tested.
 - If a reading from inside counts and is below the reserve, the debrief mentions the reserve once the person is out.
+- `b` saves just the readings that count for each person who turns, and no report or other key changes what it saved. The figures that the turn is judged by depend on no later report. That they match the screen, and the notes that are made from them, are only tested.
 
 Only tested:
 - The keys, including that each one records the right step, at the right time, for the people that the cursor and the marks mean.
 - All that's drawn, including the Return column and the time in a stuck gauge's warning, and that the board looks for new calls on every frame.
-- Reading the roster and the report file: names and their case, dates, times in the future, keeping reports in the order that they came, and that reading the file again changes nothing.
+- Reading the roster and the report file: names and their case, team names that clash, dates, times in the future, keeping reports in the order that they came, and that reading the file again changes nothing.
 - That Enter takes every figure that it should, what `c` does with the same figure, and which reading stands again after a slip, including that neither gains time.
 - That the higher of two readings with the same time never gives more time.
 - The rest of the debrief: Planned, Predicted, the size of a shortfall and all the other notes.
+- That a board keeps to its own folder when that's moved. The compiler checks only that a drill's files are all reached through src/folder.stet.
 - Keeping the clock, saving and resuming, including after a power cut or with a failing disk. So it's only tested that a restart keeps everyone inside, and keeps readings taken or withdrawn.

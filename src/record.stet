@@ -61,6 +61,14 @@ pub fn Record.start_leg(edit self, team: TeamId, leg: Leg, now: Moment) {
   (before, readings) = (copy @drill.trips, @inbox.readings())
   @drill.start_leg(team, leg, now)
   for index, trip in before {
+    invariant every i, was in before {
+      if i < index and was.turned_back is none and @drill.trips[i].turned_back is not none {
+        @turns.get(i) is some(turn) and turn.readings == board.readings_of(readings, was.name)
+      } else {
+        @turns.get(i) == (old @turns).get(i)
+      }
+    }
+
     if trip.turned_back is none and @drill.trips[index].turned_back is not none {
       @turns[index] = Turn { readings: board.readings_of(readings, trip.name) }
     }
@@ -79,6 +87,28 @@ pub fn Record.before_turn(self, index: Size, own: [Reading], rules: Rules) -> Me
   Member.new(Trip { ..trip, turned_back: none, came_out: none }, last_out, readings, none, rules)
 }
 
+// Whatever the inbox comes to hold, a turn that this build saved is judged by the same figures.
+pub proof fn later_reports_leave_a_turn_alone(
+  record: Record,
+  later: Inbox,
+  index: Size,
+  rules: Rules,
+) {
+  require index < record.drill.trips.size, record.turns.has(index)
+
+  spec name = record.drill.trips[index].name
+  spec changed = Record { ..record, inbox: later }
+  claim if record.before_turn(
+    index,
+    board.readings_of(record.inbox.readings(), name),
+    rules,
+  ) returns was {
+    if changed.before_turn(index, board.readings_of(later.readings(), name), rules) returns now {
+      now == was
+    }
+  }
+}
+
 // Puts `fresh`, which has just been taken, in the place of `doubted`. Returns true if it's a repeat
 // of a reading that stands.
 pub fn Record.correct(
@@ -88,6 +118,22 @@ pub fn Record.correct(
   fresh: Reading,
   rules: Rules,
 ) -> Bool {
+  claim identical(self, Record { ..old self, inbox: @inbox })
+  claim every key, _ in @inbox.reports { (old @inbox.reports).has(key) }
+  claim every key, report in old @inbox.reports {
+    @inbox.reports.get(key) == report
+      or (report.name == name and (report.goes_with(doubted) or report.may_return()))
+  }
+
+  claim every key, report in old @inbox.reports {
+    if report.status is not :counted and @inbox.reports.get(key)?.status == :counted {
+      report.reading.pressure == fresh.pressure
+    }
+  }
+
+  claim if @inbox.counts(name, doubted) { doubted.pressure == fresh.pressure }
+  claim if (old @inbox).counts(name, fresh) { @inbox.counts(name, fresh) }
+
   @inbox.replace(name, doubted, fresh)
   @inbox.repeat(name, doubted, fresh, @basis(name, rules))
 }
