@@ -53,15 +53,9 @@ proof fn it_gives_no_more_from_one_gauge(
     larger.air_at_door(turned, due, now) <= smaller.air_at_door(turned, due, now)
   }
 
-  if trip.way_in_end() is some(time) { it_leaves_the_pace_alone(gauge.until(time), rules, margin) }
-
   prove larger == Forecast { ..smaller, margin }
   prove larger.turn_pressure() >= smaller.turn_pressure()
   if trip.turned_back is some(turned) and trip.due_out() is some(due) {
     air.a_larger_margin_leaves_less_at_the_door(smaller, larger, turned, due, now)
   }
-}
-
-proof fn it_leaves_the_pace_alone(gauge: air.Gauge, rules: Rules, margin: Margin) {
-  claim gauge.pace(Rules { ..rules, margin }) == gauge.pace(rules)
 }
