@@ -144,7 +144,12 @@ spec fn has_taken(before: Inbox, after: Inbox, asked: Prompt, full: Pressure, no
 }
 
 spec fn is_replaced(asked: Prompt, report: Report) -> Bool {
-  asked.replaces is some(doubted) and (report.goes_with(doubted) or report.may_return())
+  asked.replaces is some(doubted)
+    and if report.status is :counted {
+      report.reading == doubted or report.repeated_by == doubted
+    } else {
+      not report.is_gone_for_good()
+    }
 }
 
 // Takes the figure in the box, or else leaves the box open with the reason. The marks stay, since

@@ -47,7 +47,9 @@ pub Inbox is Json
 
 pub fn Report.may_return(self) -> Bool { @status is :voided and @replaced_by is not none }
 
-pub spec fn Report.is_gone_for_good(self) -> Bool { @status is not :counted and not @may_return() }
+pub spec fn Report.is_gone_for_good(self) -> Bool {
+  @status is :from_future or (@status is :voided and @replaced_by is none)
+}
 
 pub table Fault | message: Str {
   malformed     | "expected TIME NAME PRESSURE"
