@@ -1,8 +1,5 @@
 # Notes
 
-## Open questions
-- Should a line that comes while the box for `c` is open end a run of corrections? The ticket says that any other reading does, so it does, though rule 18 then doesn't hold. Say that 250 at 14:05 is replaced by a slip of 25, and `14:10 Ana 250` comes before the slip is put right. The line is believed as new, and a stuck gauge gains time.
-
 ## Rules that must always hold
 1. A team's turnaround time is that of its most limited member.
 2. Missing reports never stop or lengthen a countdown. Silence, or the loss of the report file, never moves a turnaround time, and a missing entry reading is replaced by the worst case. The board isn't expected to guess what a check that never came would have shown, or that a missing entry reading was lower than the first one inside.
@@ -21,7 +18,7 @@
 15. A figure that was taken stays taken, and a reading that was withdrawn stays withdrawn, after a restart and in the printed debrief. The one exception, for the sake of rule 8, is a reading that a run of corrections comes back to.
 16. The box for a pressure changes nothing until Enter takes a figure, and then only that person's readings.
 17. A board never changes another drill's record, or takes in its reports.
-18. A slip in `c` that's put right with `c` gives no more time than the right figure alone would have.
+18. A slip in `c` that's put right with `c`, in the same run of corrections, gives no more time than the right figure alone would have.
 19. Nothing that's reported after a turn changes how late it was, or its predicted way out.
 
 ## Other rules
@@ -64,7 +61,7 @@ Typed pressures
 - `c` replaces the reading that the box named when it opened, whatever comes meanwhile. If that has been voided since, nothing else is withdrawn. Two reports that were given just the same time and pressure are one reading, and go together.
 - If the figure for `c` is the same as the reading that it replaces, and that's the one that the person's air is projected from, the reading stands and the figure is a repeat of it. That goes for their last trip even once they're out, since `u` can put them back. If `c` later replaces the repeat with another figure, both are withdrawn.
 - When a run of corrections comes back to a figure, the readings that it replaced with that figure are judged by that same rule at that moment, as if there had been no slip. So an entry reading stands again even if the slip came before entry. One that doesn't stand then is withdrawn for good, and so is any that an earlier build withdrew.
-- A reading that's refused, or has been voided since, doesn't end a run of corrections.
+- Any other reading that counts for that person ends a run of corrections, even while the box is open. One that's refused, or has been voided since, doesn't.
 - `p` and `c` leave the marks and the cursor as they are. The box takes the place of the key help, so it covers no call.
 
 Teams and calls
