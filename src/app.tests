@@ -1,15 +1,12 @@
-import zone
 import ./debrief
-import ./samples { academy, at }
-
-fn new_app() -> App { App.new(academy(), Zone.new_utc(), Record.new()) }
+import ./samples { academy, app_of, at, line_at, restarted }
 
 fn App.names_inside(self) -> List<Text> {
   @seats().filter(seat => seat.is_inside).map(seat => seat.name)
 }
 
 test "the selected person's whole team enters" {
-  var app = new_app()
+  var app = app_of()
   app.select("Mary Ann")
   app.enter(at(0s))
   expect app.names_inside() == ["Dev", "Mary Ann"] and app.selected == "Mary Ann"
@@ -17,7 +14,7 @@ test "the selected person's whole team enters" {
 }
 
 test "if some are marked, only they enter" {
-  var app = new_app()
+  var app = app_of()
   for name in ["Ana", "Ben", "Ana", "Cy"] {
     app.select(name)
     app.toggle_mark()
@@ -29,7 +26,7 @@ test "if some are marked, only they enter" {
 }
 
 test "marks are dropped on leaving the team" {
-  var app = new_app()
+  var app = app_of()
   app.toggle_mark()
   app.select_next_team()
   expect app.selected == "Dev"
@@ -39,7 +36,7 @@ test "marks are dropped on leaving the team" {
 }
 
 test "marks never bring more than one person out" {
-  var app = new_app()
+  var app = app_of()
   app.enter(at(0s))
   for name in ["Cy", "Ben", "Ana"] {
     app.select(name)
@@ -55,7 +52,7 @@ test "marks never bring more than one person out" {
 }
 
 test "those who are marked are split off together, and a part can be split again" {
-  var app = new_app()
+  var app = app_of()
   app.enter(at(0s))
   for name in ["Cy", "Ben"] {
     app.select(name)
@@ -71,7 +68,7 @@ test "those who are marked are split off together, and a part can be split again
 }
 
 test "a key for the whole team waits while some are marked" {
-  var app = new_app()
+  var app = app_of()
   app.enter(at(0s))
   app.toggle_mark()
   app.start_leg(:coming_out, at(1m))
@@ -79,7 +76,7 @@ test "a key for the whole team waits while some are marked" {
 }
 
 test "a key that doesn't apply says so" {
-  var app = new_app()
+  var app = app_of()
   app.start_leg(:at_task, at(0s))
   expect app.message == "Ana isn't inside."
   app.undo_out()
@@ -94,7 +91,7 @@ test "a key that doesn't apply says so" {
 test "someone who is inside but off the roster still has their reports taken" {
   var record = Record.new()
   record.drill.enter("Zoe", "Green", at(0s))
-  var app = App.new(academy(), Zone.new_utc(), record)
+  var app = app_of(record)
   app.take_reports(Frozen.of("14:00 Zoe 280\n"), at(1m))
   expect app.refusals == [] and app.board.inside[0].turnaround() == at(11m)
 }
@@ -102,10 +99,6 @@ test "someone who is inside but off the roster still has their reports taken" {
 type Hour = Int where 0 <= it <= 23
 type Minutes = Int where 0 <= it <= 10_000
 type Lines = Int where 0 <= it <= 4
-
-fn line_of(time: Moment, pressure: Int) -> Text {
-  "{zone.format("%H:%M:%S", time)} Ana {pressure}\n"
-}
 
 fn App.debrief(self) -> List<Text> { debrief.lines(@record.value, @roster.rules) }
 
@@ -116,23 +109,23 @@ test "the debrief is the same whenever it's read, whichever lines came after the
 ) {
   start = at(1h * hour - 5m)
   lines = [(-5m, 300), (4m, 250), (9m, 150), (15m, 40)].map(
-    ((elapsed, pressure)) => line_of(start + elapsed, pressure)
+    ((elapsed, pressure)) => line_at(start + elapsed, "Ana", pressure)
   )
-  var live = new_app()
+  var live = app_of()
   live.enter(start)
   live.confirm_out(start + 10m)
   live.take_reports(Frozen.of(lines[..seen].join("")), start + 15m)
 
-  var reopened = App.new(academy(), Zone.new_utc(), live.record.value)
+  var reopened = restarted(live)
   live.take_reports(Frozen.of(lines.join("")), start + 15m)
   reopened.take_reports(Frozen.of(lines.join("")), start + 15m + 1m * delay)
   expect reopened.debrief() == live.debrief() and reopened.refusals == []
 }
 
 test "a line that comes while the board is open is today's, even in yesterday's folder" {
-  var yesterday = new_app()
+  var yesterday = app_of()
   yesterday.enter(at(0s))
-  var app = App.new(academy(), Zone.new_utc(), yesterday.record.value)
+  var app = restarted(yesterday)
   app.take_reports(Frozen.of(""), at(24h))
   app.take_reports(Frozen.of("14:00 Dev 280\n"), at(24h))
   expect app.board.outside[0].members[0].latest?.at == at(24h)
@@ -141,7 +134,7 @@ test "a line that comes while the board is open is today's, even in yesterday's 
 test "someone whose name is put in capitals while they're inside isn't also outside" {
   var record = Record.new()
   record.drill.enter("ana", "Red", at(0s))
-  var app = App.new(academy(), Zone.new_utc(), record)
+  var app = app_of(record)
   expect app.seats().size == 5
 
   app.select("Ben")
@@ -180,12 +173,12 @@ test "a restart with the roster's names in another case changes nothing that fol
   before: [Action; 4],
   after: [Action; 4],
 ) {
-  var app = new_app()
+  var app = app_of()
   app.take_reports(Frozen.of("14:00 Ana 300\n14:00 Ben 280\n14:00 Dev 290\n"), at(0s))
   for action in before { app.act(action, at(1m)) }
 
-  var same = App.new(academy(), app.zone, app.record.value)
-  var respelled = App.new(academy_in_capitals(), app.zone, app.record.value)
+  var same = app_of(app.record.value)
+  var respelled = app_of(app.record.value, academy_in_capitals())
   for action in after {
     same.act(action, at(2m))
     respelled.act(action, at(2m))

@@ -1,10 +1,4 @@
-import ./samples { academy, at, entered, inbox_of }
-
-fn first_team(drill: Drill, lines: [Str]) -> Team {
-  Board.new(academy(), drill, inbox_of(lines)).inside[0]
-}
-
-fn ana(lines: [Str]) -> Member { first_team(entered(["Ana"]), lines).members[0] }
+import ./samples { academy, ana, at, entered, first_team, line_at, red }
 
 test "the most limited member needn't be the one with the least air" {
   team = first_team(entered(["Ana", "Ben"]), [
@@ -19,7 +13,7 @@ test "a team is called until it turns back, and then its reserve is watched" {
   var drill = entered(["Ana"])
   expect first_team(drill, ["14:00 Ana 300"]).must_turn_back(at(100h))
 
-  drill.start_leg(TeamId { name: "Red" }, :coming_out, at(12m))
+  drill.start_leg(red(), :coming_out, at(12m))
   team = first_team(drill, ["14:00 Ana 300"])
   expect not team.must_turn_back(at(13m))
   expect not team.members[0].is_on_reserve(at(24m - 1s)) and team.members[0].is_on_reserve(at(24m))
@@ -126,15 +120,13 @@ test "a missing entry reading never gives more time" (
   task: Minute?,
 ) {
   var drill = entered(["Ana"]), lines = List<Text>(), pressure = 300 - short_of_full, now = at(0s)
-  if task is some(minute) {
-    drill.start_leg(TeamId { name: "Red" }, :at_task, at(1m * minute))
-  }
+  if task is some(minute) { drill.start_leg(red(), :at_task, at(1m * minute)) }
 
   entry_line = "14:00 Ana {pressure}"
-  for index, drop in drops[..checks % 5] {
+  for drop in drops[..checks % 5] {
     pressure -= drop
-    lines.push("14:0{2 * index + 2} Ana {pressure}")
     now += 2m
+    lines.push(line_at(now, "Ana", pressure))
   }
 
   without = first_team(drill, lines.map(line => line[..]))

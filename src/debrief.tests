@@ -1,12 +1,11 @@
-import zone
-import ./drill { Drill, TeamId }
-import ./samples { academy, at, entered, inbox_of }
+import ./drill { Drill }
+import ./samples { academy, at, entered, inbox_of, line_at, red }
 
 // Ana reaches the task at 14:03, turns back at 14:13 and is out at 14:16.
 fn one_trip() -> Drill {
   var drill = entered(["Ana"])
-  drill.start_leg(TeamId { name: "Red" }, :at_task, at(3m))
-  drill.start_leg(TeamId { name: "Red" }, :coming_out, at(13m))
+  drill.start_leg(red(), :at_task, at(3m))
+  drill.start_leg(red(), :coming_out, at(13m))
   drill.confirm_out("Ana", at(16m))
   drill
 }
@@ -90,7 +89,7 @@ test "a repeat is the exit reading if under two minutes of the gap were inside" 
 
 test "a repeat as the exit reading shows no use on the way out, and not less than none" {
   var drill = entered(["Ana"])
-  drill.start_leg(TeamId { name: "Red" }, :coming_out, at(4m))
+  drill.start_leg(red(), :coming_out, at(4m))
   drill.confirm_out("Ana", at(5m))
   expect reviews_of(drill, ["14:00 Ana 300", "14:03:30 Ana 260", "14:08 Ana 260"])[0].notes
     == ["way out: 46 predicted, about 0 used"]
@@ -121,8 +120,8 @@ test "coming out two minutes or more after being due is noted, with or without r
   (out, expected) =
     each((20m - 1s, ""), (20m, "out 2:00 after due"), (20m + 30s, "out 2:30 after due"))
   var drill = entered(["Ana"])
-  drill.start_leg(TeamId { name: "Red" }, :at_task, at(6m))
-  drill.start_leg(TeamId { name: "Red" }, :coming_out, at(12m))
+  drill.start_leg(red(), :at_task, at(6m))
+  drill.start_leg(red(), :coming_out, at(12m))
   drill.confirm_out("Ana", at(out))
   found = reviews_of(drill, [each("", "14:00 Ana 300"), each("", "14:20:30 Ana 95")])[0]
   expect found.notes.filter(note => note.contains("due")).join("\n") == expected
@@ -142,15 +141,13 @@ test "the way out used what a straight line through the answered checks gives" (
 ) {
   (turned, out, exit_time) = (at(30s * turn), at(10m), 9m + 15s * exit.0)
   var drill = entered(["Ana"])
-  drill.start_leg(TeamId { name: "Red" }, :coming_out, turned)
+  drill.start_leg(red(), :coming_out, turned)
   drill.confirm_out("Ana", out)
 
   // The set is drained after an exit reading that's taken outside.
   timed = lines.map(((time, level)) => (30s * time, 290 - 7 * time - 21 * level))
     + [(-2m, 300), (exit_time, 10 + exit.1), (if exit_time < 10m { 1h } else { 15m }, 0)]
-  inbox = inbox_of([
-    timed.map(((time, left)) => "{zone.format("%H:%M:%S", at(time))} Ana {left}").join("\n"),
-  ])
+  inbox = inbox_of([timed.map(((time, left)) => line_at(at(time), "Ana", left)).join("")])
   found = reviews(Record { drill, inbox }, academy().rules)[0]
 
   // One of the other lines is the exit reading if it's from just when she came out.

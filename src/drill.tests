@@ -1,6 +1,4 @@
-import ./samples { at }
-
-fn red() -> TeamId { TeamId { name: "Red" } }
+import ./samples { at, red }
 
 fn both_teams_inside() -> Drill {
   var drill = Drill.new()
@@ -62,27 +60,25 @@ fn with_ben_apart() -> Drill {
   drill
 }
 
-fn second_part() -> TeamId { TeamId { name: "Red", part: 2 } }
-
 test "both parts of a team that rejoins are as far in as the further one" {
   (task, expected) = each((2m, 3m), (5m, 5m))
   var drill = with_ben_apart()
-  drill.start_leg(second_part(), :at_task, at(task))
-  drill.rejoin(second_part())
+  drill.start_leg(red(2), :at_task, at(task))
+  drill.rejoin(red(2))
   expect drill.trips[..3].all(trip => trip.stopped() == at(expected))
 }
 
 test "a part that has turned back to rejoin doesn't take the others further in" {
   var drill = with_ben_apart()
-  drill.start_leg(second_part(), :coming_out, at(5m))
-  drill.rejoin(second_part())
+  drill.start_leg(red(2), :coming_out, at(5m))
+  drill.rejoin(red(2))
   expect drill.trips[..3].map(trip => trip.stopped()) == [at(3m), at(5m), at(3m)]
 }
 
-test "nor does someone who entered after they had stopped, or who is in another team" {
+test "someone who entered after the others had stopped, or is in another team, takes nobody further in" {
   var drill = with_ben_apart()
-  drill.start_leg(second_part(), :at_task, at(3m))
+  drill.start_leg(red(2), :at_task, at(3m))
   drill.enter("Eli", "Red", at(4m))
-  drill.rejoin(second_part())
+  drill.rejoin(red(2))
   expect drill.trips.map(trip => trip.stopped()) == [at(3m), at(3m), at(3m), none, none]
 }

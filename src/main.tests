@@ -10,7 +10,7 @@ import server/scenarios {
 import ./record { Record }
 import ./reports
 import ./roster
-import ./samples { roster_text }
+import ./samples { line_at, roster_text }
 
 fn in_drill_folder(scene: fn()) {
   scenarios.run(main, autostart: false, files: [("drill/roster.txt", roster_text)], scene)
@@ -37,10 +37,7 @@ fn start_board() -> HostProcess {
 // Adds a line to the report file, with the time now.
 fn report(name: Str, pressure: Int) {
   before = read_file("drill/reports.txt") else ""
-  write_file(
-    "drill/reports.txt",
-    "{before}{zone.format("%H:%M:%S", Clock.now())} {name} {pressure}\n",
-  )
+  write_file("drill/reports.txt", before + line_at(Clock.now(), name, pressure))
 }
 
 // Team Red has 11 minutes when this returns.
@@ -347,7 +344,7 @@ test "--debrief says so if an exit reading is in the file but can't be used" wit
     expect board.wait_for_exit(1s) == 0
 
     // Many editors don't end the last line.
-    line = "{zone.format("%H:%M:%S", Clock.now() + 1s)} Ben 40"
+    line = copy line_at(Clock.now() + 1s, "Ben", 40).trim()
     wait(10s)
     write_file("drill/reports.txt", line)
     result = run_command("drill --debrief")
@@ -433,7 +430,7 @@ test "a report with the wrong hour rings nothing, and its warning outlasts the f
     with scenarios {
   in_drill_folder(() => {
     board = start_with_full_cylinders(["Ana"])
-    write_file("drill/reports.txt", "{zone.format("%H:%M:%S", Clock.now() - 1h)} Ana 90\n")
+    write_file("drill/reports.txt", line_at(Clock.now() - 1h, "Ana", 90))
     expect shows(board, "from before this trip") and rings(board) == 0
     board.type_text("qy")
     expect board.wait_for_exit(1s) == 0
@@ -695,7 +692,7 @@ test "a board that's left open keeps to its own folder when another takes its na
     expect second.wait_for_exit(1s) == 0
     left = read_file("{folder}/record.json")
 
-    write_file("{folder}/reports.txt", "{zone.format("%H:%M:%S", Clock.now())} Ana 111\n")
+    write_file("{folder}/reports.txt", line_at(Clock.now(), "Ana", 111))
     wait(6s)
     first.type_text("qy")
     expect first.wait_for_exit(1s) == 0

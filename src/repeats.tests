@@ -1,12 +1,10 @@
 // Draws trips on which a gauge often repeats itself, and compares the board and the debrief with a
 // plain model of the rules for repeats.
-import zone
-import ./board { Board, Member }
 import ./debrief
-import ./drill { Drill, TeamId }
+import ./drill { Drill }
 import ./record { Record }
 import ./roster { Rules }
-import ./samples { academy, at, entered, inbox_of }
+import ./samples { academy, ana, at, entered, inbox_of, line_at }
 
 // There are few pressures and gaps, so that repeats and gaps of exactly two minutes are common.
 type Level = Int where 0 <= it <= 3
@@ -46,13 +44,12 @@ fn Seen.counts(self, all: [Seen], out: Duration) -> Bool {
   @is_believed(all) and min(@time, out) - max(@first_time(all), 0s) < 2m
 }
 
-fn record_of(drill: Drill, all: [Seen]) -> Record {
-  lines = all.map(seen => "{zone.format("%H:%M:%S", at(seen.time))} Ana {seen.pressure}")
-  Record { drill, inbox: inbox_of([lines.join("\n")]) }
+fn lines_of(all: [Seen]) -> Text {
+  all.map(seen => line_at(at(seen.time), "Ana", seen.pressure)).join("")
 }
 
-fn ana(drill: Drill, all: [Seen]) -> Member {
-  Board.new(academy(), drill, record_of(drill, all).inbox).inside[0].members[0]
+fn record_of(drill: Drill, all: [Seen]) -> Record {
+  Record { drill, inbox: inbox_of([lines_of(all)]) }
 }
 
 test "repeats leave a person just the air and the time that silence would" (
@@ -60,13 +57,9 @@ test "repeats leave a person just the air and the time that silence would" (
   later: Later,
   task: Minute?,
 ) {
-  var drill = entered(["Ana"])
-  if task is some(minute) {
-    drill.start_leg(TeamId { name: "Red" }, :at_task, at(1m * minute))
-  }
-
-  all = readings_from(entry, later)
-  (repeating, silent) = (ana(drill, all), ana(drill, all.filter(seen => not seen.is_repeat(all))))
+  (all, way_in) = (readings_from(entry, later), task.map(minute => 1m * minute))
+  repeating = ana([lines_of(all)], way_in)
+  silent = ana([lines_of(all.filter(seen => not seen.is_repeat(all)))], way_in)
   expect repeating.forecast == silent.forecast
   expect repeating.turnaround() == silent.turnaround()
   expect repeating.reserve_time() == silent.reserve_time()
@@ -77,7 +70,7 @@ test "a repeat answers a check for two minutes inside, and then brings a warning
   later: Later,
 ) {
   all = readings_from(entry, later)
-  member = ana(entered(["Ana"]), all)
+  member = ana([lines_of(all)])
   answer = all.last_where(seen => seen.counts(all, out: 1h))
   expect member.check_due == at(answer.map(seen => seen.time + 5m) else 0s)
 

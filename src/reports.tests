@@ -1,13 +1,7 @@
-import ./samples { at }
+import ./samples { at, readings_in }
 
 fn context_at(elapsed: Duration) -> Context {
   Context { names: ["Ana", "Mary Ann"], full: 300, zone: Zone.new_utc(), now: at(elapsed) }
-}
-
-fn Inbox.readings_of(self, name: Str) -> List<(Duration, Pressure)> {
-  all = @readings()
-  found = all.get(name) else return []
-  found.map(reading => (reading.at - at(0s), reading.pressure))
 }
 
 fn inbox_after(text: Str) -> Inbox {
@@ -25,13 +19,13 @@ fn faults_in(text: Str) -> List<Fault> {
 
 test "a report is a time, a name and a pressure" {
   line = each("14:03:00 Mary Ann 270", "14:03, mary  ANN, 270\r", "\u{feff}14:03 Mary Ann 270 # ok")
-  expect inbox_after("{line}\n\n").readings_of("Mary Ann") == [(3m, 270)]
-  expect inbox_after("9:00 Ana 0\n").readings_of("Ana") == [(-5h, 0)]
+  expect readings_in(inbox_after("{line}\n\n"), "Mary Ann") == [(3m, 270)]
+  expect readings_in(inbox_after("9:00 Ana 0\n"), "Ana") == [(-5h, 0)]
 }
 
 test "reports may come in any order, or twice" {
   inbox = inbox_after("14:05 Ana 240\n14:01 Ana 290\n14:05 Ana 250\n14:01:00 ana 290\n")
-  expect inbox.readings_of("Ana") == [(1m, 290), (5m, 250), (5m, 240)]
+  expect readings_in(inbox, "Ana") == [(1m, 290), (5m, 250), (5m, 240)]
 }
 
 test "a line that can't be used says why" {
@@ -48,31 +42,31 @@ test "a bad line doesn't hold up the others" {
   var inbox = Inbox.new()
   expect inbox.take_file("\nrubbish\n14:03 Ana 270\n", context_at(10m))
     == [Refusal { line_number: 2, line: "rubbish", fault: :malformed }]
-  expect inbox.readings_of("Ana") == [(3m, 270)]
+  expect readings_in(inbox, "Ana") == [(3m, 270)]
 }
 
 test "a report from the future never counts, even when its time comes" {
   var inbox = Inbox.new()
   for elapsed in [10m, 30m] {
     expect inbox.take_file("14:11:01 Ana 270\n", context_at(elapsed))[0].fault == :from_future
-    expect inbox.readings_of("Ana") == []
+    expect readings_in(inbox, "Ana") == []
   }
 }
 
 test "a report from a watch that's a little fast is dated when it first came" {
   var inbox = inbox_after("14:11 Ana 270\n")
   _ = inbox.take_file("14:11 Ana 270\n", context_at(20m))
-  expect inbox.readings_of("Ana") == [(10m, 270)]
+  expect readings_in(inbox, "Ana") == [(10m, 270)]
 }
 
 test "only a void line withdraws a report" {
   var inbox = inbox_after("14:03 Ana 27\n")
   _ = inbox.take_file("", context_at(11m))
-  expect inbox.readings_of("Ana") == [(3m, 27)]
+  expect readings_in(inbox, "Ana") == [(3m, 27)]
 
   _ = inbox.take_file("VOID 14:03:00 ana 27\n14:03 Ana 270\n", context_at(12m))
   _ = inbox.take_file("14:03 Ana 27\n", context_at(13m))
-  expect inbox.readings_of("Ana") == [(3m, 270)]
+  expect readings_in(inbox, "Ana") == [(3m, 270)]
 }
 
 test "a void that matched nothing doesn't take a reading away at some later line" {
@@ -80,15 +74,15 @@ test "a void that matched nothing doesn't take a reading away at some later line
   text = "14:03 Ana 17\nvoid 14:03 Ana 170\nvoid 14:03 Ana 17\n14:03 Ana 170\n"
   var inbox = Inbox.new()
   refusals = inbox.take_file(text, context_at(10m))
-  before = inbox.readings_of("Ana")
+  before = readings_in(inbox, "Ana")
   expect inbox.take_file("{text}14:04 Mary Ann 250\n", context_at(11m)) == refusals
-  expect inbox.readings_of("Ana") == before
+  expect readings_in(inbox, "Ana") == before
 }
 
 test "a report that's given again after its void is refused, and not just dropped" {
   var inbox = Inbox.new()
   refusals = inbox.take_file("14:03 Ana 170\nvoid 14:03 Ana 170\n14:03 Ana 170\n", context_at(10m))
-  expect refusals.map(refusal => refusal.line_number) == [3] and inbox.readings_of("Ana") == []
+  expect refusals.map(refusal => refusal.line_number) == [3] and readings_in(inbox, "Ana") == []
 }
 
 test "a drill can run past midnight" {
@@ -105,7 +99,7 @@ test "a time in the hour that the clocks repeat is the nearer of the two" {
 test "no other text changes a report that has come" (text: Text) {
   var inbox = inbox_after("14:03 Ana 270\n")
   _ = inbox.take_file(text, context_at(11m))
-  expect text.lower_ascii().contains("void") or inbox.readings_of("Ana").has((3m, 270))
+  expect text.lower_ascii().contains("void") or readings_in(inbox, "Ana").has((3m, 270))
 }
 
 // With so few reports, a file often has the same one several times, before and after its void.
@@ -127,7 +121,7 @@ test "each report counts, is refused or is voided below, however often the file 
 
   for index, (is_void, minute) in entries {
     if is_void { continue }
-    counts = fresh.readings_of("Ana").has((1m * minute, 200))
+    counts = readings_in(fresh, "Ana").has((1m * minute, 200))
     is_refused = refusals.any(refusal => refusal.line_number == index + 1)
     expect counts == not (is_refused or entries[index + 1..].has((true, minute)))
   }
@@ -144,7 +138,7 @@ test "a typed figure is the same report as its line, at the whole second" {
 
   expect read_in.take_file(line, context) == [] and typed == read_in
   expect typed.take_file(line, context) == [] and typed == read_in
-  expect typed.take_file("void {line}", context) == [] and typed.readings_of("Mary Ann") == []
+  expect typed.take_file("void {line}", context) == [] and readings_in(typed, "Mary Ann") == []
 }
 
 test "a typed figure whose line wouldn't count is refused, and is taken a second later" {
@@ -162,5 +156,5 @@ test "a typed figure whose line wouldn't count is refused, and is taken a second
   expect inbox.take_typed("Ana", 210, refusals, context_at(6m + 1s)) is not none
 
   _ = inbox.take_file(text, context_at(7m))
-  expect inbox.readings_of("Ana").has((6m + 1s, 210))
+  expect readings_in(inbox, "Ana").has((6m + 1s, 210))
 }

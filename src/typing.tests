@@ -1,10 +1,7 @@
-// Compares typing on the board with a model, which only ever adds lines to the report file.
-import json
-import zone { Zone }
+// Draws runs of typed pressures and corrections. Each is compared with something plainer: lines
+// and voids in the report file, silence, or the right figure with no slip before it.
 import ./app { App }
-import ./record { Record }
-import ./samples { academy, at }
-import ./wording { clock_time }
+import ./samples { app_of, at, line_at, restarted }
 
 // With so few figures and seconds, the same report often comes in several ways.
 type Level = Int where 1 <= it <= 3
@@ -13,12 +10,11 @@ data Step { way: Way, is_ben: Bool, level: Level }
 
 data Entry { second: Int, name: Text, pressure: Int }
 
-fn Entry.line(self) -> Text {
-  "{clock_time(at(1s * @second), Zone.new_utc())} {@name} {@pressure}\n"
-}
+fn Entry.line(self) -> Text { line_at(at(1s * @second), @name, @pressure) }
 
-fn app_with(record: Record, file: Str, now: Moment) -> App {
-  var app = App.new(academy(), Zone.new_utc(), record)
+// A new board that has read this report file.
+fn app_reading(file: Str, now: Moment) -> App {
+  var app = app_of()
   app.take_reports(Frozen.of("{file}"), now)
   app
 }
@@ -27,7 +23,7 @@ fn app_with(record: Record, file: Str, now: Moment) -> App {
 test "typing counts as lines and voids would, among the file's own and through restarts" (
   steps: [Step; 12],
 ) {
-  var app = app_with(Record.new(), "", at(0s)), file = "", second = 0
+  var app = app_reading("", at(0s)), file = "", second = 0
   var model = "", counted = List<Entry>(), voided = List<Entry>()
   for step in steps {
     entry = Entry { second, name: if step.is_ben { "Ben" } else { "Ana" }, pressure: step.level }
@@ -50,8 +46,7 @@ test "typing counts as lines and voids would, among the file's own and through r
       :line => (file, is_added) = (file + entry.line(), true)
       :void => (file, withdrawn) = ("{file}void {entry.line()}", entry)
       :next_second => second += 1
-      :restart =>
-        app = app_with(json.decode_saved<Record>(json.encode(app.record.value)), file, now)
+      :restart => app = restarted(app)
     }
 
     if withdrawn is some(gone) {
@@ -68,7 +63,7 @@ test "typing counts as lines and voids would, among the file's own and through r
     // Unlike a void, a correction remembers what took a reading's place.
     var reports = copy app.record.inbox.reports
     for _, edit report in reports { report.replaced_by = none }
-    expect reports == app_with(Record.new(), model, now).record.inbox.reports
+    expect reports == app_reading(model, now).record.inbox.reports
   }
 }
 
@@ -87,7 +82,7 @@ test "whatever came before, giving the last reading again by p or c gains no tim
   before: [(Figure, Bool, Pause); 3],
   repeats: [(Bool, Pause); 3],
 ) {
-  var app = app_with(Record.new(), "13:59 Ana 300\n14:00 Ana 290\n", at(0s)), now = at(0s)
+  var app = app_reading("13:59 Ana 300\n14:00 Ana 290\n", at(0s)), now = at(0s)
   app.toggle_mark()
   app.enter(now)
   for (figure, is_correction, pause) in before {
@@ -111,7 +106,10 @@ type Event = nothing | restart | enter | come_out | put_back | void(Figure)
 fn App.undergo(edit self, event: Event, lines: [Text], now: Moment) {
   match event {
     :nothing => {}
-    :restart => self = app_with(json.decode_saved<Record>(json.encode(@record.value)), "", now)
+    :restart => {
+      self = restarted(self)
+      @take_reports(Frozen.of(""), now)
+    }
     :enter => @enter(now)
     :come_out => @confirm_out(now)
     :put_back => @undo_out()
@@ -127,7 +125,7 @@ test "slips in c that are put right with c leave just what the right figure alon
   slips: [(Figure?, Event); 3],
   right: Figure,
 ) {
-  var app = app_with(Record.new(), "13:59 Ana 300\n14:00 Ana 290\n", at(0s)), now = at(0s)
+  var app = app_reading("13:59 Ana 300\n14:00 Ana 290\n", at(0s)), now = at(0s)
   if enters_first { app.enter(now) }
   for (figure, is_correction, pause) in before {
     now += 1s + 70s * pause

@@ -1,11 +1,9 @@
 // Draws the keys for one team, and compares each person's leg and air for the way out with a plain
 // model of the rules for teams.
-import json
-import zone
 import ./board { Board }
 import ./drill { Drill, Leg, TeamId }
 import ./record { Record }
-import ./samples { academy, at, inbox_of }
+import ./samples { academy, at, inbox_of, line_at, red, reloaded }
 
 const names: [Str] = ["Ana", "Ben", "Cy"]
 
@@ -51,7 +49,7 @@ fn Person.meet(edit self, mates: [Person]) {
 type Run { drill: Drill, people: Map<Trainee, Person>, lines: Text = "" }
 
 fn Run.enter(edit self, who: Trainee, now: Duration) {
-  @lines.add("{zone.format("%H:%M:%S", at(now))} {names[who]} 300\n")
+  @lines.add(line_at(at(now), names[who], 300))
   @drill.enter(names[who], "Red", at(now))
   @people[who] = Person { entered: now }
 }
@@ -69,7 +67,7 @@ fn Run.press(edit self, key: Key, who: Trainee, now: Duration) {
     return @share(part, now)
   }
 
-  team = TeamId { name: "Red", part }
+  team = red(part)
   match key {
     :task => @start_leg(team, :at_task, now)
     :back => @start_leg(team, :coming_out, now)
@@ -131,7 +129,7 @@ test "after any keys and restarts, each person has the leg and the way out that 
     run.press(key, who, now)
 
     record = Record { drill: run.drill, inbox: inbox_of([run.lines]) }
-    expect json.decode_saved<Record>(json.encode(record)) == record
+    expect reloaded(record) == record
 
     shown =
       Board.new(academy(), record.drill, record.inbox).inside.flat_map(team => copy team.members)

@@ -1,12 +1,10 @@
 // Draws trips that have turned back, and compares the air at the door and the calls with a plain
 // model of the rules for the way out.
-import zone
 import ./air { Forecast, Reading }
 import ./board { Board, Member }
 import ./calls { Calls }
-import ./drill { TeamId }
 import ./roster { Margin }
-import ./samples { academy, at, entered, inbox_of }
+import ./samples { academy, at, entered, inbox_of, line_at, red }
 
 type Seconds = Int where 0 <= it <= 400
 type Drop = Int where 0 <= it <= 60
@@ -41,11 +39,10 @@ fn Walk.readings(self) -> List<Reading> {
 fn Walk.board(self, readings: [Reading]) -> Board {
   var roster = academy(), drill = entered(["Ana"])
   (roster.rules.reserve, roster.rules.margin) = (@reserve, @margin)
-  red = TeamId { name: "Red" }
-  if @at_task is not none { drill.start_leg(red, :at_task, at(1s * @way_in)) }
-  drill.start_leg(red, :coming_out, @turned())
-  lines = readings.map(reading => "{zone.format("%H:%M:%S", reading.at)} Ana {reading.pressure}")
-  Board.new(roster, drill, inbox_of([lines.join("\n")]))
+  if @at_task is not none { drill.start_leg(red(), :at_task, at(1s * @way_in)) }
+  drill.start_leg(red(), :coming_out, @turned())
+  lines = readings.map(reading => line_at(reading.at, "Ana", reading.pressure))
+  Board.new(roster, drill, inbox_of([lines.join("")]))
 }
 
 // This takes the rate and the air used going in from the forecast, and counts up unit by unit.
