@@ -23,6 +23,8 @@ pub fn roster_of(text: Str) -> Roster {
 
 pub fn academy() -> Roster { roster_of(roster_text) }
 
+pub fn academy_with_margin(margin: Int) -> Roster { roster_of("{roster_text}\nmargin {margin}") }
+
 pub fn red(part: Int = 1) -> TeamId { TeamId { name: "Red", part } }
 
 // The time that's this long after 14:00 UTC on the day of the drill.

@@ -1,41 +1,10 @@
-// A Session runs the view with no terminal.
 import json
-import ./drill { Drill }
+import ./desk {
+  Desk, down, end_column, is_lined_up, line_with, notes_on, up, ways_out, with_ana_coming_out,
+  with_ana_inside, with_ana_typed_in, with_ben_late, with_red_of,
+}
 import ./record { Record }
-import ./roster
-import ./samples { academy, at, inbox_of, roster_text }
-
-const up = "\x1b[A"
-const down = "\x1b[B"
-const red_reports: [Str] = ["14:00 Ana 300", "14:00 Ben 280", "14:00 Cy 300"]
-
-type Desk { app: App, session: ui.Session }
-
-fn Desk.new(reports: [Str] = red_reports, size: (Int, Int) = (80, 24)) -> Desk {
-  Desk {
-    app: App.new(academy(), Zone.new_utc(), Record {
-      drill: Drill.new(),
-      inbox: inbox_of(reports),
-    }),
-    session: ui.Session.new(size, options().theme),
-  }
-}
-
-// Presses the keys at this long after 14:00, and returns what the screen then shows.
-fn Desk.press(edit self, elapsed: Duration, keys: Str = "") -> Text {
-  @session.send_keys(keys)
-  frame = @session.render((edit provider) => with ui.View = edit provider {
-    show(edit @app, at(elapsed))
-  })
-
-  frame.text()
-}
-
-// Returns the words of the first line that contains `text`.
-fn line_with(screen: Str, text: Str) -> Text {
-  line = screen.lines().first_where(each => each.contains(text)) else return ""
-  line.words().list().join(" ")
-}
+import ./samples { academy_with_margin, app_of, at, line_at }
 
 test "a team counts down to its most limited member's time" {
   var desk = Desk()
@@ -100,7 +69,7 @@ test "someone who wasn't out after all has gone further in with their team" {
 }
 
 test "someone who has turned back stays turned back through j and u" {
-  var desk = desk_for(["Ana", "Ben"])
+  var desk = with_red_of(["Ana", "Ben"])
   _ = desk.press(0s, "e")
   _ = desk.press(2m, "t")
   _ = desk.press(3m, "b")
@@ -292,19 +261,10 @@ test "no key but y takes anyone off the board, and y takes one" (choices: List<u
   }
 }
 
-// Team Red has just these people, who each read 300.
-fn desk_for(names: [Text], size: (Int, Int) = (80, 24)) -> Desk {
-  var desk = Desk(size: size), people = academy()
-  people.teams[0].members = names
-  desk.app = App.new(people, Zone.new_utc(), Record.new())
-  desk.app.take_reports(Frozen.of(names.map(name => "14:00 {name} 300\n").join("")), at(0s))
-  desk
-}
-
 test "two long names that begin alike can be told apart" {
-  var desk = desk_for(["Firefighter 1", "Firefighter 2"])
+  var desk = with_red_of(["Firefighter 1", "Firefighter 2"])
   expect line_with(desk.press(0s, "e{down}"), ">").starts_with("> Firefighter 2 300 ")
-  expect desk.report(0s, "void 14:00 Firefighter 2 300").contains("Firefighter 2 NO READING")
+  expect desk.set_file(0s, "void 14:00 Firefighter 2 300").contains("Firefighter 2 NO READING")
 }
 
 type NameLength = Int where 1 <= it <= 28
@@ -313,7 +273,7 @@ test "in 80 columns, each name is whole and so are the figures beside it" (
   lengths: [NameLength; 3],
 ) {
   names: List<Text> = List.filled_by(3, index => ["x", "y", "é"][index].repeat(lengths[index]))
-  var desk = desk_for(names)
+  var desk = with_red_of(names)
   outside = desk.press(0s)
   expect names.all(name => outside.contains(" {name} "))
 
@@ -327,22 +287,8 @@ test "in 80 columns, each name is whole and so are the figures beside it" (
   }
 }
 
-fn end_column(line: Str, text: Str) -> Int { line.cut_text(text).0.char_count() + text.size }
-
-// Whether the selected row has these figures, each ending in the same column as its title.
-fn is_lined_up(screen: Str, figures: [Text; 5]) -> Bool {
-  titles = screen.lines().first_where(line => line.contains("Turn@")) else return false
-  row = screen.lines().first_where(line => line.starts_with(">")) else return false
-  for index, title in ["Use/m", "Return", "Turn@", "Time", "Check"] {
-    (cell, end) = (" {figures[index]}".char_list(), end_column(titles, title))
-    if row.char_list().first_items(end).last_items(cell.size) != cell { return false }
-  }
-
-  true
-}
-
 test "times of over 99 minutes are shown whole, under their titles" {
-  var desk = desk_for(["Ana"])
+  var desk = with_red_of(["Ana"])
   _ = desk.press(0s, "e")
   screen = desk.press(2h)
   expect line_with(screen, ">").ends_with(" -108:00 LATE 115:00")
@@ -357,7 +303,7 @@ test "in 80 columns, figures are whole and under their titles at any time, scrol
   scrolls: Bool,
 ) {
   name = "x".repeat(length + 1)
-  var desk = desk_for([name], (80, if scrolls { 11 } else { 24 }))
+  var desk = with_red_of([name], (80, if scrolls { 11 } else { 24 }))
   _ = desk.press(0s, "e")
   screen = desk.press(1m * elapsed)
   check = if elapsed < 5 { "in {5 - elapsed}:00" } else { "LATE {elapsed - 5}:00" }
@@ -366,7 +312,7 @@ test "in 80 columns, figures are whole and under their titles at any time, scrol
 }
 
 test "a name that can't fit is cut, and not the figures" {
-  var desk = desk_for(["x".repeat(40)])
+  var desk = with_red_of(["x".repeat(40)])
   screen = desk.press(0s, "e")
   expect screen.contains("x…    300 ")
     and is_lined_up(screen, ["10", "0", "180", "12:00", "in 5:00"])
@@ -376,35 +322,6 @@ test "a screen of any size can be drawn" (columns: u8, rows: u8) {
   var desk = Desk(size: (Int(columns), Int(rows)))
   _ = desk.press(0s, "e")
   _ = desk.press(30m, "o")
-}
-
-// The line is added to the report file at this long after 14:00.
-fn Desk.report(edit self, elapsed: Duration, line: Str) -> Text {
-  @app.take_reports(Frozen.of("{line}\n"), at(elapsed))
-  @press(elapsed)
-}
-
-fn Desk.restart(edit self) {
-  saved = json.decode_saved<Record>(json.encode(@app.record.value))
-  @app = App.new(@app.roster, @app.zone, saved)
-}
-
-// Ana enters with 300 at 14:00, and Ben later with 200. The cursor is left on him.
-fn with_ben_late(entry: Duration, task_before: Duration? = none) -> Desk {
-  var desk = Desk(["14:00 Ana 300"])
-  _ = desk.press(0s, " e")
-  if task_before is some(task) { _ = desk.press(task, "t") }
-  _ = desk.report(entry, "{clock_time(at(entry), desk.app.zone)} Ben 200")
-  _ = desk.press(entry, "\t e")
-  desk
-}
-
-// Returns the Return and Turn@ of each person inside, from the top down.
-fn ways_out(screen: Str) -> List<Text> {
-  screen.lines().filter(line => line.contains("░")).map(line => {
-    words = line.words().list()
-    words[words.size - 5..words.size - 3].join(" ")
-  })
 }
 
 test "someone who entered late keeps the air for their teammate's way in" {
@@ -419,7 +336,7 @@ test "someone who entered late keeps the air for their teammate's way in" {
   desk.restart()
   expect desk.app.board == before and desk.app.record.latest_time() == at(6m)
 
-  faster = desk.report(7m + 30s, "14:07:30 Ben 170")
+  faster = desk.set_file(7m + 30s, "14:07:30 Ben 170")
   expect ways_out(faster) == ["60 120", "90 150"] and faster.contains("TURN BACK IN 1:20")
 }
 
@@ -457,7 +374,7 @@ test "the debrief judges a late entrant's turn by the way out that the board sho
   _ = desk.press(6m, "t")
   expect ways_out(desk.press(14m)) == ["60 120", "60 120"]
   expect ways_out(desk.press(14m, "b")) == ["60 →100", "60 →55"]
-  _ = desk.report(20m, "14:20 Ben 55")
+  _ = desk.set_file(20m, "14:20 Ben 55")
   screen = desk.press(20m, "oyd")
   expect screen.contains("turned back 0:30 late") and screen.contains("way out: 60 predicted")
 }
@@ -470,7 +387,7 @@ test "a late entrant in a record that an earlier build saved gets the longer way
   saved = json.decode_saved<Record>(
     `{"inbox":{"reports":{}},"drill":{"trips":[` + trips.join(",") + "]}}"
   )
-  desk.app = App.new(academy(), desk.app.zone, Record { ..saved, inbox: desk.app.record.inbox })
+  desk.app = app_of(Record { ..saved, inbox: desk.app.record.inbox })
   expect ways_out(desk.press(6m)) == ["60 120", "60 120"]
 }
 
@@ -480,14 +397,14 @@ test "a report that's dated before the trip is pointed out, until it's voided or
   stamp = each("13:04:00", "13:58:00")
   warning = "Ignored 90 at {stamp}, as it's from before this trip."
   row = line_with(desk.press(4m), ">")
-  screen = desk.report(4m, "{stamp} Ana 90")
+  screen = desk.set_file(4m, "{stamp} Ana 90")
   expect line_with(screen, "Ignored") == warning and screen.contains("TURN BACK IN 8:00")
   expect line_with(screen, ">") == row and row.starts_with("> Ana 260 ")
   expect Calls.new(desk.app.board, at(4m)).list() == []
 
   desk.restart()
   expect desk.press(4m) == screen.trim_suffix("Entered: Ana.")
-  expect not desk.report(4m + 30s, each("void {stamp} Ana 90", "14:04:30 Ana 255"))
+  expect not desk.set_file(4m + 30s, each("void {stamp} Ana 90", "14:04:30 Ana 255"))
     .contains("Ignored")
 }
 
@@ -514,9 +431,8 @@ test "each person's last report is pointed out just when it's too early to be us
     if not seen.has(typed) and typed.time() <= 4m { counted.push(typed) }
     seen.push(typed)
 
-    stamp = clock_time(at(typed.time()), desk.app.zone)
-    line = "{stamp} {if typed.is_ben { "Ben" } else { "Ana" }} {typed.pressure()}"
-    screen = desk.report(4m, if withdrawn is none { line } else { "void {line}" })
+    line = line_at(at(typed.time()), if typed.is_ben { "Ben" } else { "Ana" }, typed.pressure())
+    screen = desk.set_file(4m, if withdrawn is none { line } else { "void {line}" })
     (above_ben, below_ben) = screen.cut_text("   Ben ")
     expect line_with(above_ben, "this trip") == warning_for(counted.filter(each => not each.is_ben))
     expect line_with(below_ben else "", "this trip")
@@ -532,15 +448,6 @@ fn warning_for(own: [Typed]) -> Text {
   if last.time() >= 0s or fresh.max_by(each => (each.time(), each.is_low)) == last { return "" }
   stamp = clock_time(at(last.time()), Zone.new_utc())
   "Ignored {last.pressure()} at {stamp}, as it's from before this trip."
-}
-
-// Ana enters alone at 14:00.
-fn with_ana_inside(margin: Int = 0, reports: [Str] = ["14:00 Ana 300"]) -> Desk {
-  var desk = Desk(reports)
-  written = roster.parse("{roster_text}\nmargin {margin}")
-  desk.app = App.new(written, desk.app.zone, desk.app.record.value)
-  _ = desk.press(0s, " e")
-  desk
 }
 
 test "the top line shows a margin that's above 0" {
@@ -572,20 +479,8 @@ test "the debrief judges the turn and the way out with the margin" {
   _ = desk.press(6m, "t")
   _ = desk.press(16m, "b")
   _ = desk.press(22m, "oyd")
-  expect notes_on(desk.report(22m, "14:22:00 Ana 80"))
+  expect notes_on(desk.set_file(22m, "14:22:00 Ana 80"))
     == ["turned back 1:00 late", "way out: 90 predicted, about 60 used"]
-}
-
-fn notes_on(screen: Str) -> List<Text> {
-  screen.lines().filter_map(line => copy (try line.strip_prefix("  - ")).trim())
-}
-
-// Ana enters alone at 14:00, reaches the task at 14:06 and turns back at 14:12.
-fn with_ana_coming_out(margin: Int = 0, reports: [Str] = ["14:00 Ana 300"]) -> Desk {
-  var desk = with_ana_inside(margin, reports)
-  _ = desk.press(6m, "t")
-  _ = desk.press(12m, "b")
-  desk
 }
 
 test "the heading says when a team is due out, whatever the margin" {
@@ -625,7 +520,7 @@ test "someone is overdue from two minutes after they're due out, whatever is rep
   var desk = with_ana_coming_out(reports: [each("14:00 Ana 300", "14:05 Ana 250", "")])
   expect not desk.press(20m - 1us).contains("OVERDUE")
   expect line_with(desk.press(20m), "OVERDUE") == "OVERDUE: Ana"
-  expect desk.report(20m + 30s, "14:20:30 Ana 95").contains("OVERDUE: Ana")
+  expect desk.set_file(20m + 30s, "14:20:30 Ana 95").contains("OVERDUE: Ana")
   expect not desk.press(21m, each("oy", "g", "t")).contains("OVERDUE")
 }
 
@@ -659,7 +554,7 @@ test "a rest at the task doesn't make the way out cheaper than the way in" {
   turning = desk.press(10m, "b")
   expect turning.contains("due out in 5:00") and ways_out(turning) == ["100 →80"]
   expect ways_out(desk.press(12m)) == ["76 →80"]
-  expect ways_out(desk.report(12m, "14:12:00 Ana 156")) == ["60 →96"]
+  expect ways_out(desk.set_file(12m, "14:12:00 Ana 156")) == ["60 →96"]
 }
 
 test "the air at the door allows for a teammate's way in, through b, s, j and a restart" {
@@ -690,17 +585,17 @@ test "with no entry reading, the air at the door allows for a gauge that was stu
 
 test "a repeat doesn't end SHORT OF AIR, but a new reading can" {
   var desk = with_ana_coming_out()
-  low = desk.report(13m, "14:13:00 Ana 92")
+  low = desk.set_file(13m, "14:13:00 Ana 92")
   expect ways_out(low) == ["80 →12"] and line_with(low, "SHORT") == "SHORT OF AIR: Ana"
-  repeated = desk.report(14m, "14:14:00 Ana 92")
+  repeated = desk.set_file(14m, "14:14:00 Ana 92")
   expect repeated.contains(" →12 ") and repeated.contains("SHORT OF AIR: Ana")
-  easier = desk.report(16m, "14:16:00 Ana 76")
+  easier = desk.set_file(16m, "14:16:00 Ana 76")
   expect easier.contains(" →44 ") and not easier.contains("SHORT")
 }
 
 test "half the reserve isn't short, until being late uses some of it" {
   var desk = with_ana_coming_out()
-  _ = desk.report(13m, "14:13:00 Ana 105")
+  _ = desk.set_file(13m, "14:13:00 Ana 105")
   (due_soon, late) = (desk.press(17m), desk.press(18m + 20s))
   expect due_soon.contains(" →30 ") and not due_soon.contains("SHORT")
   expect late.contains(" →25 ") and late.contains("SHORT OF AIR: Ana")
@@ -715,7 +610,7 @@ test "someone with no reading is never short of air" {
 // Each of these people is a team that has to turn back, or has every other call.
 fn crowded_desk() -> Desk {
   names: List<Text> = List.filled_by(30, index => "Trainee {index}")
-  var desk = desk_for(names)
+  var desk = with_red_of(names)
   _ = desk.press(0s, "e")
   for name in names[..15] {
     desk.app.select(name)
@@ -737,22 +632,12 @@ test "all five calls fit on 80 by 24, in order, however many are called and what
 
 test "the five calls and every warning leave room for the selected person and the keys" {
   var desk = crowded_desk()
-  _ = desk.report(30m, "14:30 Zoe 100")
+  _ = desk.set_file(30m, "14:30 Zoe 100")
   (desk.app.read_failure, desk.app.save_failure, desk.app.clock_lead) = ("gone", "full", 1h)
   screen = desk.press(30m)
   expect screen.contains("due out 6:00 ago") and line_with(screen, ">").contains(" →0 ")
   expect screen.contains("o out") and screen.contains("clock went back")
 }
-
-// Ana is marked, has 300 typed for her at 14:00, and enters alone later in that second.
-fn with_ana_typed_in() -> Desk {
-  var desk = Desk([])
-  _ = desk.press(300ms, " p300\r")
-  _ = desk.press(0s, "e")
-  desk
-}
-
-fn Desk.turnaround(self) -> Duration { @app.board.inside[0].turnaround() - at(0s) }
 
 test "a typed pressure is an entry reading, and the marks outlast it" {
   var desk = Desk([])
@@ -776,7 +661,7 @@ test "a typed pressure is timed at Enter, answers a check, outlasts a restart an
   expect line_with(screen, ">").starts_with("> Ana 210 ")
   expect line_with(screen, ">").ends_with(" 15 90 180 2:00 in 5:00")
 
-  expect desk.report(6m + 30s, "void 14:06:00 Ana 210").contains("PRESSURE CHECK: Ana")
+  expect desk.set_file(6m + 30s, "void 14:06:00 Ana 210").contains("PRESSURE CHECK: Ana")
   expect desk.app.refusals == [] and desk.turnaround() == 12m
 }
 
@@ -835,7 +720,7 @@ test "Ctrl-C only closes the box, even with nobody inside" {
 
 test "a figure that the file has voided in advance waits in the box for the next second" {
   var desk = with_ana_typed_in()
-  _ = desk.report(5m, "void 14:06 Ana 210")
+  _ = desk.set_file(5m, "void 14:06 Ana 210")
   expect desk.press(6m, "p210\r").contains("That can't count at this second. Press Enter again.")
   expect desk.turnaround() == 12m
   expect desk.press(6m + 1s, "\r").contains("Took 210 for Ana at 14:06:01.")
@@ -843,7 +728,7 @@ test "a figure that the file has voided in advance waits in the box for the next
 
 test "the five calls and every warning leave room for the box and the selected person" {
   var desk = crowded_desk()
-  _ = desk.report(30m, "14:30 Zoe 100")
+  _ = desk.set_file(30m, "14:30 Zoe 100")
   (desk.app.read_failure, desk.app.save_failure, desk.app.clock_lead) = ("gone", "full", 1h)
   screen = desk.press(30m, "p999\r")
   expect screen.contains("Pressure for Trainee 15") and screen.contains("more than a full")
@@ -858,7 +743,7 @@ test "the key help is whole in 80 columns" {
 
 test "c says so if the person has no reading, and opens nothing" {
   var desk = with_ana_typed_in()
-  _ = desk.report(1m, each("", "14:30 Ben 200", "14:01 Ben 200\nvoid 14:01 Ben 200"))
+  _ = desk.set_file(1m, each("", "14:30 Ben 200", "14:01 Ben 200\nvoid 14:01 Ben 200"))
   screen = desk.press(1m, "{down}c")
   expect screen.contains("Ben has no reading") and not screen.contains("Pressure for")
 }
@@ -880,10 +765,10 @@ test "c puts right a slip, and the calls stand until it does" {
 
 test "a line that c has withdrawn stays withdrawn while it's in the file, and isn't refused" {
   var desk = with_ana_typed_in()
-  _ = desk.report(5m, "14:05:00 Ana 205")
+  _ = desk.set_file(5m, "14:05:00 Ana 205")
   _ = desk.press(6m, "c240\r")
   if each(false, true) { desk.restart() }
-  screen = desk.report(6m, "14:05:00 Ana 205\n")
+  screen = desk.set_file(6m, "14:05:00 Ana 205\n")
   expect line_with(screen, ">").ends_with(" 10 60 180 6:00 in 5:00")
   expect desk.turnaround() == 12m and desk.app.refusals == []
 }
@@ -897,21 +782,15 @@ test "c replaces the last reading to come, even if it was ignored" {
   expect not screen.contains("Ignored") and desk.turnaround() == 10m
   expect line_with(screen, ">").ends_with(" 12 72 180 4:00 in 5:00")
 
-  _ = desk.report(6m, "13:06 Ana 90")
+  _ = desk.set_file(6m, "13:06 Ana 90")
   expect desk.press(6m, "c").contains("Replaces 90 at 13:06:00")
-}
-
-fn Desk.pressures_of(self, name: Str) -> List<Int> {
-  readings = @app.record.inbox.readings()
-  own = readings.get(name) else return []
-  own.map(reading => Int(reading.pressure))
 }
 
 test "c withdraws just the reading that it named, whatever comes while the box is open" {
   var desk = with_ana_typed_in()
-  _ = desk.report(3m, "14:03 Ana 27\n14:03 Ben 27")
+  _ = desk.set_file(3m, "14:03 Ana 27\n14:03 Ben 27")
   _ = desk.press(3m, "c")
-  screen = desk.report(4m, each("", "void 14:03 Ana 27\n") + "14:04 Ana 260")
+  screen = desk.set_file(4m, each("", "void 14:03 Ana 27\n") + "14:04 Ana 260")
   expect screen.contains("Replaces 27 at 14:03:00")
   _ = desk.press(5m, "250\r")
   expect desk.pressures_of("Ana") == [300, 260, 250] and desk.pressures_of("Ben") == [27]
@@ -952,7 +831,7 @@ test "a stuck gauge gains no time by being read again with c" {
   expect desk.pressures_of("Ana") == [300, 250, 250]
 }
 
-test "nor does one that has been stuck since entry, or that's read while wrongly out" {
+test "c gains no time for a gauge that has been stuck since entry, or is read while wrongly out" {
   var desk = Desk(["13:59 Ana 300", "14:00 Ana 280"])
   _ = desk.press(0s, " e")
   _ = desk.press(4m, each("c280\r", "oy\x1b[Hc280\ru"))
@@ -971,7 +850,7 @@ test "a slip that c has repeated can still be put right, after a restart too" {
 test "c withdraws a reading for the same figure if no air is projected from it" {
   var desk = Desk(["13:58 Ana 300"])
   _ = desk.press(0s, "c300\r e")
-  _ = desk.report(5m, "14:05 Ana 240\n" + each("14:05 Ana 250", "14:06 Ana 250", "13:06 Ana 250"))
+  _ = desk.set_file(5m, "14:05 Ana 240\n" + each("14:05 Ana 250", "14:06 Ana 250", "13:06 Ana 250"))
   expect not desk.press(6m + 1s, "c250\r").contains("stands")
   expect desk.pressures_of("Ana") == [300, 240, 250]
 }
@@ -1010,9 +889,9 @@ test "an entry reading stands again when a slip in c is put right" {
 
 test "a reading that a void names stays withdrawn, even once the line has gone" {
   var desk = with_a_slip()
-  _ = desk.report(10m + 1s, "void 14:05:00 Ana 250")
+  _ = desk.set_file(10m + 1s, "void 14:05:00 Ana 250")
   expect desk.app.refusals == []
-  _ = desk.report(10m + 2s, "")
+  _ = desk.set_file(10m + 2s, "")
   desk.restart()
   expect not desk.press(10m + 5s, "c250\r").contains("stands")
   expect desk.pressures_of("Ana") == [300, 250]
@@ -1028,7 +907,7 @@ test "only another reading that counts for that person ends a run of corrections
   )
   var desk = with_a_slip()
   _ = desk.press(10m + 1s, "c")
-  _ = desk.report(10m + 2s, lines)
+  _ = desk.set_file(10m + 2s, lines)
   expect desk.press(10m + 5s, "250\r").contains("stands") == stands
   expect desk.pressures_of("Ana") == [300, if stands { 250 } else { 260 }, 250]
 }
@@ -1065,25 +944,20 @@ test "a short way out is given its share of the air between the readings around 
     _ = desk.press(elapsed, keys)
   }
 
-  expect notes_on(desk.report(14m, "{each("14:11:30", "14:14:00")} Ana 170"))
+  expect notes_on(desk.set_file(14m, "{each("14:11:30", "14:14:00")} Ana 170"))
     == ["way out: 29 predicted, about 18 used"]
-}
-
-// Ana is confirmed out, with this pressure at that time. Returns the debrief's notes.
-fn Desk.come_out(edit self, elapsed: Duration, pressure: Int) -> List<Text> {
-  notes_on(@press(elapsed, "p{pressure}\royd"))
 }
 
 test "a line from before the turn that comes after it doesn't make the turn late" {
   var desk = with_ana_typed_in()
   _ = desk.press(10m + 20s, "b")
-  _ = desk.report(10m + 40s, "14:10 Ana 150")
+  _ = desk.set_file(10m + 40s, "14:10 Ana 150")
   if each(false, true) { desk.restart() }
   _ = desk.press(11m, each("", "b"))
   expect desk.come_out(18m, 70) == ["way out: 104 predicted, about 77 used"]
 }
 
-test "nor does a correction after the turn" {
+test "a correction after the turn doesn't make the turn late" {
   var desk = with_ana_typed_in()
   for (elapsed, keys) in [(10m, "p230\r"), (15m, "b"), (16m, "c188\r")] {
     _ = desk.press(elapsed, keys)
@@ -1121,8 +995,8 @@ test "the debrief gives the time and Return from just before the last turn, what
       :back => _ = desk.press(now, "b")
       :typed => _ = desk.press(now, "p{pressure}\r")
       :corrected => _ = desk.press(now, "c{pressure}\r")
-      :line => _ = desk.report(now, "{clock_time(at(now - 3m), desk.app.zone)} Ana {pressure}")
-      :void => _ = desk.report(now, "void {lines[tens % lines.size]}")
+      :line => _ = desk.set_file(now, line_at(at(now - 3m), "Ana", pressure))
+      :void => _ = desk.set_file(now, "void {lines[tens % lines.size]}")
       :restart => desk.restart()
     }
 
@@ -1146,22 +1020,21 @@ test "a turn's notes outlast the entry reading, and don't come with a late one" 
     == ["no entry reading", "turned back 1:00 late", "way out: 130 predicted, about ? used"]
 
   var unread = with_ana_coming_out(reports: [])
-  _ = unread.report(13m, "14:00 Ana 300")
+  _ = unread.set_file(13m, "14:00 Ana 300")
   expect unread.come_out(18m, 90) == []
 }
 
 test "a turn is judged by the roster's present rules" {
   var desk = with_ana_coming_out()
-  _ = desk.report(13m, "14:06 Ana 200")
-  desk.app =
-    App.new(roster.parse("{roster_text}\nmargin 150"), desk.app.zone, desk.app.record.value)
+  _ = desk.set_file(13m, "14:06 Ana 200")
+  desk.restart_with(academy_with_margin(150))
   expect desk.come_out(18m, 80)
     == ["turned back 3:00 late", "way out: 150 predicted, about 60 used"]
 }
 
 test "a teammate's later turn leaves the first as it was" {
   var desk = with_ana_coming_out()
-  _ = desk.report(13m, "14:06 Ana 200\n14:13 Ben 300")
+  _ = desk.set_file(13m, "14:06 Ana 200\n14:13 Ben 300")
   _ = desk.press(13m, "\t e")
   _ = desk.press(14m, "b{up}")
   expect desk.come_out(18m, 80) == ["way out: 60 predicted, about 60 used", "STILL INSIDE"]
@@ -1173,10 +1046,10 @@ test "a turn that an earlier build saved is judged by the readings dated up to i
     \{"inbox":\{"reports":\{}},"drill":\{"stet_version":2,"trips":[
     \{"name":"Ana","team":\{"name":"Red"},"entered":"{at(0s)}","turned_back":"{at(10m + 20s)}"}]}}
     """)
-  desk.app = App.new(academy(), desk.app.zone, saved)
-  _ = desk.report(11m, "14:00 Ana 300")
+  desk.app = app_of(saved)
+  _ = desk.set_file(11m, "14:00 Ana 300")
   _ = desk.press(11m, "b")
-  _ = desk.report(11m, "14:10 Ana 150")
+  _ = desk.set_file(11m, "14:10 Ana 150")
   expect desk.come_out(18m, 70)
     == ["turned back 2:20 late", "way out: 155 predicted, about 77 used"]
 }
