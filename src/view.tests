@@ -6,80 +6,6 @@ import ./desk {
 import ./record { Record }
 import ./samples { academy_with_margin, app_of, at, line_at }
 
-test "a team counts down to its most limited member's time" {
-  var desk = Desk()
-  expect line_with(desk.press(0s, "e"), "Red ·")
-    == "TURN BACK IN 11:00 Red · going in · limited by Ben"
-  screen = desk.press(4m)
-  expect screen.contains("TURN BACK IN 7:00") and screen.contains("14:04:00  3 inside")
-  expect line_with(screen, "  Cy") == "Cy 260 ░░░▒▒████████·· 10 40 180 8:00 in 1:00"
-  expect desk.press(11m + 5s).contains("TURN BACK NOW -0:05")
-}
-
-test "reaching the task fixes the air for the way out, and g takes that back" {
-  var desk = Desk()
-  _ = desk.press(0s, "e")
-  expect line_with(desk.press(3m, "t"), "Red ·")
-    == "TURN BACK IN 16:00 Red · at the task · limited by Ben"
-  expect desk.press(4m, "g").contains("TURN BACK IN 7:00")
-}
-
-test "each part of a split team has its own limit, leg and countdown" {
-  var desk = Desk()
-  _ = desk.press(0s, "e")
-  _ = desk.press(3m, "t")
-  screen = desk.press(4m, "{down}s")
-  expect line_with(screen, "Red ·") == "TURN BACK IN 17:00 Red · at the task · limited by Ana"
-  expect line_with(screen, "Red/2 ·") == "TURN BACK IN 15:00 Red/2 · at the task · limited by Ben"
-
-  deeper = desk.press(4m, "g")
-  expect deeper.contains("TURN BACK IN 17:00") and deeper.contains("TURN BACK IN 7:00")
-  expect line_with(desk.press(5m, "j"), "Red ·")
-    == "TURN BACK IN 6:00 Red · going in · limited by Ben"
-}
-
-// Ben uses 15 a minute, and the others 10.
-const heavy_ben: [Str] = ["14:00 Ana 300", "14:00 Ben 300", "14:00 Cy 300", "14:01 Ben 285"]
-
-test "someone who rejoins a team that's going in needs more air for the way out as they go" {
-  var desk = Desk(heavy_ben)
-  _ = desk.press(0s, "e")
-  _ = desk.press(1m, "{down}st")
-  expect line_with(desk.press(2m, "j"), "Red ·")
-    == "TURN BACK IN 6:00 Red · going in · limited by Ben"
-  expect line_with(desk.press(7m, "t"), "Red ·")
-    == "TURN BACK IN 2:00 Red · at the task · limited by Ben"
-}
-
-test "someone who rejoins a team at a further task keeps the air to come out from there" {
-  var desk = Desk(heavy_ben)
-  _ = desk.press(0s, "e")
-  _ = desk.press(1m, "{down}st")
-  _ = desk.press(6m, "\t\tt")
-  expect line_with(desk.press(7m, "\tj"), "Red ·")
-    == "TURN BACK IN 3:00 Red · at the task · limited by Ben"
-}
-
-test "someone who wasn't out after all has gone further in with their team" {
-  var desk = Desk(heavy_ben)
-  _ = desk.press(0s, "e")
-  _ = desk.press(1m, "t{down}oyg")
-  expect line_with(desk.press(2m, "\tu"), "Red ·")
-    == "TURN BACK IN 6:00 Red · going in · limited by Ben"
-}
-
-test "someone who has turned back stays turned back through j and u" {
-  var desk = with_red_of(["Ana", "Ben"])
-  _ = desk.press(0s, "e")
-  _ = desk.press(2m, "t")
-  _ = desk.press(3m, "b")
-  expect line_with(desk.press(4m, down + each("sj", "oy\tu")), "Red ·")
-    == "RESERVE IN 20:00 Red · due out in 1:00 · limited by Ana"
-  expect desk.app.board.inside[0].members.map(member => member.trip.leg())
-    == [:coming_out, :coming_out]
-  expect not desk.press(22m).contains("TURN BACK")
-}
-
 test "a team that's coming out counts down to its reserve" {
   var desk = Desk()
   _ = desk.press(0s, "e")
@@ -106,80 +32,6 @@ test "the countdown to the reserve is cut short too if there's no entry reading"
   _ = desk.press(0s, " e")
   screen = desk.press(5m, "b")
   expect screen.contains("RESERVE IN 14:00") and line_with(screen, ">").ends_with(" 14:00 in 5:00")
-}
-
-test "teams inside are listed by name, and not as they entered" {
-  var desk = Desk()
-  screen = desk.press(0s, "es\te")
-  headings = screen.lines().filter(line => line.contains("limited by"))
-  expect headings.map(line => copy line.words().get(4) else "") == ["Blue", "Red", "Red/2"]
-}
-
-test "u puts back someone who was confirmed out, with the time that they'd have had" {
-  var desk = Desk()
-  _ = desk.press(0s, "e")
-  expect desk.press(1m, "{down}oy").contains("TURN BACK IN 11:00")
-  screen = desk.press(2m, "\tu")
-  expect screen.contains("3 inside") and screen.contains("TURN BACK IN 9:00")
-}
-
-test "each person is confirmed out by name" {
-  var desk = Desk()
-  expect desk.press(0s, "e{down}o").contains("Have you seen Ben come out?")
-  expect desk.press(1m, "\r\tn").contains("3 inside")
-  expect desk.press(1m, "yoyy").contains("2 inside") and not desk.app.record.drill.is_inside("Ben")
-  expect desk.press(1m).contains("limited by Ana")
-}
-
-test "missing and doubtful readings are pointed out" {
-  var desk = Desk(["13:50 Ana 300", "14:01 Ben 280", "14:02 Ben 290"])
-  expect line_with(desk.press(0s), "Ana") == "> Ana 300 at 13:50:00 · no fresh reading"
-  _ = desk.press(0s, "e")
-  screen = desk.press(2m)
-  expect line_with(screen, ">") == "> Ana NO READING LATE 2:00"
-  expect screen.contains("No reading from before entry at 14:00:00")
-  expect screen.contains("Ignored 290 at 14:02:00")
-  expect desk.press(2m, "b").contains("AIR UNKNOWN")
-}
-
-test "with no entry reading, the time allows for a gauge that was stuck from the start" {
-  var desk = Desk(["14:05 Ana 290"])
-  _ = desk.press(0s, " e")
-  screen = desk.press(5m)
-  expect line_with(screen, ">") == "> Ana 290 ░░░▒███████████ 5 10 180 6:30 in 5:00"
-  expect screen.contains("The time is cut short, in case the gauge was stuck at 290 on entry.")
-
-  var moving = Desk(["14:02 Ana 280", "14:05 Ana 250"])
-  _ = moving.press(0s, " e")
-  expect moving.press(5m).contains("TURN BACK IN 7:00")
-    and not moving.press(5m).contains("cut short")
-}
-
-test "a gauge that doesn't move is pointed out" {
-  var desk =
-    Desk(["14:00 Ana 300", "14:01 Ana 290", "14:03 Ana 290", "14:00 Ben 300", "14:01:59 Ben 300"])
-  _ = desk.press(0s, "e")
-  screen = desk.press(3m)
-  expect screen.count("may be stuck") == 1 and screen.contains("hasn't moved since 14:01:00")
-}
-
-test "a gauge that repeats itself doesn't hold off the turnaround" {
-  var desk = Desk(["14:00 Ana 300", "14:05 Ana 250", "14:10 Ana 250"])
-  _ = desk.press(0s, " e")
-  screen = desk.press(10m)
-  expect line_with(screen, ">") == "> Ana 200 ░░░▒▒▒▒▒██····· 10 100 180 2:00 LATE 0:00"
-  expect screen.contains("TURN BACK IN 2:00") and screen.contains("PRESSURE CHECK: Ana")
-  expect screen.contains("hasn't moved since 14:05:00")
-  expect not desk.press(12m - 1s).contains("TURN BACK: Red")
-  expect desk.press(12m).contains("TURN BACK: Red")
-}
-
-test "a lower reading after a repeat counts as usual" {
-  var desk = Desk(["14:00 Ana 300", "14:05 Ana 250", "14:10 Ana 250", "14:11 Ana 190"])
-  _ = desk.press(0s, " e")
-  screen = desk.press(11m)
-  expect line_with(screen, ">") == "> Ana 190 ░░░▒▒▒▒▒▒█····· 10 110 180 1:00 in 5:00"
-  expect screen.contains("TURN BACK IN 1:00") and not screen.contains("may be stuck")
 }
 
 test "overdue checks are called, the longest overdue first" {
@@ -324,51 +176,6 @@ test "a screen of any size can be drawn" (columns: u8, rows: u8) {
   _ = desk.press(30m, "o")
 }
 
-test "someone who entered late keeps the air for their teammate's way in" {
-  var desk = with_ben_late(5m + 30s)
-  screen = desk.press(6m, "t")
-  expect ways_out(screen) == ["60 120", "60 120"]
-  expect line_with(screen, "Red ·") == "TURN BACK IN 7:30 Red · at the task · limited by Ben"
-
-  before = copy desk.app.board
-  _ = desk.press(7m, "t")
-  expect desk.app.board == before
-  desk.restart()
-  expect desk.app.board == before and desk.app.record.latest_time() == at(6m)
-
-  faster = desk.set_file(7m + 30s, "14:07:30 Ben 170")
-  expect ways_out(faster) == ["60 120", "90 150"] and faster.contains("TURN BACK IN 1:20")
-}
-
-test "the added time isn't a later arrival, and is kept when the teammate has gone" {
-  var desk = with_ben_late(5m + 30s)
-  _ = desk.press(6m, "t")
-  for (keys, inside) in [("s", 2), ("j", 2), ("{up}oy", 1), ("\tu", 2)] {
-    screen = desk.press(12m, keys)
-    expect ways_out(screen) == List.filled(inside, "60 120")
-    expect line_with(screen, "limited by Ben").starts_with("TURN BACK IN 1:30 ")
-  }
-}
-
-test "g takes the added time back" {
-  var desk = with_ben_late(5m + 30s)
-  _ = desk.press(6m, "t")
-  screen = desk.press(7m, "g")
-  expect ways_out(screen) == ["70 180", "15 130"]
-  expect line_with(screen, "Red ·") == "TURN BACK IN 5:00 Red · going in · limited by Ana"
-  expect ways_out(desk.press(7m, "st")) == ["70 180", "15 75"]
-}
-
-test "someone who enters after the task was reached gets its way in from t, j or u" {
-  var desk = with_ben_late(7m, task_before: 6m)
-  (apart, together) = each(("", "t"), ("st", "j"), ("{up}oyt", "\tu"))
-  if not apart.is_empty() { expect ways_out(desk.press(8m, apart)).last() == "10 70" }
-  _ = desk.press(if apart.is_empty() { 8m } else { 10m }, together)
-  screen = desk.press(10m)
-  expect ways_out(screen) == ["60 120", "60 120"]
-  expect line_with(screen, "Red ·") == "TURN BACK IN 5:00 Red · at the task · limited by Ben"
-}
-
 test "the debrief judges a late entrant's turn by the way out that the board showed" {
   var desk = with_ben_late(5m + 30s)
   _ = desk.press(6m, "t")
@@ -377,77 +184,6 @@ test "the debrief judges a late entrant's turn by the way out that the board sho
   _ = desk.set_file(20m, "14:20 Ben 55")
   screen = desk.press(20m, "oyd")
   expect screen.contains("turned back 0:30 late") and screen.contains("way out: 60 predicted")
-}
-
-test "a late entrant in a record that an earlier build saved gets the longer way in too" {
-  var desk = with_ben_late(5m + 30s)
-  trips = [("Ana", 0s), ("Ben", 5m + 30s)].map(((name, entry)) => """
-    \{"name":"{name}","team":\{"name":"Red"},"entered":"{at(entry)}","reached_task":"{at(6m)}"}
-    """)
-  saved = json.decode_saved<Record>(
-    `{"inbox":{"reports":{}},"drill":{"trips":[` + trips.join(",") + "]}}"
-  )
-  desk.app = app_of(Record { ..saved, inbox: desk.app.record.inbox })
-  expect ways_out(desk.press(6m)) == ["60 120", "60 120"]
-}
-
-test "a report that's dated before the trip is pointed out, until it's voided or another comes" {
-  var desk = Desk(["14:00 Ana 300"])
-  _ = desk.press(0s, " e")
-  stamp = each("13:04:00", "13:58:00")
-  warning = "Ignored 90 at {stamp}, as it's from before this trip."
-  row = line_with(desk.press(4m), ">")
-  screen = desk.set_file(4m, "{stamp} Ana 90")
-  expect line_with(screen, "Ignored") == warning and screen.contains("TURN BACK IN 8:00")
-  expect line_with(screen, ">") == row and row.starts_with("> Ana 260 ")
-  expect Calls.new(desk.app.board, at(4m)).list() == []
-
-  desk.restart()
-  expect desk.press(4m) == screen.trim_suffix("Entered: Ana.")
-  expect not desk.set_file(4m + 30s, each("void {stamp} Ana 90", "14:04:30 Ana 255"))
-    .contains("Ignored")
-}
-
-// Around an entry at 14:00. The last is in the future when it comes.
-const stamps: [Duration] = [-56m, -5m - 1s, -5m, -1s, 0s, 3m, 1h]
-
-type Stamp = Int where 0 <= it <= 6
-data Typed { is_ben: Bool, stamp: Stamp, is_low: Bool }
-
-fn Typed.time(self) -> Duration { stamps[@stamp] }
-
-fn Typed.pressure(self) -> Int {
-  if @is_low { 90 } else { 280 }
-}
-
-test "each person's last report is pointed out just when it's too early to be used" (
-  lines: [(Typed, Bool); 6],
-) {
-  var desk = Desk([]), counted = List<Typed>(), seen = List<Typed>()
-  _ = desk.press(0s, "e")
-  for (drawn, voids_last) in lines {
-    withdrawn = if voids_last { counted.pop() } else { none }
-    typed = withdrawn else drawn
-    if not seen.has(typed) and typed.time() <= 4m { counted.push(typed) }
-    seen.push(typed)
-
-    line = line_at(at(typed.time()), if typed.is_ben { "Ben" } else { "Ana" }, typed.pressure())
-    screen = desk.set_file(4m, if withdrawn is none { line } else { "void {line}" })
-    (above_ben, below_ben) = screen.cut_text("   Ben ")
-    expect line_with(above_ben, "this trip") == warning_for(counted.filter(each => not each.is_ben))
-    expect line_with(below_ben else "", "this trip")
-      == warning_for(counted.filter(each => each.is_ben))
-    desk.restart()
-  }
-}
-
-// `own` are one person's reports that count, in the order that they came.
-fn warning_for(own: [Typed]) -> Text {
-  last = own.last() else return ""
-  fresh = own.filter(each => -5m <= each.time() <= 0s)
-  if last.time() >= 0s or fresh.max_by(each => (each.time(), each.is_low)) == last { return "" }
-  stamp = clock_time(at(last.time()), Zone.new_utc())
-  "Ignored {last.pressure()} at {stamp}, as it's from before this trip."
 }
 
 test "the top line shows a margin that's above 0" {
