@@ -1,10 +1,7 @@
 // The screen as a whole: its calls, its pages, its questions and its columns. The view_*.tests
 // beside this file take one subject each.
-import ./desk {
-  Desk, down, end_column, is_lined_up, line_with, notes_on, up, ways_out, with_ana_coming_out,
-  with_ana_inside, with_ana_typed_in, with_ben_late, with_red_of,
-}
-import ./samples { academy_with_margin, app_of, at, line_at }
+import ./desk { Desk, down, end_column, is_lined_up, line_with, with_red_of }
+import ./samples { at }
 
 // Each of these people is a team that has to turn back, or has every other call.
 fn crowded_desk() -> Desk {

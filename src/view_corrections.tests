@@ -1,10 +1,7 @@
 // On the screen: what `c` replaces, what it does with the same figure, and runs of corrections.
 import ./calls { Calls }
-import ./desk {
-  Desk, down, end_column, is_lined_up, line_with, notes_on, up, ways_out, with_ana_coming_out,
-  with_ana_inside, with_ana_typed_in, with_ben_late, with_red_of,
-}
-import ./samples { academy_with_margin, app_of, at, line_at }
+import ./desk { Desk, down, line_with, with_ana_typed_in }
+import ./samples { at }
 
 // Ana has 250 at 14:05, and `c` is given 25 at 14:10.
 fn with_a_slip() -> Desk {

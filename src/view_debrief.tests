@@ -1,12 +1,12 @@
 // On the screen: how the debrief judges a turn and the way out, from the keys and the reports.
 import json
 import ./desk {
-  Desk, down, end_column, is_lined_up, line_with, notes_on, up, ways_out, with_ana_coming_out,
-  with_ana_inside, with_ana_typed_in, with_ben_late, with_red_of,
+  Desk, line_with, notes_on, up, ways_out, with_ana_coming_out, with_ana_inside, with_ana_typed_in,
+  with_ben_late,
 }
 import ./record { Record }
 import ./samples { academy_with_margin, app_of, at, line_at }
-import ./wording { clock_time, minutes }
+import ./wording { minutes }
 
 type Move = task | back | further | typed | corrected | line | void | restart
 type Tens = Int where 0 <= it <= 9

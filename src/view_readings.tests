@@ -1,12 +1,30 @@
 // On the screen: the warnings about readings that are missing, too high, too early or repeated.
 import zone { Zone }
 import ./calls { Calls }
-import ./desk {
-  Desk, down, end_column, is_lined_up, line_with, notes_on, up, ways_out, with_ana_coming_out,
-  with_ana_inside, with_ana_typed_in, with_ben_late, with_red_of,
+import ./desk { Desk, line_with }
+import ./samples { at, line_at }
+import ./wording { clock_time }
+
+// Around an entry at 14:00. The last is in the future when it comes.
+const stamps: [Duration] = [-56m, -5m - 1s, -5m, -1s, 0s, 3m, 1h]
+
+type Stamp = Int where 0 <= it <= 6
+data Typed { is_ben: Bool, stamp: Stamp, is_low: Bool }
+
+fn Typed.time(self) -> Duration { stamps[@stamp] }
+
+fn Typed.pressure(self) -> Int {
+  if @is_low { 90 } else { 280 }
 }
-import ./samples { academy_with_margin, app_of, at, line_at }
-import ./wording { clock_time, minutes }
+
+// `own` are one person's reports that count, in the order that they came.
+fn warning_for(own: [Typed]) -> Text {
+  last = own.last() else return ""
+  fresh = own.filter(each => -5m <= each.time() <= 0s)
+  if last.time() >= 0s or fresh.max_by(each => (each.time(), each.is_low)) == last { return "" }
+  stamp = clock_time(at(last.time()), Zone.new_utc())
+  "Ignored {last.pressure()} at {stamp}, as it's from before this trip."
+}
 
 test "missing and doubtful readings are pointed out" {
   var desk = Desk(["13:50 Ana 300", "14:01 Ben 280", "14:02 Ben 290"])
@@ -76,18 +94,6 @@ test "a report that's dated before the trip is pointed out, until it's voided or
     .contains("Ignored")
 }
 
-// Around an entry at 14:00. The last is in the future when it comes.
-const stamps: [Duration] = [-56m, -5m - 1s, -5m, -1s, 0s, 3m, 1h]
-
-type Stamp = Int where 0 <= it <= 6
-data Typed { is_ben: Bool, stamp: Stamp, is_low: Bool }
-
-fn Typed.time(self) -> Duration { stamps[@stamp] }
-
-fn Typed.pressure(self) -> Int {
-  if @is_low { 90 } else { 280 }
-}
-
 test "each person's last report is pointed out just when it's too early to be used" (
   lines: [(Typed, Bool); 6],
 ) {
@@ -107,13 +113,4 @@ test "each person's last report is pointed out just when it's too early to be us
       == warning_for(counted.filter(each => each.is_ben))
     desk.restart()
   }
-}
-
-// `own` are one person's reports that count, in the order that they came.
-fn warning_for(own: [Typed]) -> Text {
-  last = own.last() else return ""
-  fresh = own.filter(each => -5m <= each.time() <= 0s)
-  if last.time() >= 0s or fresh.max_by(each => (each.time(), each.is_low)) == last { return "" }
-  stamp = clock_time(at(last.time()), Zone.new_utc())
-  "Ignored {last.pressure()} at {stamp}, as it's from before this trip."
 }

@@ -1,12 +1,9 @@
 // On the screen: a team's countdown, and what entering, splitting, rejoining and coming out do to
 // it.
 import json
-import ./desk {
-  Desk, down, end_column, is_lined_up, line_with, notes_on, up, ways_out, with_ana_coming_out,
-  with_ana_inside, with_ana_typed_in, with_ben_late, with_red_of,
-}
+import ./desk { Desk, down, line_with, up, ways_out, with_ben_late, with_red_of }
 import ./record { Record }
-import ./samples { academy_with_margin, app_of, at, line_at }
+import ./samples { app_of, at }
 
 // Ben uses 15 a minute, and the others 10.
 const heavy_ben: [Str] = ["14:00 Ana 300", "14:00 Ben 300", "14:00 Cy 300", "14:01 Ben 285"]

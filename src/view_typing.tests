@@ -1,8 +1,5 @@
 // On the screen: the box in which a pressure is typed.
-import ./desk {
-  Desk, down, end_column, is_lined_up, line_with, notes_on, up, ways_out, with_ana_coming_out,
-  with_ana_inside, with_ana_typed_in, with_ben_late, with_red_of,
-}
+import ./desk { Desk, down, line_with, up, with_ana_typed_in }
 
 test "a typed pressure is an entry reading, and the marks outlast it" {
   var desk = Desk([])

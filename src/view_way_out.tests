@@ -1,7 +1,7 @@
 // On the screen: the margin, the reserve, the time due out, the air at the door and their calls.
 import ./desk {
-  Desk, down, end_column, is_lined_up, line_with, notes_on, up, ways_out, with_ana_coming_out,
-  with_ana_inside, with_ana_typed_in, with_ben_late, with_red_of,
+  Desk, down, is_lined_up, line_with, up, ways_out, with_ana_coming_out, with_ana_inside,
+  with_ben_late,
 }
 
 test "the top line shows a margin that's above 0" {

@@ -1,7 +1,7 @@
 // Draws trips that have turned back, and compares the air at the door and the calls with a plain
 // model of the rules for the way out.
 import ./air { Forecast, Reading }
-import ./board { Board, Member }
+import ./board { Board }
 import ./calls { Calls }
 import ./roster { Margin }
 import ./samples { academy, at, entered, inbox_of, line_at, red }
