@@ -4,50 +4,20 @@ import time
 import zone
 import extra/tui
 import server/scenarios {
-  HostProcess, becomes_true, main_host, read_file, remove_file, run_command, set_disk_fault,
-  start_command, wait, write_file,
+  HostProcess, main_host, read_file, remove_file, run_command, set_disk_fault, start_command, wait,
+  write_file,
+}
+import ./machine {
+  Stop, report, rings, screen, shows, start_board, start_with_ana_typed_in,
+  start_with_full_cylinders, start_with_red_inside,
 }
 import ./record { Record }
 import ./reports
 import ./roster
 import ./samples { line_at, roster_text }
 
-fn in_drill_folder(scene: fn()) {
+pub fn in_drill_folder(scene: fn()) {
   scenarios.run(main, autostart: false, files: [("drill/roster.txt", roster_text)], scene)
-}
-
-fn screen(board: HostProcess) -> Text {
-  var pane = tui.Pane.new(80, 24, 0)
-  _ = pane.push(board.terminal_output().bytes)
-  pane.frame(0).text()
-}
-
-fn shows(board: HostProcess, text: Str) -> Bool {
-  becomes_true(2s, () => screen(board).contains(text))
-}
-
-fn rings(board: HostProcess) -> Int { board.terminal_output().count("\x07") }
-
-fn start_board() -> HostProcess {
-  board = start_command("drill", has_terminal: true)
-  expect shows(board, "Ana")
-  board
-}
-
-// Adds a line to the report file, with the time now.
-fn report(name: Str, pressure: Int) {
-  before = read_file("drill/reports.txt") else ""
-  write_file("drill/reports.txt", before + line_at(Clock.now(), name, pressure))
-}
-
-// Team Red has 11 minutes when this returns.
-fn start_with_red_inside() -> HostProcess {
-  board = start_board()
-  for (name, pressure) in [("Ana", 300), ("Ben", 280), ("Cy", 300)] { report(name, pressure) }
-  expect shows(board, "280 at")
-  board.type_text("e")
-  expect shows(board, "TURN BACK IN 10:59")
-  board
 }
 
 test "the board shows the roster, and q quits" with scenarios {
@@ -266,8 +236,6 @@ test "a restart with the clock set back doesn't give back the time that passed i
   })
 }
 
-type Stop = quit | kill | power_cut
-
 // Every countdown runs on the time in the title.
 fn time_shown(board: HostProcess) -> Moment {
   shown = screen(board)
@@ -399,16 +367,6 @@ test "the bell rings once for a new call" with scenarios {
     wait(10s)
     expect shows(board, "TURN BACK: Red") and rings(board) == 1
   })
-}
-
-// The first of team Red, as many as are named, read 300 and enter.
-fn start_with_full_cylinders(names: [Str]) -> HostProcess {
-  board = start_board()
-  for name in names { report(name, 300) }
-  expect shows(board, "300 at")
-  board.type_text(" \x1b[B".repeat(names.size - 1) + " e")
-  expect shows(board, "{names.size} inside")
-  board
 }
 
 test "the answer to a check rings the bell if it turns the team back" with scenarios {
@@ -589,14 +547,6 @@ test "the bell rings once with each frame that shows a new call, and with no oth
       before = shown
     }
   })
-}
-
-// Ana has 300 typed for her and enters alone, with no pause between the keys.
-fn start_with_ana_typed_in() -> HostProcess {
-  board = start_board()
-  board.type_text(" p300\re")
-  expect shows(board, "1 inside") and not screen(board).contains("No reading")
-  board
 }
 
 test "the bell rings while the box is open, and the figure is still there" with scenarios {
