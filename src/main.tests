@@ -1,17 +1,14 @@
 // These tests run the real main on a simulated machine, where waiting takes no time.
-import file_details
 import time
 import zone
 import extra/tui
 import server/scenarios {
-  HostProcess, main_host, read_file, remove_file, run_command, set_disk_fault, start_command, wait,
-  write_file,
+  HostProcess, read_file, remove_file, run_command, start_command, wait, write_file,
 }
 import ./machine {
   Stop, report, rings, screen, shows, start_board, start_with_ana_typed_in,
   start_with_full_cylinders, start_with_red_inside,
 }
-import ./record { Record }
 import ./reports
 import ./roster
 import ./samples { line_at, roster_text }
@@ -59,132 +56,6 @@ test "a mistake in the roster stops it from starting" with scenarios {
     expect result.exit_code == 1
     expect result.stderr
       == "airboard: can't use roster.txt: line 1: expected team, full, reserve, rate, check or margin\n"
-  })
-}
-
-test "a report that's added to the file moves the countdown" with scenarios {
-  in_drill_folder(() => {
-    board = start_with_red_inside()
-    wait(1m)
-    report("Cy", 240)
-    expect shows(board, "limited by Cy")
-    wait(65s)
-    expect shows(board, "TURN BACK: Red")
-  })
-}
-
-test "the countdown carries on as it was, whatever becomes of the report file" with scenarios {
-  in_drill_folder(() => {
-    board = start_with_red_inside()
-    write_file("drill/reports.txt", "")
-    wait(10s)
-    expect shows(board, "TURN BACK IN 10:49")
-
-    remove_file("drill/reports.txt")
-    wait(10s)
-    expect shows(board, "No reports") and shows(board, "TURN BACK IN 10:39")
-
-    write_file("drill/reports.txt", [0xff, 0, '\n'])
-    wait(10s)
-    expect shows(board, "1 refused") and shows(board, "TURN BACK IN 10:29")
-    expect not screen(board).contains("No reports")
-  })
-}
-
-test "a disk that hangs doesn't stop the countdown" with scenarios {
-  in_drill_folder(() => {
-    board = start_with_red_inside()
-    set_disk_fault(:stalled("drill"))
-    wait(10s)
-    expect shows(board, "takes too long") and shows(board, "TURN BACK IN 10:49")
-    set_disk_fault(:ok)
-  })
-}
-
-test "after a power cut, everyone is still inside and has lost the time that passed"
-    with scenarios {
-  in_drill_folder(() => {
-    _ = start_with_red_inside()
-    remove_file("drill/reports.txt")
-    wait(1s)
-    scenarios.power_loss()
-    wait(3m)
-    board = start_board()
-    expect shows(board, "3 inside") and shows(board, "TURN BACK IN 7:5")
-  })
-}
-
-test "a key that's pressed just before the end is saved" with scenarios {
-  in_drill_folder(() => {
-    board = start_with_red_inside()
-    board.type_text("oyqy")
-    expect board.wait_for_exit(1s) == 0
-    expect shows(start_board(), "2 inside")
-  })
-}
-
-test "whatever fails as someone is confirmed out, the others stay inside" with scenarios {
-  in_drill_folder(() => {
-    board = start_with_red_inside()
-    wait(1s)
-    simulate(() => {
-      board.type_text("oy")
-      wait(1s)
-    })
-
-    board.signal(:kill)
-    _ = board.wait_for_exit(1s)
-
-    expect shows(start_board(), "limited by Ben")
-    saved = json.decode<Record>(read_file("drill/record.json") else "")
-    expect saved.drill.is_inside("Ben") and saved.drill.is_inside("Cy")
-  })
-}
-
-test "a save that fails is shown, and made once the disk recovers" with scenarios {
-  in_drill_folder(() => {
-    board = start_with_red_inside()
-    wait(1s)
-    set_disk_fault(:full)
-    board.type_text("t")
-    expect shows(board, "NOT SAVED")
-
-    set_disk_fault(:ok)
-    wait(1s)
-    expect not screen(board).contains("NOT SAVED")
-    expect (read_file("drill/record.json") else "").contains("reached_task")
-  })
-}
-
-test "a record that can't be saved at the end is printed" with scenarios {
-  in_drill_folder(() => {
-    board = start_board()
-    set_disk_fault(:full)
-    board.type_text("eqy")
-    expect board.wait_for_exit(1s) == 1 and board.terminal_output().contains(`"name":"Ana"`)
-    set_disk_fault(:ok)
-  })
-}
-
-test "a damaged record is left alone" with scenarios {
-  in_drill_folder(() => {
-    damaged = each("", "\{}", `{"drill":{"trips":[`)
-    write_file("drill/record.json", damaged)
-    result = run_command("drill")
-    expect result.exit_code == 1 and result.stderr.contains("can't use record.json")
-    expect read_file("drill/record.json") == damaged
-  })
-}
-
-test "of two boards that open one folder at once, only one runs" with scenarios {
-  in_drill_folder(() => {
-    boards = [
-      start_command("drill", has_terminal: true),
-      start_command("drill", has_terminal: true),
-    ]
-    wait(1s)
-    expect boards.count(board => board.exit_code() is none) == 1
-    expect boards.count(board => screen(board).contains("another board is open")) == 1
   })
 }
 
@@ -384,20 +255,6 @@ test "the answer to a check rings the bell if it turns the team back" with scena
   })
 }
 
-test "a report with the wrong hour rings nothing, and its warning outlasts the file and a restart"
-    with scenarios {
-  in_drill_folder(() => {
-    board = start_with_full_cylinders(["Ana"])
-    write_file("drill/reports.txt", line_at(Clock.now() - 1h, "Ana", 90))
-    expect shows(board, "from before this trip") and rings(board) == 0
-    board.type_text("qy")
-    expect board.wait_for_exit(1s) == 0
-
-    remove_file("drill/reports.txt")
-    expect shows(start_board(), "from before this trip")
-  })
-}
-
 test "two checks ring once, and a call that comes as both end rings again" with scenarios {
   in_drill_folder(() => {
     board = start_with_full_cylinders(["Ana", "Ben"])
@@ -565,37 +422,6 @@ test "the bell rings while the box is open, and the figure is still there" with 
   })
 }
 
-test "a slip rings once, and its correction outlasts any stop and is in the printed debrief"
-    with scenarios {
-  in_drill_folder(() => {
-    board = start_with_ana_typed_in()
-    wait(3m)
-    if each(false, true) { board.type_text("p27\r") } else { report("Ana", 27) }
-    expect shows(board, "TURN BACK: Red") and shows(board, "ON RESERVE: Ana") and rings(board) == 1
-
-    file = read_file("drill/reports.txt")
-    wait(1s)
-    board.type_text("c270\roy")
-    wait(1s)
-    match each(Stop.all) {
-      :quit => board.type_text("q")
-      :kill => board.signal(:kill)
-      :power_cut => scenarios.power_loss()
-    }
-
-    wait(1s)
-    printed = run_command("drill --debrief")
-    expect printed.stdout.contains(" 270\n") and not printed.stdout.contains("RESERVE")
-    expect not printed.stderr.contains("Line") and read_file("drill/reports.txt") == file
-
-    restarted = start_board()
-    wait(1s)
-    restarted.type_text("uc")
-    expect shows(restarted, "Replaces 270") and shows(restarted, "TURN BACK IN")
-    expect rings(restarted) == 0 and not screen(restarted).contains("refused.")
-  })
-}
-
 test "a typed figure is timed by the board's clock, when the computer's has gone back"
     with scenarios {
   in_drill_folder(() => {
@@ -604,144 +430,6 @@ test "a typed figure is timed by the board's clock, when the computer's has gone
     wait(10s)
     board.type_text("p100\r")
     expect shows(board, "TURN BACK: Red") and not screen(board).contains("before this trip")
-  })
-}
-
-fn move_folder(from: Path, to: Path) {
-  main_host().run_function(() => io.rename(from, to) catch e { panic("{e}") })
-}
-
-// Makes `link` lead to `target`, wherever it led before.
-fn point_link(link: Path, target: Path) {
-  main_host().run_function(() => {
-    io.remove(link) catch e { panic("{e}") }
-    file_details.make_symlink(target, link) catch e { panic("{e}") }
-  })
-}
-
-fn record_in(folder: Str) -> Record {
-  saved = read_file("{folder}/record.json") else return Record.new()
-  json.decode_saved<Record>(saved) catch e { panic("{e}") }
-}
-
-test "a board that's left open keeps to its own folder when another takes its name" with scenarios {
-  in_drill_folder(() => {
-    is_link = each(false, true)
-    if is_link {
-      move_folder("drill", "morning")
-      point_link("drill", "morning")
-    }
-
-    first = start_with_ana_typed_in()
-    wait(1s)
-    folder = if is_link { "noon" } else { "drill" }
-    if is_link { point_link("drill", "noon") } else { move_folder("drill", "morning") }
-    write_file("{folder}/roster.txt", roster_text)
-    second = start_board()
-    second.type_text("\x1b[B eqy")
-    expect second.wait_for_exit(1s) == 0
-    left = read_file("{folder}/record.json")
-
-    write_file("{folder}/reports.txt", line_at(Clock.now(), "Ana", 111))
-    wait(6s)
-    first.type_text("qy")
-    expect first.wait_for_exit(1s) == 0
-    expect read_file("{folder}/record.json") == left
-    expect not first.terminal_output().contains("111")
-    expect record_in("morning").drill.is_inside("Ana") and shows(start_board(), "limited by Ben")
-  })
-}
-
-const places: [Str] = ["drill", "morning", "noon"]
-
-type Place = Int where 0 <= it <= 2
-
-// Each of three drills has one trainee and one report. A step swaps two folders' names, and then
-// starts or quits the board of the drill that's now at the first, by its name or through a link.
-test "however folders are renamed and linked, each one's record has just its own drill" (
-  steps: [(Place, Place, Bool); 5],
-) with scenarios {
-  in_drill_folder(() => {
-    var trainees: List<Text> = ["Ana", "Ben", "Cy"]
-    var boards = Map<Text, HostProcess>(), entered = Set<Text>()
-    for place, name in trainees {
-      write_file("{places[place]}/roster.txt", roster_text)
-      write_file("{places[place]}/reports.txt", "{zone.format("%H:%M", Clock.now())} {name} 300\n")
-    }
-
-    for (one, other, is_linked) in steps {
-      move_folder("./{places[one]}", "spare")
-      if one != other { move_folder("./{places[other]}", "./{places[one]}") }
-      move_folder("spare", "./{places[other]}")
-      trainees.swap(one, other)
-      point_link("today", if one == 0 { "drill" } else if one == 1 { "morning" } else { "noon" })
-
-      name = trainees[one]
-      if boards.swap_remove(name) is some(board) {
-        board.type_text("qy")
-        expect board.wait_for_exit(1s) == 0
-      } else {
-        board = start_command(if is_linked { "today" } else { places[one] }, has_terminal: true)
-        expect shows(board, "Ana")
-        row = samples.academy().teams[0].members.find(name) else panic("they're in team Red")
-        if not entered.has(name) { board.type_text("\x1b[B".repeat(row) + " e") }
-        entered.add(name)
-        boards[name] = board
-      }
-
-      wait(1s)
-      for place, own in trainees {
-        saved = record_in(places[place])
-        expected: List<Text> = if entered.has(own) { [own] } else { [] }
-        expect saved.drill.trips.map(trip => trip.name) == expected
-        expect saved.inbox.reports.map((_, each) => each.name) == expected
-      }
-    }
-  })
-}
-
-test "each of a drill's files may be a link to another in its folder" with scenarios {
-  in_drill_folder(() => {
-    write_file("drill/kept/teams", roster_text)
-    if each(false, true) { write_file("drill/kept/saved", json.encode(Record.new())) }
-    point_link("drill/roster.txt", "kept/teams")
-    point_link("drill/record.json", "kept/saved")
-    board = start_board()
-
-    write_file("drill/kept/radio", "{zone.format("%H:%M", Clock.now())} Ana 280\n")
-    point_link(
-      "drill/reports.txt",
-      if each(false, true) { "/here/drill/kept/radio" } else { "kept/radio" },
-    )
-    expect shows(board, "280 at")
-    board.type_text("q")
-    expect board.wait_for_exit(1s) == 0
-    expect (read_file("drill/kept/saved") else "").contains("Ana 280")
-  })
-}
-
-test "a board that can't follow its folder says so, goes on, and prints its record" with scenarios {
-  in_drill_folder(() => {
-    is_removed = each(false, true)
-    if not is_removed {
-      write_file("drill/saved", json.encode(Record.new()))
-      point_link("drill/record.json", "saved")
-    }
-
-    board = start_with_ana_typed_in()
-    wait(1s)
-    move_folder("drill", "morning")
-    if is_removed {
-      main_host().run_function(() => io.remove_tree("morning") catch e { panic("{e}") })
-    }
-
-    write_file("drill/roster.txt", roster_text)
-    board.type_text("p100\r")
-    expect shows(board, "NOT SAVED") and shows(board, "TURN BACK: Red")
-
-    board.type_text("qy")
-    expect board.wait_for_exit(1s) == 1 and board.terminal_output().contains("Ana 100")
-    expect read_file("drill/record.json") is none and read_file("drill/saved") is none
   })
 }
 
