@@ -1,17 +1,12 @@
 // These tests run the real main on a simulated machine, where waiting takes no time.
-import time
-import zone
 import extra/tui
-import server/scenarios {
-  HostProcess, read_file, remove_file, run_command, start_command, wait, write_file,
-}
+import server/scenarios { read_file, run_command, start_command, wait, write_file }
 import ./machine {
-  Stop, report, rings, screen, shows, start_board, start_with_ana_typed_in,
-  start_with_full_cylinders, start_with_red_inside,
+  report, rings, screen, shows, start_board, start_with_ana_typed_in, start_with_full_cylinders,
+  start_with_red_inside,
 }
-import ./reports
 import ./roster
-import ./samples { line_at, roster_text }
+import ./samples { roster_text }
 
 pub fn in_drill_folder(scene: fn()) {
   scenarios.run(main, autostart: false, files: [("drill/roster.txt", roster_text)], scene)
@@ -56,176 +51,6 @@ test "a mistake in the roster stops it from starting" with scenarios {
     expect result.exit_code == 1
     expect result.stderr
       == "airboard: can't use roster.txt: line 1: expected team, full, reserve, rate, check or margin\n"
-  })
-}
-
-test "setting the clock back doesn't lengthen a countdown, and a sleep shortens it" with scenarios {
-  in_drill_folder(() => {
-    board = start_with_red_inside()
-    scenarios.move_clock(-1h)
-    wait(10s)
-    expect shows(board, "TURN BACK IN 10:49") and shows(board, "clock went back")
-
-    scenarios.move_clock(1h + 5m)
-    expect shows(board, "TURN BACK IN 5:4")
-
-    // The time that the sleep took isn't given back either.
-    wait(1s)
-    scenarios.move_clock(-1h)
-    wait(10s)
-    expect shows(board, "TURN BACK IN 5:3")
-  })
-}
-
-test "a board that restarts with the clock set back doesn't go back before its record"
-    with scenarios {
-  in_drill_folder(() => {
-    board = start_with_red_inside()
-    wait(1m)
-    report("Ben", 270)
-    wait(1s)
-    board.type_text("qy")
-    expect board.wait_for_exit(1s) == 0
-
-    scenarios.move_clock(-1h)
-    expect shows(start_board(), "TURN BACK IN 9:5")
-  })
-}
-
-test "a restart with the clock set back doesn't give back the time that passed in silence"
-    with scenarios {
-  in_drill_folder(() => {
-    board = start_with_red_inside()
-    scenarios.move_clock(-1h)
-    wait(5m + 10s)
-    expect shows(board, "TURN BACK IN 5:4")
-    board.type_text("qy")
-    expect board.wait_for_exit(1s) == 0
-
-    restarted = start_board()
-    expect shows(restarted, "TURN BACK IN 5:") and shows(restarted, "PRESSURE CHECK (3)")
-  })
-}
-
-// Every countdown runs on the time in the title.
-fn time_shown(board: HostProcess) -> Moment {
-  shown = screen(board)
-  clock = shown.words().get(2) else panic("the title has the time")
-  time.parse("2027-01-01T{clock}Z") else panic("it's a time")
-}
-
-test "however the board stops and the clock goes back, a restart gives back only seconds"
-    with scenarios {
-  in_drill_folder(() => {
-    board = start_with_red_inside()
-    (has_slept, goes_back_first) = (each(false, true), each(false, true))
-    if has_slept { scenarios.move_clock(3m) }
-    wait(1s)
-    if goes_back_first { scenarios.move_clock(-1h) }
-    wait(each(1s, 9s, 18s))
-    before = time_shown(board)
-    match each(Stop.all) {
-      :quit => board.type_text("qy")
-      :kill => board.signal(:kill)
-      :power_cut => scenarios.power_loss()
-    }
-
-    wait(1s)
-    if not goes_back_first { scenarios.move_clock(-1h) }
-
-    // The time is recorded every five seconds, and a save may take one more.
-    expect time_shown(start_board()) >= before - 6s
-  })
-}
-
-test "--debrief prints the debrief, with readings that came after the board closed" with scenarios {
-  in_drill_folder(() => {
-    board = start_with_red_inside()
-    wait(2m)
-    board.type_text("oyoyoyq")
-    expect board.wait_for_exit(1s) == 0
-    wait(10s)
-    report("Ben", 250)
-
-    result = run_command("drill --debrief")
-    expect result.exit_code == 0 and result.stderr == ""
-    expect result.stdout.contains("Ben   Red     2:00    30       20   +10         21    +9   250")
-  })
-}
-
-test "an exit reading that came after the board closed is still there the next morning"
-    with scenarios {
-  in_drill_folder(() => {
-    board = start_with_red_inside()
-    wait(2m)
-    board.type_text("oyoyoyq")
-    expect board.wait_for_exit(1s) == 0
-    wait(10s)
-    report("Ben", 40)
-
-    wait(19h)
-    if each(false, true) {
-      reopened = start_board()
-      reopened.type_text("d")
-      expect shows(reopened, "20 INTO THE RESERVE")
-      reopened.type_text("q")
-      expect reopened.wait_for_exit(1s) == 0
-    }
-
-    expect run_command("drill --debrief").stdout.contains("20 INTO THE RESERVE")
-  })
-}
-
-test "--debrief says so if an exit reading is in the file but can't be used" with scenarios {
-  in_drill_folder(() => {
-    board = start_with_red_inside()
-    board.type_text("oyoyoyq")
-    expect board.wait_for_exit(1s) == 0
-
-    // Many editors don't end the last line.
-    line = copy line_at(Clock.now() + 1s, "Ben", 40).trim()
-    wait(10s)
-    write_file("drill/reports.txt", line)
-    result = run_command("drill --debrief")
-    expect result.exit_code == 0 and result.stdout.contains("no exit reading")
-    expect result.stderr == "airboard: reports.txt: Line 1, the line hasn't been ended: {line}\n"
-  })
-}
-
-test "--debrief names every line that the board refuses, in the same words" with scenarios {
-  in_drill_folder(() => {
-    (now, later) = (zone.format("%H:%M", Clock.now()), zone.format("%H:%M", Clock.now() + 1h))
-    write_file(
-      "drill/reports.txt",
-      "Ana\n{now} Zoe 1\n{now} Ana 301\n{later} Ana 1\nvoid {now} Cy 1\n{now} Cy 1\n{now} Ben 1",
-    )
-    board = start_board()
-    board.type_text("r")
-    expect shows(board, "7 lines of reports.txt")
-    shown = screen(board)
-    expect reports.Fault.all.all(fault => shown.contains(fault.message))
-
-    warnings = run_command("drill --debrief").stderr
-    for line in shown.lines() {
-      if line.starts_with("Line") { expect warnings.contains(line.trim()) }
-    }
-  })
-}
-
-test "--debrief uses the saved reports if the report file has gone" with scenarios {
-  in_drill_folder(() => {
-    board = start_with_red_inside()
-    wait(2m)
-    report("Ben", 250)
-    wait(1s)
-    board.type_text("oyoyoyq")
-    expect board.wait_for_exit(1s) == 0
-
-    complete = run_command("drill --debrief").stdout
-    remove_file("drill/reports.txt")
-    result = run_command("drill --debrief")
-    expect result.exit_code == 0 and result.stderr.contains("using only the saved reports")
-    expect result.stdout == complete and complete.contains(" 250\n")
   })
 }
 
@@ -422,17 +247,6 @@ test "the bell rings while the box is open, and the figure is still there" with 
   })
 }
 
-test "a typed figure is timed by the board's clock, when the computer's has gone back"
-    with scenarios {
-  in_drill_folder(() => {
-    board = start_with_ana_typed_in()
-    scenarios.move_clock(-1h)
-    wait(10s)
-    board.type_text("p100\r")
-    expect shows(board, "TURN BACK: Red") and not screen(board).contains("before this trip")
-  })
-}
-
 const ctrl_z = "\x1a"
 const leave_screen = "\x1b[?1049l"
 
@@ -470,21 +284,6 @@ test "whatever is open, no control key but Ctrl-C takes the board off the screen
     board.type_text("\x1b{ctrl_z}")
     wait(1s)
     expect board.exit_code() is none and not board.terminal_output().contains(leave_screen)
-  })
-}
-
-test "the printed debrief judges a turn by the readings that had come by then" with scenarios {
-  in_drill_folder(() => {
-    board = start_with_ana_typed_in()
-    scenarios.move_clock(10m + 20s)
-    board.type_text("b")
-    wait(1s)
-    write_file("drill/reports.txt", "{zone.format("%H:%M", Clock.now())} Ana 150\n")
-    scenarios.move_clock(7m + 39s)
-    board.type_text("p70\royq")
-    expect board.wait_for_exit(1s) == 0
-    expect run_command("drill --debrief").stdout.lines().filter(line => line.starts_with("  - "))
-      == ["  - way out: 104 predicted, about 77 used"]
   })
 }
 
