@@ -1,6 +1,7 @@
 // A Desk runs the screen with no terminal, for view.tests and the view_*.tests beside it. Each time
 // here is the time since 14:00.
 import extra/term_ui as ui
+import extra/tui
 import ./app { App }
 import ./drill { Drill }
 import ./record { Record }
@@ -31,11 +32,13 @@ pub fn Desk.new(
 // Presses the keys, and returns what the screen then shows.
 pub fn Desk.press(edit self, elapsed: Duration, keys: Str = "") -> Text {
   @session.send_keys(keys)
-  frame = @session.render((edit provider) => with ui.View = edit provider {
+  @frame(elapsed).text()
+}
+
+pub fn Desk.frame(edit self, elapsed: Duration) -> tui.Frame {
+  @session.render((edit provider) => with ui.View = edit provider {
     view.show(edit @app, at(elapsed))
   })
-
-  frame.text()
 }
 
 // Replaces the whole report file with `lines`, and returns what the screen then shows. The reports

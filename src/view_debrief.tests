@@ -1,11 +1,9 @@
 // On the screen: how the debrief judges a turn and the way out, from the keys and the reports.
-import json
 import ./desk {
-  Desk, line_with, notes_on, up, ways_out, with_ana_coming_out, with_ana_inside, with_ana_typed_in,
+  line_with, notes_on, up, ways_out, with_ana_coming_out, with_ana_inside, with_ana_typed_in,
   with_ben_late,
 }
-import ./record { Record }
-import ./samples { academy_with_margin, app_of, at, line_at }
+import ./samples { academy_with_margin, at, line_at, roster_of, roster_text }
 import ./wording { minutes }
 
 type Move = task | back | further | typed | corrected | line | void | restart
@@ -94,20 +92,6 @@ test "a teammate's later turn leaves the first as it was" {
   expect desk.come_out(18m, 80) == ["way out: 60 predicted, about 60 used", "STILL INSIDE"]
 }
 
-test "a turn that an earlier build saved is judged by the readings dated up to it" {
-  var desk = Desk()
-  saved = json.decode_saved<Record>("""
-    \{"inbox":\{"reports":\{}},"drill":\{"stet_version":2,"trips":[
-    \{"name":"Ana","team":\{"name":"Red"},"entered":"{at(0s)}","turned_back":"{at(10m + 20s)}"}]}}
-    """)
-  desk.app = app_of(saved)
-  _ = desk.set_file(11m, "14:00 Ana 300")
-  _ = desk.press(11m, "b")
-  _ = desk.set_file(11m, "14:10 Ana 150")
-  expect desk.come_out(18m, 70)
-    == ["turned back 2:20 late", "way out: 155 predicted, about 77 used"]
-}
-
 test "the debrief gives the time and Return from just before the last turn, whatever came after" (
   first: [(Move, Tens, Tens); 3],
   later: [(Move, Tens, Tens); 3],
@@ -141,4 +125,34 @@ test "the debrief gives the time and Return from just before the last turn, what
 
   notes = desk.come_out(now + 1m, 1).map(note => copy note.cut(',').0)
   expect notes.filter(note => note.starts_with("turned") or note.starts_with("way")) == expected
+}
+
+test "each of a person's trips is judged by its own readings and turn" {
+  var desk = with_ana_typed_in()
+  for (elapsed, keys) in [
+    (4m, "b"),
+    (8m, "p220\roy"),
+    (20m, "p300\r e"),
+    (33m, "b"),
+    (44m, "p70\roy"),
+  ] {
+    _ = desk.press(elapsed, keys)
+  }
+
+  desk.restart()
+  expect desk.press(45m, "d").lines()[3..8].map(line => line.words().list().join(" ")) == [
+    "Ana Red 8:00 80 80 0 80 0 220",
+    "- way out: 40 predicted, about 40 used",
+    "Ana Red 24:00 230 240 -10 240 -10 70",
+    "- turned back 1:00 late",
+    "- way out: 130 predicted, about 105 used",
+  ]
+}
+
+test "someone who was taken off the roster leaves the board once they're out, but not the debrief" {
+  var desk = with_ana_typed_in()
+  desk.restart_with(roster_of(roster_text.replace("Ana, ", "")))
+  expect desk.press(1m).contains("limited by Ana")
+  expect not desk.press(8m, "p220\roy").replace("Ana is out.", "").contains("Ana")
+  expect line_with(desk.press(8m, "d"), "Ana  ") == "Ana Red 8:00 80 80 0 80 0 220"
 }

@@ -1,7 +1,7 @@
 // On the screen: the warnings about readings that are missing, too high, too early or repeated.
 import zone { Zone }
 import ./calls { Calls }
-import ./desk { Desk, line_with }
+import ./desk { Desk, line_with, with_ana_typed_in }
 import ./samples { at, line_at }
 import ./wording { clock_time }
 
@@ -35,6 +35,28 @@ test "missing and doubtful readings are pointed out" {
   expect screen.contains("No reading from before entry at 14:00:00")
   expect screen.contains("Ignored 290 at 14:02:00")
   expect desk.press(2m, "b").contains("AIR UNKNOWN")
+}
+
+test "someone who is out has a fresh reading for one check interval, if it's from since then" {
+  var desk = with_ana_typed_in()
+  expect line_with(desk.press(3m, "oy"), ">")
+    == "> Ana 300 at 14:00:00 · out at 14:03:00 · no fresh reading"
+  _ = desk.press(4m, "p260\r")
+  expect line_with(desk.press(9m), ">") == "> Ana 260 at 14:04:00 · out at 14:03:00"
+  expect line_with(desk.press(9m + 1s), ">")
+    == "> Ana 260 at 14:04:00 · out at 14:03:00 · no fresh reading"
+}
+
+test "a slip that's answered with p stands until it's voided" {
+  var desk = with_ana_typed_in()
+  _ = desk.press(3m, "p27\r")
+  slipped = desk.press(4m, "p260\r")
+  expect slipped.contains("Ignored 260 at 14:04:00, as an earlier reading was lower.")
+  expect slipped.contains("TURN BACK: Red") and slipped.contains("ON RESERVE: Ana")
+
+  voided = desk.set_file(4m + 30s, "void 14:03:00 Ana 27")
+  expect not voided.contains("Ignored") and Calls.new(desk.app.board, at(4m + 30s)).list() == []
+  expect line_with(voided, ">").starts_with("> Ana 255 ") and desk.turnaround() == 12m
 }
 
 test "with no entry reading, the time allows for a gauge that was stuck from the start" {
@@ -75,6 +97,15 @@ test "a lower reading after a repeat counts as usual" {
   screen = desk.press(11m)
   expect line_with(screen, ">") == "> Ana 190 ░░░▒▒▒▒▒▒█····· 10 110 180 1:00 in 5:00"
   expect screen.contains("TURN BACK IN 1:00") and not screen.contains("may be stuck")
+}
+
+// README.md gives this as a limit.
+test "once the first of two equal readings is voided, the second is believed as new" {
+  var desk = with_ana_typed_in()
+  for elapsed in [5m, 10m] { _ = desk.press(elapsed, "p250\r") }
+  screen = desk.set_file(11m, "void 14:05:00 Ana 250")
+  expect line_with(screen, ">").starts_with("> Ana 245 ") and desk.turnaround() == 24m
+  expect not screen.contains("stuck") and not screen.contains("Ignored")
 }
 
 test "a report that's dated before the trip is pointed out, until it's voided or another comes" {

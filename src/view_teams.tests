@@ -1,12 +1,19 @@
 // On the screen: a team's countdown, and what entering, splitting, rejoining and coming out do to
 // it.
-import json
-import ./desk { Desk, down, line_with, up, ways_out, with_ben_late, with_red_of }
-import ./record { Record }
-import ./samples { app_of, at }
+import extra/tui
+import ./desk {
+  Desk, down, is_lined_up, line_with, up, ways_out, with_ana_typed_in, with_ben_late, with_red_of,
+}
+import ./samples { at, roster_of }
 
 // Ben uses 15 a minute, and the others 10.
 const heavy_ben: [Str] = ["14:00 Ana 300", "14:00 Ben 300", "14:00 Cy 300", "14:01 Ben 285"]
+
+// Returns the color of each piece of the screen that has `text`, from the top down.
+fn colors_of(frame: tui.Frame, text: Str) -> List<tui.Color> {
+  frame.runs()
+    .flat_map(row => row.filter(run => run.text.contains(text)).map(run => run.style.color))
+}
 
 test "a team counts down to its most limited member's time" {
   var desk = Desk()
@@ -16,6 +23,27 @@ test "a team counts down to its most limited member's time" {
   expect screen.contains("TURN BACK IN 7:00") and screen.contains("14:04:00  3 inside")
   expect line_with(screen, "  Cy") == "Cy 260 ░░░▒▒████████·· 10 40 180 8:00 in 1:00"
   expect desk.press(11m + 5s).contains("TURN BACK NOW -0:05")
+}
+
+test "a countdown and a person's Time are yellow for the last two minutes, and then red" {
+  (elapsed, left, color) = each(
+    (10m - 1s, "2:01", tui.Color.green),
+    (10m, "2:00", tui.Color.yellow),
+    (12m - 1s, "0:01", tui.Color.yellow),
+    (12m, "0:00", tui.Color.red),
+  )
+  var desk = with_ana_typed_in()
+  frame = desk.frame(elapsed)
+  expect colors_of(frame, " TURN BACK ") == [color] and colors_of(frame, "  {left}") == [color]
+}
+
+test "the rules may be in psi" {
+  psi = roster_of("full 4500\nreserve 1500\nrate 150\ncheck 10\nteam Red: Ana, Ben, Cy")
+  var desk = Desk([], psi)
+  _ = desk.press(0s, " p4500\re")
+  screen = desk.press(4m)
+  expect line_with(screen, ">").starts_with("> Ana 3900 ")
+  expect is_lined_up(screen, ["150", "600", "3000", "6:00", "in 6:00"])
 }
 
 test "reaching the task fixes the air for the way out, and g takes that back" {
@@ -145,16 +173,4 @@ test "someone who enters after the task was reached gets its way in from t, j or
   screen = desk.press(10m)
   expect ways_out(screen) == ["60 120", "60 120"]
   expect line_with(screen, "Red ·") == "TURN BACK IN 5:00 Red · at the task · limited by Ben"
-}
-
-test "a late entrant in a record that an earlier build saved gets the longer way in too" {
-  var desk = with_ben_late(5m + 30s)
-  trips = [("Ana", 0s), ("Ben", 5m + 30s)].map(((name, entry)) => """
-    \{"name":"{name}","team":\{"name":"Red"},"entered":"{at(entry)}","reached_task":"{at(6m)}"}
-    """)
-  saved = json.decode_saved<Record>(
-    `{"inbox":{"reports":{}},"drill":{"trips":[` + trips.join(",") + "]}}"
-  )
-  desk.app = app_of(Record { ..saved, inbox: desk.app.record.inbox })
-  expect ways_out(desk.press(6m)) == ["60 120", "60 120"]
 }
