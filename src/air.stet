@@ -1,6 +1,6 @@
 // Projects one person's air from their readings. A forecast doesn't depend on what time it is, so
 // only a report or a key can move a turnaround time, and silence never does.
-part door, worse_gauge
+part door, gauge_proofs
 
 import ./roster { Margin, Pressure, Rules }
 

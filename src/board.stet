@@ -1,5 +1,5 @@
 // Puts the trips and the reports together, into teams and the times at which to call them.
-part margin, silence
+part margin_proofs, silence_proofs
 
 import ./air { Forecast, Reading }
 import ./drill { Drill, Leg, TeamId, Trip }

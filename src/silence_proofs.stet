@@ -1,4 +1,4 @@
-// What the readings that come, or don't, can never do to a person's time and air.
+// Proves that silence, repeats and a missing entry reading never add to a person's time or air.
 part of board
 
 pub proof fn silence_never_raises_the_air_at_the_door(

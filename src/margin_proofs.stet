@@ -1,4 +1,4 @@
-// What a larger margin can never do.
+// Proves that a larger margin never gives anyone more time, or more air at the door.
 part of board
 
 pub proof fn a_larger_margin_gives_no_more_time_or_air(
