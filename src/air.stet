@@ -154,13 +154,13 @@ pub data Forecast {
   way_in: Pressure?,
 } where latest.pressure <= entry_pressure and (way_in else 0) <= entry_pressure
 
-// `stopped` is the end of the person's way in, if that's known. It may be in the future.
-pub fn Gauge.forecast(self, stopped: Moment?, rules: Rules) -> Forecast {
+// `way_in_end` is none while the person is still going in. It may be in the future.
+pub fn Gauge.forecast(self, way_in_end: Moment?, rules: Rules) -> Forecast {
   claim result.entry_pressure == @readings[0].pressure and result.latest == @readings.last()
   claim result.pace == @pace(rules) and result.reserve == rules.reserve
   claim result.margin == rules.margin
-  claim (result.way_in is none) == (stopped is none)
-  claim if stopped is some(time) and result.way_in is some(used) {
+  claim (result.way_in is none) == (way_in_end is none)
+  claim if way_in_end is some(time) and result.way_in is some(used) {
     used == min(result.entry_pressure - @estimate_at(time, rules), result.entry_pressure)
   }
 
@@ -172,7 +172,7 @@ pub fn Gauge.forecast(self, stopped: Moment?, rules: Rules) -> Forecast {
     reserve: rules.reserve,
     margin: rules.margin,
     // A projection can fall below zero, but nobody used more than they took in.
-    way_in: stopped.map(time => entry_pressure - max(@estimate_at(time, rules), 0)),
+    way_in: way_in_end.map(time => entry_pressure - max(@estimate_at(time, rules), 0)),
   }
 }
 
@@ -240,13 +240,13 @@ pub proof fn the_reserve_is_whole_until_its_time(forecast: Forecast, now: Moment
 // plus the margin.
 pub proof fn the_way_out_covers_the_way_in(
   gauge: Gauge,
-  stopped: Moment?,
+  way_in_end: Moment?,
   rules: Rules,
   now: Moment,
 ) {
   claim every reading in gauge.readings {
-    if reading.at <= (stopped else reading.at) {
-      100 * gauge.forecast(stopped, rules).way_out_at(now)
+    if reading.at <= (way_in_end else reading.at) {
+      100 * gauge.forecast(way_in_end, rules).way_out_at(now)
         >= (100 + rules.margin) * (gauge.readings[0].pressure - reading.pressure)
     }
   }

@@ -122,13 +122,13 @@ pub fn App.ask_correction(edit self) {
 // changes but the one that it replaces, with any that that one had repeated, and those that earlier
 // corrections replaced. One of those counts again only if it has this figure.
 spec fn has_taken(before: Inbox, after: Inbox, asked: Prompt, full: Pressure, now: Moment) -> Bool {
-  typed = asked.figure.parse_digits(10) else return false
-  pressure = Pressure.of(typed) else return false
-  fresh = Reading { at: Moment.from_seconds(now.seconds()), pressure }
+  number = asked.figure.parse_digits(10) else return false
+  pressure = Pressure.of(number) else return false
+  typed = Reading { at: Moment.from_seconds(now.seconds()), pressure }
   pressure <= full
-    and after.counts(asked.name, fresh)
+    and after.counts(asked.name, typed)
     and (every key, report in after.reports {
-      before.reports.has(key) or (report.name == asked.name and report.reading == fresh)
+      before.reports.has(key) or (report.name == asked.name and report.reading == typed)
     })
     and (every key, report in before.reports {
       after.reports.get(key) == report or (report.name == asked.name and is_replaced(asked, report))
@@ -138,15 +138,15 @@ spec fn has_taken(before: Inbox, after: Inbox, asked: Prompt, full: Pressure, no
         report.reading.pressure == pressure
       }
     })
-    and if asked.replaces is some(doubted) and doubted.pressure != pressure {
-      not after.counts(asked.name, doubted)
+    and if asked.replaces is some(named) and named.pressure != pressure {
+      not after.counts(asked.name, named)
     }
 }
 
 spec fn is_replaced(asked: Prompt, report: Report) -> Bool {
-  asked.replaces is some(doubted)
+  asked.replaces is some(named)
     and if report.status is :counted {
-      report.reading == doubted or report.repeated_by == doubted
+      report.reading == named or report.repeated_by == named
     } else {
       not report.is_gone_for_good()
     }
@@ -173,8 +173,8 @@ pub fn App.take_figure(edit self, now: Moment) {
   var taken: Reading? = none, stands = false
   @change((edit record) => {
     taken = record.inbox.take_typed(asked.name, pressure, refusals, context)
-    if taken is some(fresh) and asked.replaces is some(doubted) {
-      stands = record.correct(asked.name, doubted, fresh, rules)
+    if taken is some(typed) and asked.replaces is some(named) {
+      stands = record.correct(asked.name, named, typed, rules)
     }
   })
 

@@ -18,7 +18,7 @@ pub data Member {
   if_stuck: Forecast?,
   check_due: Moment,
   lacks_entry_reading: Bool,
-  doubted: List<Reading>,
+  too_high: List<Reading>,
   stuck_since: Moment?,
   // The last report to come, if it's too early to be used. Its time may have been mistyped.
   before_trip: Reading?,
@@ -60,7 +60,7 @@ pub fn Member.new(
     result.if_stuck is none
   }
 
-  claim result.doubted == gathered.doubted and result.stuck_since == gathered.stuck_since
+  claim result.too_high == gathered.too_high and result.stuck_since == gathered.stuck_since
 
   known = evidence.gather(trip, last_out, readings, none, rules)
   latest = known.latest()
@@ -75,7 +75,7 @@ pub fn Member.new(
       trip.entered
     },
     lacks_entry_reading: known.entry is none,
-    doubted: known.doubted,
+    too_high: known.too_high,
     stuck_since: known.stuck_since,
     before_trip: if is_early and last_heard != known.entry { last_heard } else { none },
   }

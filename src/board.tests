@@ -50,8 +50,8 @@ test "a check is due an interval after the last reading was taken" {
 
 test "a reading that rises gives no time, and doesn't answer a check" {
   honest = ana(["14:00 Ana 300", "14:02 Ana 260"])
-  doubted = ana(["14:00 Ana 300", "14:02 Ana 260", "14:04 Ana 280"])
-  expect doubted == Member { ..honest, doubted: [Reading { at: at(4m), pressure: 280 }] }
+  too_high = ana(["14:00 Ana 300", "14:02 Ana 260", "14:04 Ana 280"])
+  expect too_high == Member { ..honest, too_high: [Reading { at: at(4m), pressure: 280 }] }
 }
 
 test "a gauge that's stuck for twenty minutes buys no time" {

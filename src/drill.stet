@@ -52,11 +52,11 @@ pub fn Drill.team_names(self) -> List<Text> { Set.of(@trips.map(trip => trip.tea
 
 pub data Period { start: Moment, end: Moment }
 
-// Returns the time from the first entry to the last entry or exit, with `margin` on each side.
-pub fn Drill.period(self, margin: Duration) -> Period? {
+// Returns the time from the first entry to the last entry or exit, with `leeway` on each side.
+pub fn Drill.period(self, leeway: Duration) -> Period? {
   start = try @trips.map(trip => trip.entered).min()
   end = try @trips.map(trip => trip.came_out else trip.entered).max()
-  Period { start: start - margin, end: end + margin }
+  Period { start: start - leeway, end: end + leeway }
 }
 
 // Returns when this person came out of their last trip before the one at this index.

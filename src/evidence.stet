@@ -16,7 +16,7 @@ pub data Evidence {
   // Those since entry that answer a check, and may be the exit reading. Some may be repeats.
   answers: List<Reading> = [],
   // Those that were higher than an earlier reading, and so aren't in the gauge.
-  doubted: List<Reading> = [],
+  too_high: List<Reading> = [],
   stuck_since: Moment? = none,
 }
 
@@ -73,10 +73,10 @@ spec fn are_answers_of(answers: [Reading], readings: [Reading], history: History
     }
 }
 
-spec fn are_doubted_of(doubted: [Reading], readings: [Reading], history: History) -> Bool {
-  (every reading in doubted { readings.has(reading) and history.is_doubted(reading) })
+spec fn are_too_high_of(too_high: [Reading], readings: [Reading], history: History) -> Bool {
+  (every reading in too_high { readings.has(reading) and history.is_too_high(reading) })
     and every reading in readings {
-      if history.is_doubted(reading) { doubted.has(reading) }
+      if history.is_too_high(reading) { too_high.has(reading) }
     }
 }
 
@@ -118,7 +118,7 @@ pub fn gather(
   claim history.has_reading() == (result.latest() is not none)
   claim (result.latest()?.pressure else rules.full) == result.gauge.latest().pressure
   claim are_answers_of(result.answers, readings, history) and air.is_in_order(result.answers)
-  claim are_doubted_of(result.doubted, readings, history)
+  claim are_too_high_of(result.too_high, readings, history)
   claim (result.stuck_since is not none)
     == is_stuck_at(result.gauge.latest().pressure, readings, history)
 
@@ -147,7 +147,7 @@ pub fn gather(
 
     invariant is_gauge_of(known.gauge, readings[..index], history)
     invariant are_answers_of(known.answers, readings[..index], history)
-    invariant are_doubted_of(known.doubted, readings[..index], history)
+    invariant are_too_high_of(known.too_high, readings[..index], history)
     invariant (known.stuck_since is not none)
       == is_stuck_at(known.gauge.latest().pressure, readings[..index], history)
     invariant if entry is none { known.answers.is_empty() == (known.gauge.readings.size == 1) }
@@ -172,7 +172,7 @@ fn Evidence.add(edit self, reading: Reading, trip: Trip) {
     @answers.push(reading)
     @stuck_since = none
   } else {
-    @doubted.push(reading)
+    @too_high.push(reading)
   }
 }
 

@@ -17,18 +17,18 @@ pub spec fn Gauge.is_no_better_than(self, other: Gauge) -> Bool {
 pub proof fn a_worse_gauge_gives_no_more_time(
   worse: Gauge,
   better: Gauge,
-  stopped: Moment?,
+  way_in_end: Moment?,
   rules: Rules,
 ) {
   require worse.is_no_better_than(better), better.readings.size > 1
 
-  spec short = worse.forecast(stopped, rules)
-  spec long = better.forecast(stopped, rules)
+  spec short = worse.forecast(way_in_end, rules)
+  spec long = better.forecast(way_in_end, rules)
   claim short.turnaround() <= max(long.turnaround(), long.latest.at)
   claim short.reserve_time() <= max(long.reserve_time(), long.latest.at)
 
   it_breathes_faster(worse, better, rules)
-  if stopped is some(time) { it_has_used_more(worse, better, time, rules) }
+  if way_in_end is some(time) { it_has_used_more(worse, better, time, rules) }
   it_runs_down_sooner(short, long, short.turn_pressure(), long.turn_pressure())
   it_runs_down_sooner(short, long, rules.reserve, rules.reserve)
 }
@@ -36,7 +36,7 @@ pub proof fn a_worse_gauge_gives_no_more_time(
 pub proof fn a_worse_gauge_leaves_no_more_at_the_door(
   worse: Gauge,
   better: Gauge,
-  stopped: Moment,
+  way_in_end: Moment,
   turned: Moment,
   due: Moment,
   rules: Rules,
@@ -44,12 +44,12 @@ pub proof fn a_worse_gauge_leaves_no_more_at_the_door(
 ) {
   require worse.is_no_better_than(better), better.readings.size > 1
 
-  spec short = worse.forecast(stopped, rules)
-  spec long = better.forecast(stopped, rules)
+  spec short = worse.forecast(way_in_end, rules)
+  spec long = better.forecast(way_in_end, rules)
   claim short.air_at_door(turned, due, now) <= long.air_at_door(turned, due, now)
 
   it_breathes_faster(worse, better, rules)
-  it_has_used_more(worse, better, stopped, rules)
+  it_has_used_more(worse, better, way_in_end, rules)
   it_needs_more_to_get_out(short, long, turned, due, now)
 }
 

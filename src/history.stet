@@ -41,7 +41,7 @@ pub spec fn History.is_believed(self, reading: Reading) -> Bool {
     }
 }
 
-pub spec fn History.is_doubted(self, reading: Reading) -> Bool {
+pub spec fn History.is_too_high(self, reading: Reading) -> Bool {
   @is_on_trip(reading) and not @is_believed(reading)
 }
 

@@ -109,33 +109,27 @@ pub proof fn later_reports_leave_a_turn_alone(
   }
 }
 
-// Puts `fresh`, which has just been taken, in the place of `doubted`. Returns true if it's a repeat
+// Puts `typed`, which has just been taken, in the place of `named`. Returns true if it's a repeat
 // of a reading that stands.
-pub fn Record.correct(
-  edit self,
-  name: Str,
-  doubted: Reading,
-  fresh: Reading,
-  rules: Rules,
-) -> Bool {
+pub fn Record.correct(edit self, name: Str, named: Reading, typed: Reading, rules: Rules) -> Bool {
   claim identical(self, Record { ..old self, inbox: @inbox })
   claim every key, _ in @inbox.reports { (old @inbox.reports).has(key) }
   claim every key, report in old @inbox.reports {
     @inbox.reports.get(key) == report
-      or (report.name == name and (report.goes_with(doubted) or report.may_return()))
+      or (report.name == name and (report.goes_with(named) or report.may_return()))
   }
 
   claim every key, report in old @inbox.reports {
     if report.status is not :counted and @inbox.reports.get(key)?.status == :counted {
-      report.reading.pressure == fresh.pressure
+      report.reading.pressure == typed.pressure
     }
   }
 
-  claim if @inbox.counts(name, doubted) { doubted.pressure == fresh.pressure }
-  claim if (old @inbox).counts(name, fresh) { @inbox.counts(name, fresh) }
+  claim if @inbox.counts(name, named) { named.pressure == typed.pressure }
+  claim if (old @inbox).counts(name, typed) { @inbox.counts(name, typed) }
 
-  @inbox.replace(name, doubted, fresh)
-  @inbox.repeat(name, doubted, fresh, @basis(name, rules))
+  @inbox.replace(name, named, typed)
+  @inbox.repeat(name, named, typed, @basis(name, rules))
 }
 
 // Returns the reading that a person's air is projected from on their last trip. They needn't be

@@ -182,50 +182,50 @@ pub fn Inbox.take_typed(
   if @reports.get(key) == report { reading } else { none }
 }
 
-// Whether correcting `doubted` puts this report in doubt.
-pub fn Report.goes_with(self, doubted: Reading) -> Bool {
-  @status is :counted and (@reading == doubted or @repeated_by == doubted)
+// Whether correcting `named` puts this report in doubt.
+pub fn Report.goes_with(self, named: Reading) -> Bool {
+  @status is :counted and (@reading == named or @repeated_by == named)
 }
 
-// The first half of a correction. Withdraws `doubted` if `fresh` has another figure. If the run of
+// The first half of a correction. Withdraws `named` if `typed` has another figure. If the run of
 // corrections has come back to a figure, it puts back the readings that had it, as if there had
 // been no slip. `repeat` then decides whether those stand.
-pub fn Inbox.replace(edit self, name: Str, doubted: Reading, fresh: Reading) {
+pub fn Inbox.replace(edit self, name: Str, named: Reading, typed: Reading) {
   claim every key, _ in @reports { (old @reports).has(key) }
   claim every key, report in old @reports {
     @reports.get(key) == report
-      or (report.name == name and (report.goes_with(doubted) or report.may_return()))
+      or (report.name == name and (report.goes_with(named) or report.may_return()))
   }
 
   claim every key, report in old @reports {
     if report.status is not :counted and @reports.get(key)?.status == :counted {
-      report.reading.pressure == fresh.pressure
+      report.reading.pressure == typed.pressure
     }
   }
 
-  claim if @counts(name, doubted) { doubted.pressure == fresh.pressure }
+  claim if @counts(name, named) { named.pressure == typed.pressure }
   claim every same: Reading {
-    if same.pressure == fresh.pressure and (old self).counts(name, same) { @counts(name, same) }
+    if same.pressure == typed.pressure and (old self).counts(name, same) { @counts(name, same) }
   }
 
-  latest = @latest_before(name, doubted, fresh)
+  latest = @latest_before(name, named, typed)
   for _, edit report in @reports {
     is_in_run = report.may_return() and latest.any(reading => report.replaced_by == reading)
-    if report.name != name or not (is_in_run or report.goes_with(doubted)) { continue }
-    if report.reading.pressure != fresh.pressure {
-      (report.status, report.replaced_by) = (:voided, fresh)
+    if report.name != name or not (is_in_run or report.goes_with(named)) { continue }
+    if report.reading.pressure != typed.pressure {
+      (report.status, report.replaced_by) = (:voided, typed)
     } else if is_in_run {
-      (report.status, report.repeated_by, report.replaced_by) = (:counted, doubted, none)
+      (report.status, report.repeated_by, report.replaced_by) = (:counted, named, none)
     }
   }
 }
 
-// Returns those of a person's readings that no other has followed, leaving aside `fresh` and any
+// Returns those of a person's readings that no other has followed, leaving aside `typed` and any
 // that don't count. A run of corrections that ended with one of these is still going on.
-fn Inbox.latest_before(self, name: Str, doubted: Reading, fresh: Reading) -> List<Reading> {
+fn Inbox.latest_before(self, name: Str, named: Reading, typed: Reading) -> List<Reading> {
   var latest = List<Reading>()
   for _, report in @reports {
-    if report.name != name or (report.reading == fresh and fresh != doubted) { continue }
+    if report.name != name or (report.reading == typed and typed != named) { continue }
     if report.status is :counted { latest.clear() }
     latest.push(report.reading)
   }
@@ -233,38 +233,32 @@ fn Inbox.latest_before(self, name: Str, doubted: Reading, fresh: Reading) -> Lis
   latest
 }
 
-// The second half of a correction, for the readings in doubt that `fresh` only repeats. They're
+// The second half of a correction, for the readings in doubt that `typed` only repeats. They're
 // withdrawn too, but `basis`, which the person's air is projected from, stands. Otherwise a stuck
 // gauge would gain time whenever it was read again. Returns true if it stands for that reason.
-pub fn Inbox.repeat(
-  edit self,
-  name: Str,
-  doubted: Reading,
-  fresh: Reading,
-  basis: Reading?,
-) -> Bool {
+pub fn Inbox.repeat(edit self, name: Str, named: Reading, typed: Reading, basis: Reading?) -> Bool {
   claim every key, _ in @reports { (old @reports).has(key) }
   claim every key, report in old @reports {
-    @reports.get(key) == report or (report.name == name and report.goes_with(doubted))
+    @reports.get(key) == report or (report.name == name and report.goes_with(named))
   }
 
-  claim if @counts(name, doubted) {
-    doubted == fresh or (doubted == basis and doubted.pressure == fresh.pressure)
+  claim if @counts(name, named) {
+    named == typed or (named == basis and named.pressure == typed.pressure)
   }
 
-  claim if (old self).counts(name, fresh) { @counts(name, fresh) }
-  claim if basis is some(first) and first.pressure == fresh.pressure {
+  claim if (old self).counts(name, typed) { @counts(name, typed) }
+  claim if basis is some(first) and first.pressure == typed.pressure {
     @counts(name, first) == (old self).counts(name, first)
   }
 
   var stands = false
   for _, edit report in @reports {
-    if report.name != name or not report.goes_with(doubted) { continue }
+    if report.name != name or not report.goes_with(named) { continue }
 
     // The same figure in the same second is the same report.
-    if report.reading == fresh { continue }
-    if report.reading == basis and report.reading.pressure == fresh.pressure {
-      (report.repeated_by, stands) = (fresh, true)
+    if report.reading == typed { continue }
+    if report.reading == basis and report.reading.pressure == typed.pressure {
+      (report.repeated_by, stands) = (typed, true)
     } else {
       (report.status, report.repeated_by) = (:voided, none)
     }

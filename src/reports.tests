@@ -115,13 +115,13 @@ test "each report counts, is refused or is voided below, however often the file 
     _ = followed.take_file(text, context_at(10m))
   }
 
-  var fresh = Inbox.new()
-  refusals = fresh.take_file(text, context_at(10m))
-  expect followed.take_file(text, context_at(10m)) == refusals and followed == fresh
+  var at_once = Inbox.new()
+  refusals = at_once.take_file(text, context_at(10m))
+  expect followed.take_file(text, context_at(10m)) == refusals and followed == at_once
 
   for index, (is_void, minute) in entries {
     if is_void { continue }
-    counts = readings_in(fresh, "Ana").has((1m * minute, 200))
+    counts = readings_in(at_once, "Ana").has((1m * minute, 200))
     is_refused = refusals.any(refusal => refusal.line_number == index + 1)
     expect counts == not (is_refused or entries[index + 1..].has((true, minute)))
   }

@@ -124,10 +124,10 @@ fn member_row(app: App, member: Member, now: Moment) {
     }
   })
 
-  doubts(member, app.zone)
+  warnings(member, app.zone)
 }
 
-fn doubts(member: Member, local: Zone) {
+fn warnings(member: Member, local: Zone) {
   if member.lacks_entry_reading and member.forecast is not none {
     entered = clock_time(member.trip.entered, local)
     ui.label(
@@ -150,7 +150,7 @@ fn doubts(member: Member, local: Zone) {
     )
   }
 
-  if member.doubted.last() is some(reading) {
+  if member.too_high.last() is some(reading) {
     ui.label(
       "     Ignored {reading.pressure} at {clock_time(reading.at, local)}, as an earlier reading was lower.",
       style: caution,
@@ -169,7 +169,7 @@ fn doubts(member: Member, local: Zone) {
 fn draw_air(edit frame: Frame, forecast: Forecast, way_out: Int, full: Int, now: Moment) {
   pressure = forecast.pressure_at(now)
 
-  // Its margins are in the frame, so that it gives those up too for a long name.
+  // Its padding is in the frame, so that it gives that up too for a long name.
   width = frame.columns - 2
   for column in 1..=width {
     level = full * (2 * column - 1) / (2 * width)
@@ -216,7 +216,7 @@ fn number(text: Str, style: Style = Style {}) {
   cell(text, number_width, style)
 }
 
-// This follows the bar's margin.
+// This follows the bar's padding.
 fn rate_cell(text: Str) { cell(text, number_width) }
 
 fn time_cell(text: Str, style: Style = Style {}) {

@@ -31,16 +31,16 @@ test "typing counts as lines and voids would, among the file's own and through r
     var withdrawn: Entry? = none, is_added = false
     match step.way {
       :typed | :corrected => {
-        doubted = counted.last_where(each => step.way is :corrected and each.name == entry.name)
+        named = counted.last_where(each => step.way is :corrected and each.name == entry.name)
         app.select(entry.name)
         if step.way is :typed { app.ask_pressure() } else { app.ask_correction() }
-        expect (app.prompt is none) == (step.way is :corrected and doubted is none)
+        expect (app.prompt is none) == (step.way is :corrected and named is none)
         edit asked = app.prompt else continue
         asked.figure = "{entry.pressure}"
         app.take_figure(now)
         is_added = app.prompt is none
         expect is_added == not voided.has(entry)
-        if is_added and doubted != entry { withdrawn = doubted }
+        if is_added and named != entry { withdrawn = named }
         app.prompt = none
       }
       :line => (file, is_added) = (file + entry.line(), true)

@@ -132,8 +132,8 @@ fn prompt_box(asked: Prompt, local: Zone) {
   ui.panel("Pressure for {asked.name}", () => {
     ui.row(gap: 2, () => {
       ui.label("{asked.figure}_", style: Style { bold: true }, width: :fill)
-      if asked.replaces is some(doubted) {
-        ui.label("Replaces {doubted.pressure} at {clock_time(doubted.at, local)}")
+      if asked.replaces is some(replaced) {
+        ui.label("Replaces {replaced.pressure} at {clock_time(replaced.at, local)}")
       }
     })
 

@@ -22,8 +22,8 @@ test "c puts right a slip, and the calls stand until it does" {
   var desk = with_ana_typed_in()
   _ = desk.press(3m, "p27\r")
   expect desk.press(3m, "c").contains("Replaces 27 at 14:03:00")
-  doubted = desk.press(3m, each("25", "\r", "301\r") + "\x1b")
-  expect doubted.contains("TURN BACK: Red") and doubted.contains("ON RESERVE: Ana")
+  unchanged = desk.press(3m, each("25", "\r", "301\r") + "\x1b")
+  expect unchanged.contains("TURN BACK: Red") and unchanged.contains("ON RESERVE: Ana")
 
   _ = desk.press(3m + 50s, "c252")
   screen = desk.press(4m, "\r")
