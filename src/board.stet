@@ -7,6 +7,7 @@ import ./evidence
 import ./history { History }
 import ./reports { Inbox }
 import ./roster { Margin, Pressure, Roster, Rules }
+import ./trip_log { TripLog, readings_of }
 
 // Someone who is inside.
 pub data Member {
@@ -24,45 +25,40 @@ pub data Member {
   before_trip: Reading?,
 }
 
-pub fn Member.new(
-  trip: Trip,
-  last_out: Moment?,
-  readings: [Reading],
-  last_heard: Reading?,
-  rules: Rules,
-) -> Member {
-  proved require air.is_in_order(readings)
-  claim result.trip == trip
+pub fn Member.new(log: TripLog, last_heard: Reading?, rules: Rules) -> Member {
+  proved require air.is_in_order(log.readings)
+  claim result.trip == log.trip
   claim result.lacks_entry_reading or result.if_stuck is none
-  claim if readings.is_empty() {
-    result.turnaround() == trip.entered and result.check_due == trip.entered
+  claim if log.readings.is_empty() {
+    result.turnaround() == log.trip.entered and result.check_due == log.trip.entered
   }
 
-  spec history = History.new(trip, last_out, readings, none, rules)
+  spec history = History.new(log.trip, log.last_out, log.readings, none, rules)
   claim result.lacks_entry_reading == (history.entry is none)
   claim (result.forecast is not none) == history.has_reading()
   claim if result.forecast is some(forecast) { history.supports(forecast, rules) }
   claim history.is_check_due_at(result.check_due, rules)
-  claim if last_heard is some(heard) and heard.at < trip.entered and history.entry != heard {
+  claim if last_heard is some(heard) and heard.at < log.trip.entered and history.entry != heard {
     result.before_trip == heard
   } else {
     result.before_trip is none
   }
 
-  spec gathered = evidence.gather(trip, last_out, readings, none, rules)
+  spec gathered = evidence.gather(log, none, rules)
   claim if result.forecast is some(forecast) {
-    forecast == gathered.gauge.forecast(trip.way_in_end(), rules)
+    forecast == gathered.gauge.forecast(log.trip.way_in_end(), rules)
   }
 
   claim if gathered.gauge_if_stuck() is some(gauge) {
-    result.if_stuck == gauge.forecast(trip.way_in_end(), rules)
+    result.if_stuck == gauge.forecast(log.trip.way_in_end(), rules)
   } else {
     result.if_stuck is none
   }
 
   claim result.too_high == gathered.too_high and result.stuck_since == gathered.stuck_since
 
-  known = evidence.gather(trip, last_out, readings, none, rules)
+  known = evidence.gather(log, none, rules)
+  trip = log.trip
   latest = known.latest()
   is_early = last_heard is some(heard) and heard.at < trip.entered
   Member {
@@ -261,9 +257,11 @@ pub fn Board.new(roster: Roster, drill: Drill, inbox: Inbox) -> Board {
       member.trip.team == team.id and any index, trip in drill.trips {
         trip.came_out is none
           and member == Member.new(
-            trip,
-            drill.last_out(trip.name, before: index),
-            readings_of(inbox.readings(), trip.name),
+            TripLog {
+              trip,
+              last_out: drill.last_out(trip.name, before: index),
+              readings: readings_of(inbox.readings(), trip.name),
+            },
             inbox.last_heard().get(trip.name),
             roster.rules,
           )
@@ -276,25 +274,13 @@ pub fn Board.new(roster: Roster, drill: Drill, inbox: Inbox) -> Board {
   var inside = List<Team>()
   for index, trip in drill.trips {
     if not trip.is_inside() { continue }
-    last_out = drill.last_out(trip.name, before: index)
-    own = readings_of(readings, trip.name)
-    add_member(
-      edit inside,
-      Member.new(trip, last_out, own, last_heard.get(trip.name), roster.rules),
-    )
+    log = TripLog.new(drill, index, readings)
+    add_member(edit inside, Member.new(log, last_heard.get(trip.name), roster.rules))
   }
 
   // A team keeps its place however urgent it becomes, so that a key never lands on the wrong one.
   inside.sort_by(team => (team.id.name[..], team.id.part))
   Board { inside, outside: waiting_teams(roster, drill, readings) }
-}
-
-pub fn readings_of(readings: Map<Text, List<Reading>>, name: Str) -> [Reading] {
-  if readings.get(name) is some(found) { found } else { [] }
-}
-
-pub proof fn a_person_has_just_their_own_readings(inbox: Inbox, name: Str, reading: Reading) {
-  claim readings_of(inbox.readings(), name).has(reading) == inbox.counts(name, reading)
 }
 
 fn add_member(edit teams: List<Team>, take member: Member) {

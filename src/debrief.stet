@@ -6,6 +6,7 @@ import ./drill { Trip }
 import ./evidence { Evidence }
 import ./record { Record }
 import ./roster { Rules }
+import ./trip_log { TripLog, readings_of }
 import ./wording { minutes }
 
 // A gauge is often read at the door, a little before the person is confirmed out.
@@ -186,7 +187,7 @@ fn reviews(record: Record, rules: Rules) -> List<Review> {
         and is_measured(
           used,
           each.trip,
-          board.readings_of(record.inbox.readings(), each.trip.name),
+          readings_of(record.inbox.readings(), each.trip.name),
           rules,
         )
     }
@@ -196,7 +197,7 @@ fn reviews(record: Record, rules: Rules) -> List<Review> {
   // unmentioned.
   claim if rules.reserve < rules.full and rules.check_interval > 0s {
     every index, each in result {
-      every reading in board.readings_of(record.inbox.readings(), each.trip.name) {
+      every reading in readings_of(record.inbox.readings(), each.trip.name) {
         if is_from_inside(reading, record.drill.trips, index) and reading.pressure < rules.reserve {
           mentions_reserve(each.notes)
         }
@@ -215,19 +216,18 @@ fn reviews(record: Record, rules: Rules) -> List<Review> {
 
     next_trip = trips[index + 1..].first_where(later => later.name == trip.name)
     until = min(out + rules.check_interval, next_trip?.entered else out + rules.check_interval)
-    last_out = record.drill.last_out(trip.name, before: index)
-    own = board.readings_of(readings, trip.name)
-    known = evidence.gather(trip, last_out, own, until, rules)
+    log = TripLog.new(record.drill, index, readings)
+    known = evidence.gather(log, until, rules)
 
     // The note is made from a reading that's no higher than any from inside.
-    prove every reading in own {
+    prove every reading in log.readings {
       if trip.entered < reading.at <= min(out, until) and reading.pressure < rules.full {
         (exit_reading(known, out) else known.latest()) is some(lowest)
           and lowest.pressure <= reading.pressure
       }
     }
 
-    found.push(review(trip, out, record.before_turn(index, own, rules), known, rules))
+    found.push(review(trip, out, record.before_turn(index, log, rules), known, rules))
   }
 
   found

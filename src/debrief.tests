@@ -160,13 +160,8 @@ test "the way out used what a straight line through the answered checks gives" (
   // The lowest pressure at each second inside that has a reading.
   var known = Map.of_pairs([(0, 300)])
   own = inbox.readings()
-  for answer in evidence.gather(
-    drill.trips[0],
-    none,
-    board.readings_of(own, "Ana"),
-    none,
-    academy().rules,
-  ).answers {
+  log = TripLog { trip: drill.trips[0], last_out: none, readings: own["Ana"] }
+  for answer in evidence.gather(log, none, academy().rules).answers {
     if answer.pressure >= left {
       known[(min(answer.at, out) - at(0s)).seconds()] = answer.pressure
     }

@@ -4,6 +4,7 @@ import ./air { Gauge, Reading }
 import ./drill { Trip }
 import ./history { History, is_fresh }
 import ./roster { Rules }
+import ./trip_log { TripLog }
 
 // Nobody can breathe for this long without moving the needle.
 const stuck_time = 2m
@@ -86,56 +87,50 @@ spec fn is_stuck_at(pressure: Int, readings: [Reading], history: History) -> Boo
   }
 }
 
-// `readings` are all of this person's, the oldest first. Those after `until` are left out.
-pub fn gather(
-  trip: Trip,
-  last_out: Moment?,
-  readings: [Reading],
-  until: Moment?,
-  rules: Rules,
-) -> Evidence {
-  proved require air.is_in_order(readings)
+// Readings after `until` are left out.
+pub fn gather(log: TripLog, until: Moment?, rules: Rules) -> Evidence {
+  proved require air.is_in_order(log.readings)
 
   // Every projection is made from the gauge, and that has only the first reading of any pressure.
   claim every kept in result.gauge.readings[1..] { result.entry?.pressure != kept.pressure }
-  claim keeps_only_firsts(result.gauge, readings, trip)
+  claim keeps_only_firsts(result.gauge, log.readings, log.trip)
   claim result.gauge.readings[1..].strictly_sorted((a, b) => a.pressure > b.pressure)
-  claim every answer in result.answers { readings.has(answer) and answer.at > trip.entered }
+  claim every answer in result.answers { log.readings.has(answer) and answer.at > log.trip.entered }
 
   // No reading on the trip shows less air than the one that's projected from, then or now.
-  claim every reading in readings {
-    if trip.entered < reading.at <= (until else reading.at) {
+  claim every reading in log.readings {
+    if log.trip.entered < reading.at <= (until else reading.at) {
       result.gauge.latest().pressure <= reading.pressure and had_fallen_to(result.gauge, reading)
     }
   }
 
-  spec history = History.new(trip, last_out, readings, until, rules)
+  spec history = History.new(log.trip, log.last_out, log.readings, until, rules)
   claim result.entry == history.entry
   claim result.gauge.readings[0]
-    == Reading { at: trip.entered, pressure: result.entry?.pressure else rules.full }
-  claim is_gauge_of(result.gauge, readings, history)
+    == Reading { at: log.trip.entered, pressure: result.entry?.pressure else rules.full }
+  claim is_gauge_of(result.gauge, log.readings, history)
   claim history.has_reading() == (result.entry is not none or result.gauge.readings.size > 1)
   claim history.has_reading() == (result.latest() is not none)
   claim (result.latest()?.pressure else rules.full) == result.gauge.latest().pressure
-  claim are_answers_of(result.answers, readings, history) and air.is_in_order(result.answers)
-  claim are_too_high_of(result.too_high, readings, history)
+  claim are_answers_of(result.answers, log.readings, history) and air.is_in_order(result.answers)
+  claim are_too_high_of(result.too_high, log.readings, history)
   claim (result.stuck_since is not none)
-    == is_stuck_at(result.gauge.latest().pressure, readings, history)
+    == is_stuck_at(result.gauge.latest().pressure, log.readings, history)
 
-  entry = entry_reading(readings, last_out, trip.entered, rules)
+  entry = entry_reading(log.readings, log.last_out, log.trip.entered, rules)
   prove entry == history.entry
 
   // Without an entry reading, a full cylinder makes later readings show the fastest breathing and
   // the longest way out. gauge_if_stuck has the one case that can be worse.
-  gauge = Gauge.new(Reading { at: trip.entered, pressure: entry?.pressure else rules.full })
+  gauge = Gauge.new(Reading { at: log.trip.entered, pressure: entry?.pressure else rules.full })
   var known = Evidence { entry, gauge }
-  for index, reading in readings {
+  for index, reading in log.readings {
     invariant (known.latest()?.pressure else rules.full) == known.gauge.latest().pressure
 
     // A pressure that has been seen can't get in again: it's either too high, or a repeat.
-    invariant keeps_only_firsts(known.gauge, readings, trip)
-    invariant every i, other in readings {
-      if other.at > trip.entered {
+    invariant keeps_only_firsts(known.gauge, log.readings, log.trip)
+    invariant every i, other in log.readings {
+      if other.at > log.trip.entered {
         if i < index {
           other.pressure > known.gauge.latest().pressure
             or other.pressure == known.latest()?.pressure
@@ -145,16 +140,16 @@ pub fn gather(
       }
     }
 
-    invariant is_gauge_of(known.gauge, readings[..index], history)
-    invariant are_answers_of(known.answers, readings[..index], history)
-    invariant are_too_high_of(known.too_high, readings[..index], history)
+    invariant is_gauge_of(known.gauge, log.readings[..index], history)
+    invariant are_answers_of(known.answers, log.readings[..index], history)
+    invariant are_too_high_of(known.too_high, log.readings[..index], history)
     invariant (known.stuck_since is not none)
-      == is_stuck_at(known.gauge.latest().pressure, readings[..index], history)
+      == is_stuck_at(known.gauge.latest().pressure, log.readings[..index], history)
     invariant if entry is none { known.answers.is_empty() == (known.gauge.readings.size == 1) }
 
-    if reading.at <= trip.entered { continue }
+    if reading.at <= log.trip.entered { continue }
     if until is some(end) and reading.at > end { break }
-    known.add(reading, trip)
+    known.add(reading, log.trip)
   }
 
   known

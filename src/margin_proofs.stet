@@ -2,18 +2,16 @@
 part of board
 
 pub proof fn a_larger_margin_gives_no_more_time_or_air(
-  trip: Trip,
-  last_out: Moment?,
-  readings: [Reading],
+  log: TripLog,
   last_heard: Reading?,
   rules: Rules,
   margin: Margin,
   now: Moment,
 ) {
-  require air.is_in_order(readings), margin >= rules.margin
+  require air.is_in_order(log.readings), margin >= rules.margin
 
-  spec smaller = Member.new(trip, last_out, readings, last_heard, rules)
-  spec larger = Member.new(trip, last_out, readings, last_heard, Rules { ..rules, margin })
+  spec smaller = Member.new(log, last_heard, rules)
+  spec larger = Member.new(log, last_heard, Rules { ..rules, margin })
   claim larger.turnaround() <= smaller.turnaround()
   claim larger.reserve_time() == smaller.reserve_time()
   claim if smaller.air_at_door(now) is some(more) {
@@ -23,16 +21,16 @@ pub proof fn a_larger_margin_gives_no_more_time_or_air(
   }
 
   // The margin plays no part in which readings count.
-  one = evidence.gather(trip, last_out, readings, none, rules)
-  other = evidence.gather(trip, last_out, readings, none, Rules { ..rules, margin })
-  prove History.new(trip, last_out, readings, none, rules)
-    == History.new(trip, last_out, readings, none, Rules { ..rules, margin })
+  one = evidence.gather(log, none, rules)
+  other = evidence.gather(log, none, Rules { ..rules, margin })
+  prove History.new(log.trip, log.last_out, log.readings, none, rules)
+    == History.new(log.trip, log.last_out, log.readings, none, Rules { ..rules, margin })
   prove one.gauge == other.gauge
   prove one.gauge_if_stuck() == other.gauge_if_stuck()
 
-  it_gives_no_more_from_one_gauge(one.gauge, trip, rules, margin, now)
+  it_gives_no_more_from_one_gauge(one.gauge, log.trip, rules, margin, now)
   if one.gauge_if_stuck() is some(stuck) {
-    it_gives_no_more_from_one_gauge(stuck, trip, rules, margin, now)
+    it_gives_no_more_from_one_gauge(stuck, log.trip, rules, margin, now)
   }
 }
 

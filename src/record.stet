@@ -6,6 +6,7 @@ import ./drill { Drill, Leg, TeamId, Trip }
 import ./evidence
 import ./reports { Inbox }
 import ./roster { Roster, Rules, Team }
+import ./trip_log { TripLog, readings_of }
 
 // A person's readings that counted just before they turned back. It keeps those and not the
 // figures, since the roster's rules may change.
@@ -51,8 +52,7 @@ fn spelling_in(known: [Text], name: Text) -> Text {
 pub fn Record.start_leg(edit self, team: TeamId, leg: Leg, now: Moment) {
   claim every index, trip in old @drill.trips {
     if trip.turned_back is none and @drill.trips[index].turned_back is not none {
-      @turns.get(index) is some(turn)
-        and turn.readings == board.readings_of(@inbox.readings(), trip.name)
+      @turns.get(index) is some(turn) and turn.readings == readings_of(@inbox.readings(), trip.name)
     } else {
       @turns.get(index) == (old @turns).get(index)
     }
@@ -63,28 +63,27 @@ pub fn Record.start_leg(edit self, team: TeamId, leg: Leg, now: Moment) {
   for index, trip in before {
     invariant every i, was in before {
       if i < index and was.turned_back is none and @drill.trips[i].turned_back is not none {
-        @turns.get(i) is some(turn) and turn.readings == board.readings_of(readings, was.name)
+        @turns.get(i) is some(turn) and turn.readings == readings_of(readings, was.name)
       } else {
         @turns.get(i) == (old @turns).get(i)
       }
     }
 
     if trip.turned_back is none and @drill.trips[index].turned_back is not none {
-      @turns[index] = Turn { readings: board.readings_of(readings, trip.name) }
+      @turns[index] = Turn { readings: readings_of(readings, trip.name) }
     }
   }
 }
 
 // Returns the person on the trip at this index as the board had them just before they turned back.
-// `own` are their readings that count now, for a turn that an earlier build saved.
-pub fn Record.before_turn(self, index: Size, own: [Reading], rules: Rules) -> Member? {
-  proved require air.is_in_order(own)
+// The log's own readings are used only for a turn that an earlier build saved.
+pub fn Record.before_turn(self, index: Size, log: TripLog, rules: Rules) -> Member? {
+  proved require air.is_in_order(log.readings)
 
-  trip = @drill.trips[index]
-  turned = try trip.turned_back
-  readings = @turns.get(index)?.readings else own.filter(reading => reading.at <= turned)
-  last_out = @drill.last_out(trip.name, before: index)
-  Member.new(Trip { ..trip, turned_back: none, came_out: none }, last_out, readings, none, rules)
+  turned = try log.trip.turned_back
+  trip = Trip { ..log.trip, turned_back: none, came_out: none }
+  readings = @turns.get(index)?.readings else log.readings.filter(reading => reading.at <= turned)
+  Member.new(TripLog { ..log, trip, readings }, none, rules)
 }
 
 // Whatever the inbox comes to hold, a turn that this build saved is judged by the same figures.
@@ -96,14 +95,17 @@ pub proof fn later_reports_leave_a_turn_alone(
 ) {
   require index < record.drill.trips.size, record.turns.has(index)
 
-  spec name = record.drill.trips[index].name
   spec changed = Record { ..record, inbox: later }
   claim if record.before_turn(
     index,
-    board.readings_of(record.inbox.readings(), name),
+    TripLog.new(record.drill, index, record.inbox.readings()),
     rules,
   ) returns was {
-    if changed.before_turn(index, board.readings_of(later.readings(), name), rules) returns now {
+    if changed.before_turn(
+      index,
+      TripLog.new(record.drill, index, later.readings()),
+      rules,
+    ) returns now {
       now == was
     }
   }
@@ -137,9 +139,7 @@ pub fn Record.correct(edit self, name: Str, named: Reading, typed: Reading, rule
 fn Record.basis(self, name: Str, rules: Rules) -> Reading? {
   index = try @drill.trips.find_last_where(trip => trip.name == name)
   readings = @inbox.readings()
-  last_out = @drill.last_out(name, before: index)
-  evidence.gather(@drill.trips[index], last_out, board.readings_of(readings, name), none, rules)
-    .basis()
+  evidence.gather(TripLog.new(@drill, index, readings), none, rules).basis()
 }
 
 spec fn is_no_later(time: Moment?, latest: Moment?) -> Bool {

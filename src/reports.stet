@@ -7,6 +7,7 @@ import zone { LocalTime, Zone }
 import ./air { Reading }
 import ./drill { Period }
 import ./roster { Pressure }
+import ./trip_log { readings_of }
 
 // A reporter's watch may be this far ahead of the board's clock.
 const clock_tolerance = 1m
@@ -301,6 +302,10 @@ pub fn Inbox.readings(self) -> Map<Text, List<Reading>> {
 
   for _, edit readings in by_name { readings.sort_by(reading => (reading.at, -reading.pressure)) }
   by_name
+}
+
+pub proof fn a_person_has_just_their_own_readings(inbox: Inbox, name: Str, reading: Reading) {
+  claim readings_of(inbox.readings(), name).has(reading) == inbox.counts(name, reading)
 }
 
 // Returns the last reading to come that counts, for each person. It needn't have the latest time.

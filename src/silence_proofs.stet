@@ -32,8 +32,10 @@ pub proof fn a_repeat_is_the_same_as_silence(
     silent.has(reading) or (history.is_on_trip(reading) and history.is_repeat(reading))
   }
 
-  spec quiet = Member.new(trip, last_out, silent, last_heard.0, rules)
-  spec repeating = Member.new(trip, last_out, heard, last_heard.1, rules)
+  spec silent_log = TripLog { trip, last_out, readings: silent }
+  spec heard_log = TripLog { trip, last_out, readings: heard }
+  spec quiet = Member.new(silent_log, last_heard.0, rules)
+  spec repeating = Member.new(heard_log, last_heard.1, rules)
   claim repeating.forecast == quiet.forecast
   claim repeating.turnaround() == quiet.turnaround()
   claim repeating.reserve_time() == quiet.reserve_time()
@@ -47,8 +49,8 @@ pub proof fn a_repeat_is_the_same_as_silence(
   prove every reading in silent { few.is_believed(reading) == many.is_believed(reading) }
   prove every reading in heard { few.is_repeat(reading) == many.is_repeat(reading) }
 
-  from_few = evidence.gather(trip, last_out, silent, none, rules).gauge.readings[1..]
-  from_many = evidence.gather(trip, last_out, heard, none, rules).gauge.readings[1..]
+  from_few = evidence.gather(silent_log, none, rules).gauge.readings[1..]
+  from_many = evidence.gather(heard_log, none, rules).gauge.readings[1..]
   prove every kept in from_few { from_many.has(kept) }
   prove every kept in from_many { from_few.has(kept) }
   same_members_sorted(from_few, from_many, (a, b) => a.pressure > b.pressure)
@@ -83,8 +85,10 @@ pub proof fn a_missing_entry_reading_gives_no_time(
     }
   }
 
-  spec informed = Member.new(trip, last_out, complete, last_heard.0, rules)
-  spec guessing = Member.new(trip, last_out, partial, last_heard.1, rules)
+  spec complete_log = TripLog { trip, last_out, readings: complete }
+  spec partial_log = TripLog { trip, last_out, readings: partial }
+  spec informed = Member.new(complete_log, last_heard.0, rules)
+  spec guessing = Member.new(partial_log, last_heard.1, rules)
   claim guessing.turnaround() <= max(informed.turnaround(), now)
   claim guessing.reserve_time() <= max(informed.reserve_time(), now)
   claim match (informed.air_at_door(now), guessing.air_at_door(now)) {
@@ -92,8 +96,8 @@ pub proof fn a_missing_entry_reading_gives_no_time(
     (_, guess) => guess is none
   }
 
-  actual = evidence.gather(trip, last_out, complete, none, rules).gauge
-  known = evidence.gather(trip, last_out, partial, none, rules)
+  actual = evidence.gather(complete_log, none, rules).gauge
+  known = evidence.gather(partial_log, none, rules)
   if known.gauge_if_stuck() is some(stuck) {
     the_same_readings_count_below_the_entry(
       History.new(trip, last_out, complete, none, rules),
