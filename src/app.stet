@@ -8,6 +8,7 @@ import ./prompt { Prompt }
 import ./record { Record }
 import ./reports { Context, Inbox, Refusal, Report }
 import ./roster { Pressure, Roster }
+import ./turns
 import ./wording { clock_time }
 
 // If the computer's clock has gone back, a restart can give back this much of a countdown.
@@ -68,7 +69,7 @@ pub type App {
   }
 
 pub fn App.new(as_written: Roster, zone: Zone, record: Record) -> App {
-  roster = record.respell(as_written)
+  roster = as_written.respell(record.names(), record.drill.team_names())
   board = Board.new(roster, record.drill, record.inbox)
   App { roster, zone, record: Frozen.of(record), board, selected: seats_on(board)[0].name }
 }
@@ -267,7 +268,7 @@ pub fn App.start_leg(edit self, leg: Leg, now: Moment) {
     return @say("That key is for the whole team. Split it first, or unmark.")
   }
 
-  @change((edit record) => record.start_leg(team.id, leg, now))
+  @change((edit record) => turns.start_leg(edit record, team.id, leg, now))
   @finish("{team.id} is {leg.title}.")
 }
 

@@ -7,6 +7,7 @@ import ./evidence { Evidence }
 import ./record { Record }
 import ./roster { Rules }
 import ./trip_log { TripLog, readings_of }
+import ./turns
 import ./wording { minutes }
 
 // A gauge is often read at the door, a little before the person is confirmed out.
@@ -227,7 +228,9 @@ fn reviews(record: Record, rules: Rules) -> List<Review> {
       }
     }
 
-    found.push(review(trip, out, record.before_turn(index, log, rules), known, rules))
+    found.push(
+      review(trip, out, turns.before_turn(log, record.turns.get(index), rules), known, rules)
+    )
   }
 
   found

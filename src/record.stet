@@ -1,15 +1,17 @@
 // All that has to survive a restart. The rest of the board is worked out from it.
 import json { Json }
 import ./air { Reading }
-import ./board { Member }
-import ./drill { Drill, Leg, TeamId, Trip }
+import ./drill { Drill }
 import ./evidence
 import ./reports { Inbox }
-import ./roster { Roster, Rules, Team }
-import ./trip_log { TripLog, readings_of }
+import ./roster { Rules }
+import ./trip_log { TripLog }
 
 // A person's readings that counted just before they turned back. It keeps those and not the
 // figures, since the roster's rules may change.
+//
+// The proofs need the readings to meet air.is_in_order, even if they're read from a damaged file.
+// That compares every pair, and is only for claims, so the test that runs compares neighbors.
 pub data Turn { readings: List<Reading> }
   where every i in 1..readings.size {
     readings[i - 1].at < readings[i].at
@@ -29,86 +31,11 @@ pub Record is Json { is_saved = true }
 
 pub fn Record.new() -> Record { Record { drill: Drill.new(), inbox: Inbox.new() } }
 
-// The roster ignores the case of a name, but trips and reports are matched exactly. So this gives
-// each person and team the spelling that's already on record.
-pub fn Record.respell(self, academy: Roster) -> Roster {
-  claim result.rules == academy.rules
-
+// Returns the name of each person who has a trip or a report, once.
+pub fn Record.names(self) -> List<Text> {
   var people = Set.of(@drill.trips.map(trip => trip.name))
   for _, report in @inbox.reports { people.add(report.name) }
-  (names, team_names) = (people.keys(), @drill.team_names())
-  teams = academy.teams.map(team => Team {
-    name: spelling_in(team_names, team.name),
-    members: team.members.map(name => spelling_in(names, name)),
-  })
-
-  Roster { ..academy, teams }
-}
-
-fn spelling_in(known: [Text], name: Text) -> Text {
-  known.first_where(other => roster.is_same_name(other, name)) else name
-}
-
-pub fn Record.start_leg(edit self, team: TeamId, leg: Leg, now: Moment) {
-  claim every index, trip in old @drill.trips {
-    if trip.turned_back is none and @drill.trips[index].turned_back is not none {
-      @turns.get(index) is some(turn) and turn.readings == readings_of(@inbox.readings(), trip.name)
-    } else {
-      @turns.get(index) == (old @turns).get(index)
-    }
-  }
-
-  (before, readings) = (copy @drill.trips, @inbox.readings())
-  @drill.start_leg(team, leg, now)
-  for index, trip in before {
-    invariant every i, was in before {
-      if i < index and was.turned_back is none and @drill.trips[i].turned_back is not none {
-        @turns.get(i) is some(turn) and turn.readings == readings_of(readings, was.name)
-      } else {
-        @turns.get(i) == (old @turns).get(i)
-      }
-    }
-
-    if trip.turned_back is none and @drill.trips[index].turned_back is not none {
-      @turns[index] = Turn { readings: readings_of(readings, trip.name) }
-    }
-  }
-}
-
-// Returns the person on the trip at this index as the board had them just before they turned back.
-// The log's own readings are used only for a turn that an earlier build saved.
-pub fn Record.before_turn(self, index: Size, log: TripLog, rules: Rules) -> Member? {
-  proved require air.is_in_order(log.readings)
-
-  turned = try log.trip.turned_back
-  trip = Trip { ..log.trip, turned_back: none, came_out: none }
-  readings = @turns.get(index)?.readings else log.readings.filter(reading => reading.at <= turned)
-  Member.new(TripLog { ..log, trip, readings }, none, rules)
-}
-
-// Whatever the inbox comes to hold, a turn that this build saved is judged by the same figures.
-pub proof fn later_reports_leave_a_turn_alone(
-  record: Record,
-  later: Inbox,
-  index: Size,
-  rules: Rules,
-) {
-  require index < record.drill.trips.size, record.turns.has(index)
-
-  spec changed = Record { ..record, inbox: later }
-  claim if record.before_turn(
-    index,
-    TripLog.new(record.drill, index, record.inbox.readings()),
-    rules,
-  ) returns was {
-    if changed.before_turn(
-      index,
-      TripLog.new(record.drill, index, later.readings()),
-      rules,
-    ) returns now {
-      now == was
-    }
-  }
+  people.keys()
 }
 
 // Puts `typed`, which has just been taken, in the place of `named`. Returns true if it's a repeat

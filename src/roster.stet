@@ -32,6 +32,23 @@ type Setting = full | reserve | rate | check
 
 pub fn is_same_name(a: Str, b: Str) -> Bool { unicode.name_key(a) == unicode.name_key(b) }
 
+// The roster ignores the case of a name, but trips and reports are matched exactly. So this gives
+// each person and team the spelling that's already on record.
+pub fn Roster.respell(self, people: [Text], team_names: [Text]) -> Roster {
+  claim result.rules == @rules
+
+  teams = @teams.map(team => Team {
+    name: spelling_in(team_names, team.name),
+    members: team.members.map(name => spelling_in(people, name)),
+  })
+
+  Roster { ..self, teams }
+}
+
+fn spelling_in(known: [Text], name: Text) -> Text {
+  known.first_where(other => is_same_name(other, name)) else name
+}
+
 // Returns the words of a line, less any comment.
 pub fn words_of(line: Str) -> List<Text> { unicode.words(line.cut('#').0).map(word => copy word) }
 
