@@ -6,7 +6,8 @@ import ./drill { Leg }
 import ./air { Reading }
 import ./prompt { Prompt }
 import ./record { Record }
-import ./reports { Context, Inbox, Refusal, Report }
+import ./report_line { Context }
+import ./reports { Inbox, Refusal, Report }
 import ./roster { Pressure, Roster }
 import ./turns
 import ./wording { clock_time }

@@ -5,7 +5,7 @@ import ./machine {
   report, screen, shows, start_board, start_with_ana_typed_in, start_with_red_inside,
 }
 import ./main { in_drill_folder }
-import ./reports
+import ./report_line
 import ./samples { line_at }
 
 test "--debrief prints the debrief, with readings that came after the board closed" with scenarios {
@@ -88,7 +88,7 @@ test "--debrief names every line that the board refuses, in the same words" with
     board.type_text("r")
     expect shows(board, "7 lines of reports.txt")
     shown = screen(board)
-    expect reports.Fault.all.all(fault => shown.contains(fault.message))
+    expect report_line.Fault.all.all(fault => shown.contains(fault.message))
 
     warnings = run_command("drill --debrief").stderr
     for line in shown.lines() {

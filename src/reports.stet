@@ -1,11 +1,9 @@
-// Reads the report file, whose lines look like "14:03:20 Ana 270". The inbox remembers every
-// report that it has seen, so losing a line or the whole file changes no countdown. A figure that's
-// typed on the board is kept just as its line would be.
+// The inbox remembers every report that it has seen, so losing a line or the whole report file
+// changes no countdown. A figure that's typed on the board is kept just as its line would be.
 import json { Json }
-import time { TimeOfDay }
-import zone { LocalTime, Zone }
 import ./air { Reading }
-import ./drill { Period }
+import ./dating
+import ./report_line { Context, Fault, Line }
 import ./roster { Pressure }
 import ./trip_log { readings_of }
 
@@ -52,35 +50,11 @@ pub spec fn Report.is_gone_for_good(self) -> Bool {
   @status is :from_future or (@status is :voided and @replaced_by is none)
 }
 
-pub table Fault | message: Str {
-  malformed     | "expected TIME NAME PRESSURE"
-  unknown_name  | "nobody has that name"
-  above_full    | "more than a full cylinder"
-  from_future   | "its time was in the future"
-  unmatched     | "there's no such report to void"
-  voided        | "it's voided above, so give it another time"
-  unfinished    | "the line hasn't been ended"
-}
-
 pub data Refusal { line_number: Size, line: Text, fault: Fault }
 
 Refusal is Shown {
   fn text(self) -> Text { "Line {@line_number}, {@fault.message}: {@line}" }
 }
-
-// What a line is judged against.
-pub data Context {
-  names: List<Text>,
-  full: Pressure,
-  zone: Zone,
-  now: Moment,
-  // When the drill was, if the lines may have waited since then to be read.
-  drill: Period? = none,
-}
-
-data Line { is_void: Bool, stamp: TimeOfDay, name: Text, pressure: Pressure }
-
-fn Line.key(self) -> Text { "{@stamp} {@name} {@pressure}" }
 
 pub fn Inbox.new() -> Inbox { Inbox { reports: Map() } }
 
@@ -96,7 +70,7 @@ pub fn Inbox.take_file(edit self, text: Str, context: Context) -> List<Refusal> 
     is_finished = index + 1 < lines.size or text.ends_with("\n")
     {
       if not is_finished { fail Fault.unfinished }
-      parsed = parse_line(words, context)
+      parsed = report_line.parse(words, context)
 
       // If a report below its void were taken in, the next read of the file would withdraw it.
       if parsed.is_void {
@@ -130,12 +104,12 @@ fn Inbox.take_line(edit self, line: Line, context: Context) {
   } else if line.is_void {
     not @reports.has(own)
   } else {
-    @reports.get(own) == line.to_report(context)
+    @reports.get(own) == report_of(line, context)
   }
 
   key = line.key()
   if line.is_void { return @void(key) }
-  if not @reports.has(key) { @reports[key] = line.to_report(context) }
+  if not @reports.has(key) { @reports[key] = report_of(line, context) }
   if @reports.get(key)?.status == :from_future { fail Fault.from_future }
 }
 
@@ -270,7 +244,7 @@ pub fn Inbox.repeat(edit self, name: Str, named: Reading, typed: Reading, basis:
 
 fn Refusal.is_void_of(self, key: Str, context: Context) -> Bool {
   if @fault is not :unmatched { return false }
-  line = parse_line(roster.words_of(@line), context) catch Fault(_) { return false }
+  line = report_line.parse(roster.words_of(@line), context) catch Fault(_) { return false }
   line.key() == key
 }
 
@@ -324,63 +298,16 @@ pub fn Inbox.last_heard(self) -> Map<Text, Reading> {
   by_name
 }
 
-fn parse_line(words: [Text], context: Context) -> Line {
-  claim if succeeds {
-    result.pressure <= context.full and context.names.has(result.name)
-  }
-
-  is_void = words.first() is some(first) and first.equals_no_case_ascii("void")
-  fields = if is_void { words[1..] } else { words }
-  if fields.size < 3 { fail Fault.malformed }
-
-  stamp = parse_stamp(fields[0]) else fail Fault.malformed
-  number = fields[fields.size - 1].parse_digits(10) else fail Fault.malformed
-  typed_name = fields[1..fields.size - 1].join(" ")
-  name = context.names.first_where(known => roster.is_same_name(known, typed_name))
-    else fail Fault.unknown_name
-  pressure = Pressure.of(number) else fail Fault.above_full
-  if pressure > context.full { fail Fault.above_full }
-  Line { is_void, stamp, name, pressure }
-}
-
-// People write 9:05 as often as 09:05.
-fn parse_stamp(text: Str) -> TimeOfDay? { TimeOfDay.parse(text) else TimeOfDay.parse("0{text}") }
-
-fn Line.to_report(self, context: Context) -> Report {
-  claim result.name == @name and result.reading.pressure == @pressure
+fn report_of(line: Line, context: Context) -> Report {
+  claim result.name == line.name and result.reading.pressure == line.pressure
 
   // Projected air stands still until the time of a reading, so none may be dated ahead.
   claim result.reading.at <= context.now
 
-  taken = moment_of(@stamp, context)
+  taken = dating.moment_of(line.stamp, context.zone, context.now, context.drill)
   Report {
-    name: @name,
-    reading: Reading { at: min(taken, context.now), pressure: @pressure },
+    name: line.name,
+    reading: Reading { at: min(taken, context.now), pressure: line.pressure },
     status: if taken > context.now + clock_tolerance { :from_future } else { :counted },
   }
-}
-
-// An exit reading that came after the board was closed may not be read until another day.
-fn moment_of(stamp: TimeOfDay, context: Context) -> Moment {
-  if context.drill is some(drill) {
-    moment = nearest_moment(stamp, context.zone, drill.end)
-    if drill.start <= moment <= drill.end { return moment }
-  }
-
-  nearest_moment(stamp, context.zone, context.now)
-}
-
-// A stamp has no date, and a drill may run past midnight or a change of the clocks.
-fn nearest_moment(stamp: TimeOfDay, local: Zone, now: Moment) -> Moment {
-  today = local.to_local(now).date
-  var candidates = List<Moment>()
-  for days in -1..=1 {
-    date = today.plus_days(days) else continue
-    match local.to_moment(LocalTime { date, time: stamp }) {
-      :unique(moment) => candidates.push(moment)
-      :ambiguous(first, second) | :skipped(first, second) => candidates.extend([first, second])
-    }
-  }
-
-  candidates.min_by(moment => (moment - now).abs()) else panic("today is a date")
 }

@@ -1,3 +1,4 @@
+import zone { Zone }
 import ./samples { at, readings_in }
 
 fn context_at(elapsed: Duration) -> Context {
@@ -83,17 +84,6 @@ test "a report that's given again after its void is refused, and not just droppe
   var inbox = Inbox.new()
   refusals = inbox.take_file("14:03 Ana 170\nvoid 14:03 Ana 170\n14:03 Ana 170\n", context_at(10m))
   expect refusals.map(refusal => refusal.line_number) == [3] and readings_in(inbox, "Ana") == []
-}
-
-test "a drill can run past midnight" {
-  expect nearest_moment(parse_stamp("23:59") else panic("a time"), Zone.new_utc(), at(10h + 1m))
-    == at(10h - 1m)
-}
-
-test "a time in the hour that the clocks repeat is the nearer of the two" {
-  paris = zone.parse_posix("CET-1CEST,M3.5.0,M10.5.0/3") else panic("a zone")
-  taken = time.parse(each("2027-10-31T00:30:00Z", "2027-10-31T01:30:00Z")) else panic("a time")
-  expect nearest_moment(parse_stamp("2:30") else panic("a time"), paris, taken + 2m) == taken
 }
 
 test "no other text changes a report that has come" (text: Text) {

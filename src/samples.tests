@@ -5,7 +5,8 @@ import ./app { App }
 import ./board { Board, Member, Team }
 import ./drill { Drill, TeamId }
 import ./record { Record }
-import ./reports { Context, Inbox }
+import ./report_line { Context }
+import ./reports { Inbox }
 import ./roster { Pressure, Roster }
 
 pub const roster_text = """
