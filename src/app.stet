@@ -7,7 +7,7 @@ import ./air { Reading }
 import ./prompt { Prompt }
 import ./record { Record }
 import ./report_line { Context }
-import ./reports { Inbox, Refusal, Report }
+import ./reports { Correction, Inbox, Refusal, Report }
 import ./roster { Pressure, Roster }
 import ./turns
 import ./wording { clock_time }
@@ -176,7 +176,8 @@ pub fn App.take_figure(edit self, now: Moment) {
   @change((edit record) => {
     taken = record.inbox.take_typed(asked.name, pressure, refusals, context)
     if taken is some(typed) and asked.replaces is some(named) {
-      stands = record.correct(asked.name, named, typed, rules)
+      correction = Correction { name: asked.name, named, typed }
+      stands = record.inbox.correct(correction, record.drill, rules)
     }
   })
 

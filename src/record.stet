@@ -4,8 +4,7 @@ import ./air { Reading }
 import ./drill { Drill }
 import ./evidence
 import ./reports { Inbox }
-import ./roster { Rules }
-import ./trip_log { TripLog }
+import ./trip_log
 
 // A person's readings that counted just before they turned back. It keeps those and not the
 // figures, since the roster's rules may change.
@@ -36,37 +35,6 @@ pub fn Record.names(self) -> List<Text> {
   var people = Set.of(@drill.trips.map(trip => trip.name))
   for _, report in @inbox.reports { people.add(report.name) }
   people.keys()
-}
-
-// Puts `typed`, which has just been taken, in the place of `named`. Returns true if it's a repeat
-// of a reading that stands.
-pub fn Record.correct(edit self, name: Str, named: Reading, typed: Reading, rules: Rules) -> Bool {
-  claim identical(self, Record { ..old self, inbox: @inbox })
-  claim every key, _ in @inbox.reports { (old @inbox.reports).has(key) }
-  claim every key, report in old @inbox.reports {
-    @inbox.reports.get(key) == report
-      or (report.name == name and (report.goes_with(named) or report.may_return()))
-  }
-
-  claim every key, report in old @inbox.reports {
-    if report.status is not :counted and @inbox.reports.get(key)?.status == :counted {
-      report.reading.pressure == typed.pressure
-    }
-  }
-
-  claim if @inbox.counts(name, named) { named.pressure == typed.pressure }
-  claim if (old @inbox).counts(name, typed) { @inbox.counts(name, typed) }
-
-  @inbox.replace(name, named, typed)
-  @inbox.repeat(name, named, typed, @basis(name, rules))
-}
-
-// Returns the reading that a person's air is projected from on their last trip. They needn't be
-// inside, since someone who is out can be put back.
-fn Record.basis(self, name: Str, rules: Rules) -> Reading? {
-  index = try @drill.trips.find_last_where(trip => trip.name == name)
-  readings = @inbox.readings()
-  evidence.gather(TripLog.new(@drill, index, readings), none, rules).basis()
 }
 
 spec fn is_no_later(time: Moment?, latest: Moment?) -> Bool {

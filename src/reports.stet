@@ -1,11 +1,15 @@
 // The inbox remembers every report that it has seen, so losing a line or the whole report file
 // changes no countdown. A figure that's typed on the board is kept just as its line would be.
+part corrections
+
 import json { Json }
 import ./air { Reading }
 import ./dating
+import ./drill { Drill }
+import ./evidence
 import ./report_line { Context, Fault, Line }
-import ./roster { Pressure }
-import ./trip_log { readings_of }
+import ./roster { Pressure, Rules }
+import ./trip_log { TripLog, readings_of }
 
 // A reporter's watch may be this far ahead of the board's clock.
 const clock_tolerance = 1m
@@ -36,7 +40,7 @@ pub type Inbox { pub readonly reports: Map<Text, Report> }
         and (not report.is_gone_for_good() or kept.is_gone_for_good())
     }
   }
-  claim every method except [replace] {
+  claim every method except [correct, replace_other_figures] {
     every key, report in old @reports {
       report.status is :counted or (@reports.get(key) is some(kept) and kept.status is not :counted)
     }
@@ -44,7 +48,7 @@ pub type Inbox { pub readonly reports: Map<Text, Report> }
 
 pub Inbox is Json
 
-pub fn Report.may_return(self) -> Bool { @status is :voided and @replaced_by is not none }
+fn Report.may_return(self) -> Bool { @status is :voided and @replaced_by is not none }
 
 pub spec fn Report.is_gone_for_good(self) -> Bool {
   @status is :from_future or (@status is :voided and @replaced_by is none)
@@ -155,91 +159,6 @@ pub fn Inbox.take_typed(
   if refusals.any(refusal => refusal.is_void_of(key, context)) { return none }
   if not @reports.has(key) { @reports[key] = report }
   if @reports.get(key) == report { reading } else { none }
-}
-
-// Whether correcting `named` puts this report in doubt.
-pub fn Report.goes_with(self, named: Reading) -> Bool {
-  @status is :counted and (@reading == named or @repeated_by == named)
-}
-
-// The first half of a correction. Withdraws `named` if `typed` has another figure. If the run of
-// corrections has come back to a figure, it puts back the readings that had it, as if there had
-// been no slip. `repeat` then decides whether those stand.
-pub fn Inbox.replace(edit self, name: Str, named: Reading, typed: Reading) {
-  claim every key, _ in @reports { (old @reports).has(key) }
-  claim every key, report in old @reports {
-    @reports.get(key) == report
-      or (report.name == name and (report.goes_with(named) or report.may_return()))
-  }
-
-  claim every key, report in old @reports {
-    if report.status is not :counted and @reports.get(key)?.status == :counted {
-      report.reading.pressure == typed.pressure
-    }
-  }
-
-  claim if @counts(name, named) { named.pressure == typed.pressure }
-  claim every same: Reading {
-    if same.pressure == typed.pressure and (old self).counts(name, same) { @counts(name, same) }
-  }
-
-  latest = @latest_before(name, named, typed)
-  for _, edit report in @reports {
-    is_in_run = report.may_return() and latest.any(reading => report.replaced_by == reading)
-    if report.name != name or not (is_in_run or report.goes_with(named)) { continue }
-    if report.reading.pressure != typed.pressure {
-      (report.status, report.replaced_by) = (:voided, typed)
-    } else if is_in_run {
-      (report.status, report.repeated_by, report.replaced_by) = (:counted, named, none)
-    }
-  }
-}
-
-// Returns those of a person's readings that no other has followed, leaving aside `typed` and any
-// that don't count. A run of corrections that ended with one of these is still going on.
-fn Inbox.latest_before(self, name: Str, named: Reading, typed: Reading) -> List<Reading> {
-  var latest = List<Reading>()
-  for _, report in @reports {
-    if report.name != name or (report.reading == typed and typed != named) { continue }
-    if report.status is :counted { latest.clear() }
-    latest.push(report.reading)
-  }
-
-  latest
-}
-
-// The second half of a correction, for the readings in doubt that `typed` only repeats. They're
-// withdrawn too, but `basis`, which the person's air is projected from, stands. Otherwise a stuck
-// gauge would gain time whenever it was read again. Returns true if it stands for that reason.
-pub fn Inbox.repeat(edit self, name: Str, named: Reading, typed: Reading, basis: Reading?) -> Bool {
-  claim every key, _ in @reports { (old @reports).has(key) }
-  claim every key, report in old @reports {
-    @reports.get(key) == report or (report.name == name and report.goes_with(named))
-  }
-
-  claim if @counts(name, named) {
-    named == typed or (named == basis and named.pressure == typed.pressure)
-  }
-
-  claim if (old self).counts(name, typed) { @counts(name, typed) }
-  claim if basis is some(first) and first.pressure == typed.pressure {
-    @counts(name, first) == (old self).counts(name, first)
-  }
-
-  var stands = false
-  for _, edit report in @reports {
-    if report.name != name or not report.goes_with(named) { continue }
-
-    // The same figure in the same second is the same report.
-    if report.reading == typed { continue }
-    if report.reading == basis and report.reading.pressure == typed.pressure {
-      (report.repeated_by, stands) = (typed, true)
-    } else {
-      (report.status, report.repeated_by) = (:voided, none)
-    }
-  }
-
-  stands
 }
 
 fn Refusal.is_void_of(self, key: Str, context: Context) -> Bool {
