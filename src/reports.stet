@@ -54,7 +54,13 @@ pub spec fn Report.is_gone_for_good(self) -> Bool {
   @status is :from_future or (@status is :voided and @replaced_by is none)
 }
 
-pub data Refusal { line_number: Size, line: Text, fault: Fault }
+pub data Refusal {
+  line_number: Size,
+  line: Text,
+  fault: Fault,
+  // For a void that matched nothing, the key of the report that it names.
+  void_of: Text? = none,
+} where void_of is none or fault is :unmatched
 
 Refusal is Shown {
   fn text(self) -> Text { "Line {@line_number}, {@fault.message}: {@line}" }
@@ -72,12 +78,14 @@ pub fn Inbox.take_file(edit self, text: Str, context: Context) -> List<Refusal> 
 
     // The writer may be halfway through the last line, and 27 isn't 270.
     is_finished = index + 1 < lines.size or text.ends_with("\n")
+    var void_of: Text? = none
     {
       if not is_finished { fail Fault.unfinished }
       parsed = report_line.parse(words, context)
 
       // If a report below its void were taken in, the next read of the file would withdraw it.
       if parsed.is_void {
+        void_of = parsed.key()
         voided.add(parsed.key())
       } else if voided.has(parsed.key()) {
         fail Fault.voided
@@ -85,7 +93,7 @@ pub fn Inbox.take_file(edit self, text: Str, context: Context) -> List<Refusal> 
 
       @take_line(parsed, context)
     } catch fault {
-      refusals.push(Refusal { line_number: index + 1, line: words.join(" "), fault })
+      refusals.push(Refusal { line_number: index + 1, line: words.join(" "), fault, void_of })
     }
   }
 
@@ -146,9 +154,10 @@ pub fn Inbox.take_typed(
 
   // Nothing stands in its way but a void, or a report with the same line.
   spec stamp = context.zone.to_local(Moment.from_seconds(context.now.seconds())).time
+  spec own = "{stamp} {name} {pressure}"
   claim if result is none {
-    (old @reports).has("{stamp} {name} {pressure}")
-      or any refusal in refusals { refusal.fault is :unmatched }
+    (old @reports).has(own)
+      or any refusal in refusals { refusal.fault is :unmatched and refusal.void_of == own }
   }
 
   reading = Reading { at: Moment.from_seconds(context.now.seconds()), pressure }
@@ -156,15 +165,9 @@ pub fn Inbox.take_typed(
   key = Line { is_void: false, stamp: context.zone.to_local(reading.at).time, name, pressure }.key()
 
   // A void that has matched nothing so far would withdraw it at the next read of the file.
-  if refusals.any(refusal => refusal.is_void_of(key, context)) { return none }
+  if refusals.any(refusal => refusal.void_of == key) { return none }
   if not @reports.has(key) { @reports[key] = report }
   if @reports.get(key) == report { reading } else { none }
-}
-
-fn Refusal.is_void_of(self, key: Str, context: Context) -> Bool {
-  if @fault is not :unmatched { return false }
-  line = report_line.parse(roster.words_of(@line), context) catch Fault(_) { return false }
-  line.key() == key
 }
 
 pub spec fn Inbox.counts(self, name: Str, reading: Reading) -> Bool {
