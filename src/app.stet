@@ -6,8 +6,9 @@ import ./drill { Leg }
 import ./air { Reading }
 import ./prompt { Prompt }
 import ./record { Record }
+import ./report { Report }
 import ./report_line { Context }
-import ./reports { Correction, Inbox, Refusal, Report }
+import ./reports { Correction, Inbox, Refusal }
 import ./roster { Pressure, Roster }
 import ./turns
 import ./wording { clock_time }
@@ -136,7 +137,7 @@ spec fn has_taken(before: Inbox, after: Inbox, asked: Prompt, full: Pressure, no
       after.reports.get(key) == report or (report.name == asked.name and is_replaced(asked, report))
     })
     and (every key, report in before.reports {
-      if report.status is not :counted and after.reports.get(key)?.status == :counted {
+      if report.status() is not :counted and after.reports.get(key)?.status() == :counted {
         report.reading.pressure == pressure
       }
     })
@@ -147,7 +148,7 @@ spec fn has_taken(before: Inbox, after: Inbox, asked: Prompt, full: Pressure, no
 
 spec fn is_replaced(asked: Prompt, report: Report) -> Bool {
   asked.replaces is some(named)
-    and if report.status is :counted {
+    and if report.status() is :counted {
       report.reading == named or report.repeated_by == named
     } else {
       not report.is_gone_for_good()

@@ -9,7 +9,7 @@ pub data Correction { name: Text, named: Reading, typed: Reading }
 // The report is the one that's named, or one that stood because the named reading repeated it.
 fn Correction.is_about(self, report: Report) -> Bool {
   report.name == @name
-    and report.status is :counted
+    and report.status() is :counted
     and (report.reading == @named or report.repeated_by == @named)
 }
 
@@ -22,11 +22,11 @@ pub fn Inbox.correct(edit self, correction: Correction, drill: Drill, rules: Rul
   claim every key, report in old @reports {
     @reports.get(key) == report
       or correction.is_about(report)
-      or (report.name == name and report.may_return())
+      or (report.name == name and report.status() is :replaced(_))
   }
 
   claim every key, report in old @reports {
-    if report.status is not :counted and @reports.get(key)?.status == :counted {
+    if report.status() is not :counted and @reports.get(key)?.status() == :counted {
       report.reading.pressure == typed.pressure
     }
   }
@@ -48,11 +48,11 @@ fn Inbox.replace_other_figures(edit self, correction: Correction) {
   claim every key, report in old @reports {
     @reports.get(key) == report
       or correction.is_about(report)
-      or (report.name == name and report.may_return())
+      or (report.name == name and report.status() is :replaced(_))
   }
 
   claim every key, report in old @reports {
-    if report.status is not :counted and @reports.get(key)?.status == :counted {
+    if report.status() is not :counted and @reports.get(key)?.status() == :counted {
       report.reading.pressure == figure
     }
   }
@@ -64,15 +64,16 @@ fn Inbox.replace_other_figures(edit self, correction: Correction) {
 
   run_ends = @open_run_ends(correction)
   for _, edit report in @reports {
-    is_in_run = report.may_return()
+    is_in_run = report.status() is :replaced(latest)
       and report.name == correction.name
-      and run_ends.any(reading => report.replaced_by == reading)
+      and run_ends.has(latest)
     if not is_in_run and not correction.is_about(report) { continue }
     if report.reading.pressure != correction.typed.pressure {
-      (report.status, report.replaced_by) = (:voided, correction.typed)
+      report.set_status(:replaced(correction.typed))
     } else if is_in_run {
       // The correction is now about this one too, so settle_repeats decides whether it stands.
-      (report.status, report.repeated_by, report.replaced_by) = (:counted, correction.named, none)
+      report.set_status(:counted)
+      report.repeated_by = correction.named
     }
   }
 }
@@ -89,7 +90,7 @@ fn Inbox.open_run_ends(self, correction: Correction) -> List<Reading> {
     if report.reading == correction.typed and correction.typed != correction.named { continue }
 
     // A reading that counts has ended every run before it.
-    if report.status is :counted { ends.clear() }
+    if report.status() is :counted { ends.clear() }
     ends.push(report.reading)
   }
 
@@ -132,7 +133,8 @@ fn Inbox.settle_repeats(edit self, correction: Correction, basis: Reading?) -> B
     if report.reading == basis and report.reading.pressure == correction.typed.pressure {
       (report.repeated_by, stands) = (correction.typed, true)
     } else {
-      (report.status, report.repeated_by) = (:voided, none)
+      report.set_status(:voided)
+      report.repeated_by = none
     }
   }
 

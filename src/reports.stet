@@ -7,28 +7,13 @@ import ./air { Reading }
 import ./dating
 import ./drill { Drill }
 import ./evidence
+import ./report { Report }
 import ./report_line { Context, Fault, Line }
 import ./roster { Pressure, Rules }
 import ./trip_log { TripLog, readings_of }
 
 // A reporter's watch may be this far ahead of the board's clock.
 const clock_tolerance = 1m
-
-// A report from the future would make air seem to last longer. It's remembered as such, so that it
-// doesn't begin to count when its time comes.
-pub type Status = counted | from_future | voided
-
-pub data Report {
-  name: Text,
-  reading: Reading,
-  status: Status,
-  // The reading that would have replaced this one, had it not been a repeat. Replacing that one
-  // replaces both.
-  repeated_by: Reading? = none,
-  // Set while it's withdrawn only because a correction gave another figure, which may be a slip.
-  // It's the latest reading in that run of corrections.
-  replaced_by: Reading? = none,
-}
 
 // The reports are in the order that they came. The key is the line in a standard spelling.
 pub type Inbox { pub readonly reports: Map<Text, Report> }
@@ -42,17 +27,12 @@ pub type Inbox { pub readonly reports: Map<Text, Report> }
   }
   claim every method except [correct, replace_other_figures] {
     every key, report in old @reports {
-      report.status is :counted or (@reports.get(key) is some(kept) and kept.status is not :counted)
+      report.status() is :counted
+        or (@reports.get(key) is some(kept) and kept.status() is not :counted)
     }
   }
 
 pub Inbox is Json
-
-fn Report.may_return(self) -> Bool { @status is :voided and @replaced_by is not none }
-
-pub spec fn Report.is_gone_for_good(self) -> Bool {
-  @status is :from_future or (@status is :voided and @replaced_by is none)
-}
 
 pub data Refusal {
   line_number: Size,
@@ -112,7 +92,10 @@ fn Inbox.take_line(edit self, line: Line, context: Context) {
   }
 
   claim if (old @reports).get(own) is some(report) {
-    not line.is_void or @reports.get(own) == Report { ..report, status: :voided, replaced_by: none }
+    not line.is_void
+      or (@reports.get(own) is some(kept)
+        and kept.status() is :voided
+        and kept.repeated_by == report.repeated_by)
   } else if line.is_void {
     not @reports.has(own)
   } else {
@@ -122,12 +105,12 @@ fn Inbox.take_line(edit self, line: Line, context: Context) {
   key = line.key()
   if line.is_void { return @void(key) }
   if not @reports.has(key) { @reports[key] = report_of(line, context) }
-  if @reports.get(key)?.status == :from_future { fail Fault.from_future }
+  if @reports.get(key)?.status() == :from_future { fail Fault.from_future }
 }
 
 fn Inbox.void(edit self, key: Str) {
   edit report = @reports.get(key) else fail Fault.unmatched
-  (report.status, report.replaced_by) = (:voided, none)
+  report.set_status(:voided)
 }
 
 // Takes in a figure that was typed just now, and returns its reading. Returns none if its line
@@ -161,7 +144,7 @@ pub fn Inbox.take_typed(
   }
 
   reading = Reading { at: Moment.from_seconds(context.now.seconds()), pressure }
-  report = Report { name, reading, status: :counted }
+  report = Report.new(name, reading, :counted)
   key = Line { is_void: false, stamp: context.zone.to_local(reading.at).time, name, pressure }.key()
 
   // A void that has matched nothing so far would withdraw it at the next read of the file.
@@ -172,7 +155,7 @@ pub fn Inbox.take_typed(
 
 pub spec fn Inbox.counts(self, name: Str, reading: Reading) -> Bool {
   any _, report in @reports {
-    report.status is :counted and report.name == name and report.reading == reading
+    report.status() is :counted and report.name == name and report.reading == reading
   }
 }
 
@@ -180,7 +163,7 @@ pub spec fn Inbox.counts(self, name: Str, reading: Reading) -> Bool {
 // lower comes last, and so is the one that's projected from.
 pub fn Inbox.readings(self) -> Map<Text, List<Reading>> {
   claim every _, report in @reports {
-    if report.status is :counted {
+    if report.status() is :counted {
       result.get(report.name) is some(own) and own.has(report.reading)
     }
   }
@@ -193,7 +176,7 @@ pub fn Inbox.readings(self) -> Map<Text, List<Reading>> {
 
   var by_name = Map<Text, List<Reading>>()
   for _, report in @reports {
-    if report.status is :counted { by_name.get_or_insert(report.name, []).push(report.reading) }
+    if report.status() is :counted { by_name.get_or_insert(report.name, []).push(report.reading) }
   }
 
   for _, edit readings in by_name { readings.sort_by(reading => (reading.at, -reading.pressure)) }
@@ -209,12 +192,12 @@ pub fn Inbox.last_heard(self) -> Map<Text, Reading> {
   claim every name: Text {
     result.get(name)
       == @reports.values()
-        .last_where(each => each.status is :counted and each.name == name)?.reading
+        .last_where(each => each.status() is :counted and each.name == name)?.reading
   }
 
   var by_name = Map<Text, Reading>()
   for _, report in @reports {
-    if report.status is :counted { by_name[report.name] = report.reading }
+    if report.status() is :counted { by_name[report.name] = report.reading }
   }
 
   by_name
@@ -227,9 +210,9 @@ fn report_of(line: Line, context: Context) -> Report {
   claim result.reading.at <= context.now
 
   taken = dating.moment_of(line.stamp, context.zone, context.now, context.drill)
-  Report {
-    name: line.name,
-    reading: Reading { at: min(taken, context.now), pressure: line.pressure },
-    status: if taken > context.now + clock_tolerance { :from_future } else { :counted },
-  }
+  Report.new(
+    line.name,
+    Reading { at: min(taken, context.now), pressure: line.pressure },
+    if taken > context.now + clock_tolerance { :from_future } else { :counted },
+  )
 }

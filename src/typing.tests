@@ -62,7 +62,10 @@ test "typing counts as lines and voids would, among the file's own and through r
 
     // Unlike a void, a correction remembers what took a reading's place.
     var reports = copy app.record.inbox.reports
-    for _, edit report in reports { report.replaced_by = none }
+    for _, edit report in reports {
+      if report.status() is :replaced(_) { report.set_status(:voided) }
+    }
+
     expect reports == app_reading(model, now).record.inbox.reports
   }
 }
