@@ -10,9 +10,6 @@ import ./trip_log { TripLog, readings_of }
 import ./turns
 import ./wording { minutes }
 
-// A gauge is often read at the door, a little before the person is confirmed out.
-const exit_lead = 1m
-
 // An amount is none if a reading that it needs is missing.
 data Review {
   trip: Trip,
@@ -26,30 +23,6 @@ data Review {
   notes: List<Text> = [],
 }
 
-// The first from the time of coming out is best, and then the last before it.
-spec fn is_better_exit(reading: Reading, other: Reading, out: Moment) -> Bool {
-  if reading.at == other.at { return reading.pressure < other.pressure }
-  if other.at >= out { out <= reading.at < other.at } else { reading.at > other.at }
-}
-
-// `known` runs on a little past the time of coming out.
-fn exit_reading(known: Evidence, out: Moment) -> Reading? {
-  proved require air.is_in_order(known.answers)
-
-  claim if result is some(exit) { known.answers.has(exit) and exit.at >= out - 1m }
-  claim every other in known.answers {
-    if other.at >= out - 1m {
-      result is some(exit) and not is_better_exit(other, exit, out)
-    }
-  }
-
-  first = known.answers.first_where(reading => reading.at >= out)
-    else return known.answers.last_where(reading => reading.at >= out - exit_lead)
-
-  // Of several with the same time, the lowest comes last.
-  known.answers.last_where(reading => reading.at == first.at)
-}
-
 // Only two readings make an actual use, and never a projection or an assumed full cylinder.
 fn actual_use(entry: Reading?, exit: Reading?) -> Int? {
   (try entry).pressure - (try exit).pressure
@@ -58,7 +31,7 @@ fn actual_use(entry: Reading?, exit: Reading?) -> Int? {
 fn review(trip: Trip, out: Moment, before_turn: Member?, known: Evidence, rules: Rules) -> Review {
   proved require air.is_in_order(known.answers)
 
-  claim result.trip == trip and result.left == exit_reading(known, out)?.pressure
+  claim result.trip == trip and result.left == known.exit_reading(out)?.pressure
   claim if known.entry is some(entry) and result.left is some(left) {
     result.actual == entry.pressure - left
   } else {
@@ -67,13 +40,13 @@ fn review(trip: Trip, out: Moment, before_turn: Member?, known: Evidence, rules:
 
   claim if result.actual is some(used) {
     known.entry is some(entry) and any exit in known.answers {
-      exit.at >= out - exit_lead and used == entry.pressure - exit.pressure
+      exit.at >= out - evidence.exit_lead and used == entry.pressure - exit.pressure
     }
   }
 
-  claim result.notes == notes_on(trip, before_turn, known, exit_reading(known, out), rules)
+  claim result.notes == notes_on(trip, before_turn, known, known.exit_reading(out), rules)
 
-  exit = exit_reading(known, out)
+  exit = known.exit_reading(out)
   end = min(exit?.at else out, out)
   forecast = known.gauge.until(end - 1us).forecast(trip.way_in_end(), rules)
   Review {
@@ -223,7 +196,7 @@ fn reviews(record: Record, rules: Rules) -> List<Review> {
     // The note is made from a reading that's no higher than any from inside.
     prove every reading in log.readings {
       if trip.entered < reading.at <= min(out, until) and reading.pressure < rules.full {
-        (exit_reading(known, out) else known.latest()) is some(lowest)
+        (known.exit_reading(out) else known.latest()) is some(lowest)
           and lowest.pressure <= reading.pressure
       }
     }

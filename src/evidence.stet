@@ -9,6 +9,9 @@ import ./trip_log { TripLog }
 // Nobody can breathe for this long without moving the needle.
 const stuck_time = 2m
 
+// A gauge is often read at the door, a little before the person is confirmed out.
+pub const exit_lead = 1m
+
 pub data Evidence {
   // The reading that was taken before going in, with its own time.
   entry: Reading?,
@@ -177,6 +180,30 @@ pub fn Evidence.latest(self) -> Reading? { @answers.last() else @entry }
 
 // Returns the reading that the air is projected from, as it was reported.
 pub fn Evidence.basis(self) -> Reading? { @gauge.readings[1..].last() else @entry }
+
+// The first from the time of coming out is best, and then the last before it.
+spec fn is_better_exit(reading: Reading, other: Reading, out: Moment) -> Bool {
+  if reading.at == other.at { return reading.pressure < other.pressure }
+  if other.at >= out { out <= reading.at < other.at } else { reading.at > other.at }
+}
+
+// The evidence has to run on a little past `out`, the time of coming out.
+pub fn Evidence.exit_reading(self, out: Moment) -> Reading? {
+  proved require air.is_in_order(@answers)
+
+  claim if result is some(exit) { @answers.has(exit) and exit.at >= out - 1m }
+  claim every other in @answers {
+    if other.at >= out - 1m {
+      result is some(exit) and not is_better_exit(other, exit, out)
+    }
+  }
+
+  first = @answers.first_where(reading => reading.at >= out)
+    else return @answers.last_where(reading => reading.at >= out - exit_lead)
+
+  // Of several with the same time, the lowest comes last.
+  @answers.last_where(reading => reading.at == first.at)
+}
 
 // A missing entry reading may have been the same as the first one that came, which would then have
 // been a repeat. Returns the gauge as it would be in that case.
