@@ -1,5 +1,8 @@
 import ./drill { Drill }
+import ./evidence
+import ./review { reviews }
 import ./samples { academy, at, entered, inbox_of, line_at, red }
+import ./trip_log { TripLog }
 
 // Ana reaches the task at 14:03, turns back at 14:13 and is out at 14:16.
 fn one_trip() -> Drill {
@@ -13,6 +16,8 @@ fn one_trip() -> Drill {
 fn reviews_of(drill: Drill, reports: [Str]) -> List<Review> {
   reviews(Record { drill, inbox: inbox_of(reports) }, academy().rules)
 }
+
+fn worded(found: Review) -> List<Text> { found.notes.map(note => note.text()) }
 
 test "the debrief sets actual use beside the plan and the board's prediction" {
   var drill = one_trip()
@@ -31,11 +36,11 @@ test "the debrief sets actual use beside the plan and the board's prediction" {
 
 test "without both readings there's no actual use" {
   no_exit = reviews_of(one_trip(), ["14:00 Ana 300", "14:14:59 Ana 150", "14:21:01 Ana 100"])[0]
-  expect no_exit.actual is none and no_exit.left is none and no_exit.notes == ["no exit reading"]
+  expect no_exit.actual is none and no_exit.left is none and worded(no_exit) == ["no exit reading"]
 
   no_entry = reviews_of(one_trip(), ["14:16 Ana 150"])[0]
   expect no_entry.actual is none and no_entry.predicted is none and no_entry.left == 150
-  expect no_entry.notes == ["no entry reading"]
+  expect worded(no_entry) == ["no entry reading"]
 }
 
 test "the exit reading may be a little before or after the key" {
@@ -51,7 +56,7 @@ test "the prediction is for the time of an early exit reading, and doesn't use i
 test "of two exit readings with the same time, the lower counts" {
   stamp = each("14:15:30", "14:16", "14:18")
   found = reviews_of(one_trip(), ["14:00 Ana 300", "{stamp} Ana 40", "{stamp} Ana 90"])[0]
-  expect found.actual == 260 and found.left == 40 and found.notes[0] == "20 INTO THE RESERVE"
+  expect found.actual == 260 and found.left == 40 and worded(found)[0] == "20 INTO THE RESERVE"
 }
 
 test "a fresh cylinder isn't an exit reading, and each trip has its own review" {
@@ -91,7 +96,7 @@ test "a repeat as the exit reading shows no use on the way out, and not less tha
   var drill = entered(["Ana"])
   drill.start_leg(red(), :coming_out, at(4m))
   drill.confirm_out("Ana", at(5m))
-  expect reviews_of(drill, ["14:00 Ana 300", "14:03:30 Ana 260", "14:08 Ana 260"])[0].notes
+  expect worded(reviews_of(drill, ["14:00 Ana 300", "14:03:30 Ana 260", "14:08 Ana 260"])[0])
     == ["way out: 46 predicted, about 0 used"]
 }
 
@@ -106,13 +111,13 @@ test "a reading below the reserve is mentioned even if there's no exit reading" 
   expected: List<Text> = ["no exit reading", "at least 20 INTO THE RESERVE"]
   unusable = each("", "14:18 Ana 40", "14:19 Ana 300")
   found = long_trip(["14:00 Ana 300", "14:15 Ana 40", unusable])
-  expect found.actual is none and found.left is none and found.notes == expected
-  expect long_trip(["14:00 Ana 40"]).notes == expected
+  expect found.actual is none and found.left is none and worded(found) == expected
+  expect worded(long_trip(["14:00 Ana 40"])) == expected
 }
 
 test "a projection never brings that note, and an exit reading replaces it" {
-  expect long_trip(["14:00 Ana 300", "14:15 Ana 60"]).notes == ["no exit reading"]
-  expect long_trip(["14:00 Ana 300", "14:15 Ana 40", "14:18:10 Ana 10"]).notes
+  expect worded(long_trip(["14:00 Ana 300", "14:15 Ana 60"])) == ["no exit reading"]
+  expect worded(long_trip(["14:00 Ana 300", "14:15 Ana 40", "14:18:10 Ana 10"]))
     == ["50 INTO THE RESERVE"]
 }
 
@@ -124,7 +129,7 @@ test "coming out two minutes or more after being due is noted, with or without r
   drill.start_leg(red(), :coming_out, at(12m))
   drill.confirm_out("Ana", at(out))
   found = reviews_of(drill, [each("", "14:00 Ana 300"), each("", "14:20:30 Ana 95")])[0]
-  expect found.notes.filter(note => note.contains("due")).join("\n") == expected
+  expect worded(found).filter(note => note.contains("due")).join("\n") == expected
 }
 
 test "there may be nothing to debrief" {
@@ -153,7 +158,7 @@ test "the way out used what a straight line through the answered checks gives" (
   // One of the other lines is the exit reading if it's from just when she came out.
   left = found.left else panic("there's an exit reading")
   if (if left == 10 + exit.1 { at(exit_time) } else { out }) <= turned {
-    expect not found.notes.any(note => note.starts_with("way out"))
+    expect not worded(found).any(note => note.starts_with("way out"))
     return
   }
 
@@ -177,10 +182,10 @@ test "the way out used what a straight line through the answered checks gives" (
   }
 
   while (2 * (left + used) + 1) * span <= 2 * weighted { used += 1 }
-  expect found.notes.any(note => note.ends_with(" predicted, about {used} used"))
+  expect worded(found).any(note => note.ends_with(" predicted, about {used} used"))
 }
 
 test "the air used on the way out rounds a half up, and counts the entry reading at entry" {
-  expect reviews_of(one_trip(), ["13:56 Ana 300", "14:16 Ana 148"])[0].notes
+  expect worded(reviews_of(one_trip(), ["13:56 Ana 300", "14:16 Ana 148"])[0])
     == ["way out: 30 predicted, about 29 used"]
 }

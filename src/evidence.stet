@@ -10,7 +10,7 @@ import ./trip_log { TripLog }
 const stuck_time = 2m
 
 // A gauge is often read at the door, a little before the person is confirmed out.
-pub const exit_lead = 1m
+const exit_lead = 1m
 
 pub data Evidence {
   // The reading that was taken before going in, with its own time.

@@ -35,12 +35,30 @@ pub fn start_leg(edit record: Record, team: TeamId, leg: Leg, now: Moment) {
   }
 }
 
-// Returns the person on this trip as the board had them just before they turned back. `saved` is
-// none for a turn that an earlier build saved, which goes by the readings that count now.
-pub fn before_turn(log: TripLog, saved: Turn?, rules: Rules) -> Member? {
+// How a turn compared with what the board showed.
+pub data Verdict {
+  turned: Moment,
+  // It's below zero if they turned with time to spare.
+  lateness: Duration,
+  way_out: Size,
+}
+
+// Returns none if they didn't turn back, or had no entry reading when they did.
+pub fn judge(log: TripLog, saved: Turn?, rules: Rules) -> Verdict? {
   proved require air.is_in_order(log.readings)
 
   turned = try log.trip.turned_back
+  shown = before_turn(log, turned, saved, rules)
+  if shown.lacks_entry_reading { return none }
+  way_out = (try shown.forecast).capped_way_out_at(turned)
+  Verdict { turned, lateness: turned - shown.turnaround(), way_out }
+}
+
+// Returns the person on this trip as the board had them just before they turned back. `saved` is
+// none for a turn that an earlier build saved, which goes by the readings that count now.
+fn before_turn(log: TripLog, turned: Moment, saved: Turn?, rules: Rules) -> Member {
+  proved require air.is_in_order(log.readings)
+
   trip = Trip { ..log.trip, turned_back: none, came_out: none }
   readings = saved?.readings else log.readings.filter(reading => reading.at <= turned)
   Member.new(TripLog { ..log, trip, readings }, none, rules)
@@ -58,7 +76,13 @@ pub proof fn later_reports_leave_a_turn_alone(
   spec saved = record.turns.get(index)
   spec first_log = TripLog.new(record.drill, index, record.inbox.readings())
   spec later_log = TripLog.new(record.drill, index, later.readings())
-  claim if before_turn(first_log, saved, rules) returns was {
-    if before_turn(later_log, saved, rules) returns now { now == was }
+  claim if record.drill.trips[index].turned_back is some(turned) {
+    if before_turn(first_log, turned, saved, rules) returns was {
+      if before_turn(later_log, turned, saved, rules) returns now { now == was }
+    }
+  }
+
+  claim if judge(first_log, saved, rules) returns was {
+    if judge(later_log, saved, rules) returns now { now == was }
   }
 }
