@@ -103,6 +103,9 @@ fn FinishedTrip.review(self) -> Review {
   }
 
   claim result.notes == @notes()
+  claim if (@exit else @known.latest()) is some(lowest) and lowest.pressure < @rules.reserve {
+    mentions_reserve(result.notes)
+  }
 
   end = min(@exit?.at else @out, @out)
   forecast = @known.gauge.until(end - 1us).forecast(@trip.way_in_end(), @rules)
