@@ -2,9 +2,7 @@
 import json { Json }
 import ./air { Reading }
 import ./drill { Drill }
-import ./evidence
 import ./reports { Inbox }
-import ./trip_log
 
 // A person's readings that counted just before they turned back. It keeps those and not the
 // figures, since the roster's rules may change.
