@@ -70,7 +70,7 @@ pub fn reviews(record: Record, rules: Rules) -> List<Review> {
       }
     }
 
-    turn = turns.judge(log, record.turns.get(index), rules)
+    turn = turns.judge(record, index, log, rules)
     found.push(FinishedTrip { trip, out, known, exit, turn, rules }.review())
   }
 

@@ -43,12 +43,13 @@ pub data Verdict {
   way_out: Size,
 }
 
-// Returns none if they didn't turn back, or had no entry reading when they did.
-pub fn judge(log: TripLog, saved: Turn?, rules: Rules) -> Verdict? {
+// `log` is that of the trip at this index. Returns none if the person didn't turn back, or had no
+// entry reading when they did.
+pub fn judge(record: Record, index: Size, log: TripLog, rules: Rules) -> Verdict? {
   proved require air.is_in_order(log.readings)
 
   turned = try log.trip.turned_back
-  shown = before_turn(log, turned, saved, rules)
+  shown = before_turn(log, turned, record.turns.get(index), rules)
   if shown.lacks_entry_reading { return none }
   way_out = (try shown.forecast).capped_way_out_at(turned)
   Verdict { turned, lateness: turned - shown.turnaround(), way_out }
@@ -82,7 +83,7 @@ pub proof fn later_reports_leave_a_turn_alone(
     }
   }
 
-  claim if judge(first_log, saved, rules) returns was {
-    if judge(later_log, saved, rules) returns now { now == was }
+  claim if judge(record, index, first_log, rules) returns was {
+    if judge(Record { ..record, inbox: later }, index, later_log, rules) returns now { now == was }
   }
 }
